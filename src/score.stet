@@ -1,0 +1,66 @@
+// A song, and the machine that has to play it. All times are in whole milliseconds.
+
+// These ranges are far beyond any real machine. They keep the counters small, and every time in
+// the longest run within an Int.
+pub type Count = Int where 1 <= it <= 65_535
+pub type Delay = Int where 1 <= it <= 3_600_000         // an hour
+pub type TurnTime = Int where 1 <= it <= 3_600_000_000  // a thousand hours
+pub type Turns = Int where 1 <= it <= 1_000_000_000
+pub type Millimeters = Int where 1 <= it <= 1_000_000
+pub type Pitch = Int where 0 <= it <= 127  // a MIDI note number, in which 69 is A4
+
+pub data Hardware {
+  chutes: Count = 24,    // how many chutes there's room for
+  capacity: Count = 24,  // how many marbles a chute holds
+  slots: Count = 64,     // the longest pattern that the distributor takes
+  reset: Delay = 200,    // how long a gate needs between one pin and the next
+  lift: Delay = 50,      // the time from one bucket of the lift to the next
+  ride: Delay = 2000,    // how long a bucket takes to reach the distributor
+}
+
+pub type Drum = kick | snare | hat | tom | block | cymbal
+pub type Sound = drum(Drum) | bar(Pitch)
+
+// A drum or a bar, and what it plays.
+pub data Part {
+  name: Text,
+  sound: Sound,
+  height: Millimeters,
+  return_time: Delay,     // how long a marble takes to roll from here to the foot of the lift
+  notes: List<Int> = [],  // times from the start of the song, in order and all different
+}
+
+pub data Score {
+  title: Text = "Untitled",
+  hardware: Hardware = Hardware {},
+  parts: List<Part>,
+  turn: TurnTime,  // the length of the song, which is one turn of the wheel
+  turns: Turns = 1,
+}
+
+// Returns how long a marble takes to fall, which is sqrt(2h / g), to the nearest millisecond.
+pub fn fall_time(height: Millimeters) -> Delay {
+  // g is 9.80665 m/s^2. Working in half milliseconds lets the last step round.
+  half_milliseconds = (height * 800_000_000 / 980_665).isqrt()
+  (half_milliseconds + 1) / 2
+}
+
+pub fn Part.fall(self) -> Delay { fall_time(@height) }
+
+// Returns how long the wheel turns before the song begins, so that the highest marble can land on
+// the first beat.
+pub fn Score.lead_in(self) -> Int { @parts.map(part => Int(part.fall())).max() else 0 }
+
+pub fn Score.notes_per_turn(self) -> Int { @parts.sum(part => part.notes.size) }
+
+test fall_time {
+  1         => 14
+  500       => 319
+  4903      => 1000
+  1_000_000 => 14_281
+}
+
+test "a fall takes the time that physics gives" (height: Millimeters) {
+  exact = (2.0 * F64(height) / 9806.65).sqrt() * 1000.0
+  expect (F64(fall_time(height)) - exact).abs() <= 0.5
+}

@@ -1,0 +1,105 @@
+const kick = "drum kick drop 50cm return 1s\n"
+
+const sample = """
+  title A  Small Song  # a comment
+  tempo 90.5
+  steps 2
+  turns 3
+  chutes 5
+  capacity 6
+  slots 7
+  reset 80ms
+  lift 0.09s
+  ride 1.5s
+  drum low kick drop 0.5m return 1s
+  bar F#4 drop 305mm return 900ms
+
+  section a
+  low x. | .x
+  notes . F#4+low | . low
+  section b
+  F#4 x
+  play a b
+  play b
+  """
+
+fn mistake_in(text: Str) -> Text {
+  _ = parse(text) catch mistake { return "{mistake.line else 0}: {mistake.message}" }
+  "none"
+}
+
+test "a score with every kind of statement" {
+  expect parse(sample) == Score {
+    title: "A Small Song",
+    hardware: Hardware { chutes: 5, capacity: 6, slots: 7, reset: 80, lift: 90, ride: 1500 },
+    parts: [
+      Part {
+        name: "low",
+        sound: :drum(:kick),
+        height: 500,
+        return_time: 1000,
+        notes: [0, 331, 994],
+      },
+      Part {
+        name: "F#4",
+        sound: :bar(66),
+        height: 305,
+        return_time: 900,
+        notes: [331, 1326, 1657],
+      },
+    ],
+    turn: 1989,
+    turns: 3,
+  }
+}
+
+test "a byte-order mark and CR LF are ignored" {
+  expect parse("\u{feff}" + sample.replace("\n", "\r\n")) == parse(sample)
+}
+
+test parse_pitch {
+  "A4"  => 69
+  "Bb3" => 58
+  "C#0" => 13
+  "G9"  => 127
+  "A9"  => none
+  "H4"  => none
+  ".4"  => none
+  "C"   => none
+}
+
+test "a mistake is reported with its line" {
+  for (text, expected) in [
+    ("", "0: no note is played"),
+    ("{kick}section a\nkick x", "0: no note is played"),
+    ("tempo 60000\n{kick}section a\nkick x\nplay a", "0: a step is under a millisecond"),
+    (
+      "tempo 0.001\nsteps 1\n{kick}section a\nkick x{".".repeat(60)}\nplay a",
+      "0: the song is over 1000 hours",
+    ),
+    ("\nkick x", "2: kick isn't a keyword, or a drum or bar above"),
+    ("turns 1\nturns 1", "2: turns is set twice"),
+    ("turns", "1: turns takes one value"),
+    ("slots 0", "1: expected a whole number from 1 to 65535, but found 0"),
+    ("tempo 0", "1: expected a tempo above 0 and up to 60000 beats a minute"),
+    ("lift 1.5ms", "1: expected whole milliseconds from 1ms to 3600s, but found 1.5ms"),
+    ("lift 50", "1: expected whole milliseconds from 1ms to 3600s, but found 50"),
+    ("bar A4 drop -1m return 1s", "1: expected whole millimeters from 1mm to 1000m, but found -1m"),
+    ("bar A4 drop 1m", "1: expected bar NAME drop HEIGHT return TIME"),
+    ("bar hat drop 1m return 1s", "1: expected a pitch such as F#4, but found hat"),
+    (
+      "drum gong drop 1m return 1s",
+      "1: gong isn't one of the drums: kick, snare, hat, tom, block, cymbal",
+    ),
+    ("drum lift tom drop 1m return 1s", "1: lift can't be the name of a drum or a bar"),
+    ("{kick}{kick}", "2: there's already a drum or bar named kick"),
+    ("{kick}kick x", "2: a row has to be in a section"),
+    ("{kick}section a\nkick xo", "3: expected x for a note or . for a rest, but found o"),
+    ("{kick}section a\nkick x.\nnotes .", "4: this row has 1 steps, but the one above has 2"),
+    ("section a\nnotes A4", "2: there's no drum or bar named 'A4' above"),
+    ("section a\nsection a", "2: there's already a section named a"),
+    ("play a", "1: there's no section named a above"),
+  ] {
+    expect mistake_in(text) == expected
+  }
+}
