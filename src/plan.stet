@@ -1,0 +1,26 @@
+// What the maker builds: the chutes, their pins on the wheel, and the distributor's pattern.
+import ./score { Score }
+
+// A chute's position in its plan.
+pub type ChuteIndex = u16
+
+pub data Chute {
+  part: Size,       // the position in the score of the drum or bar that it's above
+  stock: u16,       // the marbles that are loaded into it before the run
+  pins: List<Int>,  // milliseconds from the wheel's zero mark, in order
+}
+
+pub data Plan {
+  chutes: List<Chute>,
+  pattern: List<ChuteIndex>,  // where each marble from the lift goes, over and over
+}
+
+pub fn Plan.stock(self) -> Int { @chutes.sum(chute => chute.stock) }
+
+// Returns how long after the wheel starts a part's gates are unlatched. A marble that's dropped
+// just then lands on the song's first step. Until then, the pins that pass belong to the end of the
+// song.
+pub fn opening_times(song: Score) -> List<Int> {
+  lead_in = song.lead_in()
+  song.parts.map(part => lead_in - part.fall())
+}
