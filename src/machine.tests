@@ -1,0 +1,55 @@
+import random
+import ./model { Outcome }
+import ./plan { Chute }
+import ./samples
+import ./score { Hardware, Part }
+
+fn outcome(song: Score, plan: Plan) -> Outcome {
+  var notes = List<(Int, Int)>()
+  run = perform(song, plan, flight => notes.push((flight.lands_at, flight.part)))
+  expect notes.map(((time, _)) => time).is_sorted()
+  Outcome {
+    notes: notes.sorted(),
+    levels: run.levels,
+    extremes: run.extremes,
+    empty_drops: run.empty_drops,
+    overflows: run.overflows,
+    first_fault: run.first_fault,
+  }
+}
+
+// A marble falls for 319 ms and rolls for 81, so with the ride it's back after 500.
+const one_bar = Score {
+  hardware: Hardware { capacity: 1, lift: 100, ride: 100 },
+  parts: [Part { name: "A4", sound: :bar(69), height: 500, return_time: 81 }],
+  turn: 1000,
+}
+
+fn one_chute(pins: [Int]) -> Plan {
+  Plan { chutes: [Chute { part: 0, stock: 1, pins }], pattern: [0] }
+}
+
+test "a marble that's back just in time plays again" {
+  found = outcome(one_bar, one_chute([0, 500]))
+  expect found.notes == [(319, 0), (819, 0)] and found.first_fault is none
+}
+
+test "a pin that's a millisecond too soon makes no sound" {
+  found = outcome(one_bar, one_chute([0, 499]))
+  expect found.notes == [(319, 0)]
+  expect found.first_fault == Fault { trouble: :empty_drop, chute: 0, at: 499 }
+}
+
+test "an overflow after the last note is counted" {
+  chutes = [Chute { part: 0, stock: 1, pins: [900] }, Chute { part: 0, stock: 1, pins: [] }]
+  found = outcome(one_bar, Plan { chutes, pattern: [1] })
+  expect found.levels == [0, 2]
+  expect found.first_fault == Fault { trouble: :overflow, chute: 1, at: 1400 }
+}
+
+test "the machine agrees with one that follows each marble" (seed: u64) {
+  var rng = random.new(seed)
+  song = samples.song(edit rng)
+  plan = samples.careless_plan(edit rng, song)
+  expect outcome(song, plan) == model.run(song, plan)
+}

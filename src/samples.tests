@@ -1,0 +1,50 @@
+// Small random songs and plans. Their times are short, so that many events share a millisecond.
+import random { Rng }
+import ./plan { Chute, Plan }
+import ./score { Hardware, Part, Score }
+
+// Returns some of the times in a turn, and at least one.
+pub fn times(edit rng: Rng, turn: Int) -> List<Int> {
+  count = rng.between(1, min(turn, 12))
+  rng.sample(List.filled_by(turn, time => time), count).sorted()
+}
+
+pub fn song(edit rng: Rng) -> Score {
+  turn = rng.between(1, 120)
+  var parts = List<Part>()
+  for index in 0..rng.between(1, 4) {
+    parts.push(Part {
+      name: "part{index}",
+      sound: :bar(60 + index),
+      height: rng.between(1, 20),
+      return_time: rng.between(1, 60),
+      notes: times(edit rng, turn),
+    })
+  }
+
+  hardware = Hardware {
+    chutes: rng.between(4, 30),
+    capacity: rng.between(2, 16),
+    slots: rng.between(1, 24),
+    reset: rng.between(1, min(turn, 20)),
+    lift: rng.between(1, 6),
+    ride: rng.between(1, 30),
+  }
+
+  Score { hardware, parts, turn, turns: rng.between(1, 5) }
+}
+
+// Returns a plan that was made with no thought for the song's notes.
+pub fn careless_plan(edit rng: Rng, song: Score) -> Plan {
+  var chutes = List<Chute>(), pattern = List<u16>()
+  for _ in 0..rng.between(1, 4) {
+    chutes.push(Chute {
+      part: rng.below(song.parts.size),
+      stock: u16(rng.between(0, song.hardware.capacity)),
+      pins: times(edit rng, song.turn),
+    })
+  }
+
+  for _ in 0..rng.between(1, 6) { pattern.push(u16(rng.below(chutes.size))) }
+  Plan { chutes, pattern }
+}
