@@ -1,0 +1,100 @@
+// Decides whether a plan is approved. It trusts nothing about where the plan came from.
+import ./machine { Fault, Machine }
+import ./plan { Chute, ChuteIndex, Plan }
+import ./score { Score }
+
+// Why a plan can't be built on the machine, or isn't for this song.
+pub type Misfit =
+  | too_many_chutes
+  | too_many_slots
+  | overloaded(ChuteIndex)
+  | gate_too_slow(ChuteIndex)
+  | wrong_notes(part: Size)
+
+// Only `judge` can make one of these.
+pub type Approved { pub readonly plan: Plan, pub readonly run: Machine }
+  claim @run.empty_drops == 0 and @run.overflows == 0
+
+pub type Verdict = approved(Approved) | misfit(Misfit) | failed_run(Machine)
+
+pub fn judge(song: Score, plan: Plan) -> Verdict {
+  // A plan is approved exactly when it fits and its own run is clean.
+  claim (result is :approved(_))
+    == (find_misfit(song, plan) is none and is_clean(machine.simulate(song, plan)))
+  claim if result is :approved(approved) { approved.plan == plan }
+
+  // The maker isn't left with a silent pin, a lost marble or a machine that can't be built.
+  claim if result is :approved(approved) {
+    approved.run.landings() == approved.run.trips
+      and approved.run.levels.sum() == plan.stock()
+      and every level in approved.run.levels { level <= song.hardware.capacity }
+  }
+
+  claim if result is :approved(_) { can_be_built(song, plan) }
+
+  if find_misfit(song, plan) is some(misfit) { return :misfit(misfit) }
+  run = machine.simulate(song, plan)
+  if run.empty_drops > 0 or run.overflows > 0 { return :failed_run(run) }
+  :approved(Approved { plan, run })
+}
+
+spec fn is_clean(run: Machine) -> Bool { run.empty_drops == 0 and run.overflows == 0 }
+
+spec fn can_be_built(song: Score, plan: Plan) -> Bool {
+  plan.chutes.size <= song.hardware.chutes
+    and plan.pattern.size <= song.hardware.slots
+    and every chute in plan.chutes {
+      chute.stock <= song.hardware.capacity
+        and has_time_to_reset(chute.pins, song.turn, song.hardware.reset)
+    }
+}
+
+spec fn has_time_to_reset(pins: [Int], turn: Int, reset: Int) -> Bool {
+  (every i in 1..pins.size { pins[i] - pins[i - 1] >= reset })
+    and (pins.size == 0 or pins[0] + turn - pins[pins.size - 1] >= reset)
+}
+
+fn find_misfit(song: Score, plan: Plan) -> Misfit? {
+  claim if result is none { can_be_built(song, plan) }
+
+  hardware = song.hardware
+  if plan.chutes.size > hardware.chutes { return :too_many_chutes }
+  if plan.pattern.size > hardware.slots { return :too_many_slots }
+  for index, chute in plan.chutes {
+    if chute.stock > hardware.capacity { return :overloaded(u16(index)) }
+    if not is_spaced(chute.pins, song.turn, hardware.reset) { return :gate_too_slow(u16(index)) }
+  }
+
+  :wrong_notes(try find_wrong_part(song, plan.chutes))
+}
+
+// The last pin of one turn is followed by the first pin of the next.
+fn is_spaced(pins: [Int], turn: Int, reset: Int) -> Bool {
+  claim result == has_time_to_reset(pins, turn, reset)
+
+  last = pins.last() else return true
+  for i in 1..pins.size {
+    if pins[i] - pins[i - 1] < reset { return false }
+  }
+
+  pins[0] + turn - last >= reset
+}
+
+// Works out when each pin's marble lands, and compares that with the score.
+fn find_wrong_part(song: Score, chutes: [Chute]) -> Size? {
+  lead_in = song.lead_in()
+  var played = List.filled(song.parts.size, List<Int>())
+  for chute in chutes {
+    fall = song.parts[chute.part].fall()
+    for pin in chute.pins {
+      played[chute.part].push((pin + fall - lead_in).floor_mod(song.turn))
+    }
+  }
+
+  for index, part in song.parts {
+    played[index].sort_by_int(time => time)
+    if played[index] != part.notes { return index }
+  }
+
+  none
+}
