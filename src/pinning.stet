@@ -1,0 +1,82 @@
+// Divides a part's notes among chutes, and places their pins.
+//
+// The chutes take the notes in rounds, one each. The wheel goes round too, so if the notes don't
+// come out even, some rounds have to be short, and those go where the music leaves time for them.
+import ./plan { Chute }
+import ./score { Score }
+
+// Returns chutes that play a part between them, with no stock yet. There are `at_least` of them if
+// the part has that many notes, and more if the gates need more time to reset.
+pub fn chutes_for(song: Score, part: Size, opens_at: Int, at_least: Int) -> List<Chute> {
+  require song.hardware.reset <= song.turn
+
+  divide(song.parts[part].notes, song.turn, song.hardware.reset, at_least).map(times => {
+    Chute { part, stock: 0, pins: times.map(time => (time + opens_at) % song.turn).sorted() }
+  })
+}
+
+fn divide(notes: [Int], turn: Int, reset: Int, at_least: Int) -> List<List<Int>> {
+  if notes.is_empty() { return [] }
+
+  // The times run on into a second turn, so that the last notes have something to come before.
+  start = after_longest_rest(notes, turn)
+  times = List.filled_by(2 * notes.size, i => time_of(notes, turn, start + i))
+  for count in min(max(busiest_stretch(times, reset), at_least), notes.size)..=notes.size {
+    if deal(times, count, reset) is some(hands) { return hands }
+  }
+
+  panic("a chute for each note is always enough, since a gate resets within a turn")
+}
+
+// Counts on past the last note into later turns.
+fn time_of(notes: [Int], turn: Int, index: Int) -> Int {
+  notes[index % notes.size] + index / notes.size * turn
+}
+
+fn after_longest_rest(notes: [Int], turn: Int) -> Int {
+  rests = List.filled_by(notes.size, i => time_of(notes, turn, i + 1) - notes[i])
+  (rests.find_max_by(rest => rest) else panic("there's a note")) + 1
+}
+
+// Returns the most notes that come within one reset, which no fewer chutes could play.
+fn busiest_stretch(times: [Int], reset: Int) -> Int {
+  var most = 1
+  for last in 1..times.size {
+    if last >= most and times[last] - times[last - most] < reset { most += 1 }
+  }
+
+  most
+}
+
+// Deals the first half of `times` to `count` chutes, which is at least the busiest stretch, so a
+// full round is always safe. Returns none if it finds no room for the short rounds.
+fn deal(times: [Int], count: Int, reset: Int) -> List<List<Int>>? {
+  note_count = times.size / 2
+  var hands = List.filled(count, List<Int>()), first = 0
+  var to_skip = (-note_count).floor_mod(count)
+
+  // One short round at the end, before the longest rest, shares the notes most evenly.
+  ends_short = is_safe_round(times, note_count - (count - to_skip), count - to_skip, reset)
+  while first < note_count {
+    var size = if ends_short { min(count, note_count - first) } else { count - to_skip }
+    while not is_safe_round(times, first, size, reset) {
+      size += 1
+      if first + size > note_count { return none }
+    }
+
+    for i in 0..size { hands[i].push(times[first + i]) }
+    first += size
+    to_skip -= count - size
+  }
+
+  if hands.any(hand => hand.is_empty()) { none } else { hands }
+}
+
+// A chute's next note is at least a round's size further on.
+fn is_safe_round(times: [Int], first: Int, size: Int, reset: Int) -> Bool {
+  for i in first..first + size {
+    if times[i + size] - times[i] < reset { return false }
+  }
+
+  true
+}

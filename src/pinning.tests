@@ -1,0 +1,55 @@
+import random
+import ./samples
+import ./score { Part }
+
+fn evenly(count: Size, gap: Int) -> List<Int> { List.filled_by(count, i => i * gap) }
+
+fn sizes(notes: [Int], turn: Int, reset: Int, at_least: Int = 1) -> List<Int> {
+  divide(notes, turn, reset, at_least).map(hand => hand.size)
+}
+
+test "a part takes only the chutes that its speed needs" {
+  expect sizes([], 1000, 100) == []
+  expect sizes(evenly(10, 100), 1000, 100) == [10]
+  expect sizes(evenly(10, 100), 1000, 101) == [5, 5]
+  expect sizes(evenly(7, 100), 1000, 300) == [3, 2, 2]
+}
+
+test "a roll that runs on over the wheel's zero mark is still spaced" {
+  expect sizes(evenly(9, 100), 900, 200) == [3, 3, 3]
+  expect sizes(evenly(13, 100), 1300, 300) == [4, 4, 4, 1]
+  expect sizes(evenly(5, 100), 500, 300) == [1, 1, 1, 1, 1]
+}
+
+test "a slow part can be spread over more chutes, up to one for each note" {
+  expect sizes(evenly(10, 100), 1000, 50, 3) == [4, 3, 3]
+  expect sizes(evenly(2, 100), 1000, 50, 3) == [1, 1]
+}
+
+test "a pin is placed by its gate's opening time, round the wheel" {
+  part = Part { name: "A4", sound: :bar(69), height: 1, return_time: 1, notes: [0, 750] }
+  expect chutes_for(Score { parts: [part], turn: 1000 }, 0, 300, 1)
+    == [Chute { part: 0, stock: 0, pins: [50, 300] }]
+}
+
+test "each note goes to one chute, and no gate is rushed" (seed: u64) {
+  var rng = random.new(seed)
+  turn = rng.between(1, 40)
+  notes = samples.times(edit rng, turn)
+  reset = rng.between(1, turn)
+  hands = divide(notes, turn, reset, rng.between(1, 3))
+  expect hands.flat_map(hand => hand.map(time => time % turn)).sorted() == notes
+  for hand in hands {
+    for a in hand {
+      for b in hand { expect a == b or (a - b).floor_mod(turn) >= reset }
+    }
+  }
+}
+
+test "with one rest as long as a reset, no division has fewer chutes" (seed: u64) {
+  var rng = random.new(seed)
+  notes = samples.times(edit rng, 40)
+  reset = rng.between(1, 20)
+  crowds = notes.map(first => notes.count(time => first <= time < first + reset))
+  expect divide(notes, 40 + reset, reset, 1).size == crowds.max()
+}
