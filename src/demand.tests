@@ -1,0 +1,59 @@
+import random { Rng }
+
+data Case { length: Int, slots: List<Int>, lifted: List<Int>, all_lifted: Int }
+
+fn random_case(edit rng: Rng) -> Case {
+  length = rng.between(1, 8)
+  slots = rng.sample(List.filled_by(length, slot => slot), rng.between(0, length)).sorted()
+  var lifted = List<Int>(), count = 0
+  for _ in 0..slots.size + rng.below(20) {
+    count += rng.below(5)
+    lifted.push(count)
+  }
+
+  Case { length, slots, lifted, all_lifted: count + rng.below(9) }
+}
+
+fn Case.demand(self) -> Demand {
+  var demand = Demand.new(@length, @slots.size)
+  for batch in @lifted.chunks(3) { demand.add_drops(batch) }
+  demand.finish(@all_lifted)
+  demand
+}
+
+// Follows the chute's level through the whole run, a marble at a time.
+fn Case.plain_need(self) -> Need {
+  var level = 0, need = Need { stock: 0, room: 0 }
+  for marble in 0..=@all_lifted {
+    level -= @lifted.count(count => count == marble)
+    need.stock = max(need.stock, -level)
+    if marble < @all_lifted and @slots.has(marble % @length) { level += 1 }
+    need.room = max(need.room, level)
+  }
+
+  need
+}
+
+test "the folded table gives the same need as following every marble" (seed: u64) {
+  var rng = random.new(seed)
+  case = random_case(edit rng)
+  expect case.demand().need(case.slots) == case.plain_need()
+}
+
+test "slots are in their windows exactly when they need no more than is allowed" (seed: u64) {
+  var rng = random.new(seed)
+  case = random_case(edit rng)
+  if case.slots.is_empty() { return }
+
+  need = case.plain_need()
+  for stock in max(need.stock - 2, 0)..need.stock + 2 {
+    for room in max(need.room - 2, 0)..need.room + 2 {
+      var all_fit = true
+      for i, window in case.demand().windows(Need { stock, room }) {
+        if not (window.first <= case.slots[i] < window.end) { all_fit = false }
+      }
+
+      expect all_fit == (stock >= need.stock and room >= need.room)
+    }
+  }
+}
