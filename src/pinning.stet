@@ -33,9 +33,11 @@ fn time_of(notes: [Int], turn: Int, index: Int) -> Int {
   notes[index % notes.size] + index / notes.size * turn
 }
 
+// On a tie this is the earliest, so that the first chute usually plays the first note.
 fn after_longest_rest(notes: [Int], turn: Int) -> Int {
-  rests = List.filled_by(notes.size, i => time_of(notes, turn, i + 1) - notes[i])
-  (rests.find_max_by(rest => rest) else panic("there's a note")) + 1
+  rests_before =
+    List.filled_by(notes.size, i => notes[i] + turn - time_of(notes, turn, notes.size + i - 1))
+  rests_before.find_max_by(rest => rest) else panic("there's a note")
 }
 
 // Returns the most notes that come within one reset, which no fewer chutes could play.

@@ -1,0 +1,116 @@
+// Makes a plan for a song. It only proposes: approval.stet has the last word.
+import parallel
+import ./approval { Approved }
+import ./circuit { Circuit }
+import ./demand { Demand }
+import ./distributor { Arrangement }
+import ./pinning
+import ./plan { Chute, Plan }
+import ./score { Score }
+import ./wheel { Wheel }
+
+// A chute's drops are passed to the candidates' tables this many at a time.
+const batch_size = 512
+
+pub type NoPlan =
+  | wheel_too_short  // a gate can't reset within a turn
+  | too_few_chutes(needed: Int)
+  | too_few_marbles(at: Int)          // by then, more are away than all the chutes could hold
+  | too_deep(part: Size, depth: Int)  // the deepest chute of the nearest plan that was found
+
+pub fn make_plan(song: Score) -> Approved {
+  require song.notes_per_turn() > 0
+
+  hardware = song.hardware
+  if hardware.reset > song.turn { fail NoPlan.wheel_too_short }
+  opening_times = plan.opening_times(song)
+  var by_part =
+    List.filled_by(song.parts.size, part => pinning.chutes_for(song, part, opening_times[part], 1))
+  if chute_count(by_part) > hardware.chutes { fail NoPlan.too_few_chutes(chute_count(by_part)) }
+
+  var nearest = (Int.max_value(), 0)
+  loop {
+    chutes = by_part.flat_map(group => copy group)
+    arrangement = best_arrangement(song, chutes)
+    too_deep = parts_too_deep(chutes, arrangement, hardware.capacity)
+    deepest = too_deep.first() else return approve(song, chutes, arrangement)
+    nearest = min(nearest, deepest)
+
+    // More chutes share a part's ups and downs, and so each can be shallower.
+    count_before = chute_count(by_part)
+    for (_, part) in too_deep {
+      had = by_part[part].size
+      spare = hardware.chutes - chute_count(by_part)
+      wider = pinning.chutes_for(song, part, opening_times[part], had + min(1 + had / 8, spare))
+      if wider.size - had <= spare { by_part[part] = wider }
+    }
+
+    if chute_count(by_part) == count_before { fail NoPlan.too_deep(nearest.1, nearest.0) }
+  }
+}
+
+fn chute_count(by_part: [List<Chute>]) -> Int { by_part.sum(group => group.size) }
+
+// Returns the depth and the part for each part that has a chute too deep, the deepest first.
+fn parts_too_deep(chutes: [Chute], arrangement: Arrangement, capacity: Int) -> List<(Int, Int)> {
+  var depths = Map<Int, Int>()
+  for index, need in arrangement.needs {
+    if need.depth() <= capacity { continue }
+    edit depth = depths.get_or_insert(chutes[index].part, 0)
+    depth = max(depth, need.depth())
+  }
+
+  depths.map((part, depth) => (depth, part)).sorted_by(((depth, _)) => -depth)
+}
+
+fn best_arrangement(song: Score, chutes: [Chute]) -> Arrangement {
+  hardware = song.hardware
+  pins = chutes.map(chute => Int(chute.pins.size))
+  var candidates = distributor.candidates(pins, song.turns, hardware.slots, hardware.capacity)
+    .map(shares => {
+      length = shares.sum()
+      shares.map(share => Demand.new(length, share))
+    })
+
+  rehearse(song, chutes, edit candidates)
+  arrangements =
+    parallel.map(candidates, demands => distributor.arrange(demands, hardware.capacity))
+  arrangements.min_by(each => each.cost(hardware.capacity)) else panic("there's always a candidate")
+}
+
+// Plays the run once with chutes that never run dry, and fills in every candidate's tables.
+fn rehearse(song: Score, chutes: [Chute], edit candidates: [List<Demand>]) {
+  most_marbles = song.hardware.chutes * song.hardware.capacity
+  var circuit = Circuit.new(song.hardware, song.longest_return()), lifted = 0
+  var batches = List.filled(chutes.size, List<Int>())
+  Wheel.new(song, chutes).each_trip((now, chute, flight) => {
+    while circuit.is_due(now) {
+      lifted += Int(circuit.step(_ => {}))
+    }
+
+    circuit.drop(now, flight)
+    if circuit.marbles > most_marbles { fail NoPlan.too_few_marbles(now) }
+
+    edit batch = batches[chute]
+    batch.push(lifted)
+    if batch.size == batch_size {
+      for edit demands in candidates { demands[chute].add_drops(batch) }
+      batch.clear()
+    }
+  })
+
+  for edit demands in candidates {
+    for chute, batch in batches {
+      demands[chute].add_drops(batch)
+      demands[chute].finish(lifted + circuit.marbles)
+    }
+  }
+}
+
+fn approve(song: Score, take chutes: List<Chute>, arrangement: Arrangement) -> Approved {
+  for index, need in arrangement.needs { chutes[index].stock = u16(need.stock) }
+  match approval.judge(song, Plan { chutes, pattern: arrangement.pattern }) {
+    :approved(approved) => approved
+    :misfit(_) | :failed_run(_) => panic("the planner made a plan that doesn't work")
+  }
+}

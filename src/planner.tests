@@ -1,0 +1,79 @@
+import random
+import ./model
+import ./samples
+import ./score { Hardware, Part }
+
+// Each marble is back within 500 ms.
+fn drum_roll(count: Size, gap: Int, hardware: Hardware, turns: Int = 1) -> Score {
+  notes = List.filled_by(count, i => i * gap)
+  part = Part { name: "snare", sound: :drum(:snare), height: 500, return_time: 81, notes }
+  Score { hardware: Hardware { ..hardware, ride: 100 }, parts: [part], turn: count * gap, turns }
+}
+
+fn stocks(song: Score) -> List<u16> { make_plan(song).plan.chutes.map(chute => chute.stock) }
+
+test "a slow part needs one chute and one marble" {
+  expect stocks(drum_roll(8, 500, Hardware {})) == [1]
+}
+
+test "a part that's too fast for one gate is divided" {
+  expect stocks(drum_roll(8, 100, Hardware {})) == [3, 2]
+}
+
+test "a part that's too hungry for one chute is divided" {
+  expect stocks(drum_roll(12, 100, Hardware { reset: 50, capacity: 2 })) == [2, 2, 1]
+}
+
+test "each reason for having no plan" {
+  expect make_plan(drum_roll(1, 199, Hardware {})) fails :wheel_too_short
+  expect make_plan(drum_roll(8, 50, Hardware { chutes: 3 })) fails :too_few_chutes(4)
+  expect make_plan(drum_roll(8, 100, Hardware { chutes: 2, capacity: 2 })) fails :too_few_marbles(
+    400
+  )
+
+  // With one slot, the second chute is never refilled.
+  one_slot = Hardware { chutes: 2, slots: 1 }
+  expect make_plan(drum_roll(8, 100, one_slot, turns: 100)) fails :too_deep(0, 403)
+}
+
+test "a run that's longer than a batch needs no more stock than a short one" {
+  expect stocks(drum_roll(8, 100, Hardware {}, turns: 1000)) == [3, 2]
+}
+
+fn expect_it_works(song: Score, made: Plan) {
+  outcome = model.run(song, made)
+  expect outcome.first_fault is none
+
+  var written = List<(Int, Int)>()
+  for turn in 0..song.turns {
+    for index, part in song.parts {
+      for note in part.notes {
+        written.push((model.lead_in(song) + turn * song.turn + note, index))
+      }
+    }
+  }
+
+  expect outcome.notes == written.sorted()
+
+  for index, chute in made.chutes {
+    if chute.stock == 0 { continue }
+    var poorer = copy made
+    poorer.chutes[index].stock -= 1
+    expect approval.judge(song, poorer) is :failed_run(run) and run.empty_drops > 0
+  }
+}
+
+test "on the model, a plan plays the score and has no marble to spare" (seed: u64) {
+  var rng = random.new(seed)
+  song = samples.song(edit rng)
+  approved = make_plan(song) catch _ { return }
+  expect_it_works(song, approved.plan)
+}
+
+test "with enough chutes, and deep enough, there's always a plan" (seed: u64) {
+  var rng = random.new(seed)
+  var song = samples.song(edit rng)
+  song.hardware.chutes = song.notes_per_turn()
+  song.hardware.capacity = song.notes_per_turn() * song.turns
+  expect make_plan(song) succeeds
+}
