@@ -1,20 +1,66 @@
 // The command line, and all of the program's input and output.
 import cli
 import io
+import system
+import ./planner
+import ./report
+import ./score { Score, Turns }
 import ./score_text
 
-// Plans a marble drumming machine.
-data Options { score: cli.File }
+// Plans a marble drumming machine, so that it can play a whole song without a chute running dry.
+type Command =
+  // place the pins, and choose the distributor's pattern and the stock
+  | plan(score: cli.File, Options)
 
-Options is cli.Cli { score as "SCORE" }
+data Options {
+  turns: Turns?,  // play N turns of the wheel, whatever the score says
+}
 
-fn main() -> u8 {
-  options = cli.read<Options>("marbles") catch e { return cli.report(e) }
-  text = io.read_text(options.score.path()) catch e { return io.report(2, "marbles: {e}") }
-  song = score_text.parse(text) catch e { return io.report(2, "marbles: {options.score}: {e}") }
-  for part in song.parts {
-    Console.print("{part.name}: {part.notes.size.with_noun("note", "notes")}")
+Command is cli.Cli
+Options is cli.Cli
+
+const approved_code: u8 = 0
+const refused_code: u8 = 1
+
+type Failure = bad_input(Text) | write_failed(Text)
+
+fn read_file(file: cli.File) -> Text {
+  io.read_text(file.path()) catch e { fail Failure.bad_input("{e}") }
+}
+
+fn read_score(file: cli.File, options: Options) -> Score {
+  text = read_file(file)
+  song = score_text.parse(text) catch e { fail Failure.bad_input("{file}: {e}") }
+  Score { ..song, turns: options.turns else song.turns }
+}
+
+fn print(text: Str) {
+  io.with_stdout(add => add(text)) catch e { fail Failure.write_failed("{e}") }
+}
+
+fn make_plan(score_file: cli.File, options: Options) -> u8 {
+  song = read_score(score_file, options)
+  approved = planner.make_plan(song) catch reason {
+    print(report.no_plan(song, reason))
+    return refused_code
   }
 
-  0
+  print(report.approved(song, approved))
+  approved_code
+}
+
+fn run(command: Command) -> u8 {
+  match command {
+    :plan(score_file, options) => make_plan(score_file, options)
+  }
+}
+
+fn main() -> u8 {
+  command = cli.read<Command>("marbles") catch e { return cli.report(e) }
+  run(command) catch failure {
+    match failure {
+      :bad_input(message) => io.report(2, "marbles: {system.unquoted_line(message)}")
+      :write_failed(message) => io.report(3, "marbles: {system.unquoted_line(message)}")
+    }
+  }
 }

@@ -1,25 +1,93 @@
 // These tests run the real main on a simulated machine.
-import server/scenarios { CommandResult, run_command }
+import server/scenarios { CommandResult, run_command, write_file }
 
-const beat = "drum kick drop 50cm return 1s\nsection a\nkick x...x...\nplay a\n"
+// The hat plays every 125 ms, which is too fast for one gate. Each marble is back in about 1 s.
+const beat = """
+  title Beat
+  ride 200ms
+  drum kick drop 80cm return 400ms
+  drum hat drop 20cm return 500ms
+  section a
+  hat  xxxx xxxx
+  kick x... x...
+  play a a
+  """
+
+const beat_report = """
+  Beat: approved
+  20 notes in 1 turn of 2s, with no empty drop and no overflow
+
+  chute  plays  pins  slots  stock  lowest  highest  left
+      1  kick      4      1      3       0        3     3
+      2  hat       8      2      4       0        4     4
+      3  hat       8      2      3       0        3     3
+
+  distributor: 3 2 3 2 1
+  stock: 10 marbles
+
+  """
 
 fn with_tool(scene: fn()) {
-  scenarios.run(main, autostart: false, files: [("beat", beat), ("typo", "\nlift fast\n")], scene)
+  scenarios.run(main, autostart: false, files: [("beat", beat)], scene)
 }
 
-test "a score is read" with scenarios {
+test "a plan is reported" with scenarios {
   with_tool(() => {
-    expect run_command("beat") == CommandResult { stdout: "kick: 2 notes\n" }
+    expect run_command("plan beat") == CommandResult { stdout: beat_report }
+    expect run_command("plan beat --turns 500").stdout.contains("10,000 notes in 500 turns of 2s")
+  })
+}
+
+test "a song with no plan exits with 1, and says what to change" with scenarios {
+  with_tool(() => {
+    for (settings, why, advice) in [
+      (
+        "reset 3s",
+        "A gate can't reset in one turn of the wheel, which takes 2s.",
+        "Make the song longer, or the gates quicker.",
+      ),
+      (
+        "chutes 2",
+        "It took 3 chutes to let every gate reset, but there's room for 2.",
+        "Try more chutes, or quicker gates.",
+      ),
+      (
+        "chutes 3\ncapacity 2",
+        "By 0.702s, more marbles are away than 3 chutes of 2 can hold.",
+        "Try more or deeper chutes, or a quicker way back.",
+      ),
+      (
+        "chutes 3\nlift 1s\nturns 9",
+        "By 7.952s, more marbles are away than 3 chutes of 24 can hold.",
+        "The lift can't keep up. It raises a marble every 1000ms, and the song drops one every 100.0ms.",
+      ),
+      (
+        "chutes 3\nslots 3\nturns 99",
+        "In the nearest plan, a chute for kick has to hold 267 marbles, but it holds 24.",
+        "Try more or deeper chutes, or more slots. With 20, each chute can get back just what it drops.",
+      ),
+    ] {
+      write_file("hard", "{settings}\n{beat}")
+      expect run_command("plan hard")
+        == CommandResult { exit_code: 1, stdout: "Beat: no plan found\n{why}\n{advice}\n" }
+    }
   })
 }
 
 test "a score that's missing or has a mistake exits with 2" with scenarios {
   with_tool(() => {
-    expect run_command("x")
+    expect run_command("plan x")
       == CommandResult { exit_code: 2, stderr: "marbles: \"x\": no such file or folder\n" }
-    expect run_command("typo") == CommandResult {
+
+    write_file("typo", "\nlift fast\n")
+    expect run_command("plan typo") == CommandResult {
       exit_code: 2,
       stderr: "marbles: typo: line 2: expected whole milliseconds from 1ms to 3600s, but found fast\n",
     }
+
+    write_file("empty", "")
+    expect run_command("plan empty")
+      == CommandResult { exit_code: 2, stderr: "marbles: empty: no note is played\n" }
+    expect run_command("plan beat --turns 0").exit_code == 2
   })
 }

@@ -49,7 +49,7 @@ const keywords =
 
 fn Draft.set(edit self, statement: Statement) {
   match statement.keyword {
-    "title" => @title = statement.words.join(" ")
+    "title" => @title = read_title(statement)
     "tempo" => @tempo = read_tempo(statement)
     "steps" => @steps_per_beat = read_count(statement)
     "turns" => @turns = statement.whole_number(statement.only_word(), 1, 1_000_000_000)
@@ -194,6 +194,16 @@ fn Draft.time_of(self, step: Int) -> Int {
 }
 
 fn whole_file(message: Str) -> Mistake { Mistake { line: none, message } }
+
+// The title is printed, and goes into the files that are written.
+fn read_title(statement: Statement) -> Text {
+  title = statement.words.join(" ")
+  if title.is_empty() or title.chars.any(char => char.is_unsafe_to_print()) {
+    fail statement.mistake("expected a title, with no control characters")
+  }
+
+  title
+}
 
 fn read_count(statement: Statement) -> Count {
   statement.whole_number(statement.only_word(), 1, 65_535)

@@ -79,6 +79,7 @@ test "a mistake is reported with its line" {
     ),
     ("\nkick x", "2: kick isn't a keyword, or a drum or bar above"),
     ("turns 1\nturns 1", "2: turns is set twice"),
+    ("title a\u{1b}[2J", "1: expected a title, with no control characters"),
     ("turns", "1: turns takes one value"),
     ("slots 0", "1: expected a whole number from 1 to 65535, but found 0"),
     ("tempo 0", "1: expected a tempo above 0 and up to 60000 beats a minute"),

@@ -1,0 +1,88 @@
+// Words the verdict for the maker. Chutes are numbered from 1.
+import unicode
+import ./approval { Approved }
+import ./machine { Machine }
+import ./plan { Plan }
+import ./planner { NoPlan }
+import ./score { Score }
+
+type Seconds = Decimal(3)
+
+pub fn approved(song: Score, result: Approved) -> Text {
+  var text = "{song.title}: approved\n"
+  text.add("{counted(result.run.landings(), "note")} in {counted(song.turns, "turn")}")
+  text.add(" of {seconds(song.turn)}, with no empty drop and no overflow\n\n")
+  text.add(chute_table(song, result.plan, result.run))
+  text.add("\ndistributor: {result.plan.pattern.map(chute => "{chute + 1}").join(" ")}\n")
+  text.add("stock: {counted(result.plan.stock(), "marble")}\n")
+  text
+}
+
+pub fn no_plan(song: Score, reason: NoPlan) -> Text {
+  hardware = song.hardware
+  why = match reason {
+    :wheel_too_short =>
+      "A gate can't reset in one turn of the wheel, which takes {seconds(song.turn)}."
+    :too_few_chutes(needed) => {
+      "It took {needed} chutes to let every gate reset, but there's room for {hardware.chutes}."
+    }
+    :too_few_marbles(at) => {
+      chutes = counted(hardware.chutes, "chute")
+      "By {seconds(at)}, more marbles are away than {chutes} of {hardware.capacity} can hold."
+    }
+    :too_deep(part, depth) => {
+      "In the nearest plan, a chute for {song.parts[part].name} has to hold "
+        + "{depth.with_commas()} marbles, but it holds {hardware.capacity}."
+    }
+  }
+
+  "{song.title}: no plan found\n{why}\n{advice(song, reason)}\n"
+}
+
+fn advice(song: Score, reason: NoPlan) -> Text {
+  notes = song.notes_per_turn()
+  match reason {
+    :wheel_too_short => "Make the song longer, or the gates quicker."
+    :too_few_chutes(_) => "Try more chutes, or quicker gates."
+    :too_few_marbles(_) | :too_deep(_, _) if song.hardware.lift * notes > song.turn => {
+      "The lift can't keep up. It raises a marble every {song.hardware.lift}ms, "
+        + "and the song drops one every {(F64(song.turn) / F64(notes)).to_fixed(1)}ms."
+    }
+    :too_deep(_, _) if song.hardware.slots < notes => {
+      "Try more or deeper chutes, or more slots. With {notes}, each chute can get back just what it drops."
+    }
+    :too_few_marbles(_) | :too_deep(_, _) => "Try more or deeper chutes, or a quicker way back."
+  }
+}
+
+fn chute_table(song: Score, plan: Plan, run: Machine) -> Text {
+  var slots = List.filled(plan.chutes.size, 0)
+  for chute in plan.pattern { slots[chute] += 1 }
+
+  var rows: List<List<Text>> = [
+    ["chute", "plays", "pins", "slots", "stock", "lowest", "highest", "left"],
+  ]
+  for index, chute in plan.chutes {
+    extremes = run.extremes[index]
+    rows.push([
+      "{index + 1}",
+      song.parts[chute.part].name,
+      "{chute.pins.size}",
+      "{slots[index]}",
+      "{chute.stock}",
+      "{extremes.lowest}",
+      "{extremes.highest}",
+      "{run.levels[index]}",
+    ])
+  }
+
+  unicode.format_table(rows, [:right, :left, :right, :right, :right, :right, :right, :right])
+}
+
+pub fn counted(count: Int, noun: Str) -> Text {
+  "{count.with_commas()} {noun}{if count == 1 { "" } else { "s" }}"
+}
+
+pub fn seconds(milliseconds: Int) -> Text {
+  "{Seconds.units(milliseconds).text().without_trailing_zeros()}s"
+}
