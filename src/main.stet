@@ -2,6 +2,8 @@
 import cli
 import io
 import system
+import ./approval { Approved }
+import ./plan_text
 import ./planner
 import ./report
 import ./score { Score, Turns }
@@ -13,7 +15,8 @@ type Command =
   | plan(score: cli.File, Options)
 
 data Options {
-  turns: Turns?,  // play N turns of the wheel, whatever the score says
+  out: cli.File?,  // save the plan, with the place of every pin
+  turns: Turns?,   // play N turns of the wheel, whatever the score says
 }
 
 Command is cli.Cli
@@ -24,12 +27,12 @@ const refused_code: u8 = 1
 
 type Failure = bad_input(Text) | write_failed(Text)
 
-fn read_file(file: cli.File) -> Text {
+fn read_input(file: cli.File) -> Text {
   io.read_text(file.path()) catch e { fail Failure.bad_input("{e}") }
 }
 
 fn read_score(file: cli.File, options: Options) -> Score {
-  text = read_file(file)
+  text = read_input(file)
   song = score_text.parse(text) catch e { fail Failure.bad_input("{file}: {e}") }
   Score { ..song, turns: options.turns else song.turns }
 }
@@ -38,15 +41,37 @@ fn print(text: Str) {
   io.with_stdout(add => add(text)) catch e { fail Failure.write_failed("{e}") }
 }
 
+// No file that's written may be one that's read.
+fn refuse_clashes(inputs: [cli.File], options: Options) {
+  out = options.out else return
+  for input in inputs {
+    is_same = io.is_same_file(input.path(), out.path()) catch e { fail Failure.write_failed("{e}") }
+    if is_same { fail Failure.bad_input("{out} would overwrite {input}") }
+  }
+}
+
+fn save(path: Path, fill: fn(fn([u8]) fails io.Error) fails io.Error) {
+  io.save_or_print(path, fill) catch e { fail Failure.write_failed("{e}") }
+}
+
+fn deliver(song: Score, approved: Approved, options: Options) -> u8 {
+  if options.out is some(file) {
+    save(file.path(), add => add(plan_text.write(song, approved)))
+  }
+
+  print(report.approved(song, approved))
+  approved_code
+}
+
 fn make_plan(score_file: cli.File, options: Options) -> u8 {
   song = read_score(score_file, options)
+  refuse_clashes([score_file], options)
   approved = planner.make_plan(song) catch reason {
     print(report.no_plan(song, reason))
     return refused_code
   }
 
-  print(report.approved(song, approved))
-  approved_code
+  deliver(song, approved, options)
 }
 
 fn run(command: Command) -> u8 {

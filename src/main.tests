@@ -1,5 +1,5 @@
 // These tests run the real main on a simulated machine.
-import server/scenarios { CommandResult, run_command, write_file }
+import server/scenarios { CommandResult, read_file, run_command, write_file }
 
 // The hat plays every 125 ms, which is too fast for one gate. Each marble is back in about 1 s.
 const beat = """
@@ -89,5 +89,31 @@ test "a score that's missing or has a mistake exits with 2" with scenarios {
     expect run_command("plan empty")
       == CommandResult { exit_code: 2, stderr: "marbles: empty: no note is played\n" }
     expect run_command("plan beat --turns 0").exit_code == 2
+  })
+}
+
+test "an approved plan is saved, and a refusal leaves the old one alone" with scenarios {
+  with_tool(() => {
+    expect run_command("plan beat --out saved") == CommandResult { stdout: beat_report }
+    saved = read_file("saved") else panic("it was saved")
+    expect saved.ends_with("distributor 3 2 3 2 1\n")
+
+    write_file("hard", "chutes 1\n{beat}")
+    expect run_command("plan hard --out saved").exit_code == 1
+    expect read_file("saved") == saved
+  })
+}
+
+test "the score is never overwritten" with scenarios {
+  with_tool(() => {
+    expect run_command("plan beat --out ./beat")
+      == CommandResult { exit_code: 2, stderr: "marbles: ./beat would overwrite beat\n" }
+    expect read_file("beat") == beat
+  })
+}
+
+test "a file that can't be written exits with 3" with scenarios {
+  with_tool(() => {
+    expect run_command("plan beat --out nowhere/saved").exit_code == 3
   })
 }

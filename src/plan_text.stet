@@ -1,0 +1,80 @@
+// Writes and reads a plan file, which is the maker's drilling list and can be edited by hand.
+import ./approval { Approved }
+import ./plan { Chute, Plan }
+import ./report { counted, seconds }
+import ./score { Score }
+import ./statements { Mistake, Statement }
+
+const slots_per_line = 24
+
+pub fn write(song: Score, approved: Approved) -> Text {
+  var text = """
+    # {song.title}, approved for {counted(song.turns, "turn")} of {seconds(song.turn)}.
+    # It takes {counted(approved.plan.stock(), "marble")}. The first step of the song is at {seconds(song.lead_in())}.
+    # A pin's place is in milliseconds from the wheel's zero mark.
+
+    """
+
+  opening_times = plan.opening_times(song)
+  for index, chute in approved.plan.chutes {
+    text.add("\nchute {index + 1} {song.parts[chute.part].name} stock {chute.stock}")
+    text.add("  # unlatch at {seconds(opening_times[chute.part])}\n")
+    for pin in chute.pins {
+      degrees = 360.0 * F64(pin) / F64(song.turn)
+      text.add("  pin {pin}  # {degrees.to_fixed(3)} degrees\n")
+    }
+  }
+
+  text.add("\n")
+  for slots in approved.plan.pattern.chunks(slots_per_line) {
+    text.add("distributor {slots.map(chute => "{chute + 1}").join(" ")}\n")
+  }
+
+  text
+}
+
+// Only checks that the plan makes sense. Whether it works is for approval.stet to say.
+pub fn parse(text: Str, song: Score) -> Plan {
+  part_numbers = Map.of_pairs(List.filled_by(song.parts.size, i => (song.parts[i].name, i)))
+  var chutes = List<Chute>(), pattern = List<u16>()
+  for statement in statements.split(text) {
+    match statement.keyword {
+      "chute" => chutes.push(read_chute(statement, chutes.size + 1, part_numbers))
+      "pin" => {
+        edit chute = chutes.last() else fail statement.mistake("a pin has to follow a chute")
+        chute.pins.push(statement.whole_number(statement.only_word(), 0, song.turn - 1))
+      }
+      "distributor" => {
+        if chutes.is_empty() {
+          fail statement.mistake("the distributor has to follow the chutes")
+        }
+
+        for word in statement.words {
+          pattern.push(u16(statement.whole_number(word, 1, chutes.size) - 1))
+        }
+      }
+      else => fail statement.mistake("expected chute, pin or distributor")
+    }
+  }
+
+  if pattern.is_empty() {
+    fail Mistake { line: none, message: "the distributor has no pattern" }
+  }
+
+  for edit chute in chutes { chute.pins.sort() }
+  Plan { chutes, pattern }
+}
+
+fn read_chute(statement: Statement, expected: Int, part_numbers: Map<Text, Int>) -> Chute {
+  [number, name, "stock", stock] =
+    statement.words else fail statement.mistake("expected chute NUMBER PART stock COUNT")
+  if statement.whole_number(number, 1, 65_535) != expected {
+    fail statement.mistake("expected chute {expected} next")
+  }
+
+  Chute {
+    part: part_numbers.get(name) else fail statement.mistake("the score has no part named {name}"),
+    stock: u16(statement.whole_number(stock, 0, 65_535)),
+    pins: [],
+  }
+}

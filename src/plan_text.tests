@@ -1,0 +1,59 @@
+import random
+import ./planner
+import ./samples
+import ./score { Part }
+
+const bell = Score {
+  parts: [Part { name: "A4", sound: :bar(69), height: 500, return_time: 100, notes: [0, 250] }],
+  turn: 1000,
+}
+
+test "a plan as it's written" {
+  expect write(bell, planner.make_plan(bell)) == """
+    # Untitled, approved for 1 turn of 1s.
+    # It takes 2 marbles. The first step of the song is at 0.319s.
+    # A pin's place is in milliseconds from the wheel's zero mark.
+
+    chute 1 A4 stock 2  # unlatch at 0s
+      pin 0  # 0.000 degrees
+      pin 250  # 90.000 degrees
+
+    distributor 1
+
+    """
+}
+
+test "a plan reads back as it was written" (seed: u64) {
+  var rng = random.new(seed)
+  song = samples.song(edit rng)
+  approved = planner.make_plan(song) catch _ { return }
+  expect parse(write(song, approved), song) == approved.plan
+}
+
+test "pins may be in any order, and the pattern on several lines" {
+  expect parse("chute 1 A4 stock 0\npin 999\npin 0\ndistributor 1\ndistributor 1", bell)
+    == Plan { chutes: [Chute { part: 0, stock: 0, pins: [0, 999] }], pattern: [0, 0] }
+}
+
+fn mistake_in(text: Str) -> Text {
+  _ = parse(text, bell) catch mistake { return "{mistake.line else 0}: {mistake.message}" }
+  "none"
+}
+
+test "a mistake is reported with its line" {
+  chute = "chute 1 A4 stock 1\n"
+  for (text, expected) in [
+    (chute, "0: the distributor has no pattern"),
+    ("wheel", "1: expected chute, pin or distributor"),
+    ("pin 0", "1: a pin has to follow a chute"),
+    ("distributor 1", "1: the distributor has to follow the chutes"),
+    ("chute 1 A4", "1: expected chute NUMBER PART stock COUNT"),
+    ("chute 1 B4 stock 1", "1: the score has no part named B4"),
+    ("chute 1 A4 stock -1", "1: expected a whole number from 0 to 65535, but found -1"),
+    ("{chute}{chute}", "2: expected chute 2 next"),
+    ("{chute}pin 1000", "2: expected a whole number from 0 to 999, but found 1000"),
+    ("{chute}distributor 2", "2: expected a whole number from 1 to 1, but found 2"),
+  ] {
+    expect mistake_in(text) == expected
+  }
+}
