@@ -11,8 +11,9 @@ import ./score_text
 
 // Plans a marble drumming machine, so that it can play a whole song without a chute running dry.
 type Command =
-  // place the pins, and choose the distributor's pattern and the stock
+  // place the pins, and choose the pattern and the stock
   | plan(score: cli.File, Options)
+  | check(score: cli.File, plan: cli.File, Options)  // run a saved plan, which you may have edited
 
 data Options {
   out: cli.File?,  // save the plan, with the place of every pin
@@ -74,9 +75,24 @@ fn make_plan(score_file: cli.File, options: Options) -> u8 {
   deliver(song, approved, options)
 }
 
+fn check_plan(score_file: cli.File, plan_file: cli.File, options: Options) -> u8 {
+  song = read_score(score_file, options)
+  text = read_input(plan_file)
+  plan = plan_text.parse(text, song) catch e { fail Failure.bad_input("{plan_file}: {e}") }
+  refuse_clashes([score_file, plan_file], options)
+  match approval.judge(song, plan) {
+    :approved(approved) => return deliver(song, approved, options)
+    :misfit(misfit) => print(report.misfit(song, plan, misfit))
+    :failed_run(failed) => print(report.failed_run(song, plan, failed))
+  }
+
+  refused_code
+}
+
 fn run(command: Command) -> u8 {
   match command {
     :plan(score_file, options) => make_plan(score_file, options)
+    :check(score_file, plan_file, options) => check_plan(score_file, plan_file, options)
   }
 }
 

@@ -117,3 +117,71 @@ test "a file that can't be written exits with 3" with scenarios {
     expect run_command("plan beat --out nowhere/saved").exit_code == 3
   })
 }
+
+// Saves a plan for the beat, with one piece of it replaced.
+fn save_edited_plan(from: Str, to: Str) {
+  expect run_command("plan beat --out saved").exit_code == 0
+  saved = read_file("saved") else panic("it was saved")
+  expect saved.contains(from)
+  write_file("saved", saved.replace(from, to))
+}
+
+test "a saved plan is approved again, and can't be overwritten by its own check" with scenarios {
+  with_tool(() => {
+    save_edited_plan("# Beat", "# Mine")
+    expect run_command("check beat saved") == CommandResult { stdout: beat_report }
+    expect run_command("check beat saved --out saved")
+      == CommandResult { exit_code: 2, stderr: "marbles: saved would overwrite saved\n" }
+  })
+}
+
+test "a plan that runs dry or overflows is refused, and isn't saved" with scenarios {
+  with_tool(() => {
+    // All four kicks are lost, and so are three hats, for want of the kicks' marbles.
+    save_edited_plan("kick stock 3", "kick stock 0")
+    starved = run_command("check beat saved --out copy")
+    expect starved.exit_code == 1 and read_file("copy") is none
+    expect starved.stdout.lines()[..3] == [
+      "Beat: refused",
+      "7 empty drops and 0 overflows, so 13 of 20 notes sounded",
+      "First, chute 1 (kick) is empty when its pin comes, 0s after the wheel starts.",
+    ]
+
+    save_edited_plan("distributor 3 2 3 2 1", "distributor 1")
+    write_file("beat", "capacity 4\n{beat}")
+    flooded = run_command("check beat saved")
+    expect flooded.exit_code == 1
+    expect flooded.stdout.lines()[1] == "9 empty drops and 7 overflows, so 11 of 20 notes sounded"
+  })
+}
+
+test "an overflow is reported with its time" with scenarios {
+  with_tool(() => {
+    write_file("one", "capacity 1\nbar A4 drop 50cm return 81ms\nsection a\nA4 x...\nplay a")
+    write_file("saved", "chute 1 A4 stock 1\npin 0\nchute 2 A4 stock 1\ndistributor 2")
+    expect run_command("check one saved").stdout.lines()[2]
+      == "First, chute 2 (A4) overflows, 2.4s after the wheel starts."
+  })
+}
+
+test "a plan that doesn't fit the machine or the song is refused" with scenarios {
+  with_tool(() => {
+    for (settings, from, to, why) in [
+      ("chutes 2", "#", "#", "It has 3 chutes, but there's room for 2."),
+      ("slots 4", "#", "#", "It takes 5 slots, but the distributor has 4."),
+      ("", "stock 4", "stock 25", "The stock of chute 2 (hat) is more than the 24 that it holds."),
+      ("", "pin 500 ", "pin 199 ", "Two pins of chute 1 (kick) are less than 200ms apart."),
+      ("", "pin 500 ", "pin 501 ", "The pins for kick don't play its notes in the score."),
+    ] {
+      save_edited_plan(from, to)
+      write_file("other", "{settings}\n{beat}")
+      expect run_command("check other saved")
+        == CommandResult { exit_code: 1, stdout: "Beat: refused\n{why}\n" }
+    }
+
+    expect run_command("check beat beat") == CommandResult {
+      exit_code: 2,
+      stderr: "marbles: beat: line 1: expected chute, pin or distributor\n",
+    }
+  })
+}

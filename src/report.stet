@@ -1,6 +1,6 @@
 // Words the verdict for the maker. Chutes are numbered from 1.
 import unicode
-import ./approval { Approved }
+import ./approval { Approved, Misfit }
 import ./machine { Machine }
 import ./plan { Plan }
 import ./planner { NoPlan }
@@ -16,6 +16,40 @@ pub fn approved(song: Score, result: Approved) -> Text {
   text.add("\ndistributor: {result.plan.pattern.map(chute => "{chute + 1}").join(" ")}\n")
   text.add("stock: {counted(result.plan.stock(), "marble")}\n")
   text
+}
+
+pub fn failed_run(song: Score, plan: Plan, run: Machine) -> Text {
+  fault = run.first_fault else panic("a run fails only with a fault")
+  what = match fault.trouble {
+    :empty_drop => "is empty when its pin comes"
+    :overflow => "overflows"
+  }
+
+  """
+    {song.title}: refused
+    {counted(run.empty_drops, "empty drop")} and {counted(run.overflows, "overflow")}, so {run.landings().with_commas()} of {counted(run.trips, "note")} sounded
+    First, {chute_name(song, plan, fault.chute)} {what}, {seconds(fault.at)} after the wheel starts.
+
+    {chute_table(song, plan, run)}
+    """
+}
+
+pub fn misfit(song: Score, plan: Plan, reason: Misfit) -> Text {
+  hardware = song.hardware
+  why = match reason {
+    :too_many_chutes => "It has {plan.chutes.size} chutes, but there's room for {hardware.chutes}."
+    :too_many_slots =>
+      "It takes {plan.pattern.size} slots, but the distributor has {hardware.slots}."
+    :overloaded(chute) => {
+      "The stock of {chute_name(song, plan, chute)} is more than the {hardware.capacity} that it holds."
+    }
+    :gate_too_slow(chute) => {
+      "Two pins of {chute_name(song, plan, chute)} are less than {hardware.reset}ms apart."
+    }
+    :wrong_notes(part) => "The pins for {song.parts[part].name} don't play its notes in the score."
+  }
+
+  "{song.title}: refused\n{why}\n"
 }
 
 pub fn no_plan(song: Score, reason: NoPlan) -> Text {
@@ -53,6 +87,10 @@ fn advice(song: Score, reason: NoPlan) -> Text {
     }
     :too_few_marbles(_) | :too_deep(_, _) => "Try more or deeper chutes, or a quicker way back."
   }
+}
+
+fn chute_name(song: Score, plan: Plan, chute: Int) -> Text {
+  "chute {chute + 1} ({song.parts[plan.chutes[chute].part].name})"
 }
 
 fn chute_table(song: Score, plan: Plan, run: Machine) -> Text {
