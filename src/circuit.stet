@@ -67,8 +67,8 @@ pub inline fn Circuit.drop(edit self, now: Int, flight: Flight) {
 
 // Moves the lift on by a bucket, and returns whether that brought a marble to the distributor.
 // Calls `strike` for each marble that has landed since the last step, in order.
-pub inline fn Circuit.step(edit self, strike: fn(Flight)) -> Bool {
-  claim @marbles == old @marbles - Int(result)
+pub inline fn Circuit.step<E>(edit self, strike: fn(Flight) fails E) -> Bool {
+  claim @marbles == old @marbles - if succeeds { Int(result) } else { 0 }
   claim @landings + @in_flight() == old @landings + (old self).in_flight()
 
   now = @next_step * @step_time

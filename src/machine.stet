@@ -40,11 +40,13 @@ pub fn Machine.landings(self) -> Size { @circuit.landings }
 
 // Plays the whole run, and goes on until the last marble is back. Calls `strike` for each marble
 // that lands, in order.
-pub fn perform(song: Score, plan: Plan, strike: fn(Flight)) -> Machine {
+pub fn perform<E>(song: Score, plan: Plan, strike: fn(Flight) fails E) -> Machine {
   // The run ends with every marble in a chute, and a landing for each pin that had a marble.
-  claim result.levels.sum() == plan.stock()
-  claim result.landings() == result.trips - result.empty_drops
-  claim result.capacity == song.hardware.capacity
+  claim if succeeds {
+    result.levels.sum() == plan.stock()
+      and result.landings() == result.trips - result.empty_drops
+      and result.capacity == song.hardware.capacity
+  }
 
   var machine = Machine.new(song, plan)
   Wheel.new(song, plan.chutes).each_trip((now, chute, flight) => {
@@ -99,7 +101,7 @@ inline fn Machine.trip(edit self, now: Int, chute: ChuteIndex, flight: Flight) {
 }
 
 // Moves the lift on, and sends the marble that it brings, if any, where the pattern says.
-inline fn Machine.step(edit self, strike: fn(Flight)) {
+inline fn Machine.step<E>(edit self, strike: fn(Flight) fails E) {
   now = @circuit.next_step_at()
   if not @circuit.step(strike) { return }
 

@@ -3,6 +3,8 @@ import cli
 import io
 import system
 import ./approval { Approved }
+import ./audio { Recording }
+import ./plan { Plan }
 import ./plan_text
 import ./planner
 import ./report
@@ -17,6 +19,7 @@ type Command =
 
 data Options {
   out: cli.File?,  // save the plan, with the place of every pin
+  wav: cli.File?,  // save the sound of the run
   turns: Turns?,   // play N turns of the wheel, whatever the score says
 }
 
@@ -42,20 +45,42 @@ fn print(text: Str) {
   io.with_stdout(add => add(text)) catch e { fail Failure.write_failed("{e}") }
 }
 
-// No file that's written may be one that's read.
+// No file that's written may be one that's read, or another that's written.
 fn refuse_clashes(inputs: [cli.File], options: Options) {
-  out = options.out else return
-  for input in inputs {
-    is_same = io.is_same_file(input.path(), out.path()) catch e { fail Failure.write_failed("{e}") }
-    if is_same { fail Failure.bad_input("{out} would overwrite {input}") }
+  var earlier = copy inputs
+  for output in [options.out, options.wav].filter_map(file => file) {
+    for other in earlier {
+      is_same = io.is_same_file(other.path(), output.path()) catch e {
+        fail Failure.write_failed("{e}")
+      }
+
+      if is_same or other.text() == output.text() {
+        fail Failure.bad_input("{output} would overwrite {other}")
+      }
+    }
+
+    earlier.push(output)
   }
 }
 
 fn save(path: Path, fill: fn(fn([u8]) fails io.Error) fails io.Error) {
-  io.save_or_print(path, fill) catch e { fail Failure.write_failed("{e}") }
+  io.save_with(path, fill: fill) catch e { fail Failure.write_failed("{e}") }
+}
+
+fn save_sound(song: Score, plan: Plan, options: Options) {
+  file = options.wav else return
+  recording = Recording.new(song) catch _ {
+    fail Failure.bad_input("the run is too long for a WAV file, which holds about 12 hours")
+  }
+
+  save(file.path(), add => recording.write(song, plan, add))
 }
 
 fn deliver(song: Score, approved: Approved, options: Options) -> u8 {
+  save_sound(song, approved.plan, options)
+
+  // Two spellings of a new file's name can only be told to be the same once it exists.
+  refuse_clashes([], options)
   if options.out is some(file) {
     save(file.path(), add => add(plan_text.write(song, approved)))
   }
@@ -83,7 +108,10 @@ fn check_plan(score_file: cli.File, plan_file: cli.File, options: Options) -> u8
   match approval.judge(song, plan) {
     :approved(approved) => return deliver(song, approved, options)
     :misfit(misfit) => print(report.misfit(song, plan, misfit))
-    :failed_run(failed) => print(report.failed_run(song, plan, failed))
+    :failed_run(failed) => {
+      save_sound(song, plan, options)  // The maker can hear which notes go missing.
+      print(report.failed_run(song, plan, failed))
+    }
   }
 
   refused_code

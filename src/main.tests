@@ -1,5 +1,5 @@
 // These tests run the real main on a simulated machine.
-import server/scenarios { CommandResult, read_file, run_command, write_file }
+import server/scenarios { CommandResult, read_file, read_file_bytes, run_command, write_file }
 
 // The hat plays every 125 ms, which is too fast for one gate. Each marble is back in about 1 s.
 const beat = """
@@ -183,5 +183,41 @@ test "a plan that doesn't fit the machine or the song is refused" with scenarios
       exit_code: 2,
       stderr: "marbles: beat: line 1: expected chute, pin or distributor\n",
     }
+  })
+}
+
+test "the sound is saved, even of a run that fails" with scenarios {
+  with_tool(() => {
+    write_file("tick", "drum hat drop 1cm return 1s\nsection a\nhat x.\nplay a")
+    expect run_command("plan tick --wav good").exit_code == 0
+    good = read_file_bytes("good") else panic("it was saved")
+    expect good.starts_with("RIFF") and good[44..].any(byte => byte != 0)
+
+    write_file("saved", "chute 1 hat stock 0\npin 0\ndistributor 1")
+    expect run_command("check tick saved --wav bad").exit_code == 1
+    bad = read_file_bytes("bad") else panic("it was saved")
+    expect bad.size == good.size and bad[44..].all(byte => byte == 0)
+  })
+}
+
+test "one output can't overwrite another, however it's spelled" with scenarios {
+  with_tool(() => {
+    write_file("tick", "drum hat drop 1cm return 1s\nsection a\nhat x.\nplay a")
+    expect run_command("plan tick --wav a --out a")
+      == CommandResult { exit_code: 2, stderr: "marbles: a would overwrite a\n" }
+    expect run_command("plan tick --wav b --out ./b").exit_code == 2
+    expect run_command("plan tick --wav tick").exit_code == 2
+  })
+}
+
+test "a run that's too long for a WAV file saves nothing" with scenarios {
+  with_tool(() => {
+    write_file("slow", "tempo 0.001\ndrum hat drop 1cm return 1s\nsection a\nhat x...\nplay a")
+    expect run_command("plan slow --wav a --out b") == CommandResult {
+      exit_code: 2,
+      stderr: "marbles: the run is too long for a WAV file, which holds about 12 hours\n",
+    }
+
+    expect read_file("a") is none and read_file("b") is none
   })
 }
