@@ -4,6 +4,7 @@ import io
 import system
 import ./approval { Approved }
 import ./audio { Recording }
+import ./drawing
 import ./plan { Plan }
 import ./plan_text
 import ./planner
@@ -19,6 +20,7 @@ type Command =
 
 data Options {
   out: cli.File?,  // save the plan, with the place of every pin
+  svg: cli.File?,  // save a drawing of the wheel and the distributor
   wav: cli.File?,  // save the sound of the run
   turns: Turns?,   // play N turns of the wheel, whatever the score says
 }
@@ -48,7 +50,7 @@ fn print(text: Str) {
 // No file that's written may be one that's read, or another that's written.
 fn refuse_clashes(inputs: [cli.File], options: Options) {
   var earlier = copy inputs
-  for output in [options.out, options.wav].filter_map(file => file) {
+  for output in [options.out, options.svg, options.wav].filter_map(file => file) {
     for other in earlier {
       is_same = io.is_same_file(other.path(), output.path()) catch e {
         fail Failure.write_failed("{e}")
@@ -80,6 +82,8 @@ fn deliver(song: Score, approved: Approved, options: Options) -> u8 {
   save_sound(song, approved.plan, options)
 
   // Two spellings of a new file's name can only be told to be the same once it exists.
+  refuse_clashes([], options)
+  if options.svg is some(file) { save(file.path(), add => add(drawing.draw(song, approved))) }
   refuse_clashes([], options)
   if options.out is some(file) {
     save(file.path(), add => add(plan_text.write(song, approved)))

@@ -221,3 +221,11 @@ test "a run that's too long for a WAV file saves nothing" with scenarios {
     expect read_file("a") is none and read_file("b") is none
   })
 }
+
+test "the drawing has a pin for each note" with scenarios {
+  with_tool(() => {
+    expect run_command("plan beat --svg wheel") == CommandResult { stdout: beat_report }
+    expect read_file("wheel")?.count("<circle") == 20
+    expect run_command("plan beat --svg new --out ./new").exit_code == 2
+  })
+}
