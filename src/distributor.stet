@@ -57,9 +57,17 @@ fn drift(pins: [Int], shares: [Int]) -> F64 {
   F64(worst) / F64(length)
 }
 
+// No order can help a chute that has no slot, so the search leaves those out.
+pub fn arrange(demands: [Demand], capacity: Int) -> Arrangement {
+  refilled =
+    List.filled_by(demands.size, chute => chute).filter(chute => demands[chute].share() > 0)
+  best = search(refilled.map(chute => demands[chute]), capacity)
+  measure(best.pattern.map(index => u16(refilled[index])), demands)
+}
+
 // Starts with each chute's slots evenly spread, and moves them for as long as that lets some chute
 // do with a marble less.
-pub fn arrange(demands: [Demand], capacity: Int) -> Arrangement {
+fn search(demands: [Demand], capacity: Int) -> Arrangement {
   var best = measure(spread(demands.map(demand => Int(demand.share()))), demands)
   loop {
     cost_before = best.cost(capacity)

@@ -12,6 +12,9 @@ import ./wheel { Wheel }
 // A chute's drops are passed to the candidates' tables this many at a time.
 const batch_size = 512
 
+// The search gives up when adding chutes this many times in a row has brought it no nearer.
+const patience = 16
+
 pub type NoPlan =
   | wheel_too_short  // a gate can't reset within a turn
   | too_few_chutes(needed: Int)
@@ -28,12 +31,13 @@ pub fn make_plan(song: Score) -> Approved {
     List.filled_by(song.parts.size, part => pinning.chutes_for(song, part, opening_times[part], 1))
   if chute_count(by_part) > hardware.chutes { fail NoPlan.too_few_chutes(chute_count(by_part)) }
 
-  var nearest = (Int.max_value(), 0)
+  var nearest = (Int.max_value(), 0), fruitless_tries = 0
   loop {
     chutes = by_part.flat_map(group => copy group)
     arrangement = best_arrangement(song, chutes)
     too_deep = parts_too_deep(chutes, arrangement, hardware.capacity)
     deepest = too_deep.first() else return approve(song, chutes, arrangement)
+    fruitless_tries = if deepest.0 < nearest.0 { 0 } else { fruitless_tries + 1 }
     nearest = min(nearest, deepest)
 
     // More chutes share a part's ups and downs, and so each can be shallower.
@@ -45,7 +49,9 @@ pub fn make_plan(song: Score) -> Approved {
       if wider.size - had <= spare { by_part[part] = wider }
     }
 
-    if chute_count(by_part) == count_before { fail NoPlan.too_deep(nearest.1, nearest.0) }
+    if chute_count(by_part) == count_before or fruitless_tries == patience {
+      fail NoPlan.too_deep(nearest.1, nearest.0)
+    }
   }
 }
 

@@ -40,6 +40,11 @@ test "a run that's longer than a batch needs no more stock than a short one" {
   expect stocks(drum_roll(8, 100, Hardware {}, turns: 1000)) == [3, 2]
 }
 
+test "the search gives up when more chutes don't help" {
+  hardware = Hardware { chutes: 65_535, slots: 1 }
+  expect make_plan(drum_roll(2000, 100, hardware)) fails :too_deep(0, 1003)
+}
+
 fn expect_it_works(song: Score, made: Plan) {
   outcome = model.run(song, made)
   expect outcome.first_fault is none
