@@ -1,4 +1,4 @@
-// Decides whether a plan is approved. It trusts nothing about where the plan came from.
+// Decides whether a plan is approved. The planner's plans get the same test as a hand-made one.
 import ./machine { Fault, Machine }
 import ./plan { Chute, ChuteIndex, Plan }
 import ./score { Score }

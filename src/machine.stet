@@ -48,6 +48,7 @@ pub fn perform<E>(song: Score, plan: Plan, strike: fn(Flight) fails E) -> Machin
       and result.capacity == song.hardware.capacity
   }
 
+  // allow(slow-guard): the chutes are checked once for a whole run
   var machine = Machine.new(song, plan)
   Wheel.new(song, plan.chutes).each_trip((now, chute, flight) => {
     while machine.circuit.is_due(now) { machine.step(strike) }

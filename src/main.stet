@@ -96,6 +96,8 @@ fn deliver(song: Score, approved: Approved, options: Options) -> u8 {
 fn make_plan(score_file: cli.File, options: Options) -> u8 {
   song = read_score(score_file, options)
   refuse_clashes([score_file], options)
+
+  // allow(slow-guard): the notes are counted once
   approved = planner.make_plan(song) catch reason {
     print(report.no_plan(song, reason))
     return refused_code

@@ -75,6 +75,16 @@ test "on the model, a plan plays the score and has no marble to spare" (seed: u6
   expect_it_works(song, approved.plan)
 }
 
+// Otherwise the test above could pass by refusing them all.
+test "most of the random songs get a plan" {
+  var rng = random.new(1), refused = 0
+  for _ in 0..100 {
+    _ = make_plan(samples.song(edit rng)) catch _ { refused += 1 }
+  }
+
+  expect refused < 50
+}
+
 test "with enough chutes, and deep enough, there's always a plan" (seed: u64) {
   var rng = random.new(seed)
   var song = samples.song(edit rng)

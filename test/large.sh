@@ -1,0 +1,46 @@
+#!/bin/sh
+# Runs long and large inputs through the built program, $PROGRAM.
+set -e
+
+# With a slot for each note, the sample song plays for two months on the stock of two turns.
+sed 's/^slots .*/slots 588/' "$(dirname "$0")/../songs/korobeiniki.score" > exact
+"$PROGRAM" plan exact --turns 100000 > long
+grep -q '^58,800,000 notes' long
+grep -qx 'stock: 48 marbles' long
+"$PROGRAM" plan exact --turns 2 | grep -x 'stock: 48 marbles' > /dev/null
+
+# Every setting is at its limit, and the longest wheel turns a million times.
+cat > extreme <<'END'
+tempo 0.001
+steps 1
+chutes 65535
+capacity 65535
+slots 65535
+reset 3600s
+lift 3600s
+ride 3600s
+drum kick drop 1000m return 3600s
+drum hat drop 1mm return 1ms
+section a
+kick x...........................................................
+hat  ...........................................................x
+play a
+END
+"$PROGRAM" plan extreme --turns 1000000 --svg extreme.svg --out extreme.plan > report
+grep -q '^2,000,000 notes in 1,000,000 turns of 3600000s' report
+"$PROGRAM" check extreme extreme.plan --turns 1000000 | cmp - report
+
+# A thousand drums, each with a note on every hundredth step.
+awk 'BEGIN {
+  print "chutes 65535\nslots 1000\nlift 1ms"
+  for (d = 0; d < 1000; d++) print "drum d" d " tom drop " (100 + d) "mm return 1s"
+  print "section a"
+  for (d = 0; d < 1000; d++) {
+    row = ""
+    for (s = 0; s < 500; s++) row = row (s % 100 == d % 100 ? "x" : ".")
+    print "d" d " " row
+  }
+  print "play a a a a"
+}' > wide
+"$PROGRAM" plan wide > report
+grep -q '^20,000 notes' report
