@@ -14,9 +14,8 @@ import ./score_text
 
 // Plans a marble drumming machine, so that it can play a whole song without a chute running dry.
 type Command =
-  // place the pins, and choose the pattern and the stock
-  | plan(score: cli.File, Options)
-  | check(score: cli.File, plan: cli.File, Options)  // run a saved plan, which you may have edited
+  | plan(score: cli.File, Options)                   // choose the pins, the pattern and the stock
+  | check(score: cli.File, plan: cli.File, Options)  // run a saved or edited plan
 
 data Options {
   out: cli.File?,  // save the plan, with the place of every pin

@@ -8,9 +8,10 @@ import ./statements { Mistake, Statement }
 const slots_per_line = 24
 
 pub fn write(song: Score, approved: Approved) -> Text {
+  marbles = counted(approved.plan.stock(), "marble")
   var text = """
     # {song.title}, approved for {counted(song.turns, "turn")} of {seconds(song.turn)}.
-    # It takes {counted(approved.plan.stock(), "marble")}. The first step of the song is at {seconds(song.lead_in())}.
+    # It takes {marbles}. The first step of the song is at {seconds(song.lead_in())}.
     # A pin's place is in milliseconds from the wheel's zero mark.
 
     """

@@ -20,6 +20,7 @@ pub fn approved(song: Score, result: Approved) -> Text {
 
 pub fn failed_run(song: Score, plan: Plan, run: Machine) -> Text {
   fault = run.first_fault else panic("a run fails only with a fault")
+  faults = "{counted(run.empty_drops, "empty drop")} and {counted(run.overflows, "overflow")}"
   what = match fault.trouble {
     :empty_drop => "is empty when its pin comes"
     :overflow => "overflows"
@@ -27,7 +28,7 @@ pub fn failed_run(song: Score, plan: Plan, run: Machine) -> Text {
 
   """
     {song.title}: refused
-    {counted(run.empty_drops, "empty drop")} and {counted(run.overflows, "overflow")}, so {run.landings().with_commas()} of {counted(run.trips, "note")} sounded
+    {faults}, so {run.landings().with_commas()} of {counted(run.trips, "note")} sounded
     First, {chute_name(song, plan, fault.chute)} {what}, {seconds(fault.at)} after the wheel starts.
 
     {chute_table(song, plan, run)}
@@ -83,7 +84,8 @@ fn advice(song: Score, reason: NoPlan) -> Text {
         + "and the song drops one every {(F64(song.turn) / F64(notes)).to_fixed(1)}ms."
     }
     :too_deep(_, _) if song.hardware.slots < notes => {
-      "Try more or deeper chutes, or more slots. With {notes}, each chute can get back just what it drops."
+      "Try more or deeper chutes, or more slots. "
+        + "With {notes}, each chute can get back just what it drops."
     }
     :too_few_marbles(_) | :too_deep(_, _) => "Try more or deeper chutes, or a quicker way back."
   }
