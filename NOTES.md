@@ -14,3 +14,22 @@ SPEC.md is a brief, so these were decided here. The owner may want them otherwis
 5. An approved plan can be built on my machine. No gate has to open again before it has reset, and it takes no more chutes or distributor slots than I have.
 6. The stock that I'm told to load is enough, and with that pattern not one marble of it is spare.
 7. The tool never writes over my score, and never saves a plan that it refused.
+
+## Other rules
+- Time is in whole milliseconds. Each note's time, each fall and the length of a turn is rounded to the nearest.
+- A marble falls freely, with no drag. A higher drop is louder.
+- The song begins one longest fall after the wheel starts. Each pin is early by its own marble's fall, so the last pins may wrap past the zero mark.
+- A gate is latched shut until the time that the plan file gives, and again after its last turn, so that a wrapped pin doesn't play before the song.
+- Pins leave time for a gate to reset across the zero mark even if the wheel turns only once. So a song that's shorter than a reset has no plan.
+- All the marbles start in the chutes, and the distributor starts at its first slot.
+- There's one lift, whose first bucket leaves as the wheel starts. Its ride is rounded up to a whole number of buckets. The trough at its foot holds any number of marbles.
+- Within one millisecond, a marble reaches the trough before a bucket leaves, and reaches its chute before a pin comes.
+- A marble that overflows stays on top of its chute, so that the report can show how deep the chute would have to be.
+- The planner uses the fewest chutes that it can find for the gates, and adds more only to a part whose chutes would be too deep. Among patterns that fit, it prefers a smaller stock, and then fewer slots. It leaves no safety margin.
+- A chute may have no slot in the pattern, and play from its stock alone. A part with no notes gets no chute.
+- Two rows that ask for the same note at the same step share one marble.
+- A name has to be declared above its use. It starts with a letter, has only ASCII letters, digits, `#`, `_` and `-`, and isn't a keyword. A setting may be given only once.
+- So that the counters stay small: counts go up to 65,535, times to an hour, heights to 1,000 m, a turn to 1,000 hours and turns to a billion. A step is at least a millisecond.
+- A recording is scaled so that its loudest sample is just under full. One that's too long for a WAV file, at about 12 hours, is refused, and nothing is saved.
+- A refusal saves nothing, except that `check` still records a plan that fits the machine but fails its run.
+- Outputs are ordinary files, each saved whole or not at all. An output that names an input or another output is refused.
