@@ -25,7 +25,7 @@ pub fn judge(song: Score, plan: Plan) -> Verdict {
 
   // The maker isn't left with a silent pin, a lost marble or a machine that can't be built.
   claim if result is :approved(approved) {
-    approved.run.landings() == approved.run.trips
+    approved.run.landings == approved.run.trips
       and approved.run.levels.sum() == plan.stock()
       and every level in approved.run.levels { level <= song.hardware.capacity }
   }

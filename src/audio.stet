@@ -47,7 +47,7 @@ pub fn Recording.write<E>(self, song: Score, plan: Plan, add: fn([u8]) fails E) 
 // Passes all the samples to `emit`, a piece at a time.
 fn Recording.mix<E>(self, song: Score, plan: Plan, emit: fn([F32]) fails E) {
   var ring = List.filled(@ring_size, F32(0)), emitted = 0
-  _ = machine.perform(song, plan, flight => {
+  machine.perform(song, plan, flight => {
     flush(edit ring, edit emitted, flight.lands_at * samples_per_millisecond, emit)
 
     part = song.parts[flight.part]

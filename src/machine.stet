@@ -1,11 +1,14 @@
 // Runs a plan on the simulated machine, and records what goes wrong.
-import ./circuit { Circuit, Flight }
+import ./circuit { Circuit }
 import ./plan { ChuteIndex, Plan }
 import ./score { Score }
 import ./wheel { Wheel }
 
 pub type Trouble = empty_drop | overflow
 pub data Fault { trouble: Trouble, chute: ChuteIndex, at: Int }
+
+// A marble that's falling, and the part that it will strike.
+pub data Flight { lands_at: Int, part: u32 }
 
 // The fewest and the most marbles that a chute has held.
 pub data Extremes { lowest: u32, highest: u32 }
@@ -21,6 +24,7 @@ pub type Machine {
   pub readonly levels: List<u32>,
   pub readonly extremes: List<Extremes>,
   pub readonly trips: Size,
+  pub readonly landings: Size,  // each is counted as its marble begins to fall
   pub readonly empty_drops: Size,
   pub readonly overflows: Size,
   pub readonly first_fault: Fault?,
@@ -29,45 +33,75 @@ pub type Machine {
   claim @levels.sum() + @circuit.marbles == @stock
 
   // Each pin that has tripped a gate has found it empty, or has a marble that's falling or landed.
-  claim @trips == @empty_drops + @circuit.in_flight() + @circuit.landings
+  claim @trips == @empty_drops + @landings
 
   // No chute is over its capacity unless an overflow has been counted.
   claim if @overflows == 0 {
     every level in @levels { level <= @capacity }
   }
 
-pub fn Machine.landings(self) -> Size { @circuit.landings }
-
-// Plays the whole run, and goes on until the last marble is back. Calls `strike` for each marble
-// that lands, in order.
-pub fn perform<E>(song: Score, plan: Plan, strike: fn(Flight) fails E) -> Machine {
+// Plays the whole run, and goes on until the last marble is back.
+pub fn simulate(song: Score, plan: Plan) -> Machine {
   // The run ends with every marble in a chute, and a landing for each pin that had a marble.
-  claim if succeeds {
-    result.levels.sum() == plan.stock()
-      and result.landings() == result.trips - result.empty_drops
-      and result.capacity == song.hardware.capacity
-  }
+  claim result.levels.sum() == plan.stock()
+    and result.landings == result.trips - result.empty_drops
+    and result.capacity == song.hardware.capacity
+
+  wheel = Wheel.new(song, plan.chutes)
 
   // allow(slow-guard): the chutes are checked once for a whole run
-  var machine = Machine.new(song, plan)
-  Wheel.new(song, plan.chutes).each_trip((now, chute, flight) => {
-    while machine.circuit.is_due(now) { machine.step(strike) }
-    machine.trip(now, chute, flight)
+  var machine = Machine.new(song, plan, wheel)
+  wheel.each_trip((now, chute, travel) => {
+    while machine.circuit.is_due(now) { machine.step() }
+    _ = machine.trip(now, chute, travel)
   })
 
-  while machine.circuit.marbles > 0 { machine.step(strike) }
+  while machine.circuit.marbles > 0 { machine.step() }
   machine
 }
 
-pub fn simulate(song: Score, plan: Plan) -> Machine {
-  perform(song, plan, _ => {})
+// Plays the whole run, and calls `strike` for each marble that lands, in order.
+pub fn perform<E>(song: Score, plan: Plan, strike: fn(Flight) fails E) {
+  wheel = Wheel.new(song, plan.chutes)
+  falls = song.parts.map(part => part.fall())
+
+  // allow(slow-guard): the chutes are checked once for a whole run
+  var machine = Machine.new(song, plan, wheel), flights = Deque<Flight>()
+  wheel.each_trip((now, chute, travel) => {
+    land(edit flights, now, strike)
+    while machine.circuit.is_due(now) { machine.step() }
+    if machine.trip(now, chute, travel) {
+      part = plan.chutes[chute].part
+      add_in_order(edit flights, Flight { lands_at: now + falls[part], part: u32(part) })
+    }
+  })
+
+  land(edit flights, Int.max_value(), strike)
 }
 
-fn Machine.new(song: Score, plan: Plan) -> Machine {
+fn land<E>(edit flights: Deque<Flight>, now: Int, strike: fn(Flight) fails E) {
+  while flights.first() is some(first) and first.lands_at <= now {
+    strike(flights.pop_front() else panic("there's a first flight"))
+  }
+}
+
+// Few marbles are in the air at once, and a new one seldom overtakes many.
+fn add_in_order(edit flights: Deque<Flight>, flight: Flight) {
+  var place = flights.size
+  flights.push_back(flight)
+  while place > 0 and flights[place - 1].lands_at > flight.lands_at {
+    flights[place] = flights[place - 1]
+    place -= 1
+  }
+
+  flights[place] = flight
+}
+
+fn Machine.new(song: Score, plan: Plan, wheel: Wheel) -> Machine {
   require plan.chutes.all(chute => chute.stock <= song.hardware.capacity)
 
   Machine {
-    circuit: Circuit.new(song.hardware, song.longest_return()),
+    circuit: wheel.circuit(song.hardware.lift),
     pattern: plan.pattern,
     slot: 0,
     capacity: song.hardware.capacity,
@@ -75,13 +109,15 @@ fn Machine.new(song: Score, plan: Plan) -> Machine {
     levels: plan.chutes.map(chute => u32(chute.stock)),
     extremes: plan.chutes.map(chute => Extremes { lowest: chute.stock, highest: chute.stock }),
     trips: 0,
+    landings: 0,
     empty_drops: 0,
     overflows: 0,
     first_fault: none,
   }
 }
 
-inline fn Machine.trip(edit self, now: Int, chute: ChuteIndex, flight: Flight) {
+// Returns whether a marble fell.
+inline fn Machine.trip(edit self, now: Int, chute: ChuteIndex, travel: u32) -> Bool {
   // A marble falls only if this chute had one, and otherwise the empty drop is counted.
   claim if old @levels[chute] == 0 {
     @empty_drops == old @empty_drops + 1 and @circuit.marbles == old @circuit.marbles
@@ -89,28 +125,34 @@ inline fn Machine.trip(edit self, now: Int, chute: ChuteIndex, flight: Flight) {
     @empty_drops == old @empty_drops and @levels[chute] == old @levels[chute] - 1
   }
 
+  claim result == (old @levels[chute] > 0)
+
   @trips += 1
   if @levels[chute] == 0 {
     @empty_drops += 1
     @first_fault = @first_fault else Fault { trouble: :empty_drop, chute, at: now }
-    return
+    return false
   }
 
   @levels[chute] -= 1
   @extremes[chute].lowest = min(@extremes[chute].lowest, @levels[chute])
-  @circuit.drop(now, flight)
+  @landings += 1
+  @circuit.drop(now, travel)
+  true
 }
 
-// Moves the lift on, and sends the marble that it brings, if any, where the pattern says.
-inline fn Machine.step<E>(edit self, strike: fn(Flight) fails E) {
-  now = @circuit.next_step_at()
-  if not @circuit.step(strike) { return }
-
+// Moves the lift on, and sends the marble that it brings, if any, where the pattern says. Whether
+// a bucket has a marble is hard to predict, so an empty one adds 0 and takes no branch.
+inline fn Machine.step(edit self) {
+  now = @circuit.next_step_at
+  arrived = u32(@circuit.step())
   chute = @pattern[@slot]
-  @slot = if @slot + 1 == @pattern.size { 0 } else { @slot + 1 }
-  @levels[chute] += 1
-  @extremes[chute].highest = max(@extremes[chute].highest, @levels[chute])
-  if @levels[chute] > @capacity {
+  @slot += arrived
+  if @slot == @pattern.size { @slot = 0 }
+  level = @levels[chute] + arrived
+  @levels[chute] = level
+  @extremes[chute].highest = max(@extremes[chute].highest, level)
+  if level > @capacity and arrived > 0 {
     @overflows += 1
     @first_fault = @first_fault else Fault { trouble: :overflow, chute, at: now }
   }

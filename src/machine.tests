@@ -6,7 +6,9 @@ import ./score { Hardware, Part }
 
 fn outcome(song: Score, plan: Plan) -> Outcome {
   var notes = List<(Int, Int)>()
-  run = perform(song, plan, flight => notes.push((flight.lands_at, flight.part)))
+  perform(song, plan, flight => notes.push((flight.lands_at, flight.part)))
+  run = simulate(song, plan)
+  expect run.landings == notes.size
   expect notes.map(((time, _)) => time).is_sorted()
   Outcome {
     notes: notes.sorted(),

@@ -1,7 +1,6 @@
 // Makes a plan for a song. It only proposes: approval.stet has the last word.
 import parallel
 import ./approval { Approved }
-import ./circuit { Circuit }
 import ./demand { Demand }
 import ./distributor { Arrangement }
 import ./pinning
@@ -87,14 +86,13 @@ fn best_arrangement(song: Score, chutes: [Chute]) -> Arrangement {
 // Plays the run once with chutes that never run dry, and fills in every candidate's tables.
 fn rehearse(song: Score, chutes: [Chute], edit candidates: [List<Demand>]) {
   most_marbles = song.hardware.chutes * song.hardware.capacity
-  var circuit = Circuit.new(song.hardware, song.longest_return()), lifted = 0
+  wheel = Wheel.new(song, chutes)
+  var circuit = wheel.circuit(song.hardware.lift), lifted = 0
   var batches = List.filled(chutes.size, List<Int>())
-  Wheel.new(song, chutes).each_trip((now, chute, flight) => {
-    while circuit.is_due(now) {
-      lifted += Int(circuit.step(_ => {}))
-    }
+  wheel.each_trip((now, chute, travel) => {
+    while circuit.is_due(now) { lifted += Int(circuit.step()) }
 
-    circuit.drop(now, flight)
+    circuit.drop(now, travel)
     if circuit.marbles > most_marbles { fail NoPlan.too_few_marbles(now) }
 
     edit batch = batches[chute]

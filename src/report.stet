@@ -10,7 +10,7 @@ type Seconds = Decimal(3)
 
 pub fn approved(song: Score, result: Approved) -> Text {
   var text = "{song.title}: approved\n"
-  text.add("{counted(result.run.landings(), "note")} in {counted(song.turns, "turn")}")
+  text.add("{counted(result.run.landings, "note")} in {counted(song.turns, "turn")}")
   text.add(" of {seconds(song.turn)}, with no empty drop and no overflow\n\n")
   text.add(chute_table(song, result.plan, result.run))
   text.add("\ndistributor: {result.plan.pattern.map(chute => "{chute + 1}").join(" ")}\n")
@@ -28,7 +28,7 @@ pub fn failed_run(song: Score, plan: Plan, run: Machine) -> Text {
 
   """
     {song.title}: refused
-    {faults}, so {run.landings().with_commas()} of {counted(run.trips, "note")} sounded
+    {faults}, so {run.landings.with_commas()} of {counted(run.trips, "note")} sounded
     First, {chute_name(song, plan, fault.chute)} {what}, {seconds(fault.at)} after the wheel starts.
 
     {chute_table(song, plan, run)}

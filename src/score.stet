@@ -51,8 +51,6 @@ pub fn Part.fall(self) -> Delay { fall_time(@height) }
 // the first beat.
 pub fn Score.lead_in(self) -> Int { @parts.map(part => Int(part.fall())).max() else 0 }
 
-pub fn Score.longest_return(self) -> Delay { @parts.map(part => part.return_time).max() else 1 }
-
 pub fn Score.notes_per_turn(self) -> Int { @parts.sum(part => part.notes.size) }
 
 test fall_time {

@@ -1,12 +1,12 @@
 // The program wheel, which trips a chute's gate each time that one of its pins comes round.
-import ./circuit { Flight }
+import ./circuit { Circuit }
 import ./plan { Chute, ChuteIndex }
-import ./score { Score, TurnTime }
+import ./score { Delay, Score, TurnTime }
 
 data Pin { position: u32, chute: ChuteIndex }
 
 // A gate is unlatched for exactly as many turns as are played.
-data Gate { opens_at: Int, closes_at: Int, fall: Int, part: u32, return_time: u32 }
+data Gate { opens_at: Int, closes_at: Int, travel: u32 }
 
 pub type Wheel {
   turn: TurnTime,
@@ -23,14 +23,11 @@ pub fn Wheel.new(song: Score, chutes: [Chute]) -> Wheel {
       pins.push(Pin { position: u32(position), chute: u16(index) })
     }
 
-    part = song.parts[chute.part]
     opens_at = opening_times[chute.part]
     gates.push(Gate {
       opens_at,
       closes_at: opens_at + song.turns * song.turn,
-      fall: part.fall(),
-      part: u32(chute.part),
-      return_time: u32(part.return_time),
+      travel: u32(circuit.travel_time(song.hardware, song.parts[chute.part])),
     })
   }
 
@@ -38,23 +35,20 @@ pub fn Wheel.new(song: Score, chutes: [Chute]) -> Wheel {
   Wheel { turn: song.turn, turns: song.turns + song.lead_in().ceil_div(song.turn), pins, gates }
 }
 
-// Calls `trip` each time that a pin opens a gate, in order, with the time, the chute and the
-// flight that a marble would make.
-pub inline fn Wheel.each_trip<E>(self, trip: fn(Int, ChuteIndex, Flight) fails E) {
+// Returns an empty circuit that has room for the longest way back from any of these gates.
+pub fn Wheel.circuit(self, step_time: Delay) -> Circuit {
+  Circuit.new(step_time, @gates.map(gate => gate.travel).max() else 0)
+}
+
+// Calls `trip` each time that a pin opens a gate, in order, with the time, the chute and how long
+// a marble would travel for.
+pub inline fn Wheel.each_trip<E>(self, trip: fn(Int, ChuteIndex, u32) fails E) {
   for turn in 0..@turns {
     start = turn * @turn
     for pin in @pins {
       now = start + pin.position
       gate = @gates[pin.chute]
-      if gate.opens_at <= now < gate.closes_at {
-        flight = Flight {
-          lands_at: now + gate.fall,
-          part: gate.part,
-          return_time: gate.return_time,
-        }
-
-        trip(now, pin.chute, flight)
-      }
+      if gate.opens_at <= now < gate.closes_at { trip(now, pin.chute, gate.travel) }
     }
   }
 }
