@@ -40,6 +40,28 @@ pub fn Circuit.new(step_time: Delay, longest_travel: Size) -> Circuit {
 // An empty lift has nothing to do, so a rest of any length costs nothing.
 pub fn Circuit.is_due(self, now: Int) -> Bool { @marbles > 0 and @next_step_at <= now }
 
+// Returns whether the same marbles are due the same number of steps from now.
+pub fn Circuit.is_like(self, other: Circuit) -> Bool {
+  mask = @coming.size - 1
+  if @marbles != other.marbles or @waiting != other.waiting { return false }
+  for steps in 0..@coming.size {
+    if @coming[(@cursor + steps) & mask] != other.coming[(other.cursor + steps) & mask] {
+      return false
+    }
+  }
+
+  true
+}
+
+pub fn Circuit.ring_size(self) -> Size { @coming.size }
+
+// Moves the clock on by a whole number of steps, and leaves every marble where it is.
+pub fn Circuit.skip(edit self, time: Int) {
+  claim @marbles == old @marbles
+
+  @next_step_at += time
+}
+
 // Lets a marble go. The caller has to have taken every step that's due by `now`.
 pub inline fn Circuit.drop(edit self, now: Int, travel: u32) {
   claim @marbles == old @marbles + 1

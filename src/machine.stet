@@ -40,7 +40,8 @@ pub type Machine {
     every level in @levels { level <= @capacity }
   }
 
-// Plays the whole run, and goes on until the last marble is back.
+// Plays the whole run, and goes on until the last marble is back. If the machine comes back to a
+// state that it has been in, the repeats of that stretch are counted and not played.
 pub fn simulate(song: Score, plan: Plan) -> Machine {
   // The run ends with every marble in a chute, and a landing for each pin that had a marble.
   claim result.levels.sum() == plan.stock()
@@ -51,11 +52,28 @@ pub fn simulate(song: Score, plan: Plan) -> Machine {
 
   // allow(slow-guard): the chutes are checked once for a whole run
   var machine = Machine.new(song, plan, wheel)
-  wheel.each_trip((now, chute, travel) => {
-    while machine.circuit.is_due(now) { machine.step() }
-    _ = machine.trip(now, chute, travel)
-  })
+  var now = wheel.settles_at()
+  machine.play(wheel, 0, now)
 
+  // The mark is moved less and less often, so that a cycle of any length is found (Brent's method).
+  state_size = machine.circuit.ring_size() + plan.chutes.size
+  period = wheel.period(song.hardware.lift, state_size) * song.turn
+  var mark = copy machine, marked_at = now, wait = period
+  while now + period <= wheel.all_open_until {
+    machine.play(wheel, now, now + period)
+    now += period
+    cycle = now - marked_at
+    if machine.is_like(mark) {
+      repeats = (wheel.all_open_until - now) / cycle
+      machine.repeat(mark, repeats, cycle)
+      now += repeats * cycle
+      break
+    }
+
+    if cycle == wait { (mark, marked_at, wait) = (machine, now, 2 * wait) }
+  }
+
+  machine.play(wheel, now, wheel.stops_at)
   while machine.circuit.marbles > 0 { machine.step() }
   machine
 }
@@ -67,7 +85,7 @@ pub fn perform<E>(song: Score, plan: Plan, strike: fn(Flight) fails E) {
 
   // allow(slow-guard): the chutes are checked once for a whole run
   var machine = Machine.new(song, plan, wheel), flights = Deque<Flight>()
-  wheel.each_trip((now, chute, travel) => {
+  wheel.each_trip(0, wheel.stops_at, (now, chute, travel) => {
     land(edit flights, now, strike)
     while machine.circuit.is_due(now) { machine.step() }
     if machine.trip(now, chute, travel) {
@@ -114,6 +132,36 @@ fn Machine.new(song: Score, plan: Plan, wheel: Wheel) -> Machine {
     overflows: 0,
     first_fault: none,
   }
+}
+
+// Plays the pins from `from` up to but not including `until`, and moves the lift on to then.
+fn Machine.play(edit self, wheel: Wheel, from: Int, until: Int) {
+  claim @stock == old @stock and @capacity == old @capacity
+
+  wheel.each_trip(from, until, (now, chute, travel) => {
+    while @circuit.is_due(now) { @step() }
+    _ = @trip(now, chute, travel)
+  })
+
+  while @circuit.is_due(until) { @step() }
+}
+
+fn Machine.is_like(self, other: Machine) -> Bool {
+  @slot == other.slot and @levels == other.levels and @circuit.is_like(other.circuit)
+}
+
+// Counts more of the cycle that has just been played, which began at `start`. They can't bring a
+// new extreme or a first fault.
+fn Machine.repeat(edit self, start: Machine, repeats: Size, cycle: Int) {
+  claim @stock == old @stock and @capacity == old @capacity
+
+  landings = repeats * Size(@landings - start.landings)
+  empty_drops = repeats * Size(@empty_drops - start.empty_drops)
+  @trips += landings + empty_drops
+  @landings += landings
+  @empty_drops += empty_drops
+  @overflows += repeats * Size(@overflows - start.overflows)
+  @circuit.skip(repeats * cycle)
 }
 
 // Returns whether a marble fell.

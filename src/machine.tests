@@ -55,3 +55,40 @@ test "the machine agrees with one that follows each marble" (seed: u64) {
   plan = samples.careless_plan(edit rng, song)
   expect outcome(song, plan) == model.run(song, plan)
 }
+
+// Plays every pin, and looks for no cycle.
+fn plain_simulate(song: Score, plan: Plan) -> Machine {
+  wheel = Wheel.new(song, plan.chutes)
+  var machine = Machine.new(song, plan, wheel)
+  machine.play(wheel, 0, wheel.stops_at)
+  while machine.circuit.marbles > 0 { machine.step() }
+  machine
+}
+
+fn expect_same_as_plain(song: Score, plan: Plan) {
+  run = simulate(song, plan)
+  plain = plain_simulate(song, plan)
+  expect run.levels == plain.levels and run.extremes == plain.extremes
+  expect run.trips == plain.trips and run.landings == plain.landings
+  expect run.empty_drops == plain.empty_drops and run.overflows == plain.overflows
+  expect run.first_fault == plain.first_fault
+}
+
+test "counting the repeats gives the same run as playing them" (seed: u64) {
+  var rng = random.new(seed)
+  song = Score { ..samples.song(edit rng), turns: rng.between(1, 400) }
+  var plan = samples.careless_plan(edit rng, song)
+  expect_same_as_plain(song, plan)
+
+  // With a slot for each pin, nothing drifts.
+  plan.pattern.clear()
+  for index, chute in plan.chutes { plan.pattern.grow_by(chute.pins.size, u16(index)) }
+  expect_same_as_plain(song, plan)
+}
+
+test "a billion turns are counted" {
+  // The one marble is back in time for every other pin.
+  song = Score { ..one_bar, turn: 300, turns: 1_000_000_000 }
+  run = simulate(song, one_chute([0]))
+  expect run.landings == 500_000_000 and run.empty_drops == 500_000_000
+}

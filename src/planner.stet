@@ -89,7 +89,7 @@ fn rehearse(song: Score, chutes: [Chute], edit candidates: [List<Demand>]) {
   wheel = Wheel.new(song, chutes)
   var circuit = wheel.circuit(song.hardware.lift), lifted = 0
   var batches = List.filled(chutes.size, List<Int>())
-  wheel.each_trip((now, chute, travel) => {
+  wheel.each_trip(0, wheel.stops_at, (now, chute, travel) => {
     while circuit.is_due(now) { lifted += Int(circuit.step()) }
 
     circuit.drop(now, travel)

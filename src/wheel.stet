@@ -10,9 +10,11 @@ data Gate { opens_at: Int, closes_at: Int, travel: u32 }
 
 pub type Wheel {
   turn: TurnTime,
-  turns: Int,       // with those that the lead-in adds
   pins: List<Pin>,  // in order of position
   gates: List<Gate>,
+  pub readonly all_open_at: Int,
+  pub readonly all_open_until: Int,
+  pub readonly stops_at: Int,
 }
 
 pub fn Wheel.new(song: Score, chutes: [Chute]) -> Wheel {
@@ -32,23 +34,56 @@ pub fn Wheel.new(song: Score, chutes: [Chute]) -> Wheel {
   }
 
   pins.sort_by_int(pin => pin.position)
-  Wheel { turn: song.turn, turns: song.turns + song.lead_in().ceil_div(song.turn), pins, gates }
+  all_open_at = song.lead_in()
+  all_open_until = song.turns * song.turn
+  Wheel {
+    turn: song.turn,
+    pins,
+    gates,
+    all_open_at,
+    all_open_until,
+    stops_at: all_open_until + all_open_at,
+  }
 }
+
+fn Wheel.longest_travel(self) -> Size { @gates.map(gate => gate.travel).max() else 0 }
 
 // Returns an empty circuit that has room for the longest way back from any of these gates.
 pub fn Wheel.circuit(self, step_time: Delay) -> Circuit {
-  Circuit.new(step_time, @gates.map(gate => gate.travel).max() else 0)
+  Circuit.new(step_time, @longest_travel())
 }
 
-// Calls `trip` each time that a pin opens a gate, in order, with the time, the chute and how long
-// a marble would travel for.
-pub inline fn Wheel.each_trip<E>(self, trip: fn(Int, ChuteIndex, u32) fails E) {
-  for turn in 0..@turns {
+// Returns a time by which the circuit has probably forgotten that it started empty.
+pub fn Wheel.settles_at(self) -> Int { min(@all_open_at + 2 * @longest_travel(), @stops_at) }
+
+// Returns a number of turns after which the pins meet the lift's buckets in the same way again. So
+// if the machine is as it was that long ago, it will repeat itself until the gates begin to close.
+// There are at least `trips` trips in that time, to pay for making the comparison.
+pub fn Wheel.period(self, step_time: Delay, trips: Int) -> Int {
+  turns = step_time / step_time.gcd(@turn)
+  turns * trips.ceil_div(turns * max(@pins.size, 1))
+}
+
+// Calls `trip` each time that a pin opens a gate, from `from` up to but not including `until`, in
+// order. It passes the time, the chute and how long a marble would travel for.
+pub inline fn Wheel.each_trip<E>(
+  self,
+  from: Int,
+  until: Int,
+  trip: fn(Int, ChuteIndex, u32) fails E,
+) {
+  for turn in from / @turn..until.ceil_div(@turn) {
     start = turn * @turn
-    for pin in @pins {
+    for pin in @pins[@pins_before(from - start)..@pins_before(until - start)] {
       now = start + pin.position
       gate = @gates[pin.chute]
       if gate.opens_at <= now < gate.closes_at { trip(now, pin.chute, gate.travel) }
     }
   }
+}
+
+fn Wheel.pins_before(self, position: Int) -> Size {
+  if position <= 0 { return 0 }
+  if position >= @turn { return @pins.size }
+  @pins.partition_point(pin => pin.position < position)
 }
