@@ -1,7 +1,9 @@
 import random
 import ./model
+import ./plain_planner
 import ./samples
 import ./score { Hardware, Part }
+import ./score_text
 
 // Each marble is back within 500 ms.
 fn drum_roll(count: Size, gap: Int, hardware: Hardware, turns: Int = 1) -> Score {
@@ -91,4 +93,50 @@ test "with enough chutes, and deep enough, there's always a plan" (seed: u64) {
   song.hardware.chutes = song.notes_per_turn()
   song.hardware.capacity = song.notes_per_turn() * song.turns
   expect make_plan(song) succeeds
+}
+
+fn expect_same_as_plain(song: Score) {
+  expected = plain_planner.make_plan(song) catch reason {
+    _ = make_plan(song) catch found {
+      expect found == reason
+      return
+    }
+
+    panic("the plain planner found no plan")
+  }
+
+  expect make_plan(song).plan == expected
+}
+
+test "random songs get the plain planner's answer" (seed: u64) {
+  var rng = random.new(seed)
+  var song = samples.song(edit rng)
+  expect_same_as_plain(song)
+
+  song.turns = rng.between(1, 300)
+  song.hardware.slots = rng.between(1, 150)
+  song.hardware.capacity = rng.between(2, 60)
+  expect_same_as_plain(song)
+}
+
+const korobeiniki: [u8] = embed "../songs/korobeiniki.score"
+const full_song: [u8] = embed "../songs/full.score"
+
+fn real_song(file: [u8], slots: Int, turns: Int) -> Score {
+  song = score_text.parse(file.utf8() else panic("it's text"))
+  Score { ..song, hardware: Hardware { ..song.hardware, slots }, turns }
+}
+
+test "the sample song gets the plain planner's answer" {
+  set_time_limit(120s)
+  for (slots, turns) in [(64, 1), (64, 3), (64, 10), (588, 2), (588, 150), (500, 40)] {
+    expect_same_as_plain(real_song(korobeiniki, slots, turns))
+  }
+}
+
+test "the full song gets the plain planner's answer" {
+  set_time_limit(120s)
+  for (slots, turns) in [(128, 1), (128, 2), (128, 7), (4096, 3)] {
+    expect_same_as_plain(real_song(full_song, slots, turns))
+  }
 }
