@@ -1,11 +1,6 @@
-// Searches for the distributor's pattern: first its length and each chute's share of it, and then
-// the order of its slots.
+// Searches for the order of the distributor's slots, given each chute's share of them.
 import ./demand { Demand, Need, Window }
 import ./plan { ChuteIndex }
-
-// These bound the search, which has to follow each candidate through the whole run.
-const max_candidates = 32
-const max_candidate_slots = 8192
 
 // A pattern, and exactly what each chute needs under it.
 pub data Arrangement { pattern: List<ChuteIndex>, needs: List<Need> }
@@ -14,47 +9,6 @@ pub data Arrangement { pattern: List<ChuteIndex>, needs: List<Need> }
 pub fn Arrangement.cost(self, capacity: Int) -> (Int, Int, Int) {
   excess = @needs.sum(need => max(need.depth() - capacity, 0))
   (excess, @needs.sum(need => need.stock), @pattern.size)
-}
-
-// Returns the most promising ways to share out up to `max_length` slots, each as a number of slots
-// for each chute. `pins` has each chute's drops in one turn.
-pub fn candidates(pins: [Int], turns: Int, max_length: Int, capacity: Int) -> List<List<Int>> {
-  longest = Int(min(i128(pins.sum()) * turns, max_length))
-  drifts = List.filled_by(longest, i => (drift(pins, apportion(pins, i + 1)), i + 1))
-
-  var chosen = List<List<Int>>(), slots = 0
-  for (per_turn, length) in drifts.sorted_by(candidate => candidate).first_items(max_candidates) {
-    // In a long run, all but the exact shares are hopeless. The best is tried even so, since the
-    // maker will want to know how far off it is.
-    is_hopeless = per_turn * F64(turns) > F64(capacity + length)
-    if not chosen.is_empty() and (is_hopeless or slots + length > max_candidate_slots) { continue }
-    chosen.push(apportion(pins, length))
-    slots += length
-  }
-
-  chosen
-}
-
-// Shares out slots in proportion to the pins, and gives what's left to the largest remainders.
-fn apportion(pins: [Int], length: Int) -> List<Int> {
-  total = pins.sum()
-  var shares = pins.map(count => count * length / total)
-  var order = List.filled_by(pins.size, chute => chute)
-  order.sort_by_int(chute => -(pins[chute] * length % total))
-  for chute in order[..length - shares.sum()] { shares[chute] += 1 }
-  shares
-}
-
-// Returns the most marbles that any chute gains or loses in an average turn.
-fn drift(pins: [Int], shares: [Int]) -> F64 {
-  total = pins.sum()
-  length = shares.sum()
-  var worst = 0
-  for chute, share in shares {
-    worst = max(worst, (share * total - pins[chute] * length).abs())
-  }
-
-  F64(worst) / F64(length)
 }
 
 // No order can help a chute that has no slot, so the search leaves those out.

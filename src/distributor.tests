@@ -1,4 +1,5 @@
 import random { Rng }
+import ./shares { apportion }
 
 // The chutes drop in this order, and each marble comes up `lag` drops after it fell.
 fn demands_of(drops: [Int], lag: Int, shares: [Int]) -> List<Demand> {
@@ -8,25 +9,9 @@ fn demands_of(drops: [Int], lag: Int, shares: [Int]) -> List<Demand> {
   demands
 }
 
-test apportion {
-  [8, 4, 4], 4 => [2, 1, 1]
-  [5, 3, 2], 4 => [2, 1, 1]
-  [99, 1], 10  => [10, 0]
-  [1, 1, 1], 2 => [1, 1, 0]
-}
-
 test spread {
   [2, 1, 1] => [0, 1, 2, 0]
   [3, 0, 2] => [0, 2, 0, 2, 0]
-}
-
-test "a long run keeps only exact shares, or else the nearest" {
-  expect candidates([16, 8, 4], 1_000_000, 20, 10) == [[4, 2, 1], [8, 4, 2]]
-  expect candidates([16, 8, 4], 1_000_000, 6, 10) == [[3, 2, 1]]
-}
-
-test "a pattern is no longer than the run" {
-  expect candidates([1, 1], 1, 64, 10) == [[1, 1], [1, 0]]
 }
 
 test "a chute that plays in bursts is refilled in bursts" {

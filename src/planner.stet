@@ -6,6 +6,7 @@ import ./distributor { Arrangement }
 import ./pinning
 import ./plan { Chute, Plan }
 import ./score { Score }
+import ./shares
 import ./wheel { Wheel }
 
 // A chute's drops are passed to the candidates' tables this many at a time.
@@ -71,10 +72,10 @@ fn parts_too_deep(chutes: [Chute], arrangement: Arrangement, capacity: Int) -> L
 fn best_arrangement(song: Score, chutes: [Chute]) -> Arrangement {
   hardware = song.hardware
   pins = chutes.map(chute => Int(chute.pins.size))
-  var candidates = distributor.candidates(pins, song.turns, hardware.slots, hardware.capacity)
-    .map(shares => {
-      length = shares.sum()
-      shares.map(share => Demand.new(length, share))
+  var candidates = shares.candidates(pins, song.turns, hardware.slots, hardware.capacity)
+    .map(counts => {
+      length = counts.sum()
+      counts.map(share => Demand.new(length, share))
     })
 
   rehearse(song, chutes, edit candidates)
