@@ -11,9 +11,6 @@ pub data Need { stock: Int, room: Int }
 
 pub fn Need.depth(self) -> Int { @stock + @room }
 
-// The slots, from `first` up to but not including `end`, where one of a chute's refills may go.
-pub data Window { first: Int, end: Int }
-
 pub type Demand {
   length: Int,        // of the pattern
   fewest: List<Int>,  // for each drop in a cycle, the fewest marbles that had come up in that cycle
@@ -60,38 +57,42 @@ pub fn Demand.finish(edit self, all_lifted: Int) {
   most = max(most, all_lifted - @drops / share * @length)
 }
 
-// Returns exactly what the chute needs if it has these slots, which are in order.
-pub fn Demand.need(self, slots: [Int]) -> Need {
-  require slots.size == @share()
-
-  if slots.is_empty() { return Need { stock: @drops, room: 0 } }
+// Returns the least stock that gives the first refill a slot to go in, and the least room that
+// gives the last one a slot. A chute with no slots plays from its stock alone.
+pub fn Demand.least_need(self) -> Need {
+  share = @share()
+  if share == 0 { return Need { stock: @drops, room: 0 } }
   var need = Need { stock: 0, room: 0 }
-  for entry in 0..slots.size {
-    need.stock = max(need.stock, entry + 1 - @refills(slots, @fewest[entry]))
-    need.room = max(need.room, @refills(slots, @most[entry]) - entry)
+  for entry in 0..share {
+    need.stock = max(need.stock, entry + 1 + (-@fewest[entry]).floor_div(@length) * share)
+    need.room = max(need.room, @most[entry].floor_div(@length) * share - entry)
   }
 
   need
 }
 
-fn Demand.refills(self, slots: [Int], lifted: Int) -> Int {
-  rest = lifted.floor_mod(@length)
-  lifted.floor_div(@length) * slots.size + slots.partition_point(slot => slot < rest)
+// Writes where each of the chute's slots has to be if it's to need no more than `least`: from its
+// start, up to but not including its end.
+pub fn Demand.write_windows(self, least: Need, edit starts: [u16], edit ends: [u16]) {
+  var earliest = 0
+  @unfold(@most, -least.room, (refill, lifted) => {
+    earliest = max(earliest, lifted)
+    starts[refill] = u16(earliest)
+  })
+
+  @unfold(@fewest, least.stock, (refill, lifted) => { ends[refill] = u16(min(lifted, @length)) })
 }
 
-// Returns where each of the chute's slots has to be if it's to need no more than `allowed`.
-pub fn Demand.windows(self, allowed: Need) -> List<Window> {
-  var windows = List<Window>(), first = 0
-  for refill in 0..@share() {
-    // A refill has to come before the drop that uses it, and after the one that makes room for it.
-    first = max(first, @unfold(@most, refill - allowed.room))
-    windows.push(Window { first, end: min(@unfold(@fewest, refill + allowed.stock), @length) })
+// Looks up a cycle's worth of drops, from a drop of any cycle.
+inline fn Demand.unfold(self, entries: [Int], first_drop: Int, visit: fn(Int, Int)) {
+  var entry = first_drop.floor_mod(entries.size)
+  var cycle_start = first_drop.floor_div(entries.size) * @length
+  for i in 0..entries.size {
+    visit(i, entries[entry] + cycle_start)
+    entry += 1
+    if entry == entries.size {
+      entry = 0
+      cycle_start += @length
+    }
   }
-
-  windows
-}
-
-// Looks up a drop of any cycle.
-fn Demand.unfold(self, entries: [Int], drop: Int) -> Int {
-  entries[drop.floor_mod(entries.size)] + drop.floor_div(entries.size) * @length
 }

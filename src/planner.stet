@@ -8,6 +8,7 @@ import ./plan { Chute, Plan }
 import ./score { Score }
 import ./shares
 import ./wheel { Wheel }
+import ./windows { Windows }
 
 // A chute's drops are passed to the candidates' tables this many at a time.
 const batch_size = 512
@@ -79,8 +80,10 @@ fn best_arrangement(song: Score, chutes: [Chute]) -> Arrangement {
     })
 
   rehearse(song, chutes, edit candidates)
-  arrangements =
-    parallel.map(candidates, demands => distributor.arrange(demands, hardware.capacity))
+  arrangements = parallel.map(
+    candidates,
+    demands => distributor.arrange(Windows.new(demands), hardware.capacity),
+  )
   arrangements.min_by(each => each.cost(hardware.capacity)) else panic("there's always a candidate")
 }
 

@@ -14,11 +14,19 @@ fn random_case(edit rng: Rng) -> Case {
   Case { length, slots, lifted, all_lifted: count + rng.below(9) }
 }
 
-fn Case.demand(self) -> Demand {
-  var demand = Demand.new(@length, @slots.size)
+// A second chute has the other slots.
+fn Case.windows(self) -> Windows {
+  var demand = Demand.new(@length, @slots.size), other = Demand.new(@length, @length - @slots.size)
   for batch in @lifted.chunks(3) { demand.add_drops(batch) }
+  other.add_drops(List.filled_by(@length, i => i))
   demand.finish(@all_lifted)
-  demand
+  other.finish(@length)
+  Windows.new([demand, other])
+}
+
+fn Case.need(self) -> Need {
+  if @slots.is_empty() { return @windows().least[0] }
+  @windows().measure(List.filled_by(@length, slot => u16(not @slots.has(slot))))[0]
 }
 
 // Follows the chute's level through the whole run, a marble at a time.
@@ -37,7 +45,7 @@ fn Case.plain_need(self) -> Need {
 test "the folded table gives the same need as following every marble" (seed: u64) {
   var rng = random.new(seed)
   case = random_case(edit rng)
-  expect case.demand().need(case.slots) == case.plain_need()
+  expect case.need() == case.plain_need()
 }
 
 test "slots are in their windows exactly when they need no more than is allowed" (seed: u64) {
@@ -46,11 +54,13 @@ test "slots are in their windows exactly when they need no more than is allowed"
   if case.slots.is_empty() { return }
 
   need = case.plain_need()
+  windows = case.windows()
+  lane = windows.lanes[0]
   for stock in max(need.stock - 2, 0)..need.stock + 2 {
     for room in max(need.room - 2, 0)..need.room + 2 {
-      var all_fit = true
-      for i, window in case.demand().windows(Need { stock, room }) {
-        if not (window.first <= case.slots[i] < window.end) { all_fit = false }
+      var all_fit = windows.is_open(lane, Need { stock, room })
+      for i, slot in case.slots {
+        all_fit = all_fit and windows.starts(lane, room)[i] <= slot < windows.ends(lane, stock)[i]
       }
 
       expect all_fit == (stock >= need.stock and room >= need.room)

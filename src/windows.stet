@@ -1,0 +1,82 @@
+// Says where in the pattern each chute's refills may go, for any stock and room that it's allowed.
+//
+// A refill has to come before the drop that uses it, and after the one that makes room for it. With
+// a marble more in stock, each refill takes over the next one's deadline. With room for one more,
+// each may come as early as the one before. So a chute's windows are two slices of two short lists.
+import ./demand { Demand, Need }
+import ./plan { ChuteIndex }
+
+// A chute that has slots. No order of the slots lets it do with less stock or room than `least`.
+pub data Lane { chute: ChuteIndex, share: u16, at: u32, least: Need }
+
+pub type Windows {
+  pub readonly length: u16,
+  pub readonly lanes: List<Lane>,
+  pub readonly least: List<Need>,  // for every chute, and exact for one that has no slots
+
+  // From its `at`, a lane has its windows for the least need, and as many again that are wide open.
+  // Those come after the others in `ends`, and before them in `starts`.
+  starts: List<u16>,
+  ends: List<u16>,
+}
+
+pub fn Windows.new(demands: [Demand]) -> Windows {
+  length = u16(demands.sum(demand => demand.share()))
+  var lanes = List<Lane>(), least = List<Need>(), at = 0
+  var starts = List.filled(2 * Int(length), u16(0)), ends = List.filled(2 * Int(length), length)
+  for chute, demand in demands {
+    share = demand.share()
+    need = demand.least_need()
+    least.push(need)
+    if share == 0 { continue }
+
+    lanes.push(Lane { chute: u16(chute), share: u16(share), at: u32(at), least: need })
+    demand.write_windows(need, edit starts[at + share..][..share], edit ends[at..][..share])
+    at += 2 * share
+  }
+
+  Windows { length, lanes, least, starts, ends }
+}
+
+// Returns the first slot that each of a lane's refills may have, given at least its least room.
+pub inline fn Windows.starts(self, lane: Lane, room: Int) -> [u16] {
+  @starts[lane.at + max(lane.share - (room - lane.least.room), 0)..][..lane.share]
+}
+
+// Returns the slot that each of a lane's refills has to come before, given at least its least
+// stock.
+pub inline fn Windows.ends(self, lane: Lane, stock: Int) -> [u16] {
+  @ends[lane.at + min(stock - lane.least.stock, lane.share)..][..lane.share]
+}
+
+// Returns whether a lane could do with this allowance if it had the pattern to itself.
+pub fn Windows.is_open(self, lane: Lane, allowed: Need) -> Bool {
+  if allowed.stock < lane.least.stock or allowed.room < lane.least.room { return false }
+  ends = @ends(lane, allowed.stock)
+  for i, start in @starts(lane, allowed.room) {
+    if start >= ends[i] { return false }
+  }
+
+  true
+}
+
+// Returns exactly what each lane needs, for a pattern that has a lane's position in each slot.
+pub fn Windows.measure(self, pattern: [u16]) -> List<Need> {
+  // Each lane steps through its windows, and slips by one wherever a slot is outside them.
+  var places = @lanes.map(lane => (Int(lane.at) + lane.share, Int(lane.at)))
+  for slot, lane in pattern {
+    var (start, end) = places[lane]
+    while @starts[start] > slot { start -= 1 }
+    while @ends[end] <= slot { end += 1 }
+    places[lane] = (start + 1, end + 1)
+  }
+
+  List.filled_by(@lanes.size, i => {
+    lane = @lanes[i]
+    middle = Int(lane.at) + lane.share
+    Need {
+      stock: lane.least.stock + places[i].1 - middle,
+      room: lane.least.room + middle + lane.share - places[i].0,
+    }
+  })
+}
