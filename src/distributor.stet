@@ -2,6 +2,7 @@
 import sorted/numbers
 import ./demand { Need }
 import ./plan { ChuteIndex }
+import ./ranking { Ranking }
 import ./schedule { Scheduler }
 import ./windows { Windows }
 
@@ -38,6 +39,10 @@ fn search(windows: Windows, capacity: Int) -> Arrangement {
         allow(edit allowed, best.needs, i, cut, capacity)
         if not scheduler.schedule(windows, allowed) { continue }
         tried = measure(scheduler.pattern, windows)
+        if cost.0 == 0 and scheduler.is_in_order() {
+          return finish(Ranking.new(windows, tried.pattern, allowed, tried.needs), windows, i + 1)
+        }
+
         tried_cost = tried.cost(capacity)
         if tried_cost < cost { (better, cost) = (tried, tried_cost) }
       }
@@ -47,6 +52,18 @@ fn search(windows: Windows, capacity: Int) -> Arrangement {
 
     if cost == cost_before { return best }
   }
+}
+
+// Goes on with the same search, from the next lane, until every lane in a row has refused a cut.
+fn finish(take ranking: Ranking, windows: Windows, next_lane: Int) -> Arrangement {
+  count = windows.lanes.size
+  var lane = next_lane % count, refusals = 0
+  while refusals < count {
+    refusals = if ranking.cut(windows, u16(lane)) { 0 } else { refusals + 1 }
+    lane = (lane + 1) % count
+  }
+
+  measure(ranking.pattern(), windows)
 }
 
 // A lane's slot i belongs (i + 1/2) / share of the way along. That's kept to enough bits to tell

@@ -49,6 +49,15 @@ pub fn Scheduler.schedule(edit self, windows: Windows, allowed: [Need]) -> Bool 
   true
 }
 
+// Returns whether the last pattern is simply the refills in order, with none held back.
+pub fn Scheduler.is_in_order(self) -> Bool {
+  for slot, refill in @refills {
+    if refill.start > slot { return false }
+  }
+
+  true
+}
+
 // This is a counting sort. It returns false if more refills are due by some slot than fit before
 // it.
 fn Scheduler.sort_refills(edit self, windows: Windows, allowed: [Need]) -> Bool {
