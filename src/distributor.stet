@@ -15,8 +15,27 @@ pub fn Arrangement.cost(self, capacity: Int) -> (Int, Int, Int) {
   (excess, @needs.sum(need => need.stock), @pattern.size)
 }
 
+// Returns the cheapest arrangement of any candidate. Those that could be cheapest are searched
+// first, and most of the others then needn't be.
+pub fn best_of(candidates: [Windows], capacity: Int) -> Arrangement {
+  var bounds = List.filled_by(candidates.size, i => {
+    (excess, stock) = candidates[i].least_cost(capacity)
+    ((excess, stock, Int(candidates[i].length)), i)
+  })
+
+  bounds.sort()
+  var best = arrange(candidates[bounds[0].1], capacity)
+  for (bound, i) in bounds[1..] {
+    if bound > best.cost(capacity) { break }
+    tried = arrange(candidates[i], capacity)
+    if tried.cost(capacity) < best.cost(capacity) { best = tried }
+  }
+
+  best
+}
+
 // No order can help a chute that has no slot, so the search has only the lanes.
-pub fn arrange(windows: Windows, capacity: Int) -> Arrangement {
+fn arrange(windows: Windows, capacity: Int) -> Arrangement {
   best = search(windows, capacity)
   var needs = copy windows.least
   for i, lane in windows.lanes { needs[lane.chute] = best.needs[i] }

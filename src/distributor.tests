@@ -57,3 +57,20 @@ test "a schedule is found exactly when one of all the patterns would do" (seed: 
     expect is_within(windows.measure(scheduler.pattern), allowed)
   }
 }
+
+test "no pattern costs less than the least cost" (seed: u64) {
+  var rng = random.new(seed)
+  drops = List.filled_by(rng.between(6, 30), _ => rng.below(3))
+  shares = apportion(List.filled_by(3, chute => drops.count(drop => drop == chute)), 6)
+  windows = windows_of(drops, rng.between(1, 6), shares)
+  capacity = rng.between(1, 5)
+  (least_excess, least_stock) = windows.least_cost(capacity)
+  var pattern = spread(shares.filter(share => share > 0))
+  for _ in 0..100 {
+    rng.shuffle(edit pattern)
+    var needs = copy windows.least
+    for i, need in windows.measure(pattern) { needs[windows.lanes[i].chute] = need }
+    (excess, stock, _) = Arrangement { pattern, needs }.cost(capacity)
+    expect excess >= least_excess and stock >= least_stock
+  }
+}

@@ -1,5 +1,4 @@
 // Makes a plan for a song. It only proposes: approval.stet has the last word.
-import parallel
 import ./approval { Approved }
 import ./demand { Demand }
 import ./distributor { Arrangement }
@@ -80,11 +79,7 @@ fn best_arrangement(song: Score, chutes: [Chute]) -> Arrangement {
     })
 
   rehearse(song, chutes, edit candidates)
-  arrangements = parallel.map(
-    candidates,
-    demands => distributor.arrange(Windows.new(demands), hardware.capacity),
-  )
-  arrangements.min_by(each => each.cost(hardware.capacity)) else panic("there's always a candidate")
+  distributor.best_of(candidates.map(demands => Windows.new(demands)), hardware.capacity)
 }
 
 // Plays the run once with chutes that never run dry, and fills in every candidate's tables.

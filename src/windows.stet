@@ -60,6 +60,32 @@ pub fn Windows.is_open(self, lane: Lane, allowed: Need) -> Bool {
   true
 }
 
+// Returns a cost that no order of the slots can beat: the marbles that don't fit, and the stock.
+pub fn Windows.least_cost(self, capacity: Int) -> (Int, Int) {
+  var excess = @least.sum(need => max(need.depth() - capacity, 0))
+  var due_at = List.filled(Int(@length) + 1, u16(0))
+  for lane in @lanes {
+    // A lane has to be deep enough for each of its windows to start before it ends.
+    starts = @starts(lane, lane.least.room)
+    var deeper = 0
+    for i, end in @ends(lane, lane.least.stock) {
+      while deeper <= i and starts[i - deeper] >= end { deeper += 1 }
+      due_at[end] += 1
+    }
+
+    excess += max(deeper - max(capacity - lane.least.depth(), 0), 0)
+  }
+
+  // Each refill that's due before there's a slot for it takes a marble more in stock.
+  var due = 0, shortage = 0
+  for slot, count in due_at {
+    due += count
+    shortage = max(shortage, due - slot)
+  }
+
+  (excess, @least.sum(need => need.stock) + shortage)
+}
+
 // Returns exactly what each lane needs, for a pattern that has a lane's position in each slot.
 pub fn Windows.measure(self, pattern: [u16]) -> List<Need> {
   // Each lane steps through its windows, and slips by one wherever a slot is outside them.
