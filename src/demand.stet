@@ -1,5 +1,4 @@
-// What one chute asks of the distributor over a whole run, in a table no longer than its share of
-// the pattern.
+// What the chutes ask of the distributor over a whole run, in a table no longer than the pattern.
 //
 // If no drop is empty, the marbles reach the top of the lift at the same times whatever the pattern
 // is. So all that matters about a drop is how many had come up by then. And if a chute has 3 of 10
@@ -11,88 +10,135 @@ pub data Need { stock: Int, room: Int }
 
 pub fn Need.depth(self) -> Int { @stock + @room }
 
-pub type Demand {
-  length: Int,        // of the pattern
-  fewest: List<Int>,  // for each drop in a cycle, the fewest marbles that had come up in that cycle
-  most: List<Int>,
-  drops: Int,
+// How many marbles had come up the lift before a drop, beyond a base that's given with it.
+pub type Lifted = i32 where it >= 0
+
+// Drops are folded in rows of this many, and in pieces that are short enough for 32-bit sums.
+const row_size = 8
+const piece_size = 1 << 14
+
+// The fewest and the most marbles that had come up in a cycle, by one of the cycle's drops.
+data Entry { fewest: Int, most: Int }
+
+data Tally { first_entry: u16, share: u16, drops: Int }
+
+pub type Demand { pub readonly length: u16, tallies: List<Tally>, entries: List<Entry> }
+
+// The run has to have at least as many drops from each chute as its share of the slots.
+pub fn Demand.new(shares: [Int]) -> Demand {
+  var length = u16(0)
+  tallies = shares.map(share => {
+    length += u16(share)
+    Tally { first_entry: length - u16(share), share: u16(share), drops: 0 }
+  })
+
+  unseen = Entry { fewest: Int.max_value(), most: Int.min_value() }
+  Demand { length, tallies, entries: List.filled(length, unseen) }
 }
 
-// The run has to have at least `share` drops from this chute.
-pub fn Demand.new(length: Int, share: Size) -> Demand {
-  Demand {
-    length,
-    fewest: List.filled(share, Int.max_value()),
-    most: List.filled(share, Int.min_value()),
-    drops: 0,
-  }
+pub fn Demand.chute_count(self) -> Size { @tallies.size }
+
+pub fn Demand.share(self, chute: Size) -> u16 { @tallies[chute].share }
+
+fn Demand.entries_of(self, chute: Size) -> [Entry] {
+  @entries[@tallies[chute].first_entry..][..@share(chute)]
 }
 
-pub fn Demand.share(self) -> Size { @most.size }
-
-// Takes the chute's next drops, each as the number of marbles that had come up the lift before it.
-pub fn Demand.add_drops(edit self, lifted: [Int]) {
-  share = @share()
-  if share > 0 {
-    var entry = @drops % share, cycle_start = @drops / share * @length
-    for count in lifted {
-      @fewest[entry] = min(@fewest[entry], count - cycle_start)
-      @most[entry] = max(@most[entry], count - cycle_start)
-      entry += 1
-      if entry == share {
-        entry = 0
-        cycle_start += @length
-      }
-    }
-  }
-
-  @drops += lifted.size
-}
-
-// The chute also has to have room for the marbles that come after its last drop.
-pub fn Demand.finish(edit self, all_lifted: Int) {
-  share = @share()
+// Takes a chute's next drops.
+pub fn Demand.add_drops(edit self, chute: Size, base: Int, lifted: [Lifted]) {
+  Tally { first_entry, share, drops } = @tallies[chute]
+  @tallies[chute].drops += lifted.size
   if share == 0 { return }
-  edit most = @most[@drops % share]
-  most = max(most, all_lifted - @drops / share * @length)
+  for at in 0..lifted.size by piece_size {
+    piece = lifted[at..].first_items(piece_size)
+    fold(edit @entries[first_entry..][..share], @length, drops + at, base, piece)
+  }
 }
 
-// Returns the least stock that gives the first refill a slot to go in, and the least room that
-// gives the last one a slot. A chute with no slots plays from its stock alone.
-pub fn Demand.least_need(self) -> Need {
-  share = @share()
-  if share == 0 { return Need { stock: @drops, room: 0 } }
+// Drops that are a whole number of cycles apart share an entry. So this finds the extremes of
+// `row_size` such series at once, and then notes just those.
+simd fn fold(edit entries: [Entry], length: u16, first_drop: Int, base: Int, lifted: [Lifted]) {
+  require entries.size > 0, lifted.size <= piece_size
+
+  cycles = max(row_size / entries.size, 1)
+  stride = cycles * entries.size
+  for column in 0..min(stride, lifted.size - row_size + 1) by row_size {
+    var fewest = [i32.max_value(); row_size], most = [i32.min_value(); row_size]
+    var at = column, cycle_start: Lifted = 0
+    while at + row_size <= lifted.size {
+      for k in 0..row_size { fewest[k] = min(fewest[k], lifted[at + k] - cycle_start) }
+      for k in 0..row_size { most[k] = max(most[k], lifted[at + k] - cycle_start) }
+      at += stride
+      cycle_start += i32(cycles * length)
+    }
+
+    note(edit entries, length, first_drop + column, base, fewest, most)
+  }
+
+  at = max(lifted.size - row_size + 1, 0)
+  note(edit entries, length, first_drop + at, base, lifted[at..], lifted[at..])
+}
+
+inline fn note(
+  edit entries: [Entry],
+  length: u16,
+  first_drop: Int,
+  base: Int,
+  fewest: [i32],
+  most: [i32],
+) {
+  var at = first_drop % entries.size, offset = base - first_drop / entries.size * length
+  for i in 0..fewest.size {
+    edit entry = entries[at]
+    entry.fewest = min(entry.fewest, fewest[i] + offset)
+    entry.most = max(entry.most, most[i] + offset)
+    at += 1
+    if at == entries.size { (at, offset) = (0, offset - length) }
+  }
+}
+
+// A chute also has to have room for the marbles that come after its last drop.
+pub fn Demand.finish(edit self, all_lifted: Int) {
+  for tally in @tallies {
+    if tally.share == 0 { continue }
+    edit entry = @entries[tally.first_entry + tally.drops % tally.share]
+    entry.most = max(entry.most, all_lifted - tally.drops / tally.share * @length)
+  }
+}
+
+// Returns the least stock that gives a chute's first refill a slot to go in, and the least room
+// that gives its last one a slot. A chute with no slots plays from its stock alone.
+pub fn Demand.least_need(self, chute: Size) -> Need {
+  share = @share(chute)
+  if share == 0 { return Need { stock: @tallies[chute].drops, room: 0 } }
   var need = Need { stock: 0, room: 0 }
-  for entry in 0..share {
-    need.stock = max(need.stock, entry + 1 + (-@fewest[entry]).floor_div(@length) * share)
-    need.room = max(need.room, @most[entry].floor_div(@length) * share - entry)
+  for i, entry in @entries_of(chute) {
+    need.stock = max(need.stock, i + 1 + (-entry.fewest).floor_div(@length) * share)
+    need.room = max(need.room, entry.most.floor_div(@length) * share - i)
   }
 
   need
 }
 
-// Writes where each of the chute's slots has to be if it's to need no more than `least`: from its
+// Writes where each of a chute's slots has to be if it's to need no more than `least`: from its
 // start, up to but not including its end.
-pub fn Demand.write_windows(self, least: Need, edit starts: [u16], edit ends: [u16]) {
+pub fn Demand.write_windows(self, chute: Size, least: Need, edit starts: [u16], edit ends: [u16]) {
   var earliest = 0
-  @unfold(@most, -least.room, (refill, lifted) => {
-    earliest = max(earliest, lifted)
+  @unfold(chute, -least.room, (refill, entry) => {
+    earliest = max(earliest, entry.most)
     starts[refill] = u16(earliest)
   })
 
-  @unfold(@fewest, least.stock, (refill, lifted) => { ends[refill] = u16(min(lifted, @length)) })
+  @unfold(chute, least.stock, (refill, entry) => { ends[refill] = u16(min(entry.fewest, @length)) })
 }
 
 // Looks up a cycle's worth of drops, from a drop of any cycle.
-inline fn Demand.unfold(self, entries: [Int], first_drop: Int, visit: fn(Int, Int)) {
-  var entry = first_drop.floor_mod(entries.size)
-  var cycle_start = first_drop.floor_div(entries.size) * @length
+inline fn Demand.unfold(self, chute: Size, first_drop: Int, visit: fn(Int, Entry)) {
+  entries = @entries_of(chute)
+  var at = first_drop.floor_mod(entries.size), offset = first_drop.floor_div(entries.size) * @length
   for i in 0..entries.size {
-    visit(i, entries[entry] + cycle_start)
-    entry += 1
-    if entry == entries.size {
-      entry = 0
-      cycle_start += @length
-    }
+    visit(i, Entry { fewest: entries[at].fewest + offset, most: entries[at].most + offset })
+    at += 1
+    if at == entries.size { (at, offset) = (0, offset + @length) }
   }
 }

@@ -4,10 +4,10 @@ import ./shares { apportion }
 
 // The chutes drop in this order, and each marble comes up `lag` drops after it fell.
 fn windows_of(drops: [Int], lag: Int, shares: [Int]) -> Windows {
-  var demands = shares.map(share => Demand.new(shares.sum(), share))
-  for i, chute in drops { demands[chute].add_drops([max(i + 1 - lag, 0)]) }
-  for edit demand in demands { demand.finish(drops.size) }
-  Windows.new(demands)
+  var demand = Demand.new(shares)
+  for i, chute in drops { demand.add_drops(chute, max(i + 1 - lag, 0), [0]) }
+  demand.finish(drops.size)
+  Windows.new(demand)
 }
 
 test spread {

@@ -1,6 +1,6 @@
 // Makes a plan for a song. It only proposes: approval.stet has the last word.
 import ./approval { Approved }
-import ./demand { Demand }
+import ./demand { Demand, Lifted }
 import ./distributor { Arrangement }
 import ./pinning
 import ./plan { Chute, Plan }
@@ -73,21 +73,19 @@ fn best_arrangement(song: Score, chutes: [Chute]) -> Arrangement {
   hardware = song.hardware
   pins = chutes.map(chute => Int(chute.pins.size))
   var candidates = shares.candidates(pins, song.turns, hardware.slots, hardware.capacity)
-    .map(counts => {
-      length = counts.sum()
-      counts.map(share => Demand.new(length, share))
-    })
+    .map(counts => Demand.new(counts))
 
   rehearse(song, chutes, edit candidates)
-  distributor.best_of(candidates.map(demands => Windows.new(demands)), hardware.capacity)
+  distributor.best_of(candidates.map(demand => Windows.new(demand)), hardware.capacity)
 }
 
 // Plays the run once with chutes that never run dry, and fills in every candidate's tables.
-fn rehearse(song: Score, chutes: [Chute], edit candidates: [List<Demand>]) {
+fn rehearse(song: Score, chutes: [Chute], edit candidates: [Demand]) {
   most_marbles = song.hardware.chutes * song.hardware.capacity
   wheel = Wheel.new(song, chutes)
   var circuit = wheel.circuit(song.hardware.lift), lifted = 0
-  var batches = List.filled(chutes.size, List<Int>())
+  var batches = List.filled(chutes.size, List<Lifted>())
+  var bases = List.filled(chutes.size, 0)
   wheel.each_trip(0, wheel.stops_at, (now, chute, travel) => {
     while circuit.is_due(now) { lifted += Int(circuit.step()) }
 
@@ -95,18 +93,18 @@ fn rehearse(song: Score, chutes: [Chute], edit candidates: [List<Demand>]) {
     if circuit.marbles > most_marbles { fail NoPlan.too_few_marbles(now) }
 
     edit batch = batches[chute]
-    batch.push(lifted)
-    if batch.size == batch_size {
-      for edit demands in candidates { demands[chute].add_drops(batch) }
+    if batch.size == batch_size or lifted - bases[chute] > i32.max_value() {
+      for edit demand in candidates { demand.add_drops(chute, bases[chute], batch) }
       batch.clear()
+      bases[chute] = lifted
     }
+
+    batch.push(i32(lifted - bases[chute]))
   })
 
-  for edit demands in candidates {
-    for chute, batch in batches {
-      demands[chute].add_drops(batch)
-      demands[chute].finish(lifted + circuit.marbles)
-    }
+  for edit demand in candidates {
+    for chute, batch in batches { demand.add_drops(chute, bases[chute], batch) }
+    demand.finish(lifted + circuit.marbles)
   }
 }
 

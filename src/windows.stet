@@ -20,18 +20,18 @@ pub type Windows {
   ends: List<u16>,
 }
 
-pub fn Windows.new(demands: [Demand]) -> Windows {
-  length = u16(demands.sum(demand => demand.share()))
+pub fn Windows.new(demand: Demand) -> Windows {
+  length = demand.length
   var lanes = List<Lane>(), least = List<Need>(), at = 0
   var starts = List.filled(2 * Int(length), u16(0)), ends = List.filled(2 * Int(length), length)
-  for chute, demand in demands {
-    share = demand.share()
-    need = demand.least_need()
+  for chute in 0..demand.chute_count() {
+    share = Int(demand.share(chute))
+    need = demand.least_need(chute)
     least.push(need)
     if share == 0 { continue }
 
     lanes.push(Lane { chute: u16(chute), share: u16(share), at: u32(at), least: need })
-    demand.write_windows(need, edit starts[at + share..][..share], edit ends[at..][..share])
+    demand.write_windows(chute, need, edit starts[at + share..][..share], edit ends[at..][..share])
     at += 2 * share
   }
 

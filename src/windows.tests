@@ -1,27 +1,30 @@
 import random { Rng }
+import ./demand { Lifted }
 
-data Case { length: Int, slots: List<Int>, lifted: List<Int>, all_lifted: Int }
+data Case { length: Int, slots: List<Int>, lifted: List<Int>, all_lifted: Int, batch_size: Int }
 
 fn random_case(edit rng: Rng) -> Case {
-  length = rng.between(1, 8)
+  length = rng.between(1, 20)
   slots = rng.sample(List.filled_by(length, slot => slot), rng.between(0, length)).sorted()
   var lifted = List<Int>(), count = 0
-  for _ in 0..slots.size + rng.below(20) {
+  for _ in 0..slots.size + rng.below(60) {
     count += rng.below(5)
     lifted.push(count)
   }
 
-  Case { length, slots, lifted, all_lifted: count + rng.below(9) }
+  Case { length, slots, lifted, all_lifted: count + rng.below(9), batch_size: rng.between(1, 60) }
 }
 
 // A second chute has the other slots.
 fn Case.windows(self) -> Windows {
-  var demand = Demand.new(@length, @slots.size), other = Demand.new(@length, @length - @slots.size)
-  for batch in @lifted.chunks(3) { demand.add_drops(batch) }
-  other.add_drops(List.filled_by(@length, i => i))
+  var demand = Demand.new([@slots.size, @length - @slots.size])
+  for batch in @lifted.chunks(@batch_size) {
+    demand.add_drops(0, batch[0], batch.map(count => Lifted(i32(count - batch[0]))))
+  }
+
+  demand.add_drops(1, 0, List.filled(@length, Lifted(0)))
   demand.finish(@all_lifted)
-  other.finish(@length)
-  Windows.new([demand, other])
+  Windows.new(demand)
 }
 
 fn Case.need(self) -> Need {
