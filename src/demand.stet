@@ -40,6 +40,8 @@ pub fn Demand.chute_count(self) -> Size { @tallies.size }
 
 pub fn Demand.share(self, chute: Size) -> u16 { @tallies[chute].share }
 
+pub fn Demand.drops(self, chute: Size) -> Int { @tallies[chute].drops }
+
 fn Demand.entries_of(self, chute: Size) -> [Entry] {
   @entries[@tallies[chute].first_entry..][..@share(chute)]
 }
@@ -53,6 +55,30 @@ pub fn Demand.add_drops(edit self, chute: Size, base: Int, lifted: [Lifted]) {
     piece = lifted[at..].first_items(piece_size)
     fold(edit @entries[first_entry..][..share], @length, drops + at, base, piece)
   }
+}
+
+// Takes `count` more drops, which repeat a chute's latest ones over and over, with `gain` more
+// marbles lifted each time.
+//
+// After some number of repeats, the drops fall on the same entries again, all higher or lower by
+// the same amount. So the worst cases are among that many at the start, and that many at the end.
+pub fn Demand.add_repeats(
+  edit self,
+  chute: Size,
+  base: Int,
+  lifted: [Lifted],
+  gain: Int,
+  count: Int,
+) {
+  if count == 0 { return }
+  share = Int(@share(chute))
+  round = share / share.gcd(lifted.size)
+  repeats = count / lifted.size
+  skipped = max(repeats - 2 * round, 0)
+  for repeat in 1..=min(round, repeats) { @add_drops(chute, base + repeat * gain, lifted) }
+  @tallies[chute].drops += skipped * lifted.size
+  for repeat in round + skipped + 1..=repeats { @add_drops(chute, base + repeat * gain, lifted) }
+  @add_drops(chute, base + (repeats + 1) * gain, lifted[..count % lifted.size])
 }
 
 // Drops that are a whole number of cycles apart share an entry. So this finds the extremes of
@@ -110,7 +136,7 @@ pub fn Demand.finish(edit self, all_lifted: Int) {
 // that gives its last one a slot. A chute with no slots plays from its stock alone.
 pub fn Demand.least_need(self, chute: Size) -> Need {
   share = @share(chute)
-  if share == 0 { return Need { stock: @tallies[chute].drops, room: 0 } }
+  if share == 0 { return Need { stock: @drops(chute), room: 0 } }
   var need = Need { stock: 0, room: 0 }
   for i, entry in @entries_of(chute) {
     need.stock = max(need.stock, i + 1 + (-entry.fewest).floor_div(@length) * share)

@@ -1,16 +1,13 @@
 // Makes a plan for a song. It only proposes: approval.stet has the last word.
 import ./approval { Approved }
-import ./demand { Demand, Lifted }
+import ./demand { Demand }
 import ./distributor { Arrangement }
 import ./pinning
 import ./plan { Chute, Plan }
+import ./rehearsal
 import ./score { Score }
 import ./shares
-import ./wheel { Wheel }
 import ./windows { Windows }
-
-// A chute's drops are passed to the candidates' tables this many at a time.
-const batch_size = 512
 
 // The search gives up when adding chutes this many times in a row has brought it no nearer.
 const patience = 16
@@ -75,37 +72,8 @@ fn best_arrangement(song: Score, chutes: [Chute]) -> Arrangement {
   var candidates = shares.candidates(pins, song.turns, hardware.slots, hardware.capacity)
     .map(counts => Demand.new(counts))
 
-  rehearse(song, chutes, edit candidates)
+  rehearsal.rehearse(song, chutes, edit candidates) catch e { fail NoPlan.too_few_marbles(e.at) }
   distributor.best_of(candidates.map(demand => Windows.new(demand)), hardware.capacity)
-}
-
-// Plays the run once with chutes that never run dry, and fills in every candidate's tables.
-fn rehearse(song: Score, chutes: [Chute], edit candidates: [Demand]) {
-  most_marbles = song.hardware.chutes * song.hardware.capacity
-  wheel = Wheel.new(song, chutes)
-  var circuit = wheel.circuit(song.hardware.lift), lifted = 0
-  var batches = List.filled(chutes.size, List<Lifted>())
-  var bases = List.filled(chutes.size, 0)
-  wheel.each_trip(0, wheel.stops_at, (now, chute, travel) => {
-    while circuit.is_due(now) { lifted += Int(circuit.step()) }
-
-    circuit.drop(now, travel)
-    if circuit.marbles > most_marbles { fail NoPlan.too_few_marbles(now) }
-
-    edit batch = batches[chute]
-    if batch.size == batch_size or lifted - bases[chute] > i32.max_value() {
-      for edit demand in candidates { demand.add_drops(chute, bases[chute], batch) }
-      batch.clear()
-      bases[chute] = lifted
-    }
-
-    batch.push(i32(lifted - bases[chute]))
-  })
-
-  for edit demand in candidates {
-    for chute, batch in batches { demand.add_drops(chute, bases[chute], batch) }
-    demand.finish(lifted + circuit.marbles)
-  }
 }
 
 fn approve(song: Score, take chutes: List<Chute>, arrangement: Arrangement) -> Approved {

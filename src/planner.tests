@@ -40,6 +40,20 @@ test "each reason for having no plan" {
 
 test "a run that's longer than a batch needs no more stock than a short one" {
   expect stocks(drum_roll(8, 100, Hardware {}, turns: 1000)) == [3, 2]
+  expect stocks(drum_roll(8, 100, Hardware {}, turns: 1_000_000_000)) == [3, 2]
+}
+
+// The lift and the wheel take 997 turns to meet in the same way again, which is too long to hold.
+test "a run with no short period is rehearsed a batch at a time" {
+  expect_same_as_plain(drum_roll(1100, 1000, Hardware { lift: 997, reset: 2500 }, turns: 130))
+}
+
+test "a lift that's only just too slow is found out after many batches" {
+  part = Part { ..drum_roll(100, 10, Hardware {}).parts[0], return_time: 1 }
+  hardware = Hardware { chutes: 10, capacity: 100, reset: 10, lift: 10 }
+  song = Score { hardware, parts: [part], turn: 999, turns: 100_000 }
+  expect make_plan(song) fails :too_few_marbles(_)
+  expect_same_as_plain(song)
 }
 
 test "the search gives up when more chutes don't help" {

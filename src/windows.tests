@@ -70,3 +70,22 @@ test "slots are in their windows exactly when they need no more than is allowed"
     }
   }
 }
+
+test "repeats that are skipped give the same demand as ones that are written out" (seed: u64) {
+  var rng = random.new(seed)
+  gain = rng.between(1, 30)
+  lifted = List.filled_by(rng.between(1, 12), _ => Lifted(i32(rng.below(gain)))).sorted()
+  shares = [rng.between(0, 10), 1]
+  count = rng.between(10, 500)
+  var skipped = Demand.new(shares)
+  skipped.add_drops(0, 0, lifted)
+  skipped.add_drops(1, 0, [0])
+
+  var written = copy skipped
+  skipped.add_repeats(0, 0, lifted, gain, count)
+  for i in 0..count {
+    written.add_drops(0, (1 + i / lifted.size) * gain, [lifted[i % lifted.size]])
+  }
+
+  expect skipped == written
+}
