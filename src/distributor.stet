@@ -52,13 +52,14 @@ fn search(windows: Windows, capacity: Int) -> Arrangement {
     cost_before = cost
     for i, lane in windows.lanes {
       // Both cuts are made from the needs as they were before either.
+      all_fit = cost.0 == 0
       var better: Arrangement? = none
       for cut in cuts(best.needs[i], capacity) {
         if not windows.is_open(lane, cut) { continue }
         allow(edit allowed, best.needs, i, cut, capacity)
         if not scheduler.schedule(windows, allowed) { continue }
         tried = measure(scheduler.pattern, windows)
-        if cost.0 == 0 and scheduler.is_in_order() {
+        if all_fit and scheduler.is_in_order() {
           return finish(Ranking.new(windows, tried.pattern, allowed, tried.needs), windows, i + 1)
         }
 

@@ -154,3 +154,25 @@ test "the full song gets the plain planner's answer" {
     expect_same_as_plain(real_song(full_song, slots, turns))
   }
 }
+
+// The first cut of a chute makes everything fit, but its second is made from the earlier needs.
+test "a search that comes to fit between two cuts gets the plain planner's answer" {
+  expect_same_as_plain(score_text.parse("""
+    tempo 60
+    steps 1
+    chutes 8
+    capacity 2
+    slots 4096
+    reset 100ms
+    lift 1ms
+    ride 957ms
+    bar E9 drop 577mm return 1386ms
+    drum snare drop 1722mm return 13ms
+    bar D4 drop 200mm return 347ms
+    section a
+    E9 ..x..xxxx....
+    D4 x.xx..xx...x.
+    play a a a a a a
+    turns 200
+    """))
+}
