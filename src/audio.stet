@@ -20,14 +20,16 @@ pub type TooLong {}
 pub type Recording { voices: Map<Sound, List<F32>>, ring_size: Size, length: Size }
 
 pub fn Recording.new(song: Score) -> Recording {
-  var sounds = Map<Sound, List<F32>>(), longest = 0
-  for part in song.parts {
-    longest = max(longest, sounds.get_or_insert_by(part.sound, () => voices.voice(part.sound)).size)
+  sounds = Set.of(song.parts.map(part => part.sound)).keys()
+  var by_sound = Map<Sound, List<F32>>(), longest = 0
+  for i, voice in take voices.voices(sounds) {
+    longest = max(longest, voice.size)
+    by_sound[sounds[i]] = voice
   }
 
   length = i128(song.lead_in() + song.turns * song.turn) * samples_per_millisecond + longest
   if header_size + length * bytes_per_sample > u32.max_value() { fail TooLong {} }
-  Recording { voices: sounds, ring_size: longest + 1, length: Int(length) }
+  Recording { voices: by_sound, ring_size: longest + 1, length: Int(length) }
 }
 
 // Plays the run twice, first to find its loudest sample, so that nothing is clipped.
