@@ -1,10 +1,13 @@
 // Records a simulated run as a WAV file: 48 kHz, 16 bits, one channel.
 //
-// The only source of sound is the simulation's landings. They come in order, so the mix needs just
-// a ring as long as the longest voice, however long the run is.
+// The only source of sound is the simulation's landings. The run is played twice: first to find
+// its loudest sample, so that nothing is clipped, and to see which passages recur. Then each of
+// those is mixed once, and kept.
 import ./machine
+import ./mixer { Mixer, tile_size }
+import ./passages { Note }
 import ./plan { Plan }
-import ./score { Score, Sound }
+import ./score { Score }
 import ./voices { sample_rate, samples_per_millisecond }
 
 const header_size = 44
@@ -13,79 +16,136 @@ const bytes_per_sample = 2
 // The loudest sample is scaled to this, which is 1 dB below the most that 16 bits hold.
 const full_level: F32 = 29_200.0
 
+// This bounds the memory for passages, with their notes. It's about 11 minutes of different music.
+const max_kept_bytes = 64 << 20
+
+const entry_bytes = 64
+const note_bytes = 8
+
+const silence = [u8(0); 4096]
+
 // A WAV file gives its size in 32 bits, which is about 12 hours.
 pub type TooLong {}
 
 // The recording starts with the wheel, and ends when a note on the last step would have died away.
-pub type Recording { voices: Map<Sound, List<F32>>, ring_size: Size, length: Size }
+pub type Recording { mixer: Mixer, length: Size }
+
+type Passage = heard_once | recurs | kept(at: Size)
+
+data Survey { peak: F32, passages: Map<List<Note>, Passage>, recurring_bytes: Size }
 
 pub fn Recording.new(song: Score) -> Recording {
-  sounds = Set.of(song.parts.map(part => part.sound)).keys()
-  var by_sound = Map<Sound, List<F32>>(), longest = 0
-  for i, voice in take voices.voices(sounds) {
-    longest = max(longest, voice.size)
-    by_sound[sounds[i]] = voice
-  }
-
-  length = i128(song.lead_in() + song.turns * song.turn) * samples_per_millisecond + longest
+  mixer = Mixer.new(song)
+  length = i128(song.lead_in() + song.turns * song.turn) * samples_per_millisecond + mixer.longest
   if header_size + length * bytes_per_sample > u32.max_value() { fail TooLong {} }
-  Recording { voices: by_sound, ring_size: longest + 1, length: Int(length) }
+  Recording { mixer, length: Int(length) }
 }
 
-// Plays the run twice, first to find its loudest sample, so that nothing is clipped.
 pub fn Recording.write<E>(self, song: Score, plan: Plan, add: fn([u8]) fails E) {
-  var peak = F32(0)
-  @mix(song, plan, samples => { peak = max(peak, loudest(samples)) })
-  gain = if peak > 0.0 { full_level / peak } else { F32(0) }
+  @write_within(max_kept_bytes, song, plan, add)
+}
 
+fn Recording.write_within<E>(
+  self,
+  max_bytes: Size,
+  song: Score,
+  plan: Plan,
+  add: fn([u8]) fails E,
+) {
+  var survey = @survey(max_bytes, song, plan)
+  gain = if survey.peak > 0.0 { full_level / survey.peak } else { F32(0) }
   add(header(@length))
-  var bytes = List.filled(@ring_size * bytes_per_sample, u8(0))
-  @mix(song, plan, samples => {
+
+  // Kept passages mostly come again in the same order, and are then added as one long piece.
+  var kept = List<u8>(), from = 0, to = 0, written = 0
+  kept.reserve(survey.recurring_bytes)
+  passages.each_passage(song, plan, @longest_milliseconds(), (time, notes) => {
+    rest = time * samples_per_millisecond - written
+    size = @mixer.length(notes)
+    written += rest + size
+    var place: Size? = none
+    if edit survey.passages.get(notes) is some(passage) {
+      if passage is :recurs {
+        passage = :kept(kept.size)
+        @render(notes, gain, bytes => kept.extend(bytes))
+      }
+
+      if passage is :kept(at) { place = at }
+    }
+
+    if rest > 0 or place != to {
+      add(kept[from..to])
+      add_silence(rest, add)
+      from = place else 0
+      to = from
+    }
+
+    if place is none { @render(notes, gain, add) } else { to += size * bytes_per_sample }
+  })
+
+  add(kept[from..to])
+  add_silence(@length - written, add)
+}
+
+fn Recording.longest_milliseconds(self) -> u32 {
+  u32(@mixer.longest.ceil_div(samples_per_millisecond))
+}
+
+fn Recording.survey(self, max_bytes: Size, song: Score, plan: Plan) -> Survey {
+  // If every note sounds, then once the first notes have died away, all turns are alike. Two of
+  // those and a last one have every passage, and have it twice if it recurs.
+  longest = @longest_milliseconds()
+  enough_turns = min(song.turns, Int(longest).ceil_div(song.turn) + 3)
+  is_regular = enough_turns < song.turns and machine.simulate(song, plan).empty_drops == 0
+  sample = Score { ..song, turns: if is_regular { enough_turns } else { song.turns } }
+
+  var survey = Survey { peak: 0.0, passages: Map(), recurring_bytes: 0 }, bytes = 0
+  passages.each_passage(sample, plan, longest, (_, notes) => {
+    size = @mixer.length(notes) * bytes_per_sample
+    if edit survey.passages.get(notes) is some(passage) {
+      if passage is :heard_once { survey.recurring_bytes += size }
+      passage = :recurs
+      return
+    }
+
+    survey.peak = @raise_peak(survey.peak, notes)
+    bytes += size + entry_bytes + notes.size * note_bytes
+    if bytes <= max_bytes { survey.passages[copy notes] = :heard_once }
+  })
+
+  survey
+}
+
+// Sounds fade, so only the start of a loud passage has to be mixed.
+fn Recording.raise_peak(self, peak: F32, notes: [Note]) -> F32 {
+  ringing = @mixer.ringing(notes)
+  length = @mixer.length(notes)
+  var highest = peak, tile = [F32(0); tile_size / 4]
+  for at in 0..length by tile.size {
+    if mixer.ceiling(ringing, at) <= highest { break }
+    edit samples = tile.first_items(length - at)
+    mixer.mix(ringing, at, edit samples)
+    highest = max(highest, mixer.loudest(samples))
+  }
+
+  highest
+}
+
+fn Recording.render<E>(self, notes: [Note], gain: F32, add: fn([u8]) fails E) {
+  ringing = @mixer.ringing(notes)
+  length = @mixer.length(notes)
+  var tile = [F32(0); tile_size], bytes = [u8(0); tile_size * bytes_per_sample]
+  for at in 0..length by tile_size {
+    edit samples = tile.first_items(length - at)
+    mixer.mix(ringing, at, edit samples)
     encode(samples, gain, edit bytes)
     add(bytes[..samples.size * bytes_per_sample])
-  })
-}
-
-// Passes all the samples to `emit`, a piece at a time.
-fn Recording.mix<E>(self, song: Score, plan: Plan, emit: fn([F32]) fails E) {
-  var ring = List.filled(@ring_size, F32(0)), emitted = 0
-  machine.perform(song, plan, flight => {
-    flush(edit ring, edit emitted, flight.lands_at * samples_per_millisecond, emit)
-
-    part = song.parts[flight.part]
-    voice = @voices.get(part.sound) else panic("each part's voice was made")
-    strength = voices.strength(part.height)
-    start = emitted % ring.size
-    before_wrap = min(voice.size, ring.size - start)
-    add_to(edit ring[start..start + before_wrap], voice[..before_wrap], strength)
-    add_to(edit ring[..voice.size - before_wrap], voice[before_wrap..], strength)
-  })
-
-  flush(edit ring, edit emitted, @length, emit)
-}
-
-// Emits the samples before `end`, which no later landing can change, and clears their places.
-fn flush<E>(edit ring: [F32], edit emitted: Int, end: Int, emit: fn([F32]) fails E) {
-  while emitted < end {
-    start = emitted % ring.size
-    size = min(end - emitted, ring.size - start)
-    emit(ring[start..start + size])
-    ring[start..start + size].fill(0.0)
-    emitted += size
   }
 }
 
-simd fn add_to(edit mix: [F32], voice: [F32], strength: F32) {
-  require mix.size == voice.size
-
-  for i in 0..mix.size { mix[i] += strength * voice[i] }
-}
-
-// Without their signs, floats are in the same order as their bits, and integers vectorize.
-simd fn loudest(samples: [F32]) -> F32 {
-  var most = u32(0)
-  for sample in samples { most = max(most, sample.bits() & 0x7fff_ffff) }
-  F32.from_bits(most)
+fn add_silence<E>(samples: Size, add: fn([u8]) fails E) {
+  size = samples * bytes_per_sample
+  for at in 0..size by silence.size { add(silence.first_items(size - at)) }
 }
 
 simd fn encode(samples: [F32], gain: F32, edit bytes: [u8]) {

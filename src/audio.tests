@@ -1,8 +1,10 @@
 import random
 import ./model
 import ./plan { Chute }
+import ./planner
 import ./samples
 import ./score { Part }
+import ./score_text
 
 // The marble falls for 45 ms, and the hat rings for 126.
 const hats = Score {
@@ -45,27 +47,74 @@ test "a run that's too long for the format is refused" {
   expect Recording.new(Score { ..hats, turn: 3_600_000_000, turns: 1_000_000_000 }) fails TooLong {}
 }
 
-// Short voices make the ring wrap often. Notes that land together may be added in another order.
-test "the ring's mix is the sum of a voice for each of the model's landings" (seed: u64) {
-  var rng = random.new(seed)
-  song = Score { ..samples.song(edit rng), turns: 1 }
-  plan = samples.careless_plan(edit rng, song)
-  sounds = song.parts.map(_ => List.filled_by(rng.between(1, 200), _ => F32(rng.between(-9, 9))))
-  length = (model.lead_in(song) + song.turn) * 48 + 200
-
-  var expected = List.filled(length, F32(0))
-  for (time, part) in model.run(song, plan).notes {
+// Adds up a voice for each landing, in one long list.
+fn plain_samples(
+  song: Score,
+  landings: [(Int, Int)],
+  sounds: [List<F32>],
+  length: Size,
+) -> List<F32> {
+  var mixed = List.filled(length, F32(0))
+  for (time, part) in landings {
     strength = (F32(song.parts[part].height) / 1000.0).sqrt()
-    for i, sample in sounds[part] { expected[time * 48 + i] += strength * sample }
+    for i, sample in sounds[part] { mixed[time * 48 + i] += strength * sample }
   }
 
-  var mixed = List<F32>()
-  by_sound = Map.of_pairs(List.filled_by(sounds.size, i => (song.parts[i].sound, sounds[i])))
-  Recording { voices: by_sound, ring_size: 201, length }.mix(
-    song,
-    plan,
-    piece => mixed.extend(piece),
-  )
-  expect mixed.size == length
-  for i in 0..length { expect (mixed[i] - expected[i]).abs() < 0.0001 }
+  mixed
+}
+
+fn plain_levels(samples: [F32]) -> List<Int> {
+  loudest = samples.map(sample => sample.abs()).max_by(size => size) else 0.0
+  gain = if loudest > 0.0 { 29_200.0 / loudest } else { F32(0) }
+  samples.map(sample => (sample * gain).round().to_int() else panic("it's finite"))
+}
+
+fn levels(recording: Recording, max_bytes: Size, song: Score, plan: Plan) -> List<Int> {
+  var file = List<u8>()
+  recording.write_within(max_bytes, song, plan, bytes => file.extend(bytes))
+  List.filled_by(file.size / 2 - 22, i => Int(i16.wrap(file.load_le16(44 + 2 * i))))
+}
+
+// Notes that land together are added in the order of their drops, which the model doesn't keep. So
+// the order is the machine's, and the landings themselves are checked against the model's.
+fn landings(song: Score, plan: Plan) -> List<(Int, Int)> {
+  var found = List<(Int, Int)>()
+  machine.perform(song, plan, flight => found.push((flight.lands_at, flight.part)))
+  found
+}
+
+test "the recording is the sum of a voice for each of the model's landings" (seed: u64) {
+  var rng = random.new(seed)
+  song = Score { ..samples.song(edit rng), turns: rng.between(1, 9) }
+  var plan = samples.careless_plan(edit rng, song)
+  if rng.below(2) == 0 {
+    plan = planner.make_plan(song).plan catch _ { plan }
+  }
+
+  longest = rng.between(1, 3000)
+  sounds = song.parts.map(_ => {
+    List.filled_by(rng.between(1, longest), i => F32(rng.between(-9, 9)) / F32(1 + i / 100))
+  })
+
+  notes = landings(song, plan)
+  expect notes.sorted() == model.run(song, plan).notes
+
+  mixer = Mixer.of(song, sounds, List.filled_by(sounds.size, i => i))
+  length = (model.lead_in(song) + song.turns * song.turn) * 48 + mixer.longest
+  expected = plain_levels(plain_samples(song, notes, sounds, length))
+  for max_bytes in [0, rng.below(20_000), max_kept_bytes] {
+    expect levels(Recording { mixer, length }, max_bytes, song, plan) == expected
+  }
+}
+
+const korobeiniki: [u8] = embed "../songs/korobeiniki.score"
+
+test "the sample song's recording is the plain sum of its voices" {
+  set_time_limit(120s)
+  song = score_text.parse(korobeiniki.utf8() else panic("it's text"))
+  plan = planner.make_plan(song).plan
+  recording = Recording.new(song)
+  sounds = voices.voices(song.parts.map(part => part.sound))
+  expect levels(recording, max_kept_bytes, song, plan)
+    == plain_levels(plain_samples(song, landings(song, plan), sounds, recording.length))
 }
