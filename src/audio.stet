@@ -32,7 +32,36 @@ pub type Recording { mixer: Mixer, length: Size }
 
 type Passage = heard_once | recurs | kept(at: Size)
 
-data Survey { peak: F32, passages: Map<List<Note>, Passage>, recurring_bytes: Size }
+data Survey {
+  peak: F32 = 0.0,
+  passages: Map<List<Note>, Passage> = Map(),
+  recurring_bytes: Size = 0,
+  has_every_passage: Bool = true,
+}
+
+// A silence, in samples, and then a kept passage, in bytes.
+data Piece { rest: Size, at: Size, size: Size }
+
+// The bytes of the kept passages. They mostly come again in the same order, so those from `from` to
+// `to` are held back, to be added as one long piece.
+type Tape { bytes: List<u8> = [], from: Size = 0, to: Size = 0 }
+
+fn Tape.play<E>(edit self, piece: Piece, add: fn([u8]) fails E) {
+  if piece.rest > 0 or piece.at != @to {
+    @flush(piece.rest, add)
+    @from = piece.at
+  }
+
+  @to = piece.at + piece.size
+}
+
+// Adds what's held back, and then `rest` samples of silence.
+fn Tape.flush<E>(edit self, rest: Size, add: fn([u8]) fails E) {
+  add(@bytes[@from..@to])
+  @from = @to
+  size = rest * bytes_per_sample
+  for at in 0..size by silence.size { add(silence.first_items(size - at)) }
+}
 
 pub fn Recording.new(song: Score) -> Recording {
   mixer = Mixer.new(song)
@@ -52,39 +81,53 @@ fn Recording.write_within<E>(
   plan: Plan,
   add: fn([u8]) fails E,
 ) {
-  var survey = @survey(max_bytes, song, plan)
+  // If every note sounds, then once the first notes have died away, all turns are alike. Two of
+  // those and a last one have every passage, and have it twice if it recurs.
+  first_alike = Int(@longest_milliseconds()).ceil_div(song.turn)
+  is_regular = first_alike + 3 < song.turns and machine.simulate(song, plan).empty_drops == 0
+  var played = Score { ..song, turns: if is_regular { first_alike + 3 } else { song.turns } }
+  var survey = @survey(max_bytes, played, plan)
   gain = if survey.peak > 0.0 { full_level / survey.peak } else { F32(0) }
   add(header(@length))
 
-  // Kept passages mostly come again in the same order, and are then added as one long piece.
-  var kept = List<u8>(), from = 0, to = 0, written = 0
-  kept.reserve(survey.recurring_bytes)
-  passages.each_passage(song, plan, @longest_milliseconds(), (time, notes) => {
+  // The turns that aren't played are copies of the first that's like them, if that can be kept.
+  if not survey.has_every_passage { played.turns = song.turns }
+  var copies = song.turns - played.turns, turn = List<Piece>()
+  turn_starts = song.lead_in() + first_alike * song.turn
+  length = @length - copies * song.turn * samples_per_millisecond
+
+  var tape = Tape {}, written = 0
+  tape.bytes.reserve(survey.recurring_bytes)
+  passages.each_passage(played, plan, @longest_milliseconds(), (time, notes) => {
+    while copies > 0 and time >= turn_starts + song.turn {
+      for piece in turn { tape.play(piece, add) }
+      copies -= 1
+    }
+
     rest = time * samples_per_millisecond - written
-    size = @mixer.length(notes)
-    written += rest + size
-    var place: Size? = none
-    if edit survey.passages.get(notes) is some(passage) {
-      if passage is :recurs {
-        passage = :kept(kept.size)
-        @render(notes, gain, bytes => kept.extend(bytes))
-      }
-
-      if passage is :kept(at) { place = at }
+    written += rest + @mixer.length(notes)
+    if @keep(edit survey, edit tape, notes, gain) is some(at) {
+      piece = Piece { rest, at, size: @mixer.length(notes) * bytes_per_sample }
+      tape.play(piece, add)
+      if copies > 0 and time >= turn_starts { turn.push(piece) }
+    } else {
+      tape.flush(rest, add)
+      @render(notes, gain, add)
     }
-
-    if rest > 0 or place != to {
-      add(kept[from..to])
-      add_silence(rest, add)
-      from = place else 0
-      to = from
-    }
-
-    if place is none { @render(notes, gain, add) } else { to += size * bytes_per_sample }
   })
 
-  add(kept[from..to])
-  add_silence(@length - written, add)
+  tape.flush(length - written, add)
+}
+
+// Returns where a passage that recurs is on the tape, and mixes it if this is its first time.
+fn Recording.keep(self, edit survey: Survey, edit tape: Tape, notes: [Note], gain: F32) -> Size? {
+  edit passage = try survey.passages.get(notes)
+  if passage is :recurs {
+    passage = :kept(tape.bytes.size)
+    @render(notes, gain, bytes => tape.bytes.extend(bytes))
+  }
+
+  if passage is :kept(at) { at } else { none }
 }
 
 fn Recording.longest_milliseconds(self) -> u32 {
@@ -92,15 +135,8 @@ fn Recording.longest_milliseconds(self) -> u32 {
 }
 
 fn Recording.survey(self, max_bytes: Size, song: Score, plan: Plan) -> Survey {
-  // If every note sounds, then once the first notes have died away, all turns are alike. Two of
-  // those and a last one have every passage, and have it twice if it recurs.
-  longest = @longest_milliseconds()
-  enough_turns = min(song.turns, Int(longest).ceil_div(song.turn) + 3)
-  is_regular = enough_turns < song.turns and machine.simulate(song, plan).empty_drops == 0
-  sample = Score { ..song, turns: if is_regular { enough_turns } else { song.turns } }
-
-  var survey = Survey { peak: 0.0, passages: Map(), recurring_bytes: 0 }, bytes = 0
-  passages.each_passage(sample, plan, longest, (_, notes) => {
+  var survey = Survey {}, bytes = 0
+  passages.each_passage(song, plan, @longest_milliseconds(), (_, notes) => {
     size = @mixer.length(notes) * bytes_per_sample
     if edit survey.passages.get(notes) is some(passage) {
       if passage is :heard_once { survey.recurring_bytes += size }
@@ -110,7 +146,8 @@ fn Recording.survey(self, max_bytes: Size, song: Score, plan: Plan) -> Survey {
 
     survey.peak = @raise_peak(survey.peak, notes)
     bytes += size + entry_bytes + notes.size * note_bytes
-    if bytes <= max_bytes { survey.passages[copy notes] = :heard_once }
+    survey.has_every_passage = bytes <= max_bytes
+    if survey.has_every_passage { survey.passages[copy notes] = :heard_once }
   })
 
   survey
@@ -141,11 +178,6 @@ fn Recording.render<E>(self, notes: [Note], gain: F32, add: fn([u8]) fails E) {
     encode(samples, gain, edit bytes)
     add(bytes[..samples.size * bytes_per_sample])
   }
-}
-
-fn add_silence<E>(samples: Size, add: fn([u8]) fails E) {
-  size = samples * bytes_per_sample
-  for at in 0..size by silence.size { add(silence.first_items(size - at)) }
 }
 
 simd fn encode(samples: [F32], gain: F32, edit bytes: [u8]) {
