@@ -28,7 +28,9 @@ pub fn write(song: Score, approved: Approved) -> Text {
 
   text.add("\n")
   for slots in approved.plan.pattern.chunks(slots_per_line) {
-    text.add("distributor {slots.map(chute => "{chute + 1}").join(" ")}\n")
+    text.add("distributor")
+    for chute in slots { text.add(" {chute + 1}") }
+    text.add("\n")
   }
 
   text
@@ -38,7 +40,7 @@ pub fn write(song: Score, approved: Approved) -> Text {
 pub fn parse(text: Str, song: Score) -> Plan {
   part_numbers = Map.of_pairs(List.filled_by(song.parts.size, i => (song.parts[i].name, i)))
   var chutes = List<Chute>(), pattern = List<u16>()
-  for statement in statements.split(text) {
+  statements.each_statement(text, statement => {
     match statement.keyword {
       "chute" => chutes.push(read_chute(statement, chutes.size + 1, part_numbers))
       "pin" => {
@@ -56,13 +58,16 @@ pub fn parse(text: Str, song: Score) -> Plan {
       }
       else => fail statement.mistake("expected chute, pin or distributor")
     }
-  }
+  })
 
   if pattern.is_empty() {
     fail Mistake { line: none, message: "the distributor has no pattern" }
   }
 
-  for edit chute in chutes { chute.pins.sort() }
+  for edit chute in chutes {
+    if not chute.pins.is_sorted() { chute.pins.sort() }
+  }
+
   Plan { chutes, pattern }
 }
 

@@ -13,8 +13,9 @@ pub fn approved(song: Score, result: Approved) -> Text {
   text.add("{counted(result.run.landings, "note")} in {counted(song.turns, "turn")}")
   text.add(" of {seconds(song.turn)}, with no empty drop and no overflow\n\n")
   text.add(chute_table(song, result.plan, result.run))
-  text.add("\ndistributor: {result.plan.pattern.map(chute => "{chute + 1}").join(" ")}\n")
-  text.add("stock: {counted(result.plan.stock(), "marble")}\n")
+  text.add("\ndistributor:")
+  for chute in result.plan.pattern { text.add(" {chute + 1}") }
+  text.add("\nstock: {counted(result.plan.stock(), "marble")}\n")
   text
 }
 

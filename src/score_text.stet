@@ -1,4 +1,5 @@
 // Reads a score file. README.md describes the format.
+import sorted/numbers
 import ./score { Count, Delay, Drum, Hardware, Millimeters, Part, Pitch, Score, TurnTime, Turns }
 import ./statements { Mistake, Statement }
 
@@ -27,7 +28,7 @@ type Draft {
 
 pub fn parse(text: Str) -> Score {
   var draft = Draft {}
-  for statement in statements.split(text) {
+  statements.each_statement(text, statement => {
     match statement.keyword {
       "drum" | "bar" => draft.add_part(statement)
       "section" => draft.add_section(statement)
@@ -39,7 +40,7 @@ pub fn parse(text: Str) -> Score {
         draft.set(statement)
       }
     }
-  }
+  })
 
   draft.finish()
 }
@@ -164,15 +165,24 @@ fn Draft.add_row(edit self, statement: Statement, hits: [Hit], length: Size) {
   section.hits.extend(hits)
 }
 
+fn Draft.section(self, name: Str) -> read Section {
+  @sections.get(name) else panic("a played section was added")
+}
+
 fn Draft.finish(self) -> Score {
   if @tempo * @steps_per_beat > 60_000_000 { fail whole_file("a step is under a millisecond") }
 
-  played = @played.map(name => @sections.get(name) else panic("a played section was added"))
+  played = @played.map(name => @section(name))
   step_count = played.sum(section => section.length else 0)
   if played.all(section => section.hits.is_empty()) { fail whole_file("no note is played") }
   turn = TurnTime.of(@time_of(step_count)) else fail whole_file("the song is over 1000 hours")
 
-  var parts = @parts, first_step = 0
+  var counts = List.filled(@parts.size, 0), parts = @parts, first_step = 0
+  for section in played {
+    for hit in section.hits { counts[hit.part] += 1 }
+  }
+
+  for i, count in counts { parts[i].notes.reserve(count) }
   for section in played {
     for hit in section.hits { parts[hit.part].notes.push(@time_of(first_step + hit.step)) }
     first_step += section.length else 0
@@ -180,7 +190,7 @@ fn Draft.finish(self) -> Score {
 
   // Two rows may ask for the same note, which takes only one marble.
   for edit part in parts {
-    part.notes.sort()
+    if not part.notes.is_sorted() { numbers.sort_ints(edit part.notes) }
     part.notes.dedup()
   }
 

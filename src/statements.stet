@@ -2,7 +2,7 @@
 import system
 
 // A keyword, and the words that follow it.
-pub data Statement { line: Int, keyword: Str, words: List<Str> }
+pub data Statement { line: Int, keyword: Str, words: [Str] }
 
 // The line is none if the mistake is in the file as a whole.
 pub data Mistake { line: Int?, message: Text }
@@ -14,18 +14,21 @@ Mistake is Shown {
   }
 }
 
-// A comment begins at a word that starts with #, so the one in F#4 doesn't begin a comment.
-pub fn split(text: Str) -> List<Statement> {
-  var statements = List<Statement>()
+// Calls `visit` for each statement, in order. A comment begins at a word that starts with #, so the
+// one in F#4 doesn't begin a comment.
+pub inline fn each_statement<E>(text: Str, visit: fn(Statement) fails E) {
+  var words = List<Str>()
   for index, line in text.trim_prefix("\u{feff}").lines() {
-    var words = line.words().list()
-    if words.find_where(word => word.starts_with("#")) is some(comment) { words.truncate(comment) }
-    if words.is_empty() { continue }
-    keyword = words.remove(0)
-    statements.push(Statement { line: index + 1, keyword, words })
-  }
+    words.clear()
+    for word in line.words() {
+      if word[0] == '#' { break }
+      words.push(word)
+    }
 
-  statements
+    if words.size > 0 {
+      visit(Statement { line: index + 1, keyword: words[0], words: words[1..] })
+    }
+  }
 }
 
 pub fn Statement.mistake(self, message: Str) -> Mistake { Mistake { line: @line, message } }
