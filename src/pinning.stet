@@ -10,9 +10,23 @@ import ./score { Score }
 pub fn chutes_for(song: Score, part: Size, opens_at: Int, at_least: Int) -> List<Chute> {
   require song.hardware.reset <= song.turn
 
-  divide(song.parts[part].notes, song.turn, song.hardware.reset, at_least).map(times => {
-    Chute { part, stock: 0, pins: times.map(time => (time + opens_at) % song.turn).sorted() }
-  })
+  var chutes = List<Chute>()
+  for times in take divide(song.parts[part].notes, song.turn, song.hardware.reset, at_least) {
+    chutes.push(Chute { part, stock: 0, pins: round_the_wheel(times, opens_at, song.turn) })
+  }
+
+  chutes
+}
+
+// The times are in order and span less than a turn, so they pass the zero mark at most once.
+fn round_the_wheel(take times: List<Int>, opens_at: Int, turn: Int) -> List<Int> {
+  first = (times[0] + opens_at) % turn
+  shift = first - times[0]
+  before_zero = times.partition_point(time => time + shift < turn)
+  for edit time in times[..before_zero] { time += shift }
+  for edit time in times[before_zero..] { time += shift - turn }
+  times.rotate_left(before_zero)
+  times
 }
 
 fn divide(notes: [Int], turn: Int, reset: Int, at_least: Int) -> List<List<Int>> {
@@ -20,7 +34,12 @@ fn divide(notes: [Int], turn: Int, reset: Int, at_least: Int) -> List<List<Int>>
 
   // The times run on into a second turn, so that the last notes have something to come before.
   start = after_longest_rest(notes, turn)
-  times = List.filled_by(2 * notes.size, i => time_of(notes, turn, start + i))
+  var times = List<Int>()
+  times.reserve(2 * notes.size)
+  for note in notes[start..] { times.push(note) }
+  for note in notes { times.push(note + turn) }
+  for note in notes[..start] { times.push(note + 2 * turn) }
+
   for count in min(max(busiest_stretch(times, reset), at_least), notes.size)..=notes.size {
     if deal(times, count, reset) is some(hands) { return hands }
   }
@@ -28,16 +47,14 @@ fn divide(notes: [Int], turn: Int, reset: Int, at_least: Int) -> List<List<Int>>
   panic("a chute for each note is always enough, since a gate resets within a turn")
 }
 
-// Counts on past the last note into later turns.
-fn time_of(notes: [Int], turn: Int, index: Int) -> Int {
-  notes[index % notes.size] + index / notes.size * turn
-}
-
 // On a tie this is the earliest, so that the first chute usually plays the first note.
 fn after_longest_rest(notes: [Int], turn: Int) -> Int {
-  rests_before =
-    List.filled_by(notes.size, i => notes[i] + turn - time_of(notes, turn, notes.size + i - 1))
-  rests_before.find_max_by(rest => rest) else panic("there's a note")
+  var after = 0, longest = notes[0] + turn - notes[notes.size - 1]
+  for i in 1..notes.size {
+    if notes[i] - notes[i - 1] > longest { (after, longest) = (i, notes[i] - notes[i - 1]) }
+  }
+
+  after
 }
 
 // Returns the most notes that come within one reset, which no fewer chutes could play.
@@ -55,6 +72,7 @@ fn busiest_stretch(times: [Int], reset: Int) -> Int {
 fn deal(times: [Int], count: Int, reset: Int) -> List<List<Int>>? {
   note_count = times.size / 2
   var hands = List.filled(count, List<Int>()), first = 0
+  for edit hand in hands { hand.reserve(note_count / count + 1) }
   var to_skip = (-note_count).floor_mod(count)
 
   // One short round at the end, before the longest rest, shares the notes most evenly.

@@ -42,6 +42,7 @@ pub fn make_plan(song: Score) -> Approved {
     for (_, part) in too_deep {
       had = by_part[part].size
       spare = hardware.chutes - chute_count(by_part)
+      if spare == 0 { break }
       wider = pinning.chutes_for(song, part, opening_times[part], had + min(1 + had / 8, spare))
       if wider.size - had <= spare { by_part[part] = wider }
     }

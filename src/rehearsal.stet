@@ -38,7 +38,7 @@ pub fn rehearse(song: Score, chutes: [Chute], edit candidates: [Demand]) {
   var rehearsal = Rehearsal {
     circuit,
     most_marbles: song.hardware.chutes * song.hardware.capacity,
-    batch: List.filled(chutes.size, List<Lifted>()),
+    batch: chutes.map(chute => with_room(chute.pins.size + chute.pins.size / 4)),
     max_held: batch_size + if can_repeat { period_drops } else { 0 },
   }
 
@@ -62,6 +62,12 @@ pub fn rehearse(song: Score, chutes: [Chute], edit candidates: [Demand]) {
   rehearsal.play(wheel, now, wheel.stops_at, edit candidates)
   rehearsal.pass_on(edit candidates)
   for edit demand in candidates { demand.finish(song.turns * song.notes_per_turn()) }
+}
+
+fn with_room(drops: Size) -> List<Lifted> {
+  var list = List<Lifted>()
+  list.reserve(drops)
+  list
 }
 
 // Plays the pins from `from` up to but not including `until`, and moves the lift on to then.

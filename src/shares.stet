@@ -1,4 +1,5 @@
 // Chooses the lengths of pattern that are worth trying, and each chute's share of the slots.
+import cpu/simd512
 import sorted/numbers
 
 // These bound the search, which has to follow each candidate through the whole run.
@@ -42,19 +43,24 @@ pub fn apportion(pins: [Int], length: Int) -> List<Int> {
 
 // Returns the lengths that drift least, in order, and the shorter first on a tie. Long patterns
 // tend to win, so it starts with those, and a quick count then rules out nearly all of the rest.
-fn least_drifts(pins: [Int], longest: Int) -> List<Drift> {
+simd fn least_drifts(pins: [Int], longest: Int) -> List<Drift> {
+  simd512.enable()
+
   total = pins.sum()
   var best = List<Drift>(), scratch = List.filled(pins.size, 0)
-  var remainders = pins.map(count => Size(count * (longest + 1) % total))
+
+  // Chutes with no pins fill the last vector. They change nothing.
+  var counts = pins.map(count => Size(count))
+  counts.grow_to(pins.size.round_up(8), 0)
+  var remainders = counts.map(count => Size(count * (longest + 1) % total))
   var round_ups = remainders.sum() / total
-  counts = pins.map(count => Size(count))
   for length in reverse 1..=longest {
     bound = if best.size < max_candidates { total } else { error_bound(best, length) }
     (borrows, must_round_up, may_round_up) = shorten(edit remainders, counts, total, bound)
     round_ups += borrows - 1
     if not (must_round_up <= round_ups <= may_round_up) { continue }
 
-    for i, remainder in remainders { scratch[i] = remainder }
+    for i in 0..pins.size { scratch[i] = remainders[i] }
     per_turn = F64(worst_error(edit scratch, round_ups, total)) / F64(length)
     best.insert(best.partition_point(other => other.per_turn < per_turn), Drift {
       per_turn,
@@ -76,7 +82,7 @@ fn error_bound(best: [Drift], length: Int) -> Int {
 // Takes a slot off the length that the remainders are for. Remainders and errors are in slots times
 // `total`. Returns how many whole shares that lowered, how many shares then have to be rounded up
 // if no error is to be above `bound`, and how many may be.
-simd fn shorten(
+inline fn shorten(
   edit remainders: [Size],
   pins: [Size],
   total: Size,

@@ -1,16 +1,21 @@
 // The program wheel, which trips a chute's gate each time that one of its pins comes round.
+import sorted/numbers
 import ./circuit { Circuit }
 import ./plan { Chute, ChuteIndex }
 import ./score { Delay, Score, TurnTime }
 
-data Pin { position: u32, chute: ChuteIndex }
+// A pin is its position and then its chute, in one number, which is quick to sort.
+const chute_bits = 16
+
+inline fn position_of(pin: u64) -> u32 { u32.wrap(pin >> chute_bits) }
+inline fn chute_of(pin: u64) -> ChuteIndex { u16.wrap(pin) }
 
 // A gate is unlatched for exactly as many turns as are played.
 data Gate { opens_at: Int, closes_at: Int, travel: u32 }
 
 pub type Wheel {
   turn: TurnTime,
-  pins: List<Pin>,  // in order of position
+  pins: List<u64>,  // in order of position
   gates: List<Gate>,
   pub readonly all_open_at: Int,
   pub readonly all_open_until: Int,
@@ -19,11 +24,10 @@ pub type Wheel {
 
 pub fn Wheel.new(song: Score, chutes: [Chute]) -> Wheel {
   opening_times = plan.opening_times(song)
-  var pins = List<Pin>(), gates = List<Gate>()
+  var pins = List<u64>(), gates = List<Gate>()
+  pins.reserve(chutes.sum(chute => chute.pins.size))
   for index, chute in chutes {
-    for position in chute.pins {
-      pins.push(Pin { position: u32(position), chute: u16(index) })
-    }
+    for position in chute.pins { pins.push((u64(u32(position)) << chute_bits) | u16(index)) }
 
     opens_at = opening_times[chute.part]
     gates.push(Gate {
@@ -33,7 +37,7 @@ pub fn Wheel.new(song: Score, chutes: [Chute]) -> Wheel {
     })
   }
 
-  pins.sort_by_int(pin => pin.position)
+  numbers.sort_u64s(edit pins)
   all_open_at = song.lead_in()
   all_open_until = song.turns * song.turn
   Wheel {
@@ -75,9 +79,9 @@ pub inline fn Wheel.each_trip<E>(
   for turn in from / @turn..until.ceil_div(@turn) {
     start = turn * @turn
     for pin in @pins[@pins_before(from - start)..@pins_before(until - start)] {
-      now = start + pin.position
-      gate = @gates[pin.chute]
-      if gate.opens_at <= now < gate.closes_at { trip(now, pin.chute, gate.travel) }
+      now = start + position_of(pin)
+      gate = @gates[chute_of(pin)]
+      if gate.opens_at <= now < gate.closes_at { trip(now, chute_of(pin), gate.travel) }
     }
   }
 }
@@ -85,5 +89,5 @@ pub inline fn Wheel.each_trip<E>(
 fn Wheel.pins_before(self, position: Int) -> Size {
   if position <= 0 { return 0 }
   if position >= @turn { return @pins.size }
-  @pins.partition_point(pin => pin.position < position)
+  @pins.partition_point(pin => position_of(pin) < position)
 }
