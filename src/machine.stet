@@ -53,27 +53,11 @@ pub fn simulate(song: Score, plan: Plan) -> Machine {
 
   // allow(slow-guard): the chutes are checked once for a whole run
   var machine = Machine.new(song, plan, wheel)
-  var now = wheel.settles_at()
-  machine.play(wheel, 0, now)
-
-  // The mark is moved less and less often, so that a cycle of any length is found (Brent's method).
+  settled = wheel.settles_at()
+  machine.play(wheel, 0, settled)
   state_size = machine.circuit.ring_size() + plan.chutes.size
   period = wheel.period(song.hardware.lift, state_size) * song.turn
-  var mark = copy machine, marked_at = now, wait = period
-  while now + period <= wheel.all_open_until {
-    machine.play(wheel, now, now + period)
-    now += period
-    cycle = now - marked_at
-    if machine.is_like(mark) {
-      repeats = (wheel.all_open_until - now) / cycle
-      machine.repeat(mark, repeats, cycle)
-      now += repeats * cycle
-      break
-    }
-
-    if cycle == wait { (mark, marked_at, wait) = (machine, now, 2 * wait) }
-  }
-
+  now = machine.play_periods(wheel, settled, period)
   machine.play(wheel, now, wheel.stops_at)
   while machine.circuit.marbles > 0 { machine.step() }
   machine
@@ -145,6 +129,30 @@ fn Machine.play(edit self, wheel: Wheel, from: Int, until: Int) {
   })
 
   while @circuit.is_due(until) { @step() }
+}
+
+// Plays whole periods while every gate is open, and returns the time that it got to. The mark that
+// they're compared with is moved less and less often, so that a cycle of any length is found
+// (Brent's method).
+fn Machine.play_periods(edit self, wheel: Wheel, from: Int, period: Int) -> Int {
+  claim @stock == old @stock and @capacity == old @capacity
+
+  if from + period > wheel.all_open_until { return from }
+  var mark = copy self, marked_at = from, wait = period, now = from
+  while now + period <= wheel.all_open_until {
+    @play(wheel, now, now + period)
+    now += period
+    cycle = now - marked_at
+    if @is_like(mark) {
+      repeats = (wheel.all_open_until - now) / cycle
+      @repeat(mark, repeats, cycle)
+      return now + repeats * cycle
+    }
+
+    if cycle == wait { (mark, marked_at, wait) = (self, now, 2 * wait) }
+  }
+
+  now
 }
 
 fn Machine.is_like(self, other: Machine) -> Bool {
