@@ -53,3 +53,22 @@ test "with one rest as long as a reset, no division has fewer chutes" (seed: u64
   crowds = notes.map(first => notes.count(time => first <= time < first + reset))
   expect divide(notes, 40 + reset, reset, 1).size == crowds.max()
 }
+
+test "pins are each hand's times, wrapped round the wheel and sorted" (seed: u64) {
+  var rng = random.new(seed)
+  song = samples.song(edit rng)
+  (opens_at, at_least) = (rng.below(3 * song.turn), rng.between(1, 4))
+  hands = divide(song.parts[0].notes, song.turn, song.hardware.reset, at_least)
+  expect chutes_for(song, 0, opens_at, at_least).map(chute => chute.pins)
+    == hands.map(times => times.map(time => (time + opens_at) % song.turn).sorted())
+}
+
+test "the rounds start after the first of the longest rests" (seed: u64) {
+  var rng = random.new(seed)
+  notes = samples.times(edit rng, 20)
+  rests = List.filled_by(notes.size, i => {
+    1 + (notes[i] - notes[(i - 1).floor_mod(notes.size)] - 1).floor_mod(20)
+  })
+
+  expect after_longest_rest(notes, 20) == rests.find_max_by(rest => rest)
+}

@@ -44,3 +44,15 @@ awk 'BEGIN {
 }' > wide
 "$PROGRAM" plan wide > report
 grep -q '^20,000 notes' report
+
+# The full song repeats exactly, so a billion turns take no longer than two.
+full="$(dirname "$0")/../songs/full.score"
+"$PROGRAM" plan "$full" --turns 1000000000 --out full.plan > report
+grep -q '^4,032,000,000,000 notes' report
+grep -qx 'stock: 107 marbles' report
+"$PROGRAM" check "$full" full.plan --turns 1000000000 | cmp - report
+
+# The plan for the longest pattern is the one that the first, plain build made.
+{ sed 's/^slots .*/slots 65535/' "$full"; for _ in $(seq 17); do grep '^play' "$full"; done
+  echo 'play intro'; } > longest
+[ "$("$PROGRAM" plan longest --turns 2 | cksum)" = '1925432213 167096' ]
