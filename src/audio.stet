@@ -19,6 +19,7 @@ const full_level: F32 = 29_200.0
 // This bounds the memory for passages, with their notes. It's about 11 minutes of different music.
 const max_kept_bytes = 64 << 20
 
+// These are about what a passage takes in the survey, apart from its samples.
 const entry_bytes = 64
 const note_bytes = 8
 

@@ -1,5 +1,4 @@
 // Runs a plan on the simulated machine, and records what goes wrong.
-import hint
 import ./circuit { Circuit }
 import ./plan { ChuteIndex, Plan }
 import ./score { Score }
@@ -186,7 +185,6 @@ inline fn Machine.trip(edit self, now: Int, chute: ChuteIndex, travel: u32) -> B
 
   @trips += 1
   if @levels[chute] == 0 {
-    hint.cold_path()
     @empty_drops += 1
     @first_fault = @first_fault else Fault { trouble: :empty_drop, chute, at: now }
     return false
@@ -211,7 +209,6 @@ inline fn Machine.step(edit self) {
   @levels[chute] = level
   @extremes[chute].highest = max(@extremes[chute].highest, level)
   if level > @capacity and arrived > 0 {
-    hint.cold_path()
     @overflows += 1
     @first_fault = @first_fault else Fault { trouble: :overflow, chute, at: now }
   }

@@ -1,5 +1,4 @@
 // Plays a run with chutes that never run dry, and fills in each candidate's demand.
-import hint
 import ./circuit { Circuit }
 import ./demand { Demand, Lifted }
 import ./plan { Chute }
@@ -86,8 +85,6 @@ fn Rehearsal.play(edit self, wheel: Wheel, from: Int, until: Int, edit candidate
 }
 
 fn Rehearsal.pass_on(edit self, edit candidates: [Demand]) {
-  hint.no_inline()
-
   for chute in 0..@batch.size {
     for edit demand in candidates { demand.add_drops(chute, @base, @batch[chute]) }
     @batch[chute].clear()
