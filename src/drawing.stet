@@ -23,7 +23,7 @@ const colors = [
 ]
 
 // The shapes so far, and how far down they reach.
-type Page { shapes: List<Html> = [], bottom: Int = margin }
+type Page { shapes: Html = "", bottom: Int = margin }
 
 pub fn draw(song: Score, approved: Approved) -> Text {
   plan = approved.plan
@@ -48,7 +48,7 @@ pub fn draw(song: Score, approved: Approved) -> Text {
     {page.shapes}</svg>
 
     """
-  svg.text()
+  svg.into_text()
 }
 
 // Returns the fewest strips that keep a lane's pins apart, or else the most that there may be.
@@ -68,18 +68,16 @@ fn strip_count(song: Score, plan: Plan) -> Int {
 fn color_of(part: Size) -> Str { colors[part % colors.size] }
 
 fn Page.add_heading(edit self, text: Str, size: Int) {
-  @shapes.push("<text x=\"{margin}\" y=\"{@bottom + size}\" font-size=\"{size}\">{text}</text>\n")
+  @shapes.add("<text x=\"{margin}\" y=\"{@bottom + size}\" font-size=\"{size}\">{text}</text>\n")
   @bottom += size + 14
 }
 
 fn Page.add_label(edit self, x: Int, y: Int, text: Str, anchor: Str, color: Str) {
-  @shapes.push(
-    "<text x=\"{x}\" y=\"{y}\" text-anchor=\"{anchor}\" fill=\"{color}\">{text}</text>\n"
-  )
+  @shapes.add("<text x=\"{x}\" y=\"{y}\" text-anchor=\"{anchor}\" fill=\"{color}\">{text}</text>\n")
 }
 
 fn Page.add_box(edit self, x: Int, y: Int, width: Int, height: Int, color: Str) {
-  @shapes.push(
+  @shapes.add(
     "<rect x=\"{x}\" y=\"{y}\" width=\"{width}\" height=\"{height}\" fill=\"{color}\"/>\n"
   )
 }
@@ -123,10 +121,11 @@ fn Page.add_strip(edit self, song: Score, plan: Plan, strip: Int, strips: Int) {
 
   for index, chute in plan.chutes {
     y = top + index * lane_height + lane_height / 2
-    for pin in chute.pins {
-      if pin * strips / song.turn != strip { continue }
+    first = chute.pins.partition_point(pin => pin * strips < strip * song.turn)
+    for pin in chute.pins[first..] {
+      if pin * strips >= (strip + 1) * song.turn { break }
       x = F64(lanes_left) + F64(pin * strips % song.turn * lanes_width) / F64(song.turn)
-      @shapes.push(
+      @shapes.add(
         "<circle cx=\"{x.to_fixed(2)}\" cy=\"{y}\" r=\"4\" fill=\"{color_of(chute.part)}\"/>\n"
       )
     }
