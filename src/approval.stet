@@ -1,7 +1,7 @@
 // Decides whether a plan is approved. The planner's plans get the same test as a hand-made one.
 import ./machine { Fault, Machine }
 import ./plan { Chute, ChuteIndex, Plan }
-import ./score { Score }
+import ./score { Score, TurnTime }
 
 // Why a plan can't be built on the machine, or isn't for this song.
 pub type Misfit =
@@ -30,7 +30,9 @@ pub fn judge(song: Score, plan: Plan) -> Verdict {
       and every level in approved.run.levels { level <= song.hardware.capacity }
   }
 
-  claim if result is :approved(_) { can_be_built(song, plan) }
+  claim if result is :approved(_) {
+    can_be_built(song, plan) and has_the_notes(song, plan.chutes)
+  }
 
   if find_misfit(song, plan) is some(misfit) { return :misfit(misfit) }
   run = machine.simulate(song, plan)
@@ -54,8 +56,29 @@ spec fn has_time_to_reset(pins: [Int], turn: Int, reset: Int) -> Bool {
     and (pins.size == 0 or pins[0] + turn - pins[pins.size - 1] >= reset)
 }
 
+// Each part is struck at the times of its notes, once for each, and at no other.
+spec fn has_the_notes(song: Score, chutes: [Chute]) -> Bool {
+  every index, part in song.parts { is_permutation(struck_at(song, chutes, index), part.notes) }
+}
+
+// Returns the times in the song at which a part's pins land their marbles.
+spec fn struck_at(song: Score, chutes: [Chute], part: Int) -> [Int] {
+  require 0 <= part < song.parts.size
+
+  last = chutes.last() else return []
+  earlier = struck_at(song, chutes[..chutes.size - 1], part)
+  if last.part != part { return earlier }
+  earlier + shifted(last.pins, song.parts[part].fall() - song.lead_in(), song.turn)
+}
+
+spec fn shifted(pins: [Int], delay: Int, turn: TurnTime) -> [Int] {
+  pins.map(pin => (pin + delay).floor_mod(turn))
+}
+
 fn find_misfit(song: Score, plan: Plan) -> Misfit? {
-  claim if result is none { can_be_built(song, plan) }
+  claim if result is none {
+    can_be_built(song, plan) and has_the_notes(song, plan.chutes)
+  }
 
   hardware = song.hardware
   if plan.chutes.size > hardware.chutes { return :too_many_chutes }
@@ -82,16 +105,38 @@ fn is_spaced(pins: [Int], turn: Int, reset: Int) -> Bool {
 
 // Works out when each pin's marble lands, and compares that with the score.
 fn find_wrong_part(song: Score, chutes: [Chute]) -> Size? {
+  claim if result is none { has_the_notes(song, chutes) }
+
+  // A part is never blamed if its pins are right.
+  claim if result is some(index) and song.parts[index].notes.is_sorted() {
+    not is_permutation(struck_at(song, chutes, index), song.parts[index].notes)
+  }
+
   lead_in = song.lead_in()
   var played = List.filled(song.parts.size, List<Int>())
-  for chute in chutes {
+  for done, chute in chutes {
+    invariant played.size == song.parts.size
+    invariant every part, times in played { times == struck_at(song, chutes[..done], part) }
+
     fall = song.parts[chute.part].fall()
-    for pin in chute.pins {
+    spec before = played
+    for at, pin in chute.pins {
+      invariant played.size == song.parts.size
+      invariant every part, times in played { part == chute.part or times == before[part] }
+      invariant played[chute.part]
+        == before[chute.part] + shifted(chute.pins[..at], fall - lead_in, song.turn)
+
       played[chute.part].push((pin + fall - lead_in).floor_mod(song.turn))
     }
   }
 
   for index, part in song.parts {
+    invariant played.size == song.parts.size
+    invariant every i in index..played.size { played[i] == struck_at(song, chutes, i) }
+    invariant every i in 0..index {
+      is_permutation(struck_at(song, chutes, i), song.parts[i].notes)
+    }
+
     played[index].sort_by_int(time => time)
     if played[index] != part.notes { return index }
   }

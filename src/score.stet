@@ -40,16 +40,34 @@ pub data Score {
 
 // Returns how long a marble takes to fall, which is sqrt(2h / g), to the nearest millisecond.
 pub fn fall_time(height: Millimeters) -> Delay {
+  // Half a millisecond sooner it hasn't fallen that far, and half a millisecond later it has.
+  claim distance_fallen(2 * result - 1) <= height * 800_000_000
+    and height * 800_000_000 < distance_fallen(2 * result + 1)
+
   // g is 9.80665 m/s^2. Working in half milliseconds lets the last step round.
   half_milliseconds = (height * 800_000_000 / 980_665).isqrt()
   (half_milliseconds + 1) / 2
+}
+
+// This is g * t^2 / 2, in 800-millionths of a millimeter.
+spec fn distance_fallen(half_milliseconds: Int) -> Int {
+  980_665 * half_milliseconds * half_milliseconds
 }
 
 pub fn Part.fall(self) -> Delay { fall_time(@height) }
 
 // Returns how long the wheel turns before the song begins, so that the highest marble can land on
 // the first beat.
-pub fn Score.lead_in(self) -> Int { @parts.map(part => Int(part.fall())).max() else 0 }
+pub fn Score.lead_in(self) -> Int {
+  claim every part in @parts { part.fall() <= result }
+  claim if @parts.is_empty() {
+    result == 0
+  } else {
+    any part in @parts { part.fall() == result }
+  }
+
+  @parts.map(part => Int(part.fall())).max() else 0
+}
 
 pub fn Score.notes_per_turn(self) -> Int { @parts.sum(part => part.notes.size) }
 
