@@ -122,10 +122,11 @@ fn Machine.new(song: Score, plan: Plan, wheel: Wheel) -> Machine {
 fn Machine.play(edit self, wheel: Wheel, from: Int, until: Int) {
   claim @stock == old @stock and @capacity == old @capacity
 
-  wheel.each_trip(from, until, (now, chute, travel) => {
+  var cursor = wheel.cursor(from, until)
+  while wheel.next_trip(edit cursor) is some((now, chute, travel)) {
     while @circuit.is_due(now) { @step() }
     _ = @trip(now, chute, travel)
-  })
+  }
 
   while @circuit.is_due(until) { @step() }
 }

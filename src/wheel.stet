@@ -68,22 +68,43 @@ pub fn Wheel.period(self, step_time: Delay, trips: Int) -> Int {
   turns * trips.ceil_div(turns * max(@pins.size, 1))
 }
 
-// Calls `trip` each time that a pin opens a gate, from `from` up to but not including `until`, in
-// order. It passes the time, the chute and how long a marble would travel for.
+// A place in a run of the wheel. The pins from `at` to `end` are still to come in the turn that
+// began at `start`.
+pub type Cursor { start: Int, at: Size, end: Size, until: Int }
+
+// Returns a cursor for the trips from `from` up to but not including `until`.
+pub fn Wheel.cursor(self, from: Int, until: Int) -> Cursor {
+  start = from - from % @turn
+  Cursor { start, at: @pins_before(from - start), end: @pins_before(until - start), until }
+}
+
+// Moves on to the next pin that opens a gate. Returns the time, the chute and how long a marble
+// would travel for.
+pub inline fn Wheel.next_trip(self, edit cursor: Cursor) -> (Int, ChuteIndex, u32)? {
+  loop {
+    if cursor.at < cursor.end {
+      pin = @pins[cursor.at]
+      cursor.at += 1
+      now = cursor.start + position_of(pin)
+      gate = @gates[chute_of(pin)]
+      if gate.opens_at <= now < gate.closes_at { return (now, chute_of(pin), gate.travel) }
+    } else {
+      if cursor.start + @turn >= cursor.until { return none }
+      cursor.start += @turn
+      (cursor.at, cursor.end) = (0, @pins_before(cursor.until - cursor.start))
+    }
+  }
+}
+
+// Calls `trip` for each trip from `from` up to but not including `until`, in order.
 pub inline fn Wheel.each_trip<E>(
   self,
   from: Int,
   until: Int,
   trip: fn(Int, ChuteIndex, u32) fails E,
 ) {
-  for turn in from / @turn..until.ceil_div(@turn) {
-    start = turn * @turn
-    for pin in @pins[@pins_before(from - start)..@pins_before(until - start)] {
-      now = start + position_of(pin)
-      gate = @gates[chute_of(pin)]
-      if gate.opens_at <= now < gate.closes_at { trip(now, chute_of(pin), gate.travel) }
-    }
-  }
+  var cursor = @cursor(from, until)
+  while @next_trip(edit cursor) is some((now, chute, travel)) { trip(now, chute, travel) }
 }
 
 fn Wheel.pins_before(self, position: Int) -> Size {
