@@ -120,10 +120,13 @@ fn Machine.new(song: Score, plan: Plan, wheel: Wheel) -> Machine {
 
 // Plays the pins from `from` up to but not including `until`, and moves the lift on to then.
 fn Machine.play(edit self, wheel: Wheel, from: Int, until: Int) {
+  require 0 <= from <= until
   claim @stock == old @stock and @capacity == old @capacity
 
   var cursor = wheel.cursor(from, until)
   while wheel.next_trip(edit cursor) is some((now, chute, travel)) {
+    invariant wheel.has(cursor)
+
     while @circuit.is_due(now) { @step() }
     _ = @trip(now, chute, travel)
   }

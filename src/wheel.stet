@@ -1,8 +1,11 @@
 // The program wheel, which trips a chute's gate each time that one of its pins comes round.
+part proofs/wheel
+
 import sorted/numbers
 import ./circuit { Circuit }
 import ./plan { Chute, ChuteIndex }
 import ./score { Delay, Score, TurnTime }
+import ./timetable { Trip }
 
 // A pin is its position and then its chute, in one number, which is quick to sort.
 const chute_bits = 16
@@ -20,14 +23,32 @@ pub type Wheel {
   pub readonly all_open_at: Int,
   pub readonly all_open_until: Int,
   pub readonly stops_at: Int,
+  pub readonly song: ProofOnly<Score>,
+  pub readonly chutes: ProofOnly<List<Chute>>,
 }
+  claim @turn == @song.turn and are_gates_of(@gates, @song, @chutes)
+  claim fits_the_wheel(@song, @chutes)
+  claim is_ascending(@pins) and is_permutation<Int>(@pins, packed(@chutes))
+  claim @all_open_at == @song.lead_in()
+    and @all_open_until == @song.turns * @song.turn
+    and @stops_at == @all_open_until + @all_open_at
 
 pub fn Wheel.new(song: Score, chutes: [Chute]) -> Wheel {
+  require chutes.size <= 1 << chute_bits
+  require chutes.all(chute => chute.pins.all(pin => 0 <= pin < song.turn))
+  claim identical(result.song, song) and result.chutes == chutes
+
   opening_times = plan.opening_times(song)
   var pins = List<u64>(), gates = List<Gate>()
   pins.reserve(chutes.sum(chute => chute.pins.size))
   for index, chute in chutes {
-    for position in chute.pins { pins.push((u64(u32(position)) << chute_bits) | u16(index)) }
+    invariant pins == packed(chutes[..index]) and are_gates_of(gates, song, chutes[..index])
+
+    for at, position in chute.pins {
+      invariant pins == packed(chutes[..index]) + packed_for(chute.pins[..at], index)
+
+      pins.push((u64(u32(position)) << chute_bits) | u16(index))
+    }
 
     opens_at = opening_times[chute.part]
     gates.push(Gate {
@@ -47,6 +68,8 @@ pub fn Wheel.new(song: Score, chutes: [Chute]) -> Wheel {
     all_open_at,
     all_open_until,
     stops_at: all_open_until + all_open_at,
+    song: proof_only(song),
+    chutes: proof_only(chutes),
   }
 }
 
@@ -72,17 +95,44 @@ pub fn Wheel.period(self, step_time: Delay, trips: Int) -> Int {
 // began at `start`.
 pub type Cursor { start: Int, at: Size, end: Size, until: Int }
 
+pub spec fn Wheel.has(self, cursor: Cursor) -> Bool {
+  cursor.at <= cursor.end <= @pins.size and cursor.start >= 0 and cursor.start % @turn == 0
+}
+
+// Returns the trips that a cursor hasn't come to.
+pub spec fn Wheel.remaining(self, cursor: Cursor) -> [Trip] {
+  require @has(cursor)
+
+  trips_of(@gates, @pins[cursor.at..cursor.end], cursor.start)
+    + timetable.trips(@song, @chutes, cursor.start + @turn, cursor.until)
+}
+
 // Returns a cursor for the trips from `from` up to but not including `until`.
 pub fn Wheel.cursor(self, from: Int, until: Int) -> Cursor {
+  proved require 0 <= from <= until
+  claim @has(result) and @remaining(result) == timetable.trips(@song, @chutes, from, until)
+
   start = from - from % @turn
+  proof rest_of_turn(self, start, from, until)
   Cursor { start, at: @pins_before(from - start), end: @pins_before(until - start), until }
 }
 
 // Moves on to the next pin that opens a gate. Returns the time, the chute and how long a marble
 // would travel for.
 pub inline fn Wheel.next_trip(self, edit cursor: Cursor) -> (Int, ChuteIndex, u32)? {
+  proved require @has(cursor)
+  claim @has(cursor)
+  claim if result is some((at, chute, travel)) {
+    @remaining(old cursor) == [Trip { at, chute, travel }] + @remaining(cursor)
+  } else {
+    @remaining(old cursor).size == 0 and @remaining(cursor).size == 0
+  }
+
   loop {
+    invariant @has(cursor) and @remaining(cursor) == @remaining(old cursor)
+
     if cursor.at < cursor.end {
+      proof first_pin(@gates, @pins[cursor.at..cursor.end], cursor.start)
       pin = @pins[cursor.at]
       cursor.at += 1
       now = cursor.start + position_of(pin)
@@ -90,7 +140,9 @@ pub inline fn Wheel.next_trip(self, edit cursor: Cursor) -> (Int, ChuteIndex, u3
       if gate.opens_at <= now < gate.closes_at { return (now, chute_of(pin), gate.travel) }
     } else {
       if cursor.start + @turn >= cursor.until { return none }
+      proof next_turn(cursor.start, @turn)
       cursor.start += @turn
+      proof rest_of_turn(self, cursor.start, cursor.start, cursor.until)
       (cursor.at, cursor.end) = (0, @pins_before(cursor.until - cursor.start))
     }
   }
@@ -103,11 +155,21 @@ pub inline fn Wheel.each_trip<E>(
   until: Int,
   trip: fn(Int, ChuteIndex, u32) fails E,
 ) {
+  require 0 <= from <= until
+
   var cursor = @cursor(from, until)
-  while @next_trip(edit cursor) is some((now, chute, travel)) { trip(now, chute, travel) }
+  while @next_trip(edit cursor) is some((now, chute, travel)) {
+    invariant @has(cursor)
+
+    trip(now, chute, travel)
+  }
 }
 
 fn Wheel.pins_before(self, position: Int) -> Size {
+  claim result == count_before(@pins, position)
+
+  proof pins_are_on_the_wheel(self)
+  proof splits_at(@pins, position)
   if position <= 0 { return 0 }
   if position >= @turn { return @pins.size }
   @pins.partition_point(pin => position_of(pin) < position)

@@ -1,0 +1,45 @@
+// When a plan's pins trip its gates, put as plainly as possible. This is for the claims, and never
+// runs. wheel.stet is proved to keep to it.
+import ./plan { Chute }
+import ./score { Part, Score }
+
+// A gate opens at `at`. If a marble falls, it can be back at the distributor `travel` later.
+pub spec data Trip { at: Int, chute: Int, travel: Int }
+
+// Returns the trips from `from` up to but not including `until`, in order.
+pub spec fn trips(song: Score, chutes: [Chute], from: Int, until: Int) -> [Trip] {
+  decreases max(until - from, 0)
+  claim every trip in result { from <= trip.at < until }
+
+  if until <= from { return [] }
+  trips(song, chutes, from, until - 1) + trips_at(song, chutes, until - 1)
+}
+
+// Returns a trip for each pin that's passing an unlatched gate, in the order of the chutes.
+pub spec fn trips_at(song: Score, chutes: [Chute], now: Int) -> [Trip] {
+  claim every trip in result { trip.at == now and 0 <= trip.chute < chutes.size }
+
+  last = chutes.last() else return []
+  earlier = trips_at(song, chutes[..chutes.size - 1], now)
+  part = song.parts.get(last.part) else return earlier
+  if not is_in_song(song, now + part.fall()) { return earlier }
+  trip = Trip { at: now, chute: chutes.size - 1, travel: travel_of(song, part) }
+  earlier + last.pins.filter(pin => pin == now % song.turn).map(_ => trip)
+}
+
+// A gate is unlatched when its marble would land during the song.
+pub spec fn is_in_song(song: Score, time: Int) -> Bool {
+  song.lead_in() <= time < song.lead_in() + song.turns * song.turn
+}
+
+// A marble falls, rolls to the lift, and rides for a whole number of buckets.
+pub spec fn travel_of(song: Score, part: Part) -> Int {
+  buckets = song.hardware.ride.ceil_div(song.hardware.lift)
+  part.fall() + part.return_time + buckets * song.hardware.lift
+}
+
+pub proof fn trips_join(song: Score, chutes: [Chute], from: Int, middle: Int, until: Int) {
+  require from <= middle <= until
+  claim trips(song, chutes, from, middle) + trips(song, chutes, middle, until)
+    == trips(song, chutes, from, until)
+}
