@@ -7,15 +7,38 @@
 import ./score { Delay, Hardware, Part }
 
 pub type Circuit {
-  step_time: Delay,
+  pub readonly step_time: Delay,
   pub readonly next_step_at: Int,
   coming: List<u32>,  // a ring that counts the marbles that are due at each coming step
   cursor: Size,       // the next step's place in the ring
-  waiting: Size,
+  pub readonly waiting: Size,
   pub readonly marbles: Size,
 }
   // The count is of marbles that are really somewhere on the circuit.
   claim @marbles == @coming.sum() + @waiting
+  claim @cursor < @coming.size and (@coming.size & (@coming.size - 1)) == 0
+
+// Returns how many marbles are due `steps` after the next step.
+pub spec fn Circuit.due(self, steps: Int) -> Int {
+  if 0 <= steps < @coming.size { @coming[around(@cursor + steps, @coming.size)] } else { 0 }
+}
+
+spec fn around(place: Int, size: Int) -> Int {
+  if place < size { place } else { place - size }
+}
+
+// Returns the longest travel that the ring has room for.
+pub spec fn Circuit.reach(self) -> Int { (@coming.size - 1) * @step_time }
+
+proof fn mask_goes_around(place: Int, size: Size) {
+  require 0 <= place < 2 * size, (size & (size - 1)) == 0
+  claim (place & (size - 1)) == around(place, size) by bits
+}
+
+pub proof fn none_due_if_empty(circuit: Circuit) {
+  require circuit.marbles == 0
+  claim circuit.waiting == 0 and every steps: Int { circuit.due(steps) == 0 }
+}
 
 // Returns how long a part's marble is away if it doesn't have to wait for a bucket.
 pub fn travel_time(hardware: Hardware, part: Part) -> Int {
@@ -23,7 +46,7 @@ pub fn travel_time(hardware: Hardware, part: Part) -> Int {
 }
 
 pub fn Circuit.new(step_time: Delay, longest_travel: Size) -> Circuit {
-  claim result.marbles == 0
+  claim result.marbles == 0 and result.step_time == step_time and result.reach() >= longest_travel
 
   // The size is a power of two, and is more steps than a marble can travel for.
   ring_size = 1 << longest_travel.ceil_div(step_time).bit_width()
@@ -42,9 +65,18 @@ pub fn Circuit.is_due(self, now: Int) -> Bool { @marbles > 0 and @next_step_at <
 
 // Returns whether the same marbles are due the same number of steps from now.
 pub fn Circuit.is_like(self, other: Circuit) -> Bool {
+  claim if result {
+    @waiting == other.waiting and every steps: Int { @due(steps) == other.due(steps) }
+  }
+
   mask = @coming.size - 1
+  if @coming.size != other.coming.size { return false }
   if @marbles != other.marbles or @waiting != other.waiting { return false }
   for steps in 0..@coming.size {
+    invariant every earlier in 0..steps { @due(earlier) == other.due(earlier) }
+
+    proof mask_goes_around(@cursor + steps, @coming.size)
+    proof mask_goes_around(other.cursor + steps, @coming.size)
     if @coming[(@cursor + steps) & mask] != other.coming[(other.cursor + steps) & mask] {
       return false
     }
@@ -57,25 +89,48 @@ pub fn Circuit.ring_size(self) -> Size { @coming.size }
 
 // Moves the clock on by a whole number of steps, and leaves every marble where it is.
 pub fn Circuit.skip(edit self, time: Int) {
-  claim @marbles == old @marbles
+  claim identical(self, Circuit { ..old self, next_step_at: @next_step_at })
+  claim @next_step_at == old @next_step_at + time
 
   @next_step_at += time
 }
 
 // Lets a marble go. The caller has to have taken every step that's due by `now`.
 pub inline fn Circuit.drop(edit self, now: Int, travel: u32) {
-  claim @marbles == old @marbles + 1
+  claim @marbles == old @marbles + 1 and @waiting == old @waiting
+  claim @step_time == old @step_time and @reach() == old @reach()
+  claim @next_step_at
+    == if old @marbles > 0 { old @next_step_at } else { (now + 1).round_up(@step_time) }
+
+  // The marble is due at the first step that isn't before the end of its travel.
+  claim if @next_step_at > now and travel <= @reach() {
+    every steps: Int {
+      @due(steps)
+        == old @due(steps) + Int(steps == (now + travel - @next_step_at).ceil_div(@step_time))
+    }
+  }
 
   if @marbles == 0 { @next_step_at = (now + 1).round_up(@step_time) }
   @marbles += 1
   steps = u32(now + travel - @next_step_at + @step_time - 1) / u32(@step_time)
+  prove steps == (now + travel - @next_step_at).ceil_div(@step_time)
+  prove if @next_step_at > now and travel <= @reach() { steps < @coming.size }
+  proof if steps < @coming.size { mask_goes_around(@cursor + steps, @coming.size) }
   @coming[(@cursor + steps) & (@coming.size - 1)] += 1
 }
 
 // Moves the lift on by a bucket, and returns whether that brought a marble to the distributor.
 pub inline fn Circuit.step(edit self) -> Bool {
   claim @marbles == old @marbles - Int(result)
+  claim @step_time == old @step_time and @reach() == old @reach()
+  claim @next_step_at == old @next_step_at + @step_time
+  claim result == (old @waiting + old @due(0) > 0)
+  claim @waiting == old @waiting + old @due(0) - Int(result)
+  claim every steps: Int {
+    if steps >= 0 { @due(steps) == old @due(steps + 1) }
+  }
 
+  proof mask_goes_around(@cursor + 1, @coming.size)
   @waiting += replace(edit @coming[@cursor], 0)
   @cursor = (@cursor + 1) & (@coming.size - 1)
   @next_step_at += @step_time
