@@ -1,5 +1,6 @@
 import random
 import ./model
+import ./performance { Performance }
 import ./plan { Chute }
 import ./planner
 import ./samples
@@ -78,9 +79,7 @@ fn levels(recording: Recording, max_bytes: Size, song: Score, plan: Plan) -> Lis
 // Notes that land together are added in the order of their drops, which the model doesn't keep. So
 // the order is the machine's, and the landings themselves are checked against the model's.
 fn landings(song: Score, plan: Plan) -> List<(Int, Int)> {
-  var found = List<(Int, Int)>()
-  machine.perform(song, plan, flight => found.push((flight.lands_at, flight.part)))
-  found
+  Performance.new(song, plan).map(flight => (flight.lands_at, Int(flight.part)))
 }
 
 test "the recording is the sum of a voice for each of the model's landings" (seed: u64) {

@@ -7,9 +7,6 @@ import ./wheel { Wheel }
 pub type Trouble = empty_drop | overflow
 pub data Fault { trouble: Trouble, chute: ChuteIndex, at: Int }
 
-// A marble that's falling, and the part that it will strike.
-pub data Flight { lands_at: Int, part: u32 }
-
 // The fewest and the most marbles that a chute has held.
 pub data Extremes { lowest: u32, highest: u32 }
 
@@ -62,44 +59,7 @@ pub fn simulate(song: Score, plan: Plan) -> Machine {
   machine
 }
 
-// Plays the whole run, and calls `strike` for each marble that lands, in order.
-pub fn perform<E>(song: Score, plan: Plan, strike: fn(Flight) fails E) {
-  wheel = Wheel.new(song, plan.chutes)
-  falls = song.parts.map(part => part.fall())
-
-  // allow(slow-guard): the chutes are checked once for a whole run
-  var machine = Machine.new(song, plan, wheel), flights = Deque<Flight>()
-  wheel.each_trip(0, wheel.stops_at, (now, chute, travel) => {
-    land(edit flights, now, strike)
-    while machine.circuit.is_due(now) { machine.step() }
-    if machine.trip(now, chute, travel) {
-      part = plan.chutes[chute].part
-      add_in_order(edit flights, Flight { lands_at: now + falls[part], part: u32(part) })
-    }
-  })
-
-  land(edit flights, Int.max_value(), strike)
-}
-
-fn land<E>(edit flights: Deque<Flight>, now: Int, strike: fn(Flight) fails E) {
-  while flights.first() is some(first) and first.lands_at <= now {
-    strike(flights.pop_front() else panic("there's a first flight"))
-  }
-}
-
-// Few marbles are in the air at once, and a new one seldom overtakes many.
-fn add_in_order(edit flights: Deque<Flight>, flight: Flight) {
-  var place = flights.size
-  flights.push_back(flight)
-  while place > 0 and flights[place - 1].lands_at > flight.lands_at {
-    flights[place] = flights[place - 1]
-    place -= 1
-  }
-
-  flights[place] = flight
-}
-
-fn Machine.new(song: Score, plan: Plan, wheel: Wheel) -> Machine {
+pub fn Machine.new(song: Score, plan: Plan, wheel: Wheel) -> Machine {
   require plan.chutes.all(chute => chute.stock <= song.hardware.capacity)
 
   Machine {
@@ -127,7 +87,6 @@ fn Machine.play(edit self, wheel: Wheel, from: Int, until: Int) {
   while wheel.next_trip(edit cursor) is some((now, chute, travel)) {
     invariant wheel.has(cursor)
 
-    while @circuit.is_due(now) { @step() }
     _ = @trip(now, chute, travel)
   }
 
@@ -176,8 +135,13 @@ fn Machine.repeat(edit self, start: Machine, repeats: Size, cycle: Int) {
   @circuit.skip(repeats * cycle)
 }
 
-// Returns whether a marble fell.
-inline fn Machine.trip(edit self, now: Int, chute: ChuteIndex, travel: u32) -> Bool {
+// Moves the lift on to `now`, and opens a gate. Returns whether a marble fell.
+pub inline fn Machine.trip(edit self, now: Int, chute: ChuteIndex, travel: u32) -> Bool {
+  while @circuit.is_due(now) { @step() }
+  @open_gate(now, chute, travel)
+}
+
+inline fn Machine.open_gate(edit self, now: Int, chute: ChuteIndex, travel: u32) -> Bool {
   // A marble falls only if this chute had one, and otherwise the empty drop is counted.
   claim if old @levels[chute] == 0 {
     @empty_drops == old @empty_drops + 1 and @circuit.marbles == old @circuit.marbles

@@ -1,12 +1,12 @@
 import random
 import ./model { Outcome }
+import ./performance { Performance }
 import ./plan { Chute }
 import ./samples
 import ./score { Hardware, Part }
 
 fn outcome(song: Score, plan: Plan) -> Outcome {
-  var notes = List<(Int, Int)>()
-  perform(song, plan, flight => notes.push((flight.lands_at, flight.part)))
+  notes = Performance.new(song, plan).map(flight => (flight.lands_at, Int(flight.part)))
   run = simulate(song, plan)
   expect run.landings == notes.size
   expect notes.map(((time, _)) => time).is_sorted()

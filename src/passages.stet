@@ -2,7 +2,7 @@
 //
 // A passage's samples depend only on its notes. So where a song repeats a section or a turn, the
 // same passages come again, and needn't be mixed again.
-import ./machine
+import ./performance { Performance }
 import ./plan { Plan }
 import ./score { Score }
 
@@ -17,7 +17,7 @@ const max_stale = 1024
 // passage's length. What's between passages is silence.
 pub fn each_passage<E>(song: Score, plan: Plan, longest: u32, visit: fn(Int, [Note]) fails E) {
   var notes = List<Note>(), first = 0, first_at = 0, last_at = 0
-  machine.perform(song, plan, flight => {
+  for flight in Performance.new(song, plan) {
     if edit notes.last() is some(last) {
       last.gap = u32(min(flight.lands_at - last_at, longest))
       if flight.lands_at > last_at { visit(last_at, notes[first..]) }
@@ -39,7 +39,7 @@ pub fn each_passage<E>(song: Score, plan: Plan, longest: u32, visit: fn(Int, [No
     }
 
     notes.push(Note { part: flight.part, gap: longest })
-  })
+  }
 
   if not notes.is_empty() { visit(last_at, notes[first..]) }
 }

@@ -93,7 +93,7 @@ pub fn Wheel.period(self, step_time: Delay, trips: Int) -> Int {
 
 // A place in a run of the wheel. The pins from `at` to `end` are still to come in the turn that
 // began at `start`.
-pub type Cursor { start: Int, at: Size, end: Size, until: Int }
+pub type Cursor { pub readonly now: Int, start: Int, at: Size, end: Size, until: Int }
 
 pub spec fn Wheel.has(self, cursor: Cursor) -> Bool {
   cursor.at <= cursor.end <= @pins.size and cursor.start >= 0 and cursor.start % @turn == 0
@@ -114,7 +114,13 @@ pub fn Wheel.cursor(self, from: Int, until: Int) -> Cursor {
 
   start = from - from % @turn
   proof rest_of_turn(self, start, from, until)
-  Cursor { start, at: @pins_before(from - start), end: @pins_before(until - start), until }
+  Cursor {
+    now: from,
+    start,
+    at: @pins_before(from - start),
+    end: @pins_before(until - start),
+    until,
+  }
 }
 
 // Moves on to the next pin that opens a gate. Returns the time, the chute and how long a marble
@@ -137,7 +143,10 @@ pub inline fn Wheel.next_trip(self, edit cursor: Cursor) -> (Int, ChuteIndex, u3
       cursor.at += 1
       now = cursor.start + position_of(pin)
       gate = @gates[chute_of(pin)]
-      if gate.opens_at <= now < gate.closes_at { return (now, chute_of(pin), gate.travel) }
+      if gate.opens_at <= now < gate.closes_at {
+        cursor.now = now
+        return (now, chute_of(pin), gate.travel)
+      }
     } else {
       if cursor.start + @turn >= cursor.until { return none }
       proof next_turn(cursor.start, @turn)
