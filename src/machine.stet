@@ -1,7 +1,10 @@
 // Runs a plan on the simulated machine, and records what goes wrong.
 import ./circuit { Circuit }
+import ./plain_machine { State, state_at }
 import ./plan { ChuteIndex, Plan }
+import ./repetition
 import ./score { Score }
+import ./timetable { Trip }
 import ./wheel { Wheel }
 
 pub type Trouble = empty_drop | overflow
@@ -25,6 +28,7 @@ pub type Machine {
   pub readonly empty_drops: Size,
   pub readonly overflows: Size,
   pub readonly first_fault: Fault?,
+  pub readonly plain: ProofOnly<State>,
 }
   // No marble appears or vanishes.
   claim @levels.sum() + @circuit.marbles == @stock
@@ -37,6 +41,36 @@ pub type Machine {
     every level in @levels { level <= @capacity }
   }
 
+  // Every marble is where the plain machine has it, and the counts are the same.
+  claim @levels == @plain.levels
+    and @landings == @plain.fallen.size
+    and @empty_drops == @plain.empty_drops
+    and @overflows == @plain.overflows
+  claim @pattern == @plain.pattern and @slot == @plain.slot and @capacity == @plain.capacity
+  claim is_circuit_of(@circuit, @plain)
+  claim every method { @is_same_build(old self) }
+
+spec fn Machine.is_same_build(self, other: Machine) -> Bool {
+  @stock == other.stock
+    and @capacity == other.capacity
+    and @circuit.reach() == other.circuit.reach()
+}
+
+pub spec fn Machine.has_room_for(self, travel: Int) -> Bool { travel <= @circuit.reach() }
+
+// The lift has taken every step that's due by `now`, and none that's due later.
+pub spec fn Machine.has_lifted_to(self, now: Int) -> Bool { @plain.bucket == now / @plain.lift + 1 }
+
+spec fn is_circuit_of(circuit: Circuit, plain: State) -> Bool {
+  circuit.step_time == plain.lift
+    and circuit.waiting == plain.waiting
+    and plain.bucket >= 0
+    and (circuit.marbles == 0 or circuit.next_step_at == plain.bucket * plain.lift)
+    and every bucket: Int {
+      if bucket >= plain.bucket { circuit.due(bucket - plain.bucket) == plain.due(bucket) }
+    }
+}
+
 // Plays the whole run, and goes on until the last marble is back. If the machine comes back to a
 // state that it has been in, the repeats of that stretch are counted and not played.
 pub fn simulate(song: Score, plan: Plan) -> Machine {
@@ -45,23 +79,32 @@ pub fn simulate(song: Score, plan: Plan) -> Machine {
     and result.landings == result.trips - result.empty_drops
     and result.capacity == song.hardware.capacity
 
+  // It's the run that the plain machine has, which plays every turn.
+  claim identical(result.plain, plain_machine.outcome(song, plan))
+
   wheel = Wheel.new(song, plan.chutes)
 
   // allow(slow-guard): the chutes are checked once for a whole run
   var machine = Machine.new(song, plan, wheel)
   settled = wheel.settles_at()
   machine.play(wheel, 0, settled)
+  proof plain_machine.plays_by_trips(song, plan, 0, settled)
   state_size = machine.circuit.ring_size() + plan.chutes.size
   period = wheel.period(song.hardware.lift, state_size) * song.turn
-  now = machine.play_periods(wheel, settled, period)
+  now = machine.play_periods(wheel, proof_only(plan), settled, period)
   machine.play(wheel, now, wheel.stops_at)
-  while machine.circuit.marbles > 0 { machine.step() }
+  proof plain_machine.plays_by_trips(song, plan, now, wheel.stops_at)
+  machine.lift_until(Int.max_value())
+  proof plain_machine.runs_down(song, plan, wheel.stops_at)
   machine
 }
 
 pub fn Machine.new(song: Score, plan: Plan, wheel: Wheel) -> Machine {
   require plan.chutes.all(chute => chute.stock <= song.hardware.capacity)
+  claim identical(result.plain, state_at(song, plan, 0)) and result.stock == plan.stock()
+  claim result.has_room_for(wheel.longest_travel()) and result.capacity == song.hardware.capacity
 
+  proof plain_machine.lifts_nothing(plain_machine.loaded(song, plan), 0)
   Machine {
     circuit: wheel.circuit(song.hardware.lift),
     pattern: plan.pattern,
@@ -75,39 +118,83 @@ pub fn Machine.new(song: Score, plan: Plan, wheel: Wheel) -> Machine {
     empty_drops: 0,
     overflows: 0,
     first_fault: none,
+    plain: proof_only(state_at(song, plan, 0)),
   }
 }
 
 // Plays the pins from `from` up to but not including `until`, and moves the lift on to then.
 fn Machine.play(edit self, wheel: Wheel, from: Int, until: Int) {
   require 0 <= from <= until
-  claim @stock == old @stock and @capacity == old @capacity
+  proved require @has_lifted_to(from) and @has_room_for(wheel.longest_travel())
+  spec trips = timetable.trips(wheel.song, wheel.chutes, from, until)
+  claim identical(@plain, (old @plain).play(trips).lift_until(until))
 
   var cursor = wheel.cursor(from, until)
   while wheel.next_trip(edit cursor) is some((now, chute, travel)) {
-    invariant wheel.has(cursor)
+    invariant wheel.has(cursor) and @has_lifted_to(cursor.now) and @is_same_build(old self)
+    invariant identical(@plain.play(wheel.remaining(cursor)), (old @plain).play(trips))
 
     _ = @trip(now, chute, travel)
   }
 
-  while @circuit.is_due(until) { @step() }
+  @lift_until(until)
+}
+
+// Takes every step of the lift that's due by `now`.
+inline fn Machine.lift_until(edit self, now: Int) {
+  proved require now >= 0
+  claim identical(@plain, (old @plain).lift_until(now))
+  claim @circuit.marbles == 0 or @circuit.next_step_at > now
+
+  while @circuit.is_due(now) {
+    invariant identical(@plain.lift_until(now), (old @plain).lift_until(now))
+    invariant @is_same_build(old self)
+
+    proof quotient_bound(now, @plain.lift, @plain.bucket)
+    @step()
+  }
+
+  proof quotient_bound(now, @plain.lift, @plain.bucket)
+  proof if @circuit.marbles == 0 {
+    circuit.none_due_if_empty(@circuit)
+    plain_machine.lifts_nothing(@plain, now)
+  }
+
+  @plain = proof_only(@plain.lift_until(now))
 }
 
 // Plays whole periods while every gate is open, and returns the time that it got to. The mark that
 // they're compared with is moved less and less often, so that a cycle of any length is found
 // (Brent's method).
-fn Machine.play_periods(edit self, wheel: Wheel, from: Int, period: Int) -> Int {
-  claim @stock == old @stock and @capacity == old @capacity
+fn Machine.play_periods(
+  edit self,
+  wheel: Wheel,
+  plan: ProofOnly<Plan>,
+  from: Int,
+  period: Int,
+) -> Int {
+  spec song = wheel.song
+  proved require plan.chutes == wheel.chutes and @has_room_for(wheel.longest_travel())
+  proved require from >= song.lead_in() and identical(@plain, state_at(song, plan, from))
+  proved require repetition.is_period(song, period)
+  claim result >= from and identical(@plain, state_at(song, plan, result))
 
   if from + period > wheel.all_open_until { return from }
   var mark = copy self, marked_at = from, wait = period, now = from
   while now + period <= wheel.all_open_until {
+    invariant from <= marked_at <= now and repetition.is_period(song, now - marked_at)
+    invariant identical(@plain, state_at(song, plan, now)) and @is_same_build(old self)
+    invariant identical(mark.plain, state_at(song, plan, marked_at)) and mark.is_same_build(self)
+
     @play(wheel, now, now + period)
+    proof plain_machine.plays_by_trips(song, plan, now, now + period)
+    proof repetition.periods_add_up(song, now - marked_at, period)
     now += period
     cycle = now - marked_at
     if @is_like(mark) {
       repeats = (wheel.all_open_until - now) / cycle
-      @repeat(mark, repeats, cycle)
+      proof repetition.cycle_repeats(song, plan, marked_at, cycle, repeats)
+      @repeat(mark, repeats, cycle, proof_only(state_at(song, plan, now + repeats * cycle)))
       return now + repeats * cycle
     }
 
@@ -117,14 +204,20 @@ fn Machine.play_periods(edit self, wheel: Wheel, from: Int, period: Int) -> Int 
   now
 }
 
-fn Machine.is_like(self, other: Machine) -> Bool {
-  @slot == other.slot and @levels == other.levels and @circuit.is_like(other.circuit)
+fn Machine.is_like(self, earlier: Machine) -> Bool {
+  claim if result and @plain.bucket >= earlier.plain.bucket {
+    repetition.are_alike(earlier.plain, @plain)
+  }
+
+  @slot == earlier.slot and @levels == earlier.levels and @circuit.is_like(earlier.circuit)
 }
 
 // Counts more of the cycle that has just been played, which began at `start`. They can't bring a
-// new extreme or a first fault.
-fn Machine.repeat(edit self, start: Machine, repeats: Size, cycle: Int) {
-  claim @stock == old @stock and @capacity == old @capacity
+// new extreme or a first fault. `later` is where playing them would have led.
+fn Machine.repeat(edit self, start: Machine, repeats: Size, cycle: Int, later: ProofOnly<State>) {
+  proved require repetition.is_repeated(start.plain, @plain, later, repeats)
+  proved require cycle == (@plain.bucket - start.plain.bucket) * @plain.lift
+  claim identical(@plain, later)
 
   landings = repeats * Size(@landings - start.landings)
   empty_drops = repeats * Size(@empty_drops - start.empty_drops)
@@ -133,11 +226,19 @@ fn Machine.repeat(edit self, start: Machine, repeats: Size, cycle: Int) {
   @empty_drops += empty_drops
   @overflows += repeats * Size(@overflows - start.overflows)
   @circuit.skip(repeats * cycle)
+  @plain = later
 }
 
 // Moves the lift on to `now`, and opens a gate. Returns whether a marble fell.
 pub inline fn Machine.trip(edit self, now: Int, chute: ChuteIndex, travel: u32) -> Bool {
-  while @circuit.is_due(now) { @step() }
+  proved require now >= 0
+    and (any before in 0..now + 1 { @has_lifted_to(before) })
+    and @has_room_for(travel)
+  spec trip = Trip { at: now, chute, travel }
+  claim identical(@plain, (old @plain).lift_until(now).trip(trip)) and @has_lifted_to(now)
+  claim @plain.fallen == if result { old @plain.fallen + [trip] } else { old @plain.fallen }
+
+  @lift_until(now)
   @open_gate(now, chute, travel)
 }
 
@@ -150,7 +251,11 @@ inline fn Machine.open_gate(edit self, now: Int, chute: ChuteIndex, travel: u32)
   }
 
   claim result == (old @levels[chute] > 0)
+  proved require now >= 0 and @has_lifted_to(now) and @has_room_for(travel)
+  claim identical(@plain, (old @plain).trip(Trip { at: now, chute, travel }))
 
+  proof first_bucket_from(now, travel, @plain.lift)
+  @plain = proof_only(@plain.trip(Trip { at: now, chute, travel }))
   @trips += 1
   if @levels[chute] == 0 {
     @empty_drops += 1
@@ -168,6 +273,11 @@ inline fn Machine.open_gate(edit self, now: Int, chute: ChuteIndex, travel: u32)
 // Moves the lift on, and sends the marble that it brings, if any, where the pattern says. Whether
 // a bucket has a marble is hard to predict, so an empty one adds 0 and takes no branch.
 inline fn Machine.step(edit self) {
+  proved require @circuit.marbles > 0
+  claim identical(@plain, (old @plain).step())
+
+  prove @circuit.due(0) == @plain.due(@plain.bucket)
+  @plain = proof_only(@plain.step())
   now = @circuit.next_step_at
   arrived = u32(@circuit.step())
   chute = @pattern[@slot]
@@ -180,4 +290,12 @@ inline fn Machine.step(edit self) {
     @overflows += 1
     @first_fault = @first_fault else Fault { trouble: :overflow, chute, at: now }
   }
+}
+
+proof fn first_bucket_from(now: Int, travel: Int, lift: Int) {
+  require now >= 0, travel >= 0, lift > 0
+
+  spec next = now / lift + 1
+  claim now < next * lift < now + 1 + lift and (next * lift) % lift == 0
+  claim (now + travel - next * lift).ceil_div(lift) == (now + travel).ceil_div(lift) - next
 }

@@ -61,7 +61,7 @@ fn plain_simulate(song: Score, plan: Plan) -> Machine {
   wheel = Wheel.new(song, plan.chutes)
   var machine = Machine.new(song, plan, wheel)
   machine.play(wheel, 0, wheel.stops_at)
-  while machine.circuit.marbles > 0 { machine.step() }
+  machine.lift_until(Int.max_value())
   machine
 }
 

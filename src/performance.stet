@@ -17,7 +17,8 @@ pub type Performance {
   targets: List<Target>,
   flights: Deque<Flight>,  // in order of landing
 }
-  claim @wheel.has(@cursor)
+  claim @wheel.has(@cursor) and @machine.has_lifted_to(@cursor.now)
+  claim @machine.has_room_for(@wheel.longest_travel())
 
 pub fn Performance.new(song: Score, plan: Plan) -> Performance {
   wheel = Wheel.new(song, plan.chutes)
@@ -36,6 +37,9 @@ pub fn Performance.new(song: Score, plan: Plan) -> Performance {
 pub Performance is Iterator {
   fn next(edit self) -> Flight? {
     while not @has_landing() and @wheel.next_trip(edit @cursor) is some((now, chute, travel)) {
+      invariant @wheel.has(@cursor) and @machine.has_lifted_to(@cursor.now)
+      invariant @machine.has_room_for(@wheel.longest_travel())
+
       if @machine.trip(now, chute, travel) {
         target = @targets[chute]
         add_in_order(edit @flights, Flight { lands_at: now + target.fall, part: target.part })

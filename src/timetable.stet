@@ -10,9 +10,16 @@ pub spec data Trip { at: Int, chute: Int, travel: Int }
 pub spec fn trips(song: Score, chutes: [Chute], from: Int, until: Int) -> [Trip] {
   decreases max(until - from, 0)
   claim every trip in result { from <= trip.at < until }
+  claim is_in_order(result)
 
   if until <= from { return [] }
   trips(song, chutes, from, until - 1) + trips_at(song, chutes, until - 1)
+}
+
+pub spec fn is_in_order(trips: [Trip]) -> Bool {
+  every j in 0..trips.size {
+    every i in 0..j { trips[i].at <= trips[j].at }
+  }
 }
 
 // Returns a trip for each pin that's passing an unlatched gate, in the order of the chutes.
@@ -42,4 +49,15 @@ pub proof fn trips_join(song: Score, chutes: [Chute], from: Int, middle: Int, un
   require from <= middle <= until
   claim trips(song, chutes, from, middle) + trips(song, chutes, middle, until)
     == trips(song, chutes, from, until)
+}
+
+pub proof fn no_trips_after(song: Score, chutes: [Chute], from: Int, until: Int) {
+  require from >= song.lead_in() + song.turns * song.turn
+  decreases max(until - from, 0)
+  claim trips(song, chutes, from, until) == []
+
+  if until > from {
+    no_trips_after(song, chutes, from, until - 1)
+    prove every count in 0..chutes.size + 1 { trips_at(song, chutes[..count], until - 1) == [] }
+  }
 }

@@ -73,7 +73,11 @@ pub fn Wheel.new(song: Score, chutes: [Chute]) -> Wheel {
   }
 }
 
-fn Wheel.longest_travel(self) -> Size { @gates.map(gate => gate.travel).max() else 0 }
+pub fn Wheel.longest_travel(self) -> Size {
+  claim every gate in @gates { gate.travel <= result }
+
+  @gates.map(gate => gate.travel).max() else 0
+}
 
 // Returns an empty circuit that has room for the longest way back from any of these gates.
 pub fn Wheel.circuit(self, step_time: Delay) -> Circuit {
@@ -87,7 +91,16 @@ pub fn Wheel.settles_at(self) -> Int { min(@all_open_at + 2 * @longest_travel(),
 // if the machine is as it was that long ago, it will repeat itself until the gates begin to close.
 // There are at least `trips` trips in that time, to pay for making the comparison.
 pub fn Wheel.period(self, step_time: Delay, trips: Int) -> Int {
+  claim if trips >= 0 { result >= 0 and result * @turn % step_time == 0 }
+
   turns = step_time / step_time.gcd(@turn)
+  spec laps = trips.ceil_div(turns * max(@pins.size, 1))
+  spec buckets = @turn / step_time.gcd(@turn)
+  prove turns * @turn == buckets * step_time
+  proof if trips >= 0 {
+    division_is_unique(turns * laps * @turn, step_time, laps * buckets, 0)
+  }
+
   turns * trips.ceil_div(turns * max(@pins.size, 1))
 }
 
@@ -96,12 +109,19 @@ pub fn Wheel.period(self, step_time: Delay, trips: Int) -> Int {
 pub type Cursor { pub readonly now: Int, start: Int, at: Size, end: Size, until: Int }
 
 pub spec fn Wheel.has(self, cursor: Cursor) -> Bool {
+  @has_place(cursor)
+    and cursor.now >= 0
+    and timetable.is_in_order(@remaining(cursor))
+    and every trip in @remaining(cursor) { trip.at >= cursor.now }
+}
+
+spec fn Wheel.has_place(self, cursor: Cursor) -> Bool {
   cursor.at <= cursor.end <= @pins.size and cursor.start >= 0 and cursor.start % @turn == 0
 }
 
 // Returns the trips that a cursor hasn't come to.
 pub spec fn Wheel.remaining(self, cursor: Cursor) -> [Trip] {
-  require @has(cursor)
+  require @has_place(cursor)
 
   trips_of(@gates, @pins[cursor.at..cursor.end], cursor.start)
     + timetable.trips(@song, @chutes, cursor.start + @turn, cursor.until)
@@ -110,7 +130,9 @@ pub spec fn Wheel.remaining(self, cursor: Cursor) -> [Trip] {
 // Returns a cursor for the trips from `from` up to but not including `until`.
 pub fn Wheel.cursor(self, from: Int, until: Int) -> Cursor {
   proved require 0 <= from <= until
-  claim @has(result) and @remaining(result) == timetable.trips(@song, @chutes, from, until)
+  claim result.now == from
+    and @has(result)
+    and @remaining(result) == timetable.trips(@song, @chutes, from, until)
 
   start = from - from % @turn
   proof rest_of_turn(self, start, from, until)
@@ -130,12 +152,18 @@ pub inline fn Wheel.next_trip(self, edit cursor: Cursor) -> (Int, ChuteIndex, u3
   claim @has(cursor)
   claim if result is some((at, chute, travel)) {
     @remaining(old cursor) == [Trip { at, chute, travel }] + @remaining(cursor)
+      and old cursor.now <= at
+      and at == cursor.now
+      and travel <= @longest_travel()
   } else {
-    @remaining(old cursor).size == 0 and @remaining(cursor).size == 0
+    @remaining(old cursor).size == 0
+      and @remaining(cursor).size == 0
+      and cursor.now == old cursor.now
   }
 
   loop {
-    invariant @has(cursor) and @remaining(cursor) == @remaining(old cursor)
+    invariant @has_place(cursor) and @remaining(cursor) == @remaining(old cursor)
+    invariant cursor.now == old cursor.now
 
     if cursor.at < cursor.end {
       proof first_pin(@gates, @pins[cursor.at..cursor.end], cursor.start)

@@ -1,0 +1,91 @@
+// Why the plain machine can go from one trip to the next, without the milliseconds between.
+part of plain_machine
+
+// Moves the lift on to each trip, and makes it.
+pub spec fn State.play(self, trips: [Trip]) -> State {
+  claim result.lift == @lift
+
+  first = trips.first() else return self
+  @lift_until(first.at).trip(first).play(trips[1..])
+}
+
+pub proof fn lifts_join(state: State, first: Int, second: Int) {
+  require 0 <= first <= second
+  decreases max(first / state.lift + 1 - state.bucket, 0)
+  claim identical(state.lift_until(first).lift_until(second), state.lift_until(second))
+
+  prove first / state.lift <= second / state.lift
+
+  if state.bucket <= first / state.lift { lifts_join(state.step(), first, second) }
+}
+
+// With no marble on its way back, the buckets change nothing.
+pub proof fn lifts_nothing(state: State, now: Int) {
+  require state.waiting == 0, state.bucket >= 0, 0 <= now <= Int.max_value()
+  require every bucket: Int {
+    if bucket >= state.bucket { state.due(bucket) == 0 }
+  }
+
+  decreases max(now / state.lift + 1 - state.bucket, 0)
+  claim identical(state.lift_until(now), State {
+    ..state,
+    bucket: max(state.bucket, now / state.lift + 1),
+  })
+
+  if state.bucket <= now / state.lift {
+    prove state.due(state.bucket) == 0
+    lifts_nothing(state.step(), now)
+  }
+}
+
+pub proof fn plays_join(state: State, first: [Trip], second: [Trip]) {
+  decreases first.size
+  claim identical(state.play(first + second), state.play(first).play(second))
+
+  if first.size > 0 {
+    prove (first + second)[1..] == first[1..] + second
+    plays_join(state.lift_until(first[0].at).trip(first[0]), first[1..], second)
+  }
+}
+
+proof fn plays_a_moment(state: State, trips: [Trip], now: Int) {
+  require now >= 0, every trip in trips { trip.at == now }
+  decreases trips.size
+  claim identical(state.play(trips).lift_until(now), state.lift_until(now).trip_all(trips))
+
+  if trips.last() is some(last) {
+    plays_a_moment(state, trips[..trips.size - 1], now)
+    plays_join(state, trips[..trips.size - 1], [last])
+    prove trips == trips[..trips.size - 1] + [last]
+  }
+}
+
+pub proof fn plays_by_trips(song: Score, plan: Plan, from: Int, until: Int) {
+  require 0 <= from <= until
+  decreases until - from
+  claim identical(
+    state_at(song, plan, from)
+      .play(timetable.trips(song, plan.chutes, from, until))
+      .lift_until(until),
+    state_at(song, plan, until),
+  )
+
+  if from < until {
+    start = state_at(song, plan, from)
+    earlier = timetable.trips(song, plan.chutes, from, until - 1)
+    latest = timetable.trips_at(song, plan.chutes, until - 1)
+    plays_by_trips(song, plan, from, until - 1)
+    plays_join(start, earlier, latest)
+    plays_a_moment(start.play(earlier), latest, until - 1)
+    lifts_join(start.play(earlier).play(latest), until - 1, until)
+  }
+}
+
+// Once every gate is latched, only the lift moves.
+pub proof fn runs_down(song: Score, plan: Plan, stops_at: Int) {
+  require stops_at == song.lead_in() + song.turns * song.turn
+  claim identical(state_at(song, plan, stops_at).lift_until(Int.max_value()), outcome(song, plan))
+
+  timetable.no_trips_after(song, plan.chutes, stops_at, Int.max_value())
+  plays_by_trips(song, plan, stops_at, Int.max_value())
+}

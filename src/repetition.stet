@@ -1,0 +1,156 @@
+// Why repeats can be counted and not played: while every gate is open, a machine that's back in a
+// state that it has been in does all the same things again. None of this runs.
+import ./plain_machine { State, count_due, first_bucket, state_at }
+import ./plan { Chute, Plan }
+import ./score { Delay, Score }
+import ./timetable { Trip }
+
+// After this time, the pins meet the lift's buckets in the same way again.
+pub spec fn is_period(song: Score, time: Int) -> Bool {
+  time >= 0 and time % song.turn == 0 and time % song.hardware.lift == 0
+}
+
+// The two have the same marbles in the same places, whatever they've counted on the way.
+pub spec fn are_alike(early: State, late: State) -> Bool {
+  0 <= early.bucket <= late.bucket
+    and early.levels == late.levels
+    and early.slot == late.slot
+    and early.waiting == late.waiting
+    and every bucket: Int {
+      if bucket >= late.bucket {
+        late.due(bucket) == early.due(bucket - (late.bucket - early.bucket))
+      }
+    }
+}
+
+spec data Gain { buckets: Int, landings: Int, empty_drops: Int, overflows: Int }
+
+spec fn gain(from: State, to: State, times: Int) -> Gain {
+  Gain {
+    buckets: times * (to.bucket - from.bucket),
+    landings: times * (to.fallen.size - from.fallen.size),
+    empty_drops: times * (to.empty_drops - from.empty_drops),
+    overflows: times * (to.overflows - from.overflows),
+  }
+}
+
+spec fn is_ahead(early: State, late: State, lead: Gain) -> Bool {
+  late.is_built_as(early) and are_alike(early, late) and gain(early, late, 1) == lead
+}
+
+// From `end` to `later`, what happened from `start` to `end` has happened `repeats` times more.
+pub spec fn is_repeated(start: State, end: State, later: State, repeats: Int) -> Bool {
+  is_ahead(end, later, gain(start, end, repeats))
+}
+
+// The cycle is from `from` to `from + cycle`, and its repeats end before any gate is latched.
+pub proof fn cycle_repeats(song: Score, plan: Plan, from: Int, cycle: Int, repeats: Int) {
+  spec start = state_at(song, plan, from)
+  spec end = state_at(song, plan, from + cycle)
+
+  require is_period(song, cycle), are_alike(start, end), repeats >= 0
+  require song.lead_in() <= from, from + cycle + repeats * cycle <= song.turns * song.turn
+  decreases repeats
+
+  claim is_repeated(start, end, state_at(song, plan, from + cycle + repeats * cycle), repeats)
+  claim cycle == (end.bucket - start.bucket) * end.lift
+
+  whole_buckets(from, cycle / end.lift, end.lift)
+  if repeats > 0 {
+    last = from + repeats * cycle
+    cycle_repeats(song, plan, from, cycle, repeats - 1)
+    stays_ahead(song, plan, from, cycle, gain(start, end, 1), last)
+    likeness_carries(end, state_at(song, plan, last), state_at(song, plan, last + cycle))
+  }
+}
+
+pub proof fn periods_add_up(song: Score, first: Int, second: Int) {
+  require is_period(song, first), is_period(song, second)
+  claim is_period(song, first + second)
+
+  whole_buckets(first, second / song.turn, song.turn)
+  whole_buckets(first, second / song.hardware.lift, song.hardware.lift)
+}
+
+proof fn whole_buckets(time: Int, buckets: Int, lift: Int) {
+  require time >= 0, buckets >= 0, lift > 0
+  claim (time + buckets * lift) / lift == time / lift + buckets
+  claim (time + buckets * lift) % lift == time % lift
+
+  division_is_unique(time + buckets * lift, lift, time / lift + buckets, time % lift)
+}
+
+proof fn likeness_carries(first: State, second: State, third: State) {
+  require are_alike(first, second), are_alike(second, third)
+  claim are_alike(first, third)
+}
+
+proof fn stays_ahead(song: Score, plan: Plan, from: Int, cycle: Int, lead: Gain, now: Int) {
+  require is_period(song, cycle), cycle == lead.buckets * song.hardware.lift
+  require song.lead_in() <= from <= now, now + cycle <= song.turns * song.turn
+  require is_ahead(state_at(song, plan, from), state_at(song, plan, from + cycle), lead)
+  decreases now - from
+  claim is_ahead(state_at(song, plan, now), state_at(song, plan, now + cycle), lead)
+
+  if now > from {
+    early = state_at(song, plan, now - 1)
+    late = state_at(song, plan, now - 1 + cycle)
+    trips = timetable.trips_at(song, plan.chutes, now - 1)
+    stays_ahead(song, plan, from, cycle, lead, now - 1)
+    same_trips(song, plan.chutes, now - 1, cycle)
+    ahead_after_trips(early, late, lead, trips)
+    ahead_after_lift(early.trip_all(trips), late.trip_all(delayed(trips, cycle)), lead, now)
+  }
+}
+
+spec fn delayed(trips: [Trip], time: Int) -> [Trip] {
+  trips.map(trip => Trip { ..trip, at: trip.at + time })
+}
+
+proof fn same_trips(song: Score, chutes: [Chute], now: Int, cycle: Int) {
+  require is_period(song, cycle), song.lead_in() <= now, now + cycle < song.turns * song.turn
+  claim timetable.trips_at(song, chutes, now + cycle)
+    == delayed(timetable.trips_at(song, chutes, now), cycle)
+
+  whole_buckets(now, cycle / song.turn, song.turn)
+  if chutes.size > 0 { same_trips(song, chutes[..chutes.size - 1], now, cycle) }
+}
+
+proof fn ahead_after_trips(early: State, late: State, lead: Gain, trips: [Trip]) {
+  require is_ahead(early, late, lead)
+
+  spec time = lead.buckets * early.lift
+  claim is_ahead(early.trip_all(trips), late.trip_all(delayed(trips, time)), lead)
+
+  if trips.last() is some(last) {
+    earlier = trips[..trips.size - 1]
+    ahead_after_trips(early, late, lead, earlier)
+    prove delayed(trips, time)[..trips.size - 1] == delayed(earlier, time)
+    ahead_after_trip(early.trip_all(earlier), late.trip_all(delayed(earlier, time)), lead, last)
+  }
+}
+
+proof fn ahead_after_trip(early: State, late: State, lead: Gain, trip: Trip) {
+  require is_ahead(early, late, lead)
+
+  spec later = Trip { ..trip, at: trip.at + lead.buckets * early.lift }
+  claim is_ahead(early.trip(trip), late.trip(later), lead)
+
+  prove first_bucket(later, early.lift) == first_bucket(trip, early.lift) + lead.buckets
+}
+
+proof fn ahead_after_lift(early: State, late: State, lead: Gain, now: Int) {
+  spec later = now + lead.buckets * early.lift
+
+  require is_ahead(early, late, lead), now >= 0, later <= Int.max_value()
+  decreases max(now / early.lift + 1 - early.bucket, 0)
+
+  claim is_ahead(early.lift_until(now), late.lift_until(later), lead)
+
+  whole_buckets(now, lead.buckets, early.lift)
+  if early.bucket <= now / early.lift {
+    prove late.due(late.bucket) == early.due(early.bucket)
+    prove is_ahead(early.step(), late.step(), lead)
+    ahead_after_lift(early.step(), late.step(), lead, now)
+  }
+}
