@@ -1,7 +1,11 @@
 // Decides whether a plan is approved. The planner's plans get the same test as a hand-made one.
+part proofs/approval
+
 import ./machine { Fault, Machine }
+import ./plain_machine
 import ./plan { Chute, ChuteIndex, Plan }
 import ./score { Score, TurnTime }
+import ./timetable
 
 // Why a plan can't be built on the machine, or isn't for this song.
 pub type Misfit =
@@ -30,15 +34,28 @@ pub fn judge(song: Score, plan: Plan) -> Verdict {
       and every level in approved.run.levels { level <= song.hardware.capacity }
   }
 
+  // If every turn were played, no drop would be empty and no chute would overflow. And a run is
+  // never refused for a fault that it wouldn't have.
+  spec played = plain_machine.outcome(song, plan)
+  claim if result is :approved(_) { played.empty_drops == 0 and played.overflows == 0 }
+  claim if result is :failed_run(_) { played.empty_drops > 0 or played.overflows > 0 }
+
+  // The run has a trip for each of the score's notes, in each turn.
+  claim if result is :approved(approved) { approved.run.trips == song.turns * note_count(song) }
+  claim if result is :failed_run(run) { run.trips == song.turns * note_count(song) }
+
   claim if result is :approved(_) {
     can_be_built(song, plan) and has_the_notes(song, plan.chutes)
   }
 
   if find_misfit(song, plan) is some(misfit) { return :misfit(misfit) }
   run = machine.simulate(song, plan)
+  proof a_pin_for_each_note(song, plan.chutes)
   if run.empty_drops > 0 or run.overflows > 0 { return :failed_run(run) }
   :approved(Approved { plan, run })
 }
+
+spec fn note_count(song: Score) -> Int { song.parts.sum(part => part.notes.size) }
 
 spec fn is_clean(run: Machine) -> Bool { run.empty_drops == 0 and run.overflows == 0 }
 

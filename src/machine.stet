@@ -82,6 +82,10 @@ pub fn simulate(song: Score, plan: Plan) -> Machine {
   // It's the run that the plain machine has, which plays every turn.
   claim identical(result.plain, plain_machine.outcome(song, plan))
 
+  // No pin is missed, and none is played twice in a turn.
+  claim result.trips == song.turns * plan.chutes.sum(chute => chute.pins.size)
+  claim timetable.are_for(song, plan.chutes)
+
   wheel = Wheel.new(song, plan.chutes)
 
   // allow(slow-guard): the chutes are checked once for a whole run
@@ -96,6 +100,8 @@ pub fn simulate(song: Score, plan: Plan) -> Machine {
   proof plain_machine.plays_by_trips(song, plan, now, wheel.stops_at)
   machine.lift_until(Int.max_value())
   proof plain_machine.runs_down(song, plan, wheel.stops_at)
+  proof plain_machine.makes_every_trip(song, plan, Int.max_value())
+  proof timetable.each_pin_trips_each_turn(song, plan.chutes, Int.max_value())
   machine
 }
 

@@ -1,7 +1,9 @@
 // When a plan's pins trip its gates, put as plainly as possible. This is for the claims, and never
 // runs. wheel.stet is proved to keep to it.
+part proofs/timetable
+
 import ./plan { Chute }
-import ./score { Part, Score }
+import ./score { Part, Score, TurnTime }
 
 // A gate opens at `at`. If a marble falls, it can be back at the distributor `travel` later.
 pub spec data Trip { at: Int, chute: Int, travel: Int }
@@ -45,19 +47,9 @@ pub spec fn travel_of(song: Score, part: Part) -> Int {
   part.fall() + part.return_time + buckets * song.hardware.lift
 }
 
-pub proof fn trips_join(song: Score, chutes: [Chute], from: Int, middle: Int, until: Int) {
-  require from <= middle <= until
-  claim trips(song, chutes, from, middle) + trips(song, chutes, middle, until)
-    == trips(song, chutes, from, until)
-}
-
-pub proof fn no_trips_after(song: Score, chutes: [Chute], from: Int, until: Int) {
-  require from >= song.lead_in() + song.turns * song.turn
-  decreases max(until - from, 0)
-  claim trips(song, chutes, from, until) == []
-
-  if until > from {
-    no_trips_after(song, chutes, from, until - 1)
-    prove every count in 0..chutes.size + 1 { trips_at(song, chutes[..count], until - 1) == [] }
+// Every pin is on the wheel, and every chute is above a part of the song.
+pub spec fn are_for(song: Score, chutes: [Chute]) -> Bool {
+  every chute in chutes {
+    chute.part < song.parts.size and every pin in chute.pins { 0 <= pin < song.turn }
   }
 }

@@ -37,6 +37,7 @@ pub fn Wheel.new(song: Score, chutes: [Chute]) -> Wheel {
   require chutes.size <= 1 << chute_bits
   require chutes.all(chute => chute.pins.all(pin => 0 <= pin < song.turn))
   claim identical(result.song, song) and result.chutes == chutes
+  claim timetable.are_for(song, chutes)
 
   opening_times = plan.opening_times(song)
   var pins = List<u64>(), gates = List<Gate>()

@@ -89,3 +89,28 @@ pub proof fn runs_down(song: Score, plan: Plan, stops_at: Int) {
   timetable.no_trips_after(song, plan.chutes, stops_at, Int.max_value())
   plays_by_trips(song, plan, stops_at, Int.max_value())
 }
+
+proof fn trips_fall_or_not(state: State, trips: [Trip]) {
+  spec after = state.trip_all(trips)
+  claim after.fallen.size + after.empty_drops == state.fallen.size + state.empty_drops + trips.size
+  claim after.empty_drops >= state.empty_drops
+  claim if after.empty_drops == state.empty_drops { after.fallen == state.fallen + trips }
+
+  if trips.size > 0 { trips_fall_or_not(state, trips[..trips.size - 1]) }
+}
+
+// Each trip in the timetable is an empty drop or lets a marble fall.
+pub proof fn makes_every_trip(song: Score, plan: Plan, now: Int) {
+  spec state = state_at(song, plan, now)
+  spec trips = timetable.trips(song, plan.chutes, 0, now)
+
+  decreases max(now, 0)
+
+  claim state.empty_drops >= 0 and state.fallen.size + state.empty_drops == trips.size
+  claim if state.empty_drops == 0 { state.fallen == trips }
+
+  if now > 0 {
+    makes_every_trip(song, plan, now - 1)
+    trips_fall_or_not(state_at(song, plan, now - 1), timetable.trips_at(song, plan.chutes, now - 1))
+  }
+}
