@@ -4,8 +4,8 @@ part proofs/approval
 import ./machine { Fault, Machine }
 import ./plain_machine
 import ./plan { Chute, ChuteIndex, Plan }
-import ./score { Score, TurnTime }
-import ./timetable
+import ./score { Part, Score, TurnTime }
+import ./timetable { strikes }
 
 // Why a plan can't be built on the machine, or isn't for this song.
 pub type Misfit =
@@ -44,6 +44,9 @@ pub fn judge(song: Score, plan: Plan) -> Verdict {
   claim if result is :approved(approved) { approved.run.trips == song.turns * note_count(song) }
   claim if result is :failed_run(run) { run.trips == song.turns * note_count(song) }
 
+  // An approved plan plays every note, on time, and nothing else.
+  claim if result is :approved(_) { plays_the_song(song, plan) }
+
   claim if result is :approved(_) {
     can_be_built(song, plan) and has_the_notes(song, plan.chutes)
   }
@@ -52,7 +55,22 @@ pub fn judge(song: Score, plan: Plan) -> Verdict {
   run = machine.simulate(song, plan)
   proof a_pin_for_each_note(song, plan.chutes)
   if run.empty_drops > 0 or run.overflows > 0 { return :failed_run(run) }
+  proof lands_on_the_notes(song, plan)
   :approved(Approved { plan, run })
+}
+
+spec fn plays_the_song(song: Score, plan: Plan) -> Bool {
+  every part in 0..song.parts.size {
+    every time: Int {
+      plain_machine.landings_at(song, plan, part, time) == notes_at(song, song.parts[part], time)
+    }
+  }
+}
+
+// Returns how many notes the score has for a part, at a time after the wheel starts.
+spec fn notes_at(song: Score, part: Part, time: Int) -> Int {
+  in_song = time - song.lead_in()
+  if 0 <= in_song < song.turns * song.turn { part.notes.count_of(in_song % song.turn) } else { 0 }
 }
 
 spec fn note_count(song: Score) -> Int { song.parts.sum(part => part.notes.size) }

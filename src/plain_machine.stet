@@ -23,6 +23,11 @@ pub spec fn State.is_built_as(self, other: State) -> Bool {
   @lift == other.lift and @capacity == other.capacity and @pattern == other.pattern
 }
 
+// Returns how many marbles land on a part at a time, in the whole run.
+pub spec fn landings_at(song: Score, plan: Plan, part: Int, time: Int) -> Int {
+  timetable.strikes(song, plan.chutes, outcome(song, plan).fallen, part, time)
+}
+
 // Returns the state when every marble is long since back.
 pub spec fn outcome(song: Score, plan: Plan) -> State { state_at(song, plan, Int.max_value()) }
 

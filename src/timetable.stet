@@ -53,3 +53,17 @@ pub spec fn are_for(song: Score, chutes: [Chute]) -> Bool {
     chute.part < song.parts.size and every pin in chute.pins { 0 <= pin < song.turn }
   }
 }
+
+// Returns how many of the marbles that fell in `trips` land on a part at a time.
+pub spec fn strikes(song: Score, chutes: [Chute], trips: [Trip], part: Int, time: Int) -> Int {
+  claim result >= 0
+
+  trips.count(trip => lands_on(song, chutes, trip, part, time))
+}
+
+pub spec fn lands_on(song: Score, chutes: [Chute], trip: Trip, part: Int, time: Int) -> Bool {
+  chutes.get(trip.chute) is some(chute)
+    and chute.part == part
+    and song.parts.get(part) is some(below)
+    and trip.at + below.fall() == time
+}

@@ -47,3 +47,108 @@ proof fn a_pin_for_each_note(song: Score, chutes: [Chute]) {
   counts_pins(song, chutes)
   counts_notes(song, chutes, song.parts.size)
 }
+
+proof fn one_pin(pin: Int, delay: Int, turn: TurnTime, now: Int) {
+  require 0 <= pin < turn, now >= 0, now + delay >= 0
+  claim ((pin + delay).floor_mod(turn) == (now + delay) % turn) == (pin == now % turn)
+
+  laps = (pin + delay).floor_div(turn)
+  place = (pin + delay).floor_mod(turn)
+  prove pin + delay == laps * turn + place
+  if pin == now % turn {
+    division_is_unique(now + delay, turn, now / turn + laps, place)
+  }
+
+  if place == (now + delay) % turn {
+    division_is_unique(now, turn, (now + delay) / turn - laps, pin)
+  }
+}
+
+proof fn one_chute(pins: [Int], delay: Int, turn: TurnTime, now: Int) {
+  require now >= 0, now + delay >= 0, every pin in pins { 0 <= pin < turn }
+  claim shifted(pins, delay, turn).count_of((now + delay) % turn)
+    == pins.count(pin => pin == now % turn)
+
+  if pins.last() is some(last) {
+    one_chute(pins[..pins.size - 1], delay, turn, now)
+    one_pin(last, delay, turn, now)
+  }
+}
+
+// These are the trips of the first `count` chutes.
+proof fn one_moment(song: Score, chutes: [Chute], count: Int, part: Int, now: Int) {
+  require timetable.are_for(song, chutes),
+    0 <= count <= chutes.size,
+    0 <= part < song.parts.size,
+    now >= 0
+
+  spec time = now + song.parts[part].fall()
+
+  decreases count
+
+  claim strikes(song, chutes, timetable.trips_at(song, chutes[..count], now), part, time)
+    == if timetable.is_in_song(song, time) {
+      struck_at(song, chutes[..count], part).count_of((time - song.lead_in()) % song.turn)
+    } else {
+      0
+    }
+
+  if count > 0 {
+    last = chutes[count - 1]
+    one_moment(song, chutes, count - 1, part, now)
+    prove chutes[..count][..count - 1] == chutes[..count - 1]
+    if timetable.is_in_song(song, time) {
+      one_chute(last.pins, song.parts[part].fall() - song.lead_in(), song.turn, now)
+    }
+  }
+}
+
+// Only the trips of one moment can land on a part at a given time.
+proof fn one_landing(song: Score, chutes: [Chute], until: Int, part: Int, time: Int) {
+  require 0 <= part < song.parts.size
+
+  spec now = time - song.parts[part].fall()
+
+  decreases max(until, 0)
+
+  claim strikes(song, chutes, timetable.trips(song, chutes, 0, until), part, time)
+    == if 0 <= now < until {
+      strikes(song, chutes, timetable.trips_at(song, chutes, now), part, time)
+    } else {
+      0
+    }
+
+  if until > 0 {
+    one_landing(song, chutes, until - 1, part, time)
+    prove until - 1 == now
+      or strikes(song, chutes, timetable.trips_at(song, chutes, until - 1), part, time) == 0
+  }
+}
+
+proof fn lands_on_a_note(song: Score, plan: Plan, part: Int, time: Int) {
+  require has_the_notes(song, plan.chutes), timetable.are_for(song, plan.chutes)
+  require plain_machine.outcome(song, plan).empty_drops == 0, 0 <= part < song.parts.size
+  claim plain_machine.landings_at(song, plan, part, time) == notes_at(song, song.parts[part], time)
+
+  now = time - song.parts[part].fall()
+  plain_machine.makes_every_trip(song, plan, Int.max_value())
+  one_landing(song, plan.chutes, Int.max_value(), part, time)
+  if now >= 0 { one_moment(song, plan.chutes, plan.chutes.size, part, now) }
+  permutation_count_of(
+    struck_at(song, plan.chutes, part),
+    song.parts[part].notes,
+    (time - song.lead_in()) % song.turn,
+  )
+}
+
+proof fn lands_on_the_notes(song: Score, plan: Plan) {
+  require has_the_notes(song, plan.chutes), timetable.are_for(song, plan.chutes)
+  require plain_machine.outcome(song, plan).empty_drops == 0
+  claim every part in 0..song.parts.size {
+    every time: Int {
+      plain_machine.landings_at(song, plan, part, time) == notes_at(song, song.parts[part], time)
+    }
+  } by {
+    lands_on_a_note(song, plan, part, time)
+  }
+}
