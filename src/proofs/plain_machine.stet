@@ -114,3 +114,12 @@ pub proof fn makes_every_trip(song: Score, plan: Plan, now: Int) {
     trips_fall_or_not(state_at(song, plan, now - 1), timetable.trips_at(song, plan.chutes, now - 1))
   }
 }
+
+pub proof fn keeps_the_fallen(state: State, trips: [Trip]) {
+  decreases trips.size
+  claim state.fallen.is_prefix_of(state.play(trips).fallen)
+
+  if trips.first() is some(first) {
+    keeps_the_fallen(state.lift_until(first.at).trip(first), trips[1..])
+  }
+}
