@@ -16,8 +16,14 @@ pub type Misfit =
   | wrong_notes(part: Size)
 
 // Only `judge` can make one of these.
-pub type Approved { pub readonly plan: Plan, pub readonly run: Machine }
+pub type Approved {
+  pub readonly plan: Plan,
+  pub readonly run: Machine,
+  pub readonly song: ProofOnly<Score>,
+}
   claim @run.empty_drops == 0 and @run.overflows == 0
+  claim identical(@run.plain, plain_machine.outcome(@song, @plan))
+  claim can_be_built(@song, @plan) and plays_the_song(@song, @plan)
 
 pub type Verdict = approved(Approved) | misfit(Misfit) | failed_run(Machine)
 
@@ -25,7 +31,9 @@ pub fn judge(song: Score, plan: Plan) -> Verdict {
   // A plan is approved exactly when it fits and its own run is clean.
   claim (result is :approved(_))
     == (find_misfit(song, plan) is none and is_clean(machine.simulate(song, plan)))
-  claim if result is :approved(approved) { approved.plan == plan }
+  claim if result is :approved(approved) {
+    approved.plan == plan and identical(approved.song, song)
+  }
 
   // The maker isn't left with a silent pin, a lost marble or a machine that can't be built.
   claim if result is :approved(approved) {
@@ -56,7 +64,7 @@ pub fn judge(song: Score, plan: Plan) -> Verdict {
   proof a_pin_for_each_note(song, plan.chutes)
   if run.empty_drops > 0 or run.overflows > 0 { return :failed_run(run) }
   proof lands_on_the_notes(song, plan)
-  :approved(Approved { plan, run })
+  :approved(Approved { plan, run, song: proof_only(song) })
 }
 
 spec fn plays_the_song(song: Score, plan: Plan) -> Bool {

@@ -27,6 +27,12 @@ data Options {
 Command is cli.Cli
 Options is cli.Cli
 
+// There's one way to write a file, and a plan is only written out or called approved by `deliver`.
+claim never uses files except [files.read, save]
+claim never uses save except [run]
+claim never uses plan_text.write except [deliver]
+claim never uses report.approved except [deliver]
+
 const approved_code: u8 = 0
 const refused_code: u8 = 1
 
@@ -46,26 +52,55 @@ fn print(text: Str) {
   io.with_stdout(add => add(text)) catch e { fail Failure.write_failed("{e}") }
 }
 
+fn is_same_file(first: cli.File, second: cli.File) -> Bool {
+  claim if succeeds and not result { io.is_same_file(first.path(), second.path()) returned false }
+
+  is_same = io.is_same_file(first.path(), second.path()) catch e {
+    fail Failure.write_failed("{e}")
+  }
+
+  is_same or first.text() == second.text()
+}
+
 // No file that's written may be one that's read, or another that's written.
 fn refuse_clashes(inputs: [cli.File], options: Options) {
+  claim if succeeds {
+    is_apart(inputs, options.out)
+      and is_apart(inputs, options.svg)
+      and is_apart(inputs, options.wav)
+  }
+
   var earlier = copy inputs
-  for output in [options.out, options.svg, options.wav].filter_map(file => file) {
-    for other in earlier {
-      is_same = io.is_same_file(other.path(), output.path()) catch e {
-        fail Failure.write_failed("{e}")
-      }
+  refuse_clash(edit earlier, options.out)
+  refuse_clash(edit earlier, options.svg)
+  refuse_clash(edit earlier, options.wav)
+}
 
-      if is_same or other.text() == output.text() {
-        fail Failure.bad_input("{output} would overwrite {other}")
-      }
-    }
+fn refuse_clash(edit earlier: List<cli.File>, file: cli.File?) {
+  claim if succeeds { is_apart(old earlier, file) }
+  claim (old earlier).is_prefix_of(earlier)
 
-    earlier.push(output)
+  output = file else return
+  for done, other in earlier {
+    invariant is_apart(earlier[..done], file)
+
+    if is_same_file(other, output) { fail Failure.bad_input("{output} would overwrite {other}") }
+  }
+
+  earlier.push(output)
+}
+
+spec fn is_apart(inputs: [cli.File], file: cli.File?) -> Bool {
+  if file is some(output) {
+    every input in inputs { is_same_file(input, output) returned false }
   }
 }
 
-fn save(path: Path, fill: fn(fn([u8]) fails io.Error) fails io.Error) {
-  io.save_with(path, fill: fill) catch e { fail Failure.write_failed("{e}") }
+fn save(file: cli.File, fill: fn(fn([u8]) fails io.Error) fails io.Error) {
+  claim before io.save_with(path, _, _) { path == file.path() }
+  claim never uses files except [io.save_with]
+
+  io.save_with(file.path(), fill: fill) catch e { fail Failure.write_failed("{e}") }
 }
 
 fn save_sound(song: Score, plan: Plan, options: Options) {
@@ -74,19 +109,20 @@ fn save_sound(song: Score, plan: Plan, options: Options) {
     fail Failure.bad_input("the run is too long for a WAV file, which holds about 12 hours")
   }
 
-  save(file.path(), add => recording.write(song, plan, add))
+  save(file, add => recording.write(song, plan, add))
 }
 
 fn deliver(song: Score, approved: Approved, options: Options) -> u8 {
+  // It was approved for this very score, with these turns.
+  proved require identical(approved.song, song)
+
   save_sound(song, approved.plan, options)
 
   // Two spellings of a new file's name can only be told to be the same once it exists.
   refuse_clashes([], options)
-  if options.svg is some(file) { save(file.path(), add => add(drawing.draw(song, approved))) }
+  if options.svg is some(file) { save(file, add => add(drawing.draw(song, approved))) }
   refuse_clashes([], options)
-  if options.out is some(file) {
-    save(file.path(), add => add(plan_text.write(song, approved)))
-  }
+  if options.out is some(file) { save(file, add => add(plan_text.write(song, approved))) }
 
   print(report.approved(song, approved))
   approved_code
@@ -123,6 +159,15 @@ fn check_plan(score_file: cli.File, plan_file: cli.File, options: Options) -> u8
 }
 
 fn run(command: Command) -> u8 {
+  // Nothing is saved until it has been found not to be the score, or the plan that's being checked.
+  claim before save(output, _) {
+    match command {
+      :plan(score_file, _) => is_same_file(score_file, output) returned false
+      :check(score_file, plan_file, _) => is_same_file(score_file, output) returned false
+        and is_same_file(plan_file, output) returned false
+    }
+  }
+
   match command {
     :plan(score_file, options) => make_plan(score_file, options)
     :check(score_file, plan_file, options) => check_plan(score_file, plan_file, options)

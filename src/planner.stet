@@ -20,6 +20,7 @@ pub type NoPlan =
 
 pub fn make_plan(song: Score) -> Approved {
   require song.notes_per_turn() > 0
+  claim if succeeds { identical(result.song, song) }
 
   hardware = song.hardware
   if hardware.reset > song.turn { fail NoPlan.wheel_too_short }
@@ -78,6 +79,8 @@ fn best_arrangement(song: Score, chutes: [Chute]) -> Arrangement {
 }
 
 fn approve(song: Score, take chutes: List<Chute>, arrangement: Arrangement) -> Approved {
+  claim identical(result.song, song)
+
   for index, need in arrangement.needs { chutes[index].stock = u16(need.stock) }
   match approval.judge(song, Plan { chutes, pattern: arrangement.pattern }) {
     :approved(approved) => approved
