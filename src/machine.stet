@@ -48,6 +48,8 @@ pub type Machine {
     and @overflows == @plain.overflows
   claim @pattern == @plain.pattern and @slot == @plain.slot and @capacity == @plain.capacity
   claim is_circuit_of(@circuit, @plain)
+  claim @extremes.size == @plain.lowest.size
+    and every i, extremes in @extremes { extremes.lowest == @plain.lowest[i] }
   claim every method { @is_same_build(old self) }
 
 spec fn Machine.is_same_build(self, other: Machine) -> Bool {
@@ -200,6 +202,7 @@ fn Machine.play_periods(
     if @is_like(mark) {
       repeats = (wheel.all_open_until - now) / cycle
       proof repetition.cycle_repeats(song, plan, marked_at, cycle, repeats)
+      proof repetition.no_new_low(song, plan, marked_at, cycle, now + repeats * cycle)
       @repeat(mark, repeats, cycle, proof_only(state_at(song, plan, now + repeats * cycle)))
       return now + repeats * cycle
     }
@@ -222,6 +225,7 @@ fn Machine.is_like(self, earlier: Machine) -> Bool {
 // new extreme or a first fault. `later` is where playing them would have led.
 fn Machine.repeat(edit self, start: Machine, repeats: Size, cycle: Int, later: ProofOnly<State>) {
   proved require repetition.is_repeated(start.plain, @plain, later, repeats)
+  proved require later.lowest == @plain.lowest
   proved require cycle == (@plain.bucket - start.plain.bucket) * @plain.lift
   claim identical(@plain, later)
 

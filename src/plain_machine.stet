@@ -11,6 +11,7 @@ pub spec data State {
   capacity: Int,
   pattern: List<Int>,
   levels: List<Int>,
+  lowest: List<Int>,  // the fewest marbles that each chute has held
   slot: Int = 0,
   bucket: Int = 0,          // the next one, which reaches the distributor at `bucket * lift`
   fallen: List<Trip> = [],  // each trip that let a marble go
@@ -47,6 +48,7 @@ pub spec fn loaded(song: Score, plan: Plan) -> State {
     capacity: song.hardware.capacity,
     pattern: plan.pattern,
     levels: plan.chutes.map(chute => Int(chute.stock)),
+    lowest: plan.chutes.map(chute => Int(chute.stock)),
   }
 }
 
@@ -60,16 +62,25 @@ pub spec fn State.trip_all(self, trips: [Trip]) -> State {
 // A gate opens, and a marble falls if its chute has one.
 pub spec fn State.trip(self, trip: Trip) -> State {
   if @levels.get(trip.chute) is some(level) and level > 0 {
-    State { ..self, levels: @levels.with_item_at(trip.chute, level - 1), fallen: @fallen + [trip] }
+    State {
+      ..self,
+      levels: @levels.with_item_at(trip.chute, level - 1),
+      lowest: lowered(@lowest, trip.chute, level - 1),
+      fallen: @fallen + [trip],
+    }
   } else {
     State { ..self, empty_drops: @empty_drops + 1 }
   }
 }
 
+spec fn lowered(lowest: [Int], chute: Int, level: Int) -> [Int] {
+  if lowest.get(chute) is some(was) { lowest.with_item_at(chute, min(was, level)) } else { lowest }
+}
+
 pub spec fn State.lift_until(self, now: Int) -> State {
   decreases max(now / @lift + 1 - @bucket, 0)
   claim result.is_built_as(self) and result.bucket == max(@bucket, now / @lift + 1)
-  claim result.fallen == @fallen and result.empty_drops == @empty_drops
+  claim result.fallen == @fallen and result.lowest == @lowest and result.empty_drops == @empty_drops
 
   if @bucket > now / @lift { self } else { @step().lift_until(now) }
 }

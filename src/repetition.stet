@@ -154,3 +154,61 @@ proof fn ahead_after_lift(early: State, late: State, lead: Gain, now: Int) {
     ahead_after_lift(early.step(), late.step(), lead, now)
   }
 }
+
+// No chute gets lower in the repeats than it had by the end of the cycle.
+pub proof fn no_new_low(song: Score, plan: Plan, from: Int, cycle: Int, now: Int) {
+  spec start = state_at(song, plan, from)
+  spec end = state_at(song, plan, from + cycle)
+
+  require is_period(song, cycle), cycle > 0, are_alike(start, end)
+  require song.lead_in() <= from, from + cycle <= now <= song.turns * song.turn
+  decreases now - from
+
+  claim state_at(song, plan, now).lowest == end.lowest
+
+  if now > from + cycle {
+    earlier = now - 1 - cycle
+    trips = timetable.trips_at(song, plan.chutes, earlier)
+    no_new_low(song, plan, from, cycle, now - 1)
+    cycle_repeats(song, plan, from, cycle, 0)
+    stays_ahead(song, plan, from, cycle, gain(start, end, 1), earlier)
+    same_trips(song, plan.chutes, earlier, cycle)
+    lows_only_fall(song, plan, earlier + 1, now - 1)
+    same_lows(state_at(song, plan, earlier), state_at(song, plan, now - 1), trips, cycle)
+  }
+}
+
+spec fn is_as_low(late: State, early: State) -> Bool {
+  late.lowest.size == early.lowest.size and every i, low in late.lowest { low <= early.lowest[i] }
+}
+
+proof fn trips_lower(state: State, trips: [Trip]) {
+  claim is_as_low(state.trip_all(trips), state)
+
+  if trips.size > 0 { trips_lower(state, trips[..trips.size - 1]) }
+}
+
+proof fn lows_only_fall(song: Score, plan: Plan, from: Int, until: Int) {
+  require 0 <= from <= until
+  decreases until - from
+  claim is_as_low(state_at(song, plan, until), state_at(song, plan, from))
+
+  if from < until {
+    lows_only_fall(song, plan, from, until - 1)
+    trips_lower(state_at(song, plan, until - 1), timetable.trips_at(song, plan.chutes, until - 1))
+  }
+}
+
+proof fn same_lows(early: State, late: State, trips: [Trip], time: Int) {
+  require early.levels == late.levels, is_as_low(late, early.trip_all(trips))
+
+  spec after = late.trip_all(delayed(trips, time))
+  claim after.lowest == late.lowest and after.levels == early.trip_all(trips).levels
+
+  if trips.last() is some(last) {
+    earlier = trips[..trips.size - 1]
+    trips_lower(early.trip_all(earlier), [last])
+    same_lows(early, late, earlier, time)
+    prove delayed(trips, time)[..trips.size - 1] == delayed(earlier, time)
+  }
+}
