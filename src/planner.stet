@@ -7,6 +7,7 @@ import ./plan { Chute, Plan }
 import ./rehearsal
 import ./score { Score }
 import ./shares
+import ./stock
 import ./windows { Windows }
 
 // The search gives up when adding chutes this many times in a row has brought it no nearer.
@@ -20,7 +21,9 @@ pub type NoPlan =
 
 pub fn make_plan(song: Score) -> Approved {
   require song.notes_per_turn() > 0
-  claim if succeeds { identical(result.song, song) }
+  claim if succeeds {
+    identical(result.song, song) and stock.has_no_spare(song, result.plan)
+  }
 
   hardware = song.hardware
   if hardware.reset > song.turn { fail NoPlan.wheel_too_short }
@@ -79,11 +82,12 @@ fn best_arrangement(song: Score, chutes: [Chute]) -> Arrangement {
 }
 
 fn approve(song: Score, take chutes: List<Chute>, arrangement: Arrangement) -> Approved {
-  claim identical(result.song, song)
+  claim identical(result.song, song) and stock.has_no_spare(song, result.plan)
 
   for index, need in arrangement.needs { chutes[index].stock = u16(need.stock) }
   match approval.judge(song, Plan { chutes, pattern: arrangement.pattern }) {
-    :approved(approved) => approved
+    :approved(approved) if stock.is_all_needed(approved) => approved
+    :approved(_) => panic("the planner asked for a marble that isn't needed")
     :misfit(_) | :failed_run(_) => panic("the planner made a plan that doesn't work")
   }
 }

@@ -1,0 +1,84 @@
+// Why a chute that has been down to nothing would run dry with a marble fewer.
+part of stock
+
+proof fn emptied_chutes_have_no_spare(song: Score, plan: Plan) {
+  claim if (every low in outcome(song, plan).lowest { low == 0 }) { has_no_spare(song, plan) }
+
+  prove every index, chute in plan.chutes {
+    if chute.stock > 0 {
+      is_short(outcome(song, plan), outcome(song, one_short(plan, index)), index)
+    }
+  } by {
+    stays_short(song, plan, index, Int.max_value())
+  }
+}
+
+// Until it has an empty drop, the poorer machine does the same, with one marble fewer in a chute.
+spec fn is_short(rich: State, poor: State, chute: Int) -> Bool {
+  poor.empty_drops > 0
+    or (rich.lowest.get(chute) is some(lowest)
+      and lowest > 0
+      and rich.levels.get(chute) is some(level)
+      and level > 0
+      and poor.levels == rich.levels.with_item_at(chute, level - 1)
+      and poor.empty_drops == 0
+      and poor.is_built_as(rich)
+      and poor.slot == rich.slot
+      and poor.bucket == rich.bucket
+      and poor.fallen == rich.fallen
+      and poor.waiting == rich.waiting)
+}
+
+proof fn stays_short(song: Score, plan: Plan, index: Int, now: Int) {
+  require 0 <= index < plan.chutes.size, plan.chutes[index].stock > 0, now >= 0
+
+  spec poorer = one_short(plan, index)
+
+  decreases now
+
+  claim is_short(state_at(song, plan, now), state_at(song, poorer, now), index)
+
+  if now == 0 {
+    short_after_lift(plain_machine.loaded(song, plan), plain_machine.loaded(song, poorer), index, 0)
+  } else {
+    rich = state_at(song, plan, now - 1)
+    poor = state_at(song, poorer, now - 1)
+    trips = timetable.trips_at(song, plan.chutes, now - 1)
+    stays_short(song, plan, index, now - 1)
+    same_trips(song, plan.chutes, poorer.chutes, now - 1)
+    short_after_trips(rich, poor, index, trips)
+    short_after_lift(rich.trip_all(trips), poor.trip_all(trips), index, now)
+  }
+}
+
+proof fn same_trips(song: Score, chutes: [Chute], others: [Chute], now: Int) {
+  require chutes.size == others.size
+  require every i, chute in chutes {
+    chute.part == others[i].part and chute.pins == others[i].pins
+  }
+
+  claim timetable.trips_at(song, chutes, now) == timetable.trips_at(song, others, now)
+
+  if chutes.size > 0 {
+    same_trips(song, chutes[..chutes.size - 1], others[..others.size - 1], now)
+  }
+}
+
+proof fn short_after_trips(rich: State, poor: State, chute: Int, trips: [Trip]) {
+  require is_short(rich, poor, chute)
+  claim is_short(rich.trip_all(trips), poor.trip_all(trips), chute)
+
+  if trips.size > 0 {
+    short_after_trips(rich, poor, chute, trips[..trips.size - 1])
+  }
+}
+
+proof fn short_after_lift(rich: State, poor: State, chute: Int, now: Int) {
+  require is_short(rich, poor, chute)
+  decreases max(now / rich.lift + 1 - rich.bucket, 0)
+  claim is_short(rich.lift_until(now), poor.lift_until(now), chute)
+
+  if poor.empty_drops == 0 and rich.bucket <= now / rich.lift {
+    short_after_lift(rich.step(), poor.step(), chute, now)
+  }
+}

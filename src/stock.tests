@@ -1,0 +1,25 @@
+import ./score { Hardware, Part }
+
+// Each marble is back after 500 ms, so the two notes need two.
+const two_notes = Score {
+  hardware: Hardware { reset: 100, lift: 100, ride: 100 },
+  parts: [Part { name: "A4", sound: :bar(69), height: 500, return_time: 81, notes: [0, 400] }],
+  turn: 1000,
+  turns: 1000,
+}
+
+fn approved_with(stock: u16, idle_stock: u16) -> Approved {
+  chutes = [
+    Chute { part: 0, stock, pins: [0, 400] },
+    Chute { part: 0, stock: idle_stock, pins: [] },
+  ]
+  :approved(approved) =
+    approval.judge(two_notes, Plan { chutes, pattern: [0] }) else panic("it works")
+  approved
+}
+
+test "one marble to spare in any chute is noticed" {
+  expect is_all_needed(approved_with(2, 0))
+  expect not is_all_needed(approved_with(3, 0))
+  expect not is_all_needed(approved_with(2, 1))
+}
