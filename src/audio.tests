@@ -4,7 +4,7 @@ import ./performance { Performance }
 import ./plan { Chute }
 import ./planner
 import ./samples
-import ./score { Part }
+import ./score { Hardware, Part }
 import ./score_text
 
 // The marble falls for 45 ms, and the hat rings for 126.
@@ -91,17 +91,42 @@ test "the recording is the sum of a voice for each of the model's landings" (see
   }
 
   longest = rng.between(1, 3000)
-  sounds = song.parts.map(_ => {
-    List.filled_by(rng.between(1, longest), i => F32(rng.between(-9, 9)) / F32(1 + i / 100))
-  })
+  sounds = song.parts.map(_ => noise(rng.between(1, longest), edit rng))
+  expect_sum_of_landings(song, plan, sounds, rng.below(20_000))
+}
 
+// The marble falls for 14 ms, and is back after 16.
+const roll = Score {
+  hardware: Hardware { reset: 1, lift: 1, ride: 1 },
+  parts: [Part { name: "hat", sound: :drum(:hat), height: 1, return_time: 1, notes: [0, 2, 3] }],
+  turn: 5,
+  turns: 800,
+}
+
+test "a chute that runs dry after thousands of notes is heard until then, and no longer" {
+  set_time_limit(120s)
+
+  // One marble in a hundred goes to a chute with no pins, so the first turns are all alike.
+  chutes = [Chute { part: 0, stock: 24, pins: [0, 2, 3] }, Chute { part: 0, stock: 0, pins: [] }]
+  plan = Plan { chutes, pattern: List.filled_by(100, slot => u16(slot == 99)) }
+  expect machine.simulate(roll, plan).first_fault is some(fault) and fault.at > 400 * roll.turn
+
+  var rng = random.new(1)
+  expect_sum_of_landings(roll, plan, [noise(400, edit rng)], 5000)
+}
+
+fn noise(length: Size, edit rng: random.Rng) -> List<F32> {
+  List.filled_by(length, i => F32(rng.between(-9, 9)) / F32(1 + i / 100))
+}
+
+fn expect_sum_of_landings(song: Score, plan: Plan, sounds: [List<F32>], some_bytes: Size) {
   notes = landings(song, plan)
   expect notes.sorted() == model.run(song, plan).notes
 
   mixer = Mixer.of(song, sounds, List.filled_by(sounds.size, i => i))
   length = (model.lead_in(song) + song.turns * song.turn) * 48 + mixer.longest
   expected = plain_levels(plain_samples(song, notes, sounds, length))
-  for max_bytes in [0, rng.below(20_000), max_kept_bytes] {
+  for max_bytes in [0, some_bytes, max_kept_bytes] {
     expect levels(Recording { mixer, length }, max_bytes, song, plan) == expected
   }
 }

@@ -112,6 +112,26 @@ test "the score is never overwritten" with scenarios {
   })
 }
 
+test "no output may be the score, or the plan that's checked" with scenarios {
+  with_tool(() => {
+    save_edited_plan("# Beat", "# Mine")
+    saved = read_file("saved")
+    option = each("--out", "--svg", "--wav")
+    (command, input) =
+      each(("plan beat", "beat"), ("check beat saved", "beat"), ("check beat saved", "saved"))
+    expect run_command("{command} {option} ./{input}")
+      == CommandResult { exit_code: 2, stderr: "marbles: ./{input} would overwrite {input}\n" }
+    expect read_file("beat") == beat and read_file("saved") == saved
+  })
+}
+
+test "a plan is saved whole or not at all" with scenarios {
+  with_tool(() => {
+    write_file("saved", "the old plan")
+    scenarios.check_all_or_nothing("plan beat --out saved")
+  })
+}
+
 test "a file that can't be written exits with 3" with scenarios {
   with_tool(() => {
     expect run_command("plan beat --out nowhere/saved").exit_code == 3

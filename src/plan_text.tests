@@ -23,6 +23,19 @@ test "a plan as it's written" {
     """
 }
 
+test "a gate with a shorter fall is unlatched later, and its pins are late by as much" {
+  high = Part { name: "C5", sound: :bar(72), height: 4903, return_time: 100, notes: [0] }
+  duet = Score { ..bell, parts: [Part { ..bell.parts[0], notes: [0, 750] }, high] }
+  expect write(duet, planner.make_plan(duet)).contains("""
+    chute 1 A4 stock 2  # unlatch at 0.681s
+      pin 431  # 155.160 degrees
+      pin 681  # 245.160 degrees
+
+    chute 2 C5 stock 1  # unlatch at 0s
+      pin 0  # 0.000 degrees
+    """)
+}
+
 test "a plan reads back as it was written" (seed: u64) {
   var rng = random.new(seed)
   song = samples.song(edit rng)

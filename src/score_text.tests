@@ -1,3 +1,5 @@
+import random
+
 const kick = "drum kick drop 50cm return 1s\n"
 
 const sample = """
@@ -50,6 +52,49 @@ test "a score with every kind of statement" {
     ],
     turn: 1989,
     turns: 3,
+  }
+}
+
+test "each note that's written is read, at its step's time, and no other" (seed: u64) {
+  var rng = random.new(seed)
+  (tempo, steps) = (rng.between(1, 999), rng.between(1, 12))
+  var text = "tempo {tempo}\nsteps {steps}\n{kick}drum hat drop 1m return 1s\n"
+
+  // A section has a list of steps, each with a flag for the kick and one for the hat.
+  var sections = List<List<[Bool; 2]>>()
+  for index in 0..3 {
+    section = List.filled_by(rng.below(9), _ => [rng.below(2) == 0, rng.below(2) == 0])
+    text.add("section s{index}\n")
+    if not section.is_empty() {
+      text.add("hat {section.map(step => if step[1] { "x" } else { "." }).join("")}\n")
+      text.add("notes {section.map(step => if step[0] { "kick" } else { "." }).join(" ")}\n")
+    }
+
+    sections.push(section)
+  }
+
+  var played = List<[Bool; 2]>()
+  for _ in 0..rng.between(1, 6) {
+    index = rng.below(3)
+    text.add("play s{index}\n")
+    played.extend(sections[index])
+  }
+
+  if not played.any(step => step[0] or step[1]) {
+    expect mistake_in(text) == "0: no note is played"
+    return
+  }
+
+  song = parse(text)
+  times = List.filled_by(played.size + 1, step => (step * 120_000 / (tempo * steps) + 1) / 2)
+  expect song.turn == times[played.size]
+  for part in 0..2 {
+    var expected = List<Int>()
+    for index, step in played {
+      if step[part] { expected.push(times[index]) }
+    }
+
+    expect song.parts[part].notes == expected
   }
 }
 
