@@ -59,6 +59,9 @@ pub fn judge(song: Score, plan: Plan) -> Verdict {
     can_be_built(song, plan) and has_the_notes(song, plan.chutes)
   }
 
+  // A plan that can be built, and has the score's notes, is always given its run.
+  claim if result is :misfit(_) { is_misfit(song, plan) }
+
   if find_misfit(song, plan) is some(misfit) { return :misfit(misfit) }
   run = machine.simulate(song, plan)
   proof a_pin_for_each_note(song, plan.chutes)
@@ -84,6 +87,13 @@ spec fn notes_at(song: Score, part: Part, time: Int) -> Int {
 spec fn note_count(song: Score) -> Int { song.parts.sum(part => part.notes.size) }
 
 spec fn is_clean(run: Machine) -> Bool { run.empty_drops == 0 and run.overflows == 0 }
+
+// A score that's read from a file always has its notes in order.
+spec fn is_misfit(song: Score, plan: Plan) -> Bool {
+  not can_be_built(song, plan)
+    or not has_the_notes(song, plan.chutes)
+    or any part in song.parts { not part.notes.is_sorted() }
+}
 
 spec fn can_be_built(song: Score, plan: Plan) -> Bool {
   plan.chutes.size <= song.hardware.chutes
@@ -122,6 +132,8 @@ fn find_misfit(song: Score, plan: Plan) -> Misfit? {
   claim if result is none {
     can_be_built(song, plan) and has_the_notes(song, plan.chutes)
   }
+
+  claim if result is not none { is_misfit(song, plan) }
 
   hardware = song.hardware
   if plan.chutes.size > hardware.chutes { return :too_many_chutes }
