@@ -170,14 +170,11 @@ fn find_wrong_part(song: Score, chutes: [Chute]) -> Size? {
   lead_in = song.lead_in()
   var played = List.filled(song.parts.size, List<Int>())
   for done, chute in chutes {
-    invariant played.size == song.parts.size
     invariant every part, times in played { times == struck_at(song, chutes[..done], part) }
 
     fall = song.parts[chute.part].fall()
     spec before = played
     for at, pin in chute.pins {
-      invariant played.size == song.parts.size
-      invariant every part, times in played { part == chute.part or times == before[part] }
       invariant played[chute.part]
         == before[chute.part] + shifted(chute.pins[..at], fall - lead_in, song.turn)
 
@@ -186,11 +183,7 @@ fn find_wrong_part(song: Score, chutes: [Chute]) -> Size? {
   }
 
   for index, part in song.parts {
-    invariant played.size == song.parts.size
     invariant every i in index..played.size { played[i] == struck_at(song, chutes, i) }
-    invariant every i in 0..index {
-      is_permutation(struck_at(song, chutes, i), song.parts[i].notes)
-    }
 
     played[index].sort_by_int(time => time)
     if played[index] != part.notes { return index }

@@ -73,10 +73,7 @@ pub fn Circuit.is_like(self, other: Circuit) -> Bool {
   if @coming.size != other.coming.size { return false }
   if @marbles != other.marbles or @waiting != other.waiting { return false }
   for steps in 0..@coming.size {
-    invariant every earlier in 0..steps { @due(earlier) == other.due(earlier) }
-
     proof mask_goes_around(@cursor + steps, @coming.size)
-    proof mask_goes_around(other.cursor + steps, @coming.size)
     if @coming[(@cursor + steps) & mask] != other.coming[(other.cursor + steps) & mask] {
       return false
     }
@@ -114,7 +111,6 @@ pub inline fn Circuit.drop(edit self, now: Int, travel: u32) {
   @marbles += 1
   steps = u32(now + travel - @next_step_at + @step_time - 1) / u32(@step_time)
   prove steps == (now + travel - @next_step_at).ceil_div(@step_time)
-  prove if @next_step_at > now and travel <= @reach() { steps < @coming.size }
   proof if steps < @coming.size { mask_goes_around(@cursor + steps, @coming.size) }
   @coming[(@cursor + steps) & (@coming.size - 1)] += 1
 }

@@ -112,7 +112,6 @@ pub fn Machine.new(song: Score, plan: Plan, wheel: Wheel) -> Machine {
   claim identical(result.plain, state_at(song, plan, 0)) and result.stock == plan.stock()
   claim result.has_room_for(wheel.longest_travel()) and result.capacity == song.hardware.capacity
 
-  proof plain_machine.lifts_nothing(plain_machine.loaded(song, plan), 0)
   Machine {
     circuit: wheel.circuit(song.hardware.lift),
     pattern: plan.pattern,
@@ -154,13 +153,7 @@ inline fn Machine.lift_until(edit self, now: Int) {
   claim identical(@plain, (old @plain).lift_until(now))
   claim @circuit.marbles == 0 or @circuit.next_step_at > now
 
-  while @circuit.is_due(now) {
-    invariant identical(@plain.lift_until(now), (old @plain).lift_until(now))
-    invariant @is_same_build(old self)
-
-    proof quotient_bound(now, @plain.lift, @plain.bucket)
-    @step()
-  }
+  while @circuit.is_due(now) { @step() }
 
   proof quotient_bound(now, @plain.lift, @plain.bucket)
   proof if @circuit.marbles == 0 {

@@ -81,9 +81,7 @@ fn refuse_clash(edit earlier: List<cli.File>, file: cli.File?) {
   claim (old earlier).is_prefix_of(earlier)
 
   output = file else return
-  for done, other in earlier {
-    invariant is_apart(earlier[..done], file)
-
+  for other in earlier {
     if is_same_file(other, output) { fail Failure.bad_input("{output} would overwrite {other}") }
   }
 

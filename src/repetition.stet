@@ -60,29 +60,18 @@ pub proof fn cycle_repeats(song: Score, plan: Plan, from: Int, cycle: Int, repea
     last = from + repeats * cycle
     cycle_repeats(song, plan, from, cycle, repeats - 1)
     stays_ahead(song, plan, from, cycle, gain(start, end, 1), last)
-    likeness_carries(end, state_at(song, plan, last), state_at(song, plan, last + cycle))
   }
 }
 
 pub proof fn periods_add_up(song: Score, first: Int, second: Int) {
   require is_period(song, first), is_period(song, second)
   claim is_period(song, first + second)
-
-  whole_buckets(first, second / song.turn, song.turn)
-  whole_buckets(first, second / song.hardware.lift, song.hardware.lift)
 }
 
 proof fn whole_buckets(time: Int, buckets: Int, lift: Int) {
   require time >= 0, buckets >= 0, lift > 0
   claim (time + buckets * lift) / lift == time / lift + buckets
   claim (time + buckets * lift) % lift == time % lift
-
-  division_is_unique(time + buckets * lift, lift, time / lift + buckets, time % lift)
-}
-
-proof fn likeness_carries(first: State, second: State, third: State) {
-  require are_alike(first, second), are_alike(second, third)
-  claim are_alike(first, third)
 }
 
 proof fn stays_ahead(song: Score, plan: Plan, from: Int, cycle: Int, lead: Gain, now: Int) {
@@ -148,11 +137,7 @@ proof fn ahead_after_lift(early: State, late: State, lead: Gain, now: Int) {
   claim is_ahead(early.lift_until(now), late.lift_until(later), lead)
 
   whole_buckets(now, lead.buckets, early.lift)
-  if early.bucket <= now / early.lift {
-    prove late.due(late.bucket) == early.due(early.bucket)
-    prove is_ahead(early.step(), late.step(), lead)
-    ahead_after_lift(early.step(), late.step(), lead, now)
-  }
+  if early.bucket <= now / early.lift { ahead_after_lift(early.step(), late.step(), lead, now) }
 }
 
 // No chute gets lower in the repeats than it had by the end of the cycle.
@@ -207,8 +192,6 @@ proof fn same_lows(early: State, late: State, trips: [Trip], time: Int) {
 
   if trips.last() is some(last) {
     earlier = trips[..trips.size - 1]
-    trips_lower(early.trip_all(earlier), [last])
     same_lows(early, late, earlier, time)
-    prove delayed(trips, time)[..trips.size - 1] == delayed(earlier, time)
   }
 }

@@ -95,12 +95,6 @@ pub fn Wheel.period(self, step_time: Delay, trips: Int) -> Int {
   claim if trips >= 0 { result >= 0 and result * @turn % step_time == 0 }
 
   turns = step_time / step_time.gcd(@turn)
-  spec laps = trips.ceil_div(turns * max(@pins.size, 1))
-  spec buckets = @turn / step_time.gcd(@turn)
-  prove turns * @turn == buckets * step_time
-  proof if trips >= 0 {
-    division_is_unique(turns * laps * @turn, step_time, laps * buckets, 0)
-  }
 
   turns * trips.ceil_div(turns * max(@pins.size, 1))
 }
@@ -196,18 +190,13 @@ pub inline fn Wheel.each_trip<E>(
   require 0 <= from <= until
 
   var cursor = @cursor(from, until)
-  while @next_trip(edit cursor) is some((now, chute, travel)) {
-    invariant @has(cursor)
-
-    trip(now, chute, travel)
-  }
+  while @next_trip(edit cursor) is some((now, chute, travel)) { trip(now, chute, travel) }
 }
 
 fn Wheel.pins_before(self, position: Int) -> Size {
   claim result == count_before(@pins, position)
 
   proof pins_are_on_the_wheel(self)
-  proof splits_at(@pins, position)
   if position <= 0 { return 0 }
   if position >= @turn { return @pins.size }
   @pins.partition_point(pin => position_of(pin) < position)

@@ -30,38 +30,16 @@ proof fn counts_pins(song: Score, chutes: [Chute]) {
   if chutes.size > 0 { counts_pins(song, chutes[..chutes.size - 1]) }
 }
 
-proof fn counts_notes(song: Score, chutes: [Chute], parts: Int) {
-  require has_the_notes(song, chutes), 0 <= parts <= song.parts.size
-  claim struck_count(song, chutes, parts) == song.parts[..parts].sum(part => part.notes.size)
-
-  if parts > 0 {
-    counts_notes(song, chutes, parts - 1)
-    permutation_size(struck_at(song, chutes, parts - 1), song.parts[parts - 1].notes)
-  }
-}
-
 proof fn a_pin_for_each_note(song: Score, chutes: [Chute]) {
   require has_the_notes(song, chutes), timetable.are_for(song, chutes)
   claim chutes.sum(chute => chute.pins.size) == note_count(song)
 
   counts_pins(song, chutes)
-  counts_notes(song, chutes, song.parts.size)
 }
 
 proof fn one_pin(pin: Int, delay: Int, turn: TurnTime, now: Int) {
   require 0 <= pin < turn, now >= 0, now + delay >= 0
   claim ((pin + delay).floor_mod(turn) == (now + delay) % turn) == (pin == now % turn)
-
-  laps = (pin + delay).floor_div(turn)
-  place = (pin + delay).floor_mod(turn)
-  prove pin + delay == laps * turn + place
-  if pin == now % turn {
-    division_is_unique(now + delay, turn, now / turn + laps, place)
-  }
-
-  if place == (now + delay) % turn {
-    division_is_unique(now, turn, (now + delay) / turn - laps, pin)
-  }
 }
 
 proof fn one_chute(pins: [Int], delay: Int, turn: TurnTime, now: Int) {
@@ -118,11 +96,7 @@ proof fn one_landing(song: Score, chutes: [Chute], until: Int, part: Int, time: 
       0
     }
 
-  if until > 0 {
-    one_landing(song, chutes, until - 1, part, time)
-    prove until - 1 == now
-      or strikes(song, chutes, timetable.trips_at(song, chutes, until - 1), part, time) == 0
-  }
+  if until > 0 { one_landing(song, chutes, until - 1, part, time) }
 }
 
 proof fn lands_on_a_note(song: Score, plan: Plan, part: Int, time: Int) {
@@ -134,11 +108,6 @@ proof fn lands_on_a_note(song: Score, plan: Plan, part: Int, time: Int) {
   plain_machine.makes_every_trip(song, plan, Int.max_value())
   one_landing(song, plan.chutes, Int.max_value(), part, time)
   if now >= 0 { one_moment(song, plan.chutes, plan.chutes.size, part, now) }
-  permutation_count_of(
-    struck_at(song, plan.chutes, part),
-    song.parts[part].notes,
-    (time - song.lead_in()) % song.turn,
-  )
 }
 
 proof fn lands_on_the_notes(song: Score, plan: Plan) {

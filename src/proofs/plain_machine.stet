@@ -14,8 +14,6 @@ pub proof fn lifts_join(state: State, first: Int, second: Int) {
   decreases max(first / state.lift + 1 - state.bucket, 0)
   claim identical(state.lift_until(first).lift_until(second), state.lift_until(second))
 
-  prove first / state.lift <= second / state.lift
-
   if state.bucket <= first / state.lift { lifts_join(state.step(), first, second) }
 }
 
@@ -32,10 +30,7 @@ pub proof fn lifts_nothing(state: State, now: Int) {
     bucket: max(state.bucket, now / state.lift + 1),
   })
 
-  if state.bucket <= now / state.lift {
-    prove state.due(state.bucket) == 0
-    lifts_nothing(state.step(), now)
-  }
+  if state.bucket <= now / state.lift { lifts_nothing(state.step(), now) }
 }
 
 pub proof fn plays_join(state: State, first: [Trip], second: [Trip]) {
@@ -43,7 +38,6 @@ pub proof fn plays_join(state: State, first: [Trip], second: [Trip]) {
   claim identical(state.play(first + second), state.play(first).play(second))
 
   if first.size > 0 {
-    prove (first + second)[1..] == first[1..] + second
     plays_join(state.lift_until(first[0].at).trip(first[0]), first[1..], second)
   }
 }
@@ -56,7 +50,6 @@ proof fn plays_a_moment(state: State, trips: [Trip], now: Int) {
   if trips.last() is some(last) {
     plays_a_moment(state, trips[..trips.size - 1], now)
     plays_join(state, trips[..trips.size - 1], [last])
-    prove trips == trips[..trips.size - 1] + [last]
   }
 }
 

@@ -47,6 +47,8 @@ proof fn stays_short(song: Score, plan: Plan, index: Int, now: Int) {
     stays_short(song, plan, index, now - 1)
     same_trips(song, plan.chutes, poorer.chutes, now - 1)
     short_after_trips(rich, poor, index, trips)
+
+    // The same marbles have fallen, so the same ones come back.
     short_after_lift(rich.trip_all(trips), poor.trip_all(trips), index, now)
   }
 }

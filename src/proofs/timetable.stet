@@ -63,11 +63,7 @@ proof fn passes_in_turns(pins: [Int], turn: TurnTime, now: Int, turns: Int) {
   require now >= 0, turns >= 0, every pin in pins { 0 <= pin < turn }
   claim passes(pins, turn, now + turns * turn) == passes(pins, turn, now) + turns * pins.size
 
-  if pins.last() is some(last) {
-    passes_in_turns(pins[..pins.size - 1], turn, now, turns)
-    time = now + turn - 1 - last
-    division_is_unique(time + turns * turn, turn, time / turn + turns, time % turn)
-  }
+  if pins.last() is some(last) { passes_in_turns(pins[..pins.size - 1], turn, now, turns) }
 }
 
 proof fn tripped_in_a_moment(song: Score, chutes: [Chute], now: Int) {

@@ -101,11 +101,7 @@ proof fn are_together(pins: [Int], position: Int) {
 
   splits_at(pins, position)
   splits_at(pins, position + 1)
-  prove from <= to
-  prove at_position(pins[..from], position) == []
   prove at_position(pins[from..to], position) == pins[from..to]
-  prove at_position(pins[to..], position) == []
-  prove pins == pins[..from] + pins[from..to] + pins[to..]
 }
 
 proof fn one_chute(positions: [Int], chute: Int, position: Int) {
@@ -127,9 +123,6 @@ proof fn were_in_order(chutes: [Chute], position: Int) {
   if chutes.last() is some(last) {
     were_in_order(chutes[..chutes.size - 1], position)
     one_chute(last.pins, chutes.size - 1, position)
-    prove pins
-      == at_position(packed(chutes[..chutes.size - 1]), position)
-        + at_position(packed_for(last.pins, chutes.size - 1), position)
   }
 }
 
@@ -176,12 +169,8 @@ proof fn one_position(wheel: Wheel, start: Int, position: Int) {
 
   sorted = at_position(wheel.pins, position)
   unsorted = at_position(packed(wheel.chutes), position)
-  are_together(wheel.pins, position)
   were_in_order(wheel.chutes, position)
-  prove is_permutation(sorted, unsorted)
-  prove is_ascending(sorted)
   permutation_sorted(sorted, unsorted, (a, b) => a < b)
-  index_splits(start / wheel.turn, position, wheel.turn)
   unsorted_trips(wheel.gates, wheel.song, wheel.chutes, start, position)
 }
 
@@ -196,11 +185,9 @@ proof fn within_turn(wheel: Wheel, start: Int, from: Int, until: Int) {
       == timetable.trips(wheel.song, wheel.chutes, start + from, start + until)
 
   if from < until {
-    middle = count_before(wheel.pins, until - 1)
     within_turn(wheel, start, from, until - 1)
     are_together(wheel.pins, until - 1)
     one_position(wheel, start, until - 1)
-    prove wheel.pins[first..end] == wheel.pins[first..middle] + wheel.pins[middle..end]
   }
 }
 
@@ -217,7 +204,6 @@ proof fn rest_of_turn(wheel: Wheel, start: Int, from: Int, until: Int) {
   within_turn(wheel, start, from - start, min(until - start, wheel.turn))
   if until > start + wheel.turn {
     pins_are_on_the_wheel(wheel)
-    prove end == wheel.pins.size and count_before(wheel.pins, wheel.turn) == end
     timetable.trips_join(wheel.song, wheel.chutes, from, start + wheel.turn, until)
   }
 }
