@@ -5,6 +5,7 @@ SPEC.md is a brief, so these were decided here. The owner may want them otherwis
 - **Can the distributor see how full a chute is?** Taken as no. It's a cam that moves on one slot for each marble, whatever the chute holds.
 - **When does a run end?** When the last marble is back in a chute. An overflow after the last note still counts.
 - **How much is on the wheel?** One turn is the whole song as the score gives it, and the score says how many turns are played. A plan is approved for that many turns, and not for ever.
+- **Does `check` refuse a plan that has marbles to spare?** Taken as no. That half of rule 6 is about the stock that `plan` works out.
 
 ## Rules that must always hold
 1. No marble appears or vanishes. Every marble is in a chute, in flight or on its way back.
