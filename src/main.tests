@@ -230,6 +230,13 @@ test "one output can't overwrite another, however it's spelled" with scenarios {
   })
 }
 
+test "two spellings of one new output are refused before either is saved" with scenarios {
+  with_tool(() => {
+    expect run_command("plan beat --svg new --out ./new").exit_code == 2
+    expect read_file("new") is none
+  })
+}
+
 test "a run that's too long for a WAV file saves nothing" with scenarios {
   with_tool(() => {
     write_file("slow", "tempo 0.001\ndrum hat drop 1cm return 1s\nsection a\nhat x...\nplay a")
