@@ -1,4 +1,5 @@
 // These tests run the real main on a simulated machine.
+import file_details
 import server/scenarios { CommandResult, read_file, read_file_bytes, run_command, write_file }
 
 // The hat plays every 125 ms, which is too fast for one gate. Each marble is back in about 1 s.
@@ -234,6 +235,39 @@ test "two spellings of one new output are refused before either is saved" with s
   with_tool(() => {
     expect run_command("plan beat --svg new --out ./new").exit_code == 2
     expect read_file("new") is none
+  })
+}
+
+// Each name is given with the file that it leads to.
+const output_names = [
+  ("out/a", "out/a"),
+  ("./out//a", "out/a"),
+  ("out/../out/a", "out/a"),
+  ("to_out/a", "out/a"),
+  ("to_a", "out/a"),
+  ("to_link", "out/a"),
+  ("out/b", "out/b"),
+  ("a", "a"),
+]
+
+test "two outputs are both saved if they're two files, and otherwise neither is" with scenarios {
+  with_tool(() => {
+    write_file("tick", "drum hat drop 1cm return 1s\nsection a\nhat x.\nplay a")
+    io.make_folders("out")
+    file_details.make_symlink("out", "to_out")
+    file_details.make_symlink("out/a", "to_a")
+    file_details.make_symlink("to_a", "to_link")
+
+    (option, other_option) = each(("--wav", "--svg"), ("--wav", "--out"), ("--svg", "--out"))
+    (name, file) = output_names[each(0..output_names.size)]
+    (other_name, other_file) = output_names[each(0..output_names.size)]
+    run = run_command("plan tick {option} {name} {other_option} {other_name}")
+    if file == other_file {
+      expect run.exit_code == 2 and read_file_bytes(file) is none
+    } else {
+      expect run.exit_code == 0
+      expect read_file_bytes(file) is not none and read_file_bytes(other_file) is not none
+    }
   })
 }
 
