@@ -1,5 +1,6 @@
 // The command line, and all of the program's input and output.
 import cli
+import file_details
 import io
 import system
 import ./approval { Approved }
@@ -55,11 +56,17 @@ fn print(text: Str) {
 fn is_same_file(first: cli.File, second: cli.File) -> Bool {
   claim if succeeds and not result { io.is_same_file(first.path(), second.path()) returned false }
 
-  is_same = io.is_same_file(first.path(), second.path()) catch e {
+  (one, other) = (first.path(), second.path())
+  (io.is_same_file(one, other) or is_same_new_file(one, other)) catch e {
     fail Failure.write_failed("{e}")
   }
+}
 
-  is_same or first.text() == second.text()
+// Returns whether saving either would make the same file. A save follows a link to nothing too.
+fn is_same_new_file(first: Path, second: Path) -> Bool {
+  if io.stat(first) is not none { return false }
+  (one, other) = (file_details.resolve_link(first), file_details.resolve_link(second))
+  io.is_within(one, other) and io.is_within(other, one)
 }
 
 // No file that's written may be one that's read, or another that's written.
@@ -116,7 +123,7 @@ fn deliver(song: Score, approved: Approved, options: Options) -> u8 {
 
   save_sound(song, approved.plan, options)
 
-  // Two spellings of a new file's name can only be told to be the same once it exists.
+  // On a disk that ignores case, two new names may turn out to be one file once it exists.
   refuse_clashes([], options)
   if options.svg is some(file) { save(file, add => add(drawing.draw(song, approved))) }
   refuse_clashes([], options)

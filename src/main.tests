@@ -271,6 +271,17 @@ test "two outputs are both saved if they're two files, and otherwise neither is"
   })
 }
 
+test "on a disk that ignores case, one output still isn't saved over another" with scenarios {
+  with_tool(() => {
+    scenarios.main_host().edit_disk(disk => { disk.ignores_case = true })
+    write_file("tick", "drum hat drop 1cm return 1s\nsection a\nhat x.\nplay a")
+    (first, start, second) =
+      each(("--wav", "RIFF", "--svg"), ("--wav", "RIFF", "--out"), ("--svg", "<svg", "--out"))
+    expect run_command("plan tick {first} new {second} NEW").exit_code == 2
+    expect read_file_bytes("new") is some(saved) and saved.starts_with(start)
+  })
+}
+
 test "a run that's too long for a WAV file saves nothing" with scenarios {
   with_tool(() => {
     write_file("slow", "tempo 0.001\ndrum hat drop 1cm return 1s\nsection a\nhat x...\nplay a")
