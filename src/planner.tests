@@ -43,6 +43,13 @@ test "a run that's longer than a batch needs no more stock than a short one" {
   expect stocks(drum_roll(8, 100, Hardware {}, turns: 1_000_000_000)) == [3, 2]
 }
 
+// The circuit's ring has two million steps, and there's a note in every 500 of them.
+test "a billion turns are planned quickly, even if the way back is very long" {
+  var song = drum_roll(8, 500, Hardware { lift: 1, capacity: 65_535 }, turns: 1_000_000_000)
+  song.parts[0].return_time = 1_100_000
+  expect stocks(song) == [2201]
+}
+
 // The lift and the wheel take 997 turns to meet in the same way again, which is too long to hold.
 test "a run with no short period is rehearsed a batch at a time" {
   expect_same_as_plain(drum_roll(1100, 1000, Hardware { lift: 997, reset: 2500 }, turns: 130))
