@@ -94,6 +94,9 @@ pub fn Wheel.settles_at(self) -> Int { min(@all_open_at + 2 * @longest_travel(),
 pub fn Wheel.period(self, step_time: Delay, trips: Int) -> Int {
   claim if trips >= 0 { result >= 0 and result * @turn % step_time == 0 }
 
+  // However few the pins, it's no longer than that many steps of the lift and one more meeting.
+  claim if trips > 0 { 0 < result and result * @turn <= (trips + @turn) * step_time }
+
   turns = step_time / step_time.gcd(@turn)
 
   turns * trips.ceil_div(turns * max(@pins.size, 1))
