@@ -90,16 +90,21 @@ pub fn Wheel.settles_at(self) -> Int { min(@all_open_at + 2 * @longest_travel(),
 
 // Returns a number of turns after which the pins meet the lift's buckets in the same way again. So
 // if the machine is as it was that long ago, it will repeat itself until the gates begin to close.
-// There are at least `trips` trips in that time, to pay for making the comparison.
-pub fn Wheel.period(self, step_time: Delay, trips: Int) -> Int {
-  claim if trips >= 0 { result >= 0 and result * @turn % step_time == 0 }
+// There are at least `cost` trips or steps of the lift in that time, to pay for the comparison.
+pub fn Wheel.period(self, step_time: Delay, cost: Int) -> Int {
+  claim if cost >= 0 { result >= 0 and result * @turn % step_time == 0 }
 
   // However few the pins, it's no longer than that many steps of the lift and one more meeting.
-  claim if trips > 0 { 0 < result and result * @turn <= (trips + @turn) * step_time }
+  claim if cost > 0 { 0 < result and result * @turn <= (cost + @turn) * step_time }
 
-  turns = step_time / step_time.gcd(@turn)
-
-  turns * trips.ceil_div(turns * max(@pins.size, 1))
+  shared = step_time.gcd(@turn)
+  (turns, steps) = (step_time / shared, @turn / shared)
+  meetings = cost.ceil_div(max(turns * @pins.size, steps))
+  prove turns * @turn == steps * step_time and 0 < steps <= @turn
+  prove if cost > 0 { meetings > 0 and meetings * steps <= cost + @turn }
+  prove turns * meetings * @turn == meetings * steps * step_time
+  prove if cost > 0 { meetings * steps * step_time <= (cost + @turn) * step_time }
+  turns * meetings
 }
 
 // A place in a run of the wheel. The pins from `at` to `end` are still to come in the turn that
