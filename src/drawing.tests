@@ -28,3 +28,9 @@ test "the marks are at whole degrees" {
 test "the title can't add markup" {
   expect drawing_of([0], 1000).contains("&lt;Rock &amp; roll&gt;")
 }
+
+test "a character that XML forbids doesn't spoil the drawing" {
+  part = Part { name: "A4", sound: :bar(69), height: 500, return_time: 100, notes: [0] }
+  song = Score { title: "a\u{fffe}\u{ffff}", parts: [part], turn: 1000 }
+  expect draw(song, planner.make_plan(song)).contains(">a\u{fffd}\u{fffd}<")
+}
