@@ -48,7 +48,7 @@ pub fn draw(song: Score, approved: Approved) -> Text {
     {page.shapes}</svg>
 
     """
-  svg.into_text()
+  svg.xml()
 }
 
 // Returns the fewest strips that keep a lane's pins apart, or else the most that there may be.
