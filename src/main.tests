@@ -207,6 +207,17 @@ test "a plan that doesn't fit the machine or the song is refused" with scenarios
   })
 }
 
+test "a chute with one pin is refused for the wheel's length, and not for two pins" with scenarios {
+  with_tool(() => {
+    write_file("tick", "reset 600ms\ndrum hat drop 1m return 1s\nsection a\nhat x...\nplay a")
+    write_file("saved", "chute 1 hat stock 1\npin 0\ndistributor 1")
+    expect run_command("check tick saved") == CommandResult {
+      exit_code: 1,
+      stdout: "Untitled: refused\nA gate can't reset in one turn of the wheel, which takes 0.5s.\n",
+    }
+  })
+}
+
 test "the sound is saved, even of a run that fails" with scenarios {
   with_tool(() => {
     write_file("tick", "drum hat drop 1cm return 1s\nsection a\nhat x.\nplay a")
