@@ -62,6 +62,9 @@ pub fn judge(song: Score, plan: Plan) -> Verdict {
   // A plan that can be built, and has the score's notes, is always given its run.
   claim if result is :misfit(_) { is_misfit(song, plan) }
 
+  // The maker is sent to something that's really wrong.
+  claim if result is :misfit(reason) { is_true_of(reason, song, plan) }
+
   if find_misfit(song, plan) is some(misfit) { return :misfit(misfit) }
   run = machine.simulate(song, plan)
   proof a_pin_for_each_note(song, plan.chutes)
@@ -93,6 +96,21 @@ spec fn is_misfit(song: Score, plan: Plan) -> Bool {
   not can_be_built(song, plan)
     or not has_the_notes(song, plan.chutes)
     or any part in song.parts { not part.notes.is_sorted() }
+}
+
+spec fn is_true_of(reason: Misfit, song: Score, plan: Plan) -> Bool {
+  hardware = song.hardware
+  match reason {
+    :too_many_chutes => plan.chutes.size > hardware.chutes
+    :too_many_slots => plan.pattern.size > hardware.slots
+    :overloaded(index) => plan.chutes.get(index) is some(chute) and chute.stock > hardware.capacity
+    :gate_too_slow(index) => plan.chutes.get(index) is some(chute)
+      and chute.pins.size >= 2
+      and not has_time_to_reset(chute.pins, song.turn, hardware.reset)
+    :wrong_notes(index) => song.parts.get(index) is some(part)
+      and not (part.notes.is_sorted()
+        and is_permutation(struck_at(song, plan.chutes, index), part.notes))
+  }
 }
 
 spec fn can_be_built(song: Score, plan: Plan) -> Bool {
@@ -133,7 +151,7 @@ fn find_misfit(song: Score, plan: Plan) -> Misfit? {
     can_be_built(song, plan) and has_the_notes(song, plan.chutes)
   }
 
-  claim if result is not none { is_misfit(song, plan) }
+  claim if result is some(reason) { is_misfit(song, plan) and is_true_of(reason, song, plan) }
 
   hardware = song.hardware
   if plan.chutes.size > hardware.chutes { return :too_many_chutes }
