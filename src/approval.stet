@@ -12,7 +12,8 @@ pub type Misfit =
   | too_many_chutes
   | too_many_slots
   | overloaded(ChuteIndex)
-  | gate_too_slow(ChuteIndex)
+  | gate_too_slow(ChuteIndex)  // two of its pins are too close
+  | wheel_too_short            // a gate can't reset within a turn
   | wrong_notes(part: Size)
 
 // Only `judge` can make one of these.
@@ -107,6 +108,7 @@ spec fn is_true_of(reason: Misfit, song: Score, plan: Plan) -> Bool {
     :gate_too_slow(index) => plan.chutes.get(index) is some(chute)
       and chute.pins.size >= 2
       and not has_time_to_reset(chute.pins, song.turn, hardware.reset)
+    :wheel_too_short => song.turn < hardware.reset
     :wrong_notes(index) => song.parts.get(index) is some(part)
       and not (part.notes.is_sorted()
         and is_permutation(struck_at(song, plan.chutes, index), part.notes))
@@ -158,7 +160,9 @@ fn find_misfit(song: Score, plan: Plan) -> Misfit? {
   if plan.pattern.size > hardware.slots { return :too_many_slots }
   for index, chute in plan.chutes {
     if chute.stock > hardware.capacity { return :overloaded(u16(index)) }
-    if not is_spaced(chute.pins, song.turn, hardware.reset) { return :gate_too_slow(u16(index)) }
+    if not is_spaced(chute.pins, song.turn, hardware.reset) {
+      return if chute.pins.size == 1 { :wheel_too_short } else { :gate_too_slow(u16(index)) }
+    }
   }
 
   :wrong_notes(try find_wrong_part(song, plan.chutes))

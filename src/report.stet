@@ -48,6 +48,7 @@ pub fn misfit(song: Score, plan: Plan, reason: Misfit) -> Text {
     :gate_too_slow(chute) => {
       "Two pins of {chute_name(song, plan, chute)} are less than {hardware.reset}ms apart."
     }
+    :wheel_too_short => wheel_too_short(song)
     :wrong_notes(part) => "The pins for {song.parts[part].name} don't play its notes in the score."
   }
 
@@ -57,8 +58,7 @@ pub fn misfit(song: Score, plan: Plan, reason: Misfit) -> Text {
 pub fn no_plan(song: Score, reason: NoPlan) -> Text {
   hardware = song.hardware
   why = match reason {
-    :wheel_too_short =>
-      "A gate can't reset in one turn of the wheel, which takes {seconds(song.turn)}."
+    :wheel_too_short => wheel_too_short(song)
     :too_few_chutes(needed) => {
       "It took {needed} chutes to let every gate reset, but there's room for {hardware.chutes}."
     }
@@ -73,6 +73,10 @@ pub fn no_plan(song: Score, reason: NoPlan) -> Text {
   }
 
   "{song.title}: no plan found\n{why}\n{advice(song, reason)}\n"
+}
+
+fn wheel_too_short(song: Score) -> Text {
+  "A gate can't reset in one turn of the wheel, which takes {seconds(song.turn)}."
 }
 
 fn advice(song: Score, reason: NoPlan) -> Text {
