@@ -4,7 +4,7 @@ import ./approval { Approved, Misfit }
 import ./machine { Machine }
 import ./plan { Plan }
 import ./planner { NoPlan }
-import ./score { Score }
+import ./score { Score, max_count }
 
 type Seconds = Decimal(3)
 
@@ -88,9 +88,10 @@ fn advice(song: Score, reason: NoPlan) -> Text {
       "The lift can't keep up. It raises a marble every {song.hardware.lift}ms, "
         + "and the song drops one every {(F64(song.turn) / F64(notes)).to_fixed(1)}ms."
     }
-    :too_deep(_, _) if song.hardware.slots < notes => {
-      "Try more or deeper chutes, or more slots. "
-        + "With {notes}, each chute can get back just what it drops."
+    :too_deep(_, _) if song.hardware.slots < min(notes, max_count) => {
+      more = "Try more or deeper chutes, or more slots."
+      if notes > max_count { return more }
+      "{more} With {notes}, each chute can get back just what it drops."
     }
     :too_few_marbles(_) | :too_deep(_, _) => "Try more or deeper chutes, or a quicker way back."
   }

@@ -2,7 +2,8 @@
 
 // These ranges are far beyond any real machine. They keep the counters small, and every time in
 // the longest run within an Int.
-pub type Count = Int where 1 <= it <= 65_535
+pub const max_count = 65_535
+pub type Count = Int where 1 <= it <= max_count
 pub type Delay = Int where 1 <= it <= 3_600_000         // an hour
 pub type TurnTime = Int where 1 <= it <= 3_600_000_000  // a thousand hours
 pub type Turns = Int where 1 <= it <= 1_000_000_000

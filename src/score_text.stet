@@ -216,7 +216,7 @@ fn read_title(statement: Statement) -> Text {
 }
 
 fn read_count(statement: Statement) -> Count {
-  statement.whole_number(statement.only_word(), 1, 65_535)
+  statement.whole_number(statement.only_word(), 1, score.max_count)
 }
 
 fn read_tempo(statement: Statement) -> Int {
