@@ -26,6 +26,8 @@ const colors = [
 type Page { shapes: Html = "", bottom: Int = margin }
 
 pub fn draw(song: Score, approved: Approved) -> Text {
+  proved require identical(approved.song, song)
+
   plan = approved.plan
   var page = Page {}
   page.add_heading(song.title, 24)

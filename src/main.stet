@@ -108,6 +108,8 @@ fn save(file: cli.File, fill: fn(fn([u8]) fails io.Error) fails io.Error) {
   io.save_with(file.path(), fill: fill) catch e { fail Failure.write_failed("{e}") }
 }
 
+fn save_text(file: cli.File, text: Str) { save(file, add => add(text)) }
+
 fn save_sound(song: Score, plan: Plan, options: Options) {
   file = options.wav else return
   recording = Recording.new(song) catch _ {
@@ -125,9 +127,9 @@ fn deliver(song: Score, approved: Approved, options: Options) -> u8 {
 
   // On a disk that ignores case, two new names may turn out to be one file once it exists.
   refuse_clashes([], options)
-  if options.svg is some(file) { save(file, add => add(drawing.draw(song, approved))) }
+  if options.svg is some(file) { save_text(file, drawing.draw(song, approved)) }
   refuse_clashes([], options)
-  if options.out is some(file) { save(file, add => add(plan_text.write(song, approved))) }
+  if options.out is some(file) { save_text(file, plan_text.write(song, approved)) }
 
   print(report.approved(song, approved))
   approved_code

@@ -8,6 +8,8 @@ import ./statements { Mistake, Statement }
 const slots_per_line = 24
 
 pub fn write(song: Score, approved: Approved) -> Text {
+  proved require identical(approved.song, song)
+
   marbles = counted(approved.plan.stock(), "marble")
   var text = """
     # {song.title}, approved for {counted(song.turns, "turn")} of {seconds(song.turn)}.

@@ -9,6 +9,8 @@ import ./score { Score, max_count }
 type Seconds = Decimal(3)
 
 pub fn approved(song: Score, result: Approved) -> Text {
+  proved require identical(result.song, song)
+
   var text = "{song.title}: approved\n"
   text.add("{counted(result.run.landings, "note")} in {counted(song.turns, "turn")}")
   text.add(" of {seconds(song.turn)}, with no empty drop and no overflow\n\n")
