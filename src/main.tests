@@ -232,6 +232,19 @@ test "the sound is saved, even of a run that fails" with scenarios {
   })
 }
 
+test "a recording of many turns is that of the song written out as many times" with scenarios {
+  with_tool(() => {
+    tick = "drum hat drop 1cm return 1s\nsection a\nhat x.\nplay"
+    write_file("once", "{tick} a")
+    write_file("in_full", "{tick} a a a a a a")
+    expect run_command("plan in_full --wav expected").exit_code == 0
+    expect run_command("plan once --turns 6 --out saved --wav planned").exit_code == 0
+    expect run_command("check once saved --turns 6 --wav checked").exit_code == 0
+    expected = read_file_bytes("expected") else panic("it was saved")
+    expect read_file_bytes("planned") == expected and read_file_bytes("checked") == expected
+  })
+}
+
 test "one output can't overwrite another, however it's spelled" with scenarios {
   with_tool(() => {
     write_file("tick", "drum hat drop 1cm return 1s\nsection a\nhat x.\nplay a")
