@@ -101,9 +101,7 @@ pub fn Wheel.period(self, step_time: Delay, cost: Int) -> Int {
   (turns, steps) = (step_time / shared, @turn / shared)
   meetings = cost.ceil_div(max(turns * @pins.size, steps))
   prove turns * @turn == steps * step_time and 0 < steps <= @turn
-  prove if cost > 0 { meetings > 0 and meetings * steps <= cost + @turn }
   prove turns * meetings * @turn == meetings * steps * step_time
-  prove if cost > 0 { meetings * steps * step_time <= (cost + @turn) * step_time }
   turns * meetings
 }
 

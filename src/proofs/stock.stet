@@ -39,6 +39,7 @@ proof fn stays_short(song: Score, plan: Plan, index: Int, now: Int) {
   claim is_short(state_at(song, plan, now), state_at(song, poorer, now), index)
 
   if now == 0 {
+    // It starts a marble short, and the first bucket doesn't change that.
     short_after_lift(plain_machine.loaded(song, plan), plain_machine.loaded(song, poorer), index, 0)
   } else {
     rich = state_at(song, plan, now - 1)
