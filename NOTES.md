@@ -5,7 +5,12 @@ SPEC.md is a brief, so these were decided here. The owner may want them otherwis
 - **Can the distributor see how full a chute is?** Taken as no. It's a cam that moves on one slot for each marble, whatever the chute holds.
 - **When does a run end?** When the last marble is back in a chute. An overflow after the last note still counts.
 - **How much is on the wheel?** One turn is the whole song as the score gives it, and the score says how many turns are played. A plan is approved for that many turns, and not for ever.
-- **Does `check` refuse a plan that has marbles to spare?** Taken as no. That half of rule 6 is about the stock that `plan` works out.
+- **Does `check` refuse a plan that has marbles to spare?** Taken as no. It reports and saves the stock that it was given.
+- **Should `plan` search harder?** Taken as no, for speed. But a bigger machine can get a worse answer: songs/korobeiniki.score has a plan for 5 turns with 64 slots, and none is found with 65. For 3 turns it takes 177 marbles with 31 slots, and 200 with 47. The alternative is to search again as if there were fewer slots, and keep the best.
+- **Must a part get the fewest chutes that are possible?** Taken as no. One that never rests for as long as a reset may get more: `hat x..x..xx` with `reset 500ms` gets 4, and is refused with `chutes 3`, though `check` approves a plan with 3. The alternative is an exact division, which would change some plans.
+- **Should `check` read a plan's unlatch times?** Taken as no. They're comments, and it works them out from the score. So it doesn't notice one that was edited, or is out of date. The alternative is to make them part of the plan, and refuse a wrong one.
+- **Should Ctrl-C tidy up?** Taken as no. Stopping a save leaves the old file, and a hidden part of the new one beside it until that name is next saved. For a recording, that can be 4 GB.
+- **Should the limits be tighter?** Taken as no. Some machines within them take minutes or more to plan, as README.md says under Speed. And a run of over 2^56 notes, such as a billion turns of 74 million, panics.
 
 ## Rules that must always hold
 1. No marble appears or vanishes. Every marble is in a chute, in flight or on its way back.
@@ -13,7 +18,7 @@ SPEC.md is a brief, so these were decided here. The owner may want them otherwis
 3. A plan is approved only if its simulated run has no empty drop and no overflowing chute.
 4. An approved plan plays my song: every note, on time, and nothing else.
 5. An approved plan can be built on my machine. No gate has to open again before it has reset, and it takes no more chutes or distributor slots than I have.
-6. The stock that I'm told to load is enough, and with that pattern not one marble of it is spare.
+6. The stock that `plan` tells me to load is enough, and with that pattern not one marble of it is spare.
 7. The tool never writes over my score, and never saves a plan that it refused.
 
 ## Other rules
@@ -33,4 +38,5 @@ SPEC.md is a brief, so these were decided here. The owner may want them otherwis
 - So that the counters stay small: counts go up to 65,535, times to an hour, heights to 1,000 m, a turn to 1,000 hours and turns to a billion. A step is at least a millisecond.
 - A recording is scaled so that its loudest sample is just under full. One that's too long for a WAV file, at about 12 hours, is refused, and nothing is saved.
 - A refusal saves nothing, except that `check` still records a plan that fits the machine but fails its run.
-- Outputs are ordinary files, each saved whole or not at all. An output that names an input or another output is refused.
+- Outputs are ordinary files, each saved whole or not at all. An output that names an input or another output is refused. On a disk that ignores case, two new names that differ only in case are refused after the first is saved.
+- If one output can't be written, those that were saved before it stay. The order is the recording, the drawing and the plan.
