@@ -2,15 +2,8 @@
 
 ## Open questions
 SPEC.md is a brief, so these were decided here. The owner may want them otherwise.
-- **Can the distributor see how full a chute is?** Taken as no. It's a cam that moves on one slot for each marble, whatever the chute holds.
-- **When does a run end?** When the last marble is back in a chute. An overflow after the last note still counts.
-- **How much is on the wheel?** One turn is the whole song as the score gives it, and the score says how many turns are played. A plan is approved for that many turns, and not for ever.
-- **Does `check` refuse a plan that has marbles to spare?** Taken as no. It reports and saves the stock that it was given.
 - **Should `plan` search harder?** Taken as no, for speed. But a bigger machine can get a worse answer: songs/korobeiniki.score has a plan for 5 turns with 64 slots, and none is found with 65. For 3 turns it takes 177 marbles with 31 slots, and 200 with 47. The alternative is to search again as if there were fewer slots, and keep the best.
 - **Must a part get the fewest chutes that are possible?** Taken as no. One that never rests for as long as a reset may get more: `hat x..x..xx` with `reset 500ms` gets 4, and is refused with `chutes 3`, though `check` approves a plan with 3. The alternative is an exact division, which would change some plans.
-- **Should `check` read a plan's unlatch times?** Taken as no. They're comments, and it works them out from the score. So it doesn't notice one that was edited, or is out of date. The alternative is to make them part of the plan, and refuse a wrong one.
-- **Should Ctrl-C tidy up?** Taken as no. Stopping a save leaves the old file, and a hidden part of the new one beside it until that name is next saved. For a recording, that can be 4 GB.
-- **Should the limits be tighter?** Taken as no. Some machines within them take minutes or more to plan, as README.md says under Speed. And a run of over 2^56 notes, such as a billion turns of 74 million, panics.
 
 ## Rules that must always hold
 1. No marble appears or vanishes. Every marble is in a chute, in flight or on its way back.
@@ -24,18 +17,24 @@ SPEC.md is a brief, so these were decided here. The owner may want them otherwis
 ## Other rules
 - Time is in whole milliseconds. Each note's time, each fall and the length of a turn is rounded to the nearest.
 - A marble falls freely, with no drag. A higher drop is louder.
+- One turn of the wheel is the whole song as the score gives it, and the score says how many turns are played. A plan is approved for that many turns, and not for ever.
 - The song begins one longest fall after the wheel starts. Each pin is early by its own marble's fall, so the last pins may wrap past the zero mark.
 - A gate is latched shut until the time that the plan file gives, and again after its last turn, so that a wrapped pin doesn't play before the song.
 - Pins leave time for a gate to reset across the zero mark even if the wheel turns only once. So a song that's shorter than a reset has no plan.
 - All the marbles start in the chutes, and the distributor starts at its first slot.
+- The distributor can't see how full a chute is. It's a cam that moves on one slot for each marble, whatever the chute holds.
 - There's one lift, whose first bucket leaves as the wheel starts. Its ride is rounded up to a whole number of buckets. The trough at its foot holds any number of marbles.
 - Within one millisecond, a marble reaches the trough before a bucket leaves, and reaches its chute before a pin comes.
 - A marble that overflows stays on top of its chute, so that the report can show how deep the chute would have to be.
+- A run ends when the last marble is back in a chute. An overflow after the last note still counts.
 - The planner uses the fewest chutes that it can find for the gates, and adds more only to a part whose chutes would be too deep. Among patterns that fit, it prefers a smaller stock, and then fewer slots. It leaves no safety margin.
+- More slots may give a larger stock. For 3 turns, songs/korobeiniki.score takes 177 marbles with 31 slots, and 200 with 47.
+- `check` accepts a plan that has marbles to spare. It reports and saves the stock that it was given.
+- `check` doesn't read a plan's unlatch times. They're comments, and it works them out from the score, so it doesn't notice one that was edited or is out of date.
 - A chute may have no slot in the pattern, and play from its stock alone. A part with no notes gets no chute.
 - Two rows that ask for the same note at the same step share one marble.
 - A name has to be declared above its use. It starts with a letter, has only ASCII letters, digits, `#`, `_` and `-`, and isn't a keyword. A setting may be given only once.
-- So that the counters stay small: counts go up to 65,535, times to an hour, heights to 1,000 m, a turn to 1,000 hours and turns to a billion. A step is at least a millisecond.
+- So that the counters stay small: counts go up to 65,535, times to an hour, heights to 1,000 m, a turn to 1,000 hours and turns to a billion. A step is at least a millisecond. Some machines within these limits take minutes or more to plan.
 - A recording is scaled so that its loudest sample is just under full. One that's too long for a WAV file, at about 12 hours, is refused, and nothing is saved.
 - A refusal saves nothing, except that `check` still records a plan that fits the machine but fails its run.
 - Outputs are ordinary files, each saved whole or not at all. An output that names an input or another output is refused. On a disk that ignores case, two new names that differ only in case are refused after the first is saved.
