@@ -75,6 +75,89 @@ test "a song with no plan exits with 1, and says what to change" with scenarios 
   })
 }
 
+// The search finds a plan with 8 to 12 slots and with 19, but none with 7, or with 13 to 18.
+const groove = """
+  title Groove
+  turns 8
+  chutes 8
+  capacity 6
+  ride 1s
+  drum kick drop 80cm return 400ms
+  drum snare drop 60cm return 600ms
+  drum hat drop 20cm return 500ms
+  section a
+  kick  x.x..........x..
+  snare x......x....x..x
+  hat   x..xx....x.xx..x
+  play a a
+  """
+
+const groove_report = """
+  Groove: approved
+  224 notes in 8 turns of 4s, with no empty drop and no overflow
+
+  chute  plays  pins  slots  stock  lowest  highest  left
+      1  kick      3      1      2       0        6     6
+      2  kick      3      1      1       0        5     5
+      3  snare     4      1      5       0        5     1
+      4  snare     4      1      6       0        6     2
+      5  hat       7      2      4       0        4     4
+      6  hat       7      2      4       0        4     4
+
+  distributor: 2 3 1 6 5 4 5 6
+  stock: 22 marbles
+
+  """
+
+test "a plan that's found with fewer slots is reported and saved for the score" with scenarios {
+  with_tool(() => {
+    write_file("groove", "slots 16\n{groove}")
+    expect run_command("plan groove --out saved") == CommandResult { stdout: groove_report }
+    expect run_command("check groove saved") == CommandResult { stdout: groove_report }
+  })
+}
+
+test "a plan that's found with the score's own slots is kept" with scenarios {
+  with_tool(() => {
+    write_file("groove", "slots 19\n{groove}")
+    expect run_command("plan groove") == CommandResult {
+      stdout: """
+        Groove: approved
+        224 notes in 8 turns of 4s, with no empty drop and no overflow
+
+        chute  plays  pins  slots  stock  lowest  highest  left
+            1  kick      6      4      4       0        4     4
+            2  snare     4      3      2       0        5     5
+            3  snare     4      3      2       0        6     6
+            4  hat       3      2      2       0        2     1
+            5  hat       3      2      2       0        2     2
+            6  hat       3      2      2       0        2     2
+            7  hat       3      2      2       0        2     1
+            8  hat       2      1      5       0        5     0
+
+        distributor: 1 3 5 6 1 2 7 1 4 3 5 6 1 2 3 7 8 2 4
+        stock: 21 marbles
+
+        """,
+    }
+  })
+}
+
+test "if fewer slots don't help, the refusal is for the score's own" with scenarios {
+  with_tool(() => {
+    write_file("groove", "slots 7\n{groove}")
+    expect run_command("plan groove") == CommandResult {
+      exit_code: 1,
+      stdout: """
+        Groove: no plan found
+        In the nearest plan, a chute for snare has to hold 15 marbles, but it holds 6.
+        Try more or deeper chutes, or more slots. With 28, each chute can get back just what it drops.
+
+        """,
+    }
+  })
+}
+
 test "a score that's missing or has a mistake exits with 2" with scenarios {
   with_tool(() => {
     expect run_command("plan x")

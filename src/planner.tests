@@ -1,6 +1,7 @@
 import random
 import ./model
 import ./plain_planner
+import ./report
 import ./samples
 import ./score { Hardware, Part }
 import ./score_text
@@ -160,6 +161,49 @@ test "the full song gets the plain planner's answer" {
   for (slots, turns) in [(128, 1), (128, 2), (128, 7), (4096, 3)] {
     expect_same_as_plain(real_song(full_song, slots, turns))
   }
+}
+
+test "the sample song keeps its plan for 5 turns when it's given one more slot" {
+  song = real_song(korobeiniki, 65, 5)
+  expect report.approved(song, make_plan(song)) == """
+    Korobeiniki: approved
+    2,940 notes in 5 turns of 51.2s, with no empty drop and no overflow
+
+    chute  plays   pins  slots  stock  lowest  highest  left
+        1  kick      23      2      1       0        5     4
+        2  kick      22      2      2       0       10    10
+        3  kick      22      2      1       0        9     9
+        4  snare     22      2      1       0        9     9
+        5  snare     22      2      1       0        8     8
+        6  snare     22      2      2       0        9     9
+        7  hat      108      9     19       0       19     9
+        8  hat      108      9     19       0       19     9
+        9  cymbal     3      0     15       0       15     0
+       10  C3        15      1     18       0       18     1
+       11  D3        12      1      4       0        5     3
+       12  E3        48      4     12       0       12     8
+       13  A3        34      3      5       0       11    11
+       14  G#4        2      0     10       0       10     0
+       15  A4        20      2      2       0       20    20
+       16  B4        10      1      2       0       10    10
+       17  B4         9      1      1       0       14    14
+       18  C5        34      3      4       0       11    11
+       19  D5        20      2      2       0       19    19
+       20  E5        20      2      2       0       19    19
+       21  F5         3      0     15       0       15     0
+       22  F5         3      0     15       0       15     0
+       23  G5         3      0     15       0       15     0
+       24  A5         3      0     15       0       15     0
+
+    distributor: 3 7 1 4 8 7 18 8 19 7 8 7 20 5 8 2 7 18 1 8 11 12 6 7 13 15 8 3 12 15 13 7 18 8 7 4 12 8 12 2 19 10 7 13 8 5 6 16 17 20
+    stock: 183 marbles
+
+    """
+}
+
+test "the full song keeps its plan for 3 turns when it's given more slots" {
+  expect make_plan(real_song(full_song, each(142, 170), 3)).plan
+    == make_plan(real_song(full_song, 141, 3)).plan
 }
 
 // The first cut of a chute makes everything fit, but its second is made from the earlier needs.
