@@ -4,14 +4,26 @@
 import ./pinning
 import ./plan { Chute, ChuteIndex, Plan }
 import ./planner { NoPlan }
-import ./score { Score }
+import ./score { Hardware, Score }
 import ./wheel { Wheel }
 
 const patience = 16
 const max_candidates = 32
 const max_candidate_slots = 8192
 
+// Whatever the reason for a refusal, each smaller number of slots up to 256 is tried.
 pub fn make_plan(song: Score) -> Plan {
+  search_for_plan(song) catch reason {
+    for slots in reverse 1..=min(song.hardware.slots - 1, 256) {
+      smaller = Score { ..song, hardware: Hardware { ..song.hardware, slots } }
+      return search_for_plan(smaller) catch _ { continue }
+    }
+
+    fail reason
+  }
+}
+
+fn search_for_plan(song: Score) -> Plan {
   hardware = song.hardware
   if hardware.reset > song.turn { fail NoPlan.wheel_too_short }
   opening_times = plan.opening_times(song)

@@ -141,6 +141,40 @@ test "random songs get the plain planner's answer" (seed: u64) {
   expect_same_as_plain(song)
 }
 
+// The chutes are few and shallow, so that whether there's a plan often turns on the slots.
+fn tight_song(edit rng: random.Rng) -> Score {
+  var song = samples.song(edit rng)
+  song.turns = rng.between(2, 12)
+  song.hardware.chutes = rng.between(6, 12)
+  song.hardware.capacity = rng.between(3, 8)
+  song.hardware.reset = min(song.hardware.reset, 4)
+  song.hardware.lift = 1
+  song
+}
+
+test "a song that has a plan has one with any more slots, and it's the plain planner's" {
+  set_time_limit(120s)
+  var rng = random.new(1), turned_on_slots = 0
+  for _ in 0..150 {
+    var song = tight_song(edit rng), has_plan = List<Bool>()
+    for slots in 1..=30 {
+      song.hardware.slots = slots
+      has_plan.push(gets_a_plan(song))
+      expect_same_as_plain(song)
+    }
+
+    expect has_plan.is_sorted()
+    if has_plan.first() != has_plan.last() { turned_on_slots += 1 }
+  }
+
+  expect turned_on_slots >= 50
+}
+
+fn gets_a_plan(song: Score) -> Bool {
+  _ = make_plan(song) catch _ { return false }
+  true
+}
+
 const korobeiniki: [u8] = embed "../songs/korobeiniki.score"
 const full_song: [u8] = embed "../songs/full.score"
 
@@ -204,6 +238,14 @@ test "the sample song keeps its plan for 5 turns when it's given one more slot" 
 test "the full song keeps its plan for 3 turns when it's given more slots" {
   expect make_plan(real_song(full_song, each(142, 170), 3)).plan
     == make_plan(real_song(full_song, 141, 3)).plan
+}
+
+test "a machine with over 256 slots falls back on 256 or fewer, and on none between" {
+  expect make_plan(real_song(full_song, 315, 5)).plan
+    == make_plan(real_song(full_song, 253, 5)).plan
+
+  expect make_plan(real_song(full_song, 323, 6)) succeeds
+  expect make_plan(real_song(full_song, 324, 6)) fails :too_deep(_, _)
 }
 
 // The first cut of a chute makes everything fit, but its second is made from the earlier needs.
