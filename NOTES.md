@@ -2,7 +2,6 @@
 
 ## Open questions
 SPEC.md is a brief, so these were decided here. The owner may want them otherwise.
-- **Should `plan` search harder?** Taken as no, for speed. But a bigger machine can get a worse answer: songs/korobeiniki.score has a plan for 5 turns with 64 slots, and none is found with 65. For 3 turns it takes 177 marbles with 31 slots, and 200 with 47. The alternative is to search again as if there were fewer slots, and keep the best.
 - **Must a part get the fewest chutes that are possible?** Taken as no. One that never rests for as long as a reset may get more: `hat x..x..xx` with `reset 500ms` gets 4, and is refused with `chutes 3`, though `check` approves a plan with 3. The alternative is an exact division, which would change some plans.
 
 ## Rules that must always hold
@@ -13,6 +12,7 @@ SPEC.md is a brief, so these were decided here. The owner may want them otherwis
 5. An approved plan can be built on my machine. No gate has to open again before it has reset, and it takes no more chutes or distributor slots than I have.
 6. The stock that `plan` tells me to load is enough, and with that pattern not one marble of it is spare.
 7. The tool never writes over my score, and never saves a plan that it refused.
+8. If a score has a plan with some number of slots up to 256, it has one with any greater number.
 
 ## Other rules
 - Time is in whole milliseconds. Each note's time, each fall and the length of a turn is rounded to the nearest.

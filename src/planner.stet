@@ -13,14 +13,36 @@ import ./windows { Windows }
 // The search gives up when adding chutes this many times in a row has brought it no nearer.
 const patience = 16
 
+// If the score's own slots give no plan, smaller numbers up to this are tried.
+const max_fallback_slots = 256
+
 pub type NoPlan =
   | wheel_too_short  // a gate can't reset within a turn
   | too_few_chutes(needed: Int)
   | too_few_marbles(at: Int)          // by then, more are away than all the chutes could hold
   | too_deep(part: Size, depth: Int)  // the deepest chute of the nearest plan that was found
 
+// A search with more slots tries other patterns, and can miss a plan that one with fewer finds.
 pub fn make_plan(song: Score) -> Approved {
   require song.notes_per_turn() > 0
+  claim if succeeds {
+    identical(result.song, song) and stock.has_no_spare(song, result.plan)
+  }
+
+  search(song, song.hardware.slots) catch reason {
+    // The other reasons don't depend on the slots.
+    if reason is :too_deep(_, _) {
+      for slots in reverse 1..=min(song.hardware.slots - 1, max_fallback_slots) {
+        return search(song, slots) catch _ { continue }
+      }
+    }
+
+    fail reason
+  }
+}
+
+// Looks for a plan whose pattern has no more than `slots`.
+fn search(song: Score, slots: Int) -> Approved {
   claim if succeeds {
     identical(result.song, song) and stock.has_no_spare(song, result.plan)
   }
@@ -35,7 +57,7 @@ pub fn make_plan(song: Score) -> Approved {
   var nearest = (Int.max_value(), 0), fruitless_tries = 0
   loop {
     chutes = by_part.flat_map(group => copy group)
-    arrangement = best_arrangement(song, chutes)
+    arrangement = best_arrangement(song, chutes, slots)
     too_deep = parts_too_deep(chutes, arrangement, hardware.capacity)
     deepest = too_deep.first() else return approve(song, chutes, arrangement)
     fruitless_tries = if deepest.0 < nearest.0 { 0 } else { fruitless_tries + 1 }
@@ -71,11 +93,11 @@ fn parts_too_deep(chutes: [Chute], arrangement: Arrangement, capacity: Int) -> L
   depths.map((part, depth) => (depth, part)).sorted_by(((depth, _)) => -depth)
 }
 
-fn best_arrangement(song: Score, chutes: [Chute]) -> Arrangement {
+fn best_arrangement(song: Score, chutes: [Chute], slots: Int) -> Arrangement {
   hardware = song.hardware
   pins = chutes.map(chute => Int(chute.pins.size))
-  var candidates = shares.candidates(pins, song.turns, hardware.slots, hardware.capacity)
-    .map(counts => Demand.new(counts))
+  var candidates =
+    shares.candidates(pins, song.turns, slots, hardware.capacity).map(counts => Demand.new(counts))
 
   rehearsal.rehearse(song, chutes, edit candidates) catch e { fail NoPlan.too_few_marbles(e.at) }
   distributor.best_of(candidates.map(demand => Windows.new(demand)), hardware.capacity)
