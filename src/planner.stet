@@ -32,13 +32,27 @@ pub fn make_plan(song: Score) -> Approved {
   search(song, song.hardware.slots) catch reason {
     // The other reasons don't depend on the slots.
     if reason is :too_deep(_, _) {
-      for slots in reverse 1..=min(song.hardware.slots - 1, max_fallback_slots) {
+      for slots in fallback_slots(song) {
         return search(song, slots) catch _ { continue }
       }
     }
 
     fail reason
   }
+}
+
+// Returns the smaller numbers of slots that might give a plan, the greatest first. A long run takes
+// the longest to search, and is the likeliest to have none.
+fn fallback_slots(song: Score) -> List<Int> {
+  hardware = song.hardware
+  drops = song.parts.map(part => part.notes.size * song.turns)
+  room = hardware.chutes * hardware.capacity
+
+  // No search tries a pattern that's longer than the run.
+  most = min(min(hardware.slots, drops.sum()) - 1, max_fallback_slots)
+  var fewest = 1
+  while fewest <= most and shares.least_imbalance(drops, fewest) > room { fewest += 1 }
+  List.filled_by(most + 1 - fewest, i => most - i)
 }
 
 // Looks for a plan whose pattern has no more than `slots`.

@@ -248,6 +248,14 @@ test "a machine with over 256 slots falls back on 256 or fewer, and on none betw
   expect make_plan(real_song(full_song, 324, 6)) fails :too_deep(_, _)
 }
 
+test "the fallback starts below the score's slots, and leaves out those that drift too far" {
+  expect fallback_slots(drum_roll(8, 100, Hardware { slots: 1 })) == []
+  expect fallback_slots(drum_roll(8, 100, Hardware { slots: 4 })) == [3, 2, 1]
+  expect fallback_slots(drum_roll(3, 100, Hardware { slots: 64 })) == [2, 1]
+  expect fallback_slots(real_song(full_song, 4096, 5)).first() == 256
+  expect fallback_slots(real_song(full_song, 4096, 1_000_000_000)) == []
+}
+
 // The first cut of a chute makes everything fit, but its second is made from the earlier needs.
 test "a search that comes to fit between two cuts gets the plain planner's answer" {
   expect_same_as_plain(score_text.parse("""

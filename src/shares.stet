@@ -41,6 +41,20 @@ pub fn apportion(pins: [Int], length: Int) -> List<Int> {
   shares
 }
 
+// Returns how many marbles the parts have gained or lost between them by the end of a run, at the
+// least, with any chutes and any pattern of this length. `drops` has each part's in the whole run.
+pub fn least_imbalance(drops: [Int], length: Int) -> Int {
+  require 1 <= length <= drops.sum()
+
+  // Each slot gets this many marbles, or one more. A part's best share is just under its drops, or
+  // just over.
+  cycles = drops.sum() / length
+  drops.sum(count => {
+    (share, rest) = (count / cycles, count % cycles)
+    min(max(rest - share, 0), cycles - rest)
+  })
+}
+
 // Returns the lengths that drift least, in order, and the shorter first on a tie. Long patterns
 // tend to win, so it starts with those, and a quick count then rules out nearly all of the rest.
 simd fn least_drifts(pins: [Int], longest: Int) -> List<Drift> {

@@ -25,3 +25,21 @@ test "the candidates are the plain planner's" (seed: u64) {
   expect candidates(pins, turns, slots, capacity)
     == plain_planner.candidates(pins, turns, slots, capacity)
 }
+
+test least_imbalance {
+  [200, 100], 3 => 0
+  [200, 100], 2 => 99
+  [200, 100], 1 => 200
+}
+
+test "no pattern leaves the parts with less than the least imbalance" (seed: u64) {
+  var rng = random.new(seed)
+  drops = List.filled_by(rng.between(1, 3), _ => rng.between(1, 40))
+  length = rng.between(1, min(drops.sum(), 12))
+  for _ in 0..50 {
+    pattern = List.filled_by(length, _ => rng.below(drops.size))
+    var losses = copy drops
+    for marble in 0..drops.sum() { losses[pattern[marble % length]] -= 1 }
+    expect losses.sum(loss => loss.abs()) >= least_imbalance(drops, length)
+  }
+}

@@ -56,3 +56,12 @@ grep -qx 'stock: 107 marbles' report
 { sed 's/^slots .*/slots 65535/' "$full"; for _ in $(seq 17); do grep '^play' "$full"; done
   echo 'play intro'; } > longest
 [ "$("$PROGRAM" plan longest --turns 2 | cksum)" = '1925432213 167096' ]
+
+# No number of slots gives these a plan. The first tries nearly all 256, and the last needs none.
+sed 's/^slots .*/slots 300/' "$full" > short
+for turns in 6 12 1000000000; do
+  code=0
+  "$PROGRAM" plan short --turns "$turns" > report || code=$?
+  [ "$code" -eq 1 ]
+  grep -q '^In the nearest plan' report
+done
