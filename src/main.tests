@@ -158,6 +158,55 @@ test "if fewer slots don't help, the refusal is for the score's own" with scenar
   })
 }
 
+fn busy_hat(chutes: Int, rhythm: Str) -> Text {
+  "chutes {chutes}\nreset 500ms\ndrum hat drop 20cm return 500ms\nsection a\nhat {rhythm}\nplay a\n"
+}
+
+test "a part that never rests gets the fewest chutes that let its gates reset" with scenarios {
+  with_tool(() => {
+    write_file("hat", busy_hat(3, "x..x..xx"))
+    planned = run_command("plan hat --out saved")
+    expect planned.exit_code == 0 and planned.stdout.ends_with("\nstock: 4 marbles\n")
+    expect run_command("check hat saved") == planned
+  })
+}
+
+const kick_and_hat = """
+  tempo 140
+  chutes 4
+  reset 400ms
+  drum kick drop 80cm return 400ms
+  drum hat drop 20cm return 500ms
+  section a
+  kick x.....x.....
+  hat  xxxxxxxxxxxx
+  section b
+  kick x.....x.....
+  hat  x.xxxxxxxx.x
+  play a a b a a a a a
+  """
+
+test "a refusal for too few chutes gives the true fewest for the whole song" with scenarios {
+  with_tool(() => {
+    for (score, needed, room) in [
+      (busy_hat(2, "x..x..xx"), 3, 2),
+      (busy_hat(3, "xx.xxxxxxxx.xxxx"), 4, 3),
+      (kick_and_hat, 5, 4),
+    ] {
+      write_file("hat", score)
+      expect run_command("plan hat") == CommandResult {
+        exit_code: 1,
+        stdout: """
+          Untitled: no plan found
+          It took {needed} chutes to let every gate reset, but there's room for {room}.
+          Try more chutes, or quicker gates.
+
+          """,
+      }
+    }
+  })
+}
+
 test "a score that's missing or has a mistake exits with 2" with scenarios {
   with_tool(() => {
     expect run_command("plan x")
