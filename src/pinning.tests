@@ -1,4 +1,5 @@
 import random
+import ./plain_pinning
 import ./samples
 import ./score { Part }
 
@@ -37,12 +38,45 @@ test "each note goes to one chute, and no gate is rushed" (seed: u64) {
   turn = rng.between(1, 40)
   notes = samples.times(edit rng, turn)
   reset = rng.between(1, turn)
-  hands = divide(notes, turn, reset, rng.between(1, 3))
+  expect_playable(divide(notes, turn, reset, rng.between(1, 3)), notes, turn, reset)
+}
+
+fn expect_playable(hands: [List<Int>], notes: [Int], turn: Int, reset: Int) {
   expect hands.flat_map(hand => hand.map(time => time % turn)).sorted() == notes
   for hand in hands {
+    expect hand.is_sorted() and hand[hand.size - 1] - hand[0] < turn
     for a in hand {
       for b in hand { expect a == b or (a - b).floor_mod(turn) >= reset }
     }
+  }
+}
+
+fn expect_fewest(notes: [Int], turn: Int, reset: Int) {
+  hands = divide(notes, turn, reset, 1)
+  expect_playable(hands, notes, turn, reset)
+  expect hands.size == plain_pinning.fewest_chutes(notes, turn, reset)
+}
+
+test "every short rhythm gets the fewest chutes, whatever the reset" {
+  set_time_limit(120s)
+  for turn in 1..=12 {
+    for rhythm in 1..1 << turn {
+      notes = evenly(turn, 1).filter(step => ((rhythm >> step) & 1) == 1)
+      for reset in 1..=turn { expect_fewest(notes, turn, reset) }
+    }
+  }
+}
+
+test "longer parts that never rest get the fewest chutes" (seed: u64) {
+  var rng = random.new(seed)
+  for _ in 0..20 {
+    var notes = List<Int>(), turn = 0
+    for _ in 0..rng.between(10, 24) {
+      notes.push(turn)
+      turn += rng.between(5, 9)
+    }
+
+    expect_fewest(notes, turn, rng.between(10, 40))
   }
 }
 

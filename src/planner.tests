@@ -1,5 +1,6 @@
 import random
 import ./model
+import ./plain_pinning
 import ./plain_planner
 import ./report
 import ./samples
@@ -115,6 +116,23 @@ test "with enough chutes, and deep enough, there's always a plan" (seed: u64) {
   song.hardware.chutes = song.notes_per_turn()
   song.hardware.capacity = song.notes_per_turn() * song.turns
   expect make_plan(song) succeeds
+}
+
+test "the gates are said to need more chutes only if no way of sharing the notes would fit" {
+  var rng = random.new(1)
+  for _ in 0..500 {
+    var song = samples.song(edit rng)
+    fewest = song.parts.sum(
+      part => plain_pinning.fewest_chutes(part.notes, song.turn, song.hardware.reset)
+    )
+    song.hardware.capacity = song.notes_per_turn() * song.turns
+    song.hardware.chutes = fewest
+    expect make_plan(song) succeeds
+
+    if fewest == 1 { continue }
+    song.hardware.chutes = rng.between(1, fewest - 1)
+    expect make_plan(song) fails :too_few_chutes(needed) and needed == fewest
+  }
 }
 
 fn expect_same_as_plain(song: Score) {
