@@ -1,8 +1,7 @@
 # Notes
 
 ## Open questions
-SPEC.md is a brief, so these were decided here. The owner may want them otherwise.
-- **Must a part get the fewest chutes that are possible?** Taken as no. One that never rests for as long as a reset may get more: `hat x..x..xx` with `reset 500ms` gets 4, and is refused with `chutes 3`, though `check` approves a plan with 3. The alternative is an exact division, which would change some plans.
+None.
 
 ## Rules that must always hold
 1. No marble appears or vanishes. Every marble is in a chute, in flight or on its way back.
@@ -13,6 +12,7 @@ SPEC.md is a brief, so these were decided here. The owner may want them otherwis
 6. The stock that `plan` tells me to load is enough, and with that pattern not one marble of it is spare.
 7. The tool never writes over my score, and never saves a plan that it refused.
 8. If a score has a plan with some number of slots up to 256, it has one with any greater number.
+9. I'm told that the gates need more chutes than I have only if no way of sharing out the notes would fit.
 
 ## Other rules
 - Time is in whole milliseconds. Each note's time, each fall and the length of a turn is rounded to the nearest.
@@ -27,7 +27,7 @@ SPEC.md is a brief, so these were decided here. The owner may want them otherwis
 - Within one millisecond, a marble reaches the trough before a bucket leaves, and reaches its chute before a pin comes.
 - A marble that overflows stays on top of its chute, so that the report can show how deep the chute would have to be.
 - A run ends when the last marble is back in a chute. An overflow after the last note still counts.
-- The planner uses the fewest chutes that it can find for the gates, and adds more only to a part whose chutes would be too deep. Among patterns that fit, it prefers a smaller stock, and then fewer slots. It leaves no safety margin.
+- A part starts with the fewest chutes that let every gate reset, across the zero mark too, and a refusal for too few chutes gives their total. The planner adds more only to a part whose chutes would be too deep. Among patterns that fit, it prefers a smaller stock, and then fewer slots. It leaves no safety margin.
 - More slots may give a larger stock. For 3 turns, songs/korobeiniki.score takes 177 marbles with 31 slots, and 200 with 47.
 - `check` accepts a plan that has marbles to spare. It reports and saves the stock that it was given.
 - `check` doesn't read a plan's unlatch times. They're comments, and it works them out from the score, so it doesn't notice one that was edited or is out of date.

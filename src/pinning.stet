@@ -2,11 +2,14 @@
 //
 // The chutes take the notes in rounds, one each. The wheel goes round too, so if the notes don't
 // come out even, some rounds have to be short, and those go where the music leaves time for them.
+// A part that never rests may leave no such time, and its chutes are then woven together instead.
 import ./plan { Chute }
 import ./score { Score }
+import ./weaving
 
 // Returns chutes that play a part between them, with no stock yet. There are `at_least` of them if
-// the part has that many notes, and more if the gates need more time to reset.
+// the part has that many notes, and more if the gates need more time to reset. With an `at_least`
+// of 1, no division has fewer.
 pub fn chutes_for(song: Score, part: Size, opens_at: Int, at_least: Int) -> List<Chute> {
   require song.hardware.reset <= song.turn
 
@@ -40,7 +43,16 @@ fn divide(notes: [Int], turn: Int, reset: Int, at_least: Int) -> List<List<Int>>
   for note in notes { times.push(note + turn) }
   for note in notes[..start] { times.push(note + 2 * turn) }
 
-  for count in min(max(busiest_stretch(times, reset), at_least), notes.size)..=notes.size {
+  busiest = busiest_stretch(times, reset)
+  if at_least <= busiest and deal(times, busiest, reset) is some(hands) { return hands }
+
+  fewest = weaving.fewest_chutes(times, busiest, reset)
+  first = at_least.clamp(fewest, notes.size)
+  if deal(times, fewest, reset) is none { return weaving.weave(times, first, reset) }
+
+  // A part that starts in rounds stays in them, even if that skips a count. Weaving it would change
+  // plans that makers have built.
+  for count in first..=notes.size {
     if deal(times, count, reset) is some(hands) { return hands }
   }
 

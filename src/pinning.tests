@@ -27,6 +27,13 @@ test "a slow part can be spread over more chutes, up to one for each note" {
   expect sizes(evenly(2, 100), 1000, 50, 3) == [1, 1]
 }
 
+test "a part that starts in rounds is widened in rounds, and a woven one a chute at a time" {
+  expect sizes(evenly(12, 100), 1200, 400, 5) == [2, 2, 2, 2, 2, 2]
+
+  busy_hat = evenly(16, 125).filter(time => time != 250 and time != 1375)
+  for count in 4..=14 { expect sizes(busy_hat, 2000, 500, count).size == count }
+}
+
 test "a pin is placed by its gate's opening time, round the wheel" {
   part = Part { name: "A4", sound: :bar(69), height: 1, return_time: 1, notes: [0, 750] }
   expect chutes_for(Score { parts: [part], turn: 1000 }, 0, 300, 1)
@@ -51,10 +58,16 @@ fn expect_playable(hands: [List<Int>], notes: [Int], turn: Int, reset: Int) {
   }
 }
 
+// The part can also be widened to any more.
 fn expect_fewest(notes: [Int], turn: Int, reset: Int) {
   hands = divide(notes, turn, reset, 1)
   expect_playable(hands, notes, turn, reset)
   expect hands.size == plain_pinning.fewest_chutes(notes, turn, reset)
+  for at_least in hands.size + 1..=notes.size {
+    wider = divide(notes, turn, reset, at_least)
+    expect_playable(wider, notes, turn, reset)
+    expect wider.size >= at_least
+  }
 }
 
 test "every short rhythm gets the fewest chutes, whatever the reset" {

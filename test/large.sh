@@ -65,3 +65,18 @@ for turns in 6 12 1000000000; do
   [ "$code" -eq 1 ]
   grep -q '^In the nearest plan' report
 done
+
+# A million notes with hardly a rest, and gates so slow that it takes thousands of chutes.
+roll() {
+  printf 'tempo 60000\nsteps 1\nchutes 1\nreset %s\ndrum hat drop 1m return 1s\n' "$1"
+  printf 'section a\nhat %s\nplay' "$2"
+  awk -v count="$3" 'BEGIN { while (count--) printf " a"; print "" }'
+}
+
+# A chute can play 99 of these 999,999 notes.
+roll 10s xxx 333333 > even
+"$PROGRAM" plan even | grep '^It took 10101 chutes' > /dev/null
+
+# Any 700 steps have up to 613 of these.
+roll 700ms xx.xxxxxxxx.xxxx 60001 > uneven
+"$PROGRAM" plan uneven | grep '^It took 613 chutes' > /dev/null
