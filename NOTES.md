@@ -28,6 +28,7 @@ None.
 - A marble that overflows stays on top of its chute, so that the report can show how deep the chute would have to be.
 - A run ends when the last marble is back in a chute. An overflow after the last note still counts.
 - A part starts with the fewest chutes that let every gate reset, across the zero mark too, and a refusal for too few chutes gives their total. The planner adds more only to a part whose chutes would be too deep. Among patterns that fit, it prefers a smaller stock, and then fewer slots. It leaves no safety margin.
+- If that finds no plan, a part that never rests starts again with as many chutes as it takes to share its notes in simple rounds, before fewer slots are tried. A refusal is the one for the first search.
 - More slots may give a larger stock. For 3 turns, songs/korobeiniki.score takes 177 marbles with 31 slots, and 200 with 47.
 - `check` accepts a plan that has marbles to spare. It reports and saves the stock that it was given.
 - `check` doesn't read a plan's unlatch times. They're comments, and it works them out from the score, so it doesn't notice one that was edited or is out of date.

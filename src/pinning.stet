@@ -7,14 +7,23 @@ import ./plan { Chute }
 import ./score { Score }
 import ./weaving
 
+// Whether a part may be woven, or has to have as many chutes as it takes to play it in rounds.
+pub type Method = fewest | rounds
+
 // Returns chutes that play a part between them, with no stock yet. There are `at_least` of them if
-// the part has that many notes, and more if the gates need more time to reset. With an `at_least`
-// of 1, no division has fewer.
-pub fn chutes_for(song: Score, part: Size, opens_at: Int, at_least: Int) -> List<Chute> {
+// the part has that many notes, and more if the gates need more time to reset.
+pub fn chutes_for(
+  song: Score,
+  part: Size,
+  opens_at: Int,
+  at_least: Int,
+  method: Method = :fewest,
+) -> List<Chute> {
   require song.hardware.reset <= song.turn
 
+  hands = divide(song.parts[part].notes, song.turn, song.hardware.reset, at_least, method)
   var chutes = List<Chute>()
-  for times in take divide(song.parts[part].notes, song.turn, song.hardware.reset, at_least) {
+  for times in take hands {
     chutes.push(Chute { part, stock: 0, pins: round_the_wheel(times, opens_at, song.turn) })
   }
 
@@ -32,7 +41,13 @@ fn round_the_wheel(take times: List<Int>, opens_at: Int, turn: Int) -> List<Int>
   times
 }
 
-fn divide(notes: [Int], turn: Int, reset: Int, at_least: Int) -> List<List<Int>> {
+fn divide(
+  notes: [Int],
+  turn: Int,
+  reset: Int,
+  at_least: Int,
+  method: Method = :fewest,
+) -> List<List<Int>> {
   if notes.is_empty() { return [] }
 
   // The times run on into a second turn, so that the last notes have something to come before.
@@ -46,13 +61,16 @@ fn divide(notes: [Int], turn: Int, reset: Int, at_least: Int) -> List<List<Int>>
   busiest = busiest_stretch(times, reset)
   if at_least <= busiest and deal(times, busiest, reset) is some(hands) { return hands }
 
-  fewest = weaving.fewest_chutes(times, busiest, reset)
-  first = at_least.clamp(fewest, notes.size)
-  if deal(times, fewest, reset) is none { return weaving.weave(times, first, reset) }
+  // If rounds can do with the fewest, the part stays in rounds as it's widened, even where that
+  // skips a count. Weaving it would change plans that makers have built.
+  if method is :fewest {
+    fewest = weaving.fewest_chutes(times, busiest, reset)
+    if deal(times, fewest, reset) is none {
+      return weaving.weave(times, at_least.clamp(fewest, notes.size), reset)
+    }
+  }
 
-  // A part that starts in rounds stays in them, even if that skips a count. Weaving it would change
-  // plans that makers have built.
-  for count in first..=notes.size {
+  for count in at_least.clamp(busiest, notes.size)..=notes.size {
     if deal(times, count, reset) is some(hands) { return hands }
   }
 

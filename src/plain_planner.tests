@@ -1,7 +1,7 @@
 // The planner as it was first written, for the tests to compare with. It rehearses every drop,
 // searches every candidate, and makes each schedule from nothing. Of the real planner's code, it
 // shares only the placing of pins and the circuit.
-import ./pinning
+import ./pinning { Method }
 import ./plan { Chute, ChuteIndex, Plan }
 import ./planner { NoPlan }
 import ./score { Hardware, Score }
@@ -24,11 +24,19 @@ pub fn make_plan(song: Score) -> Plan {
 }
 
 fn search_for_plan(song: Score) -> Plan {
+  search_by(song, :fewest) catch reason {
+    search_by(song, :rounds) catch _ { fail reason }
+  }
+}
+
+fn search_by(song: Score, method: Method) -> Plan {
   hardware = song.hardware
   if hardware.reset > song.turn { fail NoPlan.wheel_too_short }
   opening_times = plan.opening_times(song)
-  var by_part =
-    List.filled_by(song.parts.size, part => pinning.chutes_for(song, part, opening_times[part], 1))
+  var by_part = List.filled_by(
+    song.parts.size,
+    part => pinning.chutes_for(song, part, opening_times[part], 1, method),
+  )
   if chute_count(by_part) > hardware.chutes { fail NoPlan.too_few_chutes(chute_count(by_part)) }
 
   var nearest = (Int.max_value(), 0), fruitless_tries = 0
@@ -45,7 +53,8 @@ fn search_for_plan(song: Score) -> Plan {
     for (_, part) in too_deep {
       had = by_part[part].size
       spare = hardware.chutes - chute_count(by_part)
-      wider = pinning.chutes_for(song, part, opening_times[part], had + min(1 + had / 8, spare))
+      wanted = had + min(1 + had / 8, spare)
+      wider = pinning.chutes_for(song, part, opening_times[part], wanted, method)
       if wider.size - had <= spare { by_part[part] = wider }
     }
 

@@ -2,7 +2,7 @@
 import ./approval { Approved }
 import ./demand { Demand }
 import ./distributor { Arrangement }
-import ./pinning
+import ./pinning { Method }
 import ./plan { Chute, Plan }
 import ./rehearsal
 import ./score { Score }
@@ -55,8 +55,32 @@ fn fallback_slots(song: Score) -> List<Int> {
   List.filled_by(most + 1 - fewest, i => most - i)
 }
 
-// Looks for a plan whose pattern has no more than `slots`.
+// Looks for a plan whose pattern has no more than `slots`. If woven chutes come out too deep, the
+// extra ones that it takes to play in rounds may not.
 fn search(song: Score, slots: Int) -> Approved {
+  claim if succeeds {
+    identical(result.song, song) and stock.has_no_spare(song, result.plan)
+  }
+
+  search_by(song, slots, :fewest) catch reason {
+    if not (reason is :too_deep(_, _) and has_woven_part(song)) { fail reason }
+    search_by(song, slots, :rounds) catch _ { fail reason }
+  }
+}
+
+fn has_woven_part(song: Score) -> Bool {
+  chute_count(first_chutes(song, :fewest)) < chute_count(first_chutes(song, :rounds))
+}
+
+fn first_chutes(song: Score, method: Method) -> List<List<Chute>> {
+  opening_times = plan.opening_times(song)
+  List.filled_by(
+    song.parts.size,
+    part => pinning.chutes_for(song, part, opening_times[part], 1, method),
+  )
+}
+
+fn search_by(song: Score, slots: Int, method: Method) -> Approved {
   claim if succeeds {
     identical(result.song, song) and stock.has_no_spare(song, result.plan)
   }
@@ -64,8 +88,7 @@ fn search(song: Score, slots: Int) -> Approved {
   hardware = song.hardware
   if hardware.reset > song.turn { fail NoPlan.wheel_too_short }
   opening_times = plan.opening_times(song)
-  var by_part =
-    List.filled_by(song.parts.size, part => pinning.chutes_for(song, part, opening_times[part], 1))
+  var by_part = first_chutes(song, method)
   if chute_count(by_part) > hardware.chutes { fail NoPlan.too_few_chutes(chute_count(by_part)) }
 
   var nearest = (Int.max_value(), 0), fruitless_tries = 0
@@ -83,7 +106,8 @@ fn search(song: Score, slots: Int) -> Approved {
       had = by_part[part].size
       spare = hardware.chutes - chute_count(by_part)
       if spare == 0 { break }
-      wider = pinning.chutes_for(song, part, opening_times[part], had + min(1 + had / 8, spare))
+      wanted = had + min(1 + had / 8, spare)
+      wider = pinning.chutes_for(song, part, opening_times[part], wanted, method)
       if wider.size - had <= spare { by_part[part] = wider }
     }
 

@@ -274,6 +274,26 @@ test "the fallback starts below the score's slots, and leaves out those that dri
   expect fallback_slots(real_song(full_song, 4096, 1_000_000_000)) == []
 }
 
+// Five chutes could play it, but no pattern of 64 slots has their shares, or those of six woven.
+test "a part that only fits in rounds gets the chutes for them" {
+  song = score_text.parse("""
+    turns 1000
+    chutes 6
+    capacity 6
+    reset 600ms
+    lift 30ms
+    ride 1s
+    drum hat drop 46cm return 264ms
+    section a
+    hat xxxxxxxxxxxxxxxxxxx.xxxx
+    play a a a a
+    """)
+
+  expect search_by(song, 64, :fewest) fails :too_deep(_, _)
+  expect make_plan(song).plan.chutes.size == 6
+  expect_same_as_plain(song)
+}
+
 // The first cut of a chute makes everything fit, but its second is made from the earlier needs.
 test "a search that comes to fit between two cuts gets the plain planner's answer" {
   expect_same_as_plain(score_text.parse("""
