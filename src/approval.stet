@@ -4,7 +4,7 @@ part proofs/approval
 import ./machine { Fault, Machine }
 import ./plain_machine
 import ./plan { Chute, ChuteIndex, Plan }
-import ./score { Part, Score, TurnTime }
+import ./score { Hardware, Part, Score, TurnTime }
 import ./timetable { strikes }
 
 // Why a plan can't be built on the machine, or isn't for this song.
@@ -107,8 +107,8 @@ spec fn is_true_of(reason: Misfit, song: Score, plan: Plan) -> Bool {
     :overloaded(index) => plan.chutes.get(index) is some(chute) and chute.stock > hardware.capacity
     :gate_too_slow(index) => plan.chutes.get(index) is some(chute)
       and chute.pins.size >= 2
-      and not has_time_to_reset(chute.pins, song.turn, hardware.reset)
-    :wheel_too_short => song.turn < hardware.reset
+      and not has_time_to_reset(chute.pins, song.turn, hardware)
+    :wheel_too_short => not resets_within(song.turn, hardware)
     :wrong_notes(index) => song.parts.get(index) is some(part)
       and not (part.notes.is_sorted()
         and is_permutation(struck_at(song, plan.chutes, index), part.notes))
@@ -120,13 +120,18 @@ spec fn can_be_built(song: Score, plan: Plan) -> Bool {
     and plan.pattern.size <= song.hardware.slots
     and every chute in plan.chutes {
       chute.stock <= song.hardware.capacity
-        and has_time_to_reset(chute.pins, song.turn, song.hardware.reset)
+        and has_time_to_reset(chute.pins, song.turn, song.hardware)
     }
 }
 
-spec fn has_time_to_reset(pins: [Int], turn: Int, reset: Int) -> Bool {
-  (every i in 1..pins.size { pins[i] - pins[i - 1] >= reset })
-    and (pins.size == 0 or pins[0] + turn - pins[pins.size - 1] >= reset)
+spec fn has_time_to_reset(pins: [Int], turn: Int, hardware: Hardware) -> Bool {
+  (every i in 1..pins.size { resets_within(pins[i] - pins[i - 1], hardware) })
+    and (pins.size == 0 or resets_within(pins[0] + turn - pins[pins.size - 1], hardware))
+}
+
+// Even at the fastest crank, the wheel turns no further than this while a gate resets.
+spec fn resets_within(gap: Int, hardware: Hardware) -> Bool {
+  hardware.reset * hardware.crank.fastest <= gap * 100
 }
 
 // Each part is struck at the times of its notes, once for each, and at no other.
@@ -160,7 +165,7 @@ fn find_misfit(song: Score, plan: Plan) -> Misfit? {
   if plan.pattern.size > hardware.slots { return :too_many_slots }
   for index, chute in plan.chutes {
     if chute.stock > hardware.capacity { return :overloaded(u16(index)) }
-    if not is_spaced(chute.pins, song.turn, hardware.reset) {
+    if not is_spaced(chute.pins, song.turn, hardware) {
       return if chute.pins.size == 1 { :wheel_too_short } else { :gate_too_slow(u16(index)) }
     }
   }
@@ -169,15 +174,16 @@ fn find_misfit(song: Score, plan: Plan) -> Misfit? {
 }
 
 // The last pin of one turn is followed by the first pin of the next.
-fn is_spaced(pins: [Int], turn: Int, reset: Int) -> Bool {
-  claim result == has_time_to_reset(pins, turn, reset)
+fn is_spaced(pins: [Int], turn: Int, hardware: Hardware) -> Bool {
+  claim result == has_time_to_reset(pins, turn, hardware)
 
+  gap = hardware.pin_gap()
   last = pins.last() else return true
   for i in 1..pins.size {
-    if pins[i] - pins[i - 1] < reset { return false }
+    if pins[i] - pins[i - 1] < gap { return false }
   }
 
-  pins[0] + turn - last >= reset
+  pins[0] + turn - last >= gap
 }
 
 // Works out when each pin's marble lands, and compares that with the score.

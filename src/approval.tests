@@ -1,4 +1,4 @@
-import ./score { Hardware, Part }
+import ./score { Crank, Hardware, Part }
 
 // The high bar's marble falls for 681 ms longer than the low one's.
 const duet = Score {
@@ -35,6 +35,21 @@ test "a plan that's past a limit of the machine is refused" {
   slower = Score { ..duet, hardware: Hardware { ..duet.hardware, reset: 101 } }
   expect verdict([low, high], song: slower) == "gate_too_slow(0)"
   expect verdict([Chute { ..low, pins: [0, 1901] }, high]) == "gate_too_slow(0)"
+}
+
+fn cranked(reset: Int, crank: Crank) -> Score {
+  Score { ..duet, hardware: Hardware { ..duet.hardware, reset, crank } }
+}
+
+test "gates have to reset at the fastest crank, across the zero mark too" {
+  expect verdict([low, high], song: cranked(100, Crank { slowest: 50 })) == "approved"
+  expect verdict([low, high], song: cranked(80, Crank { fastest: 125 })) == "approved"
+
+  // That's 100.1 ms of the wheel.
+  hasty = cranked(91, Crank { fastest: 110 })
+  expect verdict([low, high], song: hasty) == "gate_too_slow(0)"
+  expect verdict([Chute { ..low, pins: [0, 1900] }, high], song: hasty) == "gate_too_slow(0)"
+  expect verdict([high], song: cranked(1001, Crank { fastest: 200 })) == "wheel_too_short"
 }
 
 test "a plan with a late, missing or doubled note is refused" {

@@ -19,9 +19,9 @@ pub fn chutes_for(
   at_least: Int,
   method: Method = :fewest,
 ) -> List<Chute> {
-  require song.hardware.reset <= song.turn
+  require song.hardware.pin_gap() <= song.turn
 
-  hands = divide(song.parts[part].notes, song.turn, song.hardware.reset, at_least, method)
+  hands = divide(song.parts[part].notes, song.turn, song.hardware.pin_gap(), at_least, method)
   var chutes = List<Chute>()
   for times in take hands {
     chutes.push(Chute { part, stock: 0, pins: round_the_wheel(times, opens_at, song.turn) })

@@ -31,7 +31,7 @@ fn search_for_plan(song: Score) -> Plan {
 
 fn search_by(song: Score, method: Method) -> Plan {
   hardware = song.hardware
-  if hardware.reset > song.turn { fail NoPlan.wheel_too_short }
+  if hardware.reset * hardware.crank.fastest > song.turn * 100 { fail NoPlan.wheel_too_short }
   opening_times = plan.opening_times(song)
   var by_part = List.filled_by(
     song.parts.size,

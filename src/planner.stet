@@ -86,7 +86,7 @@ fn search_by(song: Score, slots: Int, method: Method) -> Approved {
   }
 
   hardware = song.hardware
-  if hardware.reset > song.turn { fail NoPlan.wheel_too_short }
+  if hardware.pin_gap() > song.turn { fail NoPlan.wheel_too_short }
   opening_times = plan.opening_times(song)
   var by_part = first_chutes(song, method)
   if chute_count(by_part) > hardware.chutes { fail NoPlan.too_few_chutes(chute_count(by_part)) }

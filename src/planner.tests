@@ -4,7 +4,7 @@ import ./plain_pinning
 import ./plain_planner
 import ./report
 import ./samples
-import ./score { Hardware, Part }
+import ./score { Crank, Hardware, Part }
 import ./score_text
 
 // Each marble is back within 500 ms.
@@ -38,6 +38,15 @@ test "each reason for having no plan" {
   // With one slot, the second chute is never refilled.
   one_slot = Hardware { chutes: 2, slots: 1 }
   expect make_plan(drum_roll(8, 100, one_slot, turns: 100)) fails :too_deep(0, 403)
+}
+
+test "the fastest crank governs the fewest chutes and the shortest song" {
+  hardware = Hardware { chutes: 2, reset: 250, crank: Crank { fastest: 101 } }
+  expect stocks(drum_roll(8, 253, hardware)).size == 1
+  expect stocks(drum_roll(8, 252, hardware)).size == 2
+  expect make_plan(drum_roll(9, 125, hardware)) fails :too_few_chutes(3)
+  expect make_plan(drum_roll(1, 253, hardware)) succeeds
+  expect make_plan(drum_roll(1, 252, hardware)) fails :wheel_too_short
 }
 
 test "a run that's longer than a batch needs no more stock than a short one" {

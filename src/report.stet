@@ -48,7 +48,7 @@ pub fn misfit(song: Score, plan: Plan, reason: Misfit) -> Text {
       "The stock of {chute_name(song, plan, chute)} is more than the {hardware.capacity} that it holds."
     }
     :gate_too_slow(chute) => {
-      "Two pins of {chute_name(song, plan, chute)} are less than {hardware.reset}ms apart."
+      "Two pins of {chute_name(song, plan, chute)} are less than {hardware.pin_gap()}ms apart."
     }
     :wheel_too_short => wheel_too_short(song)
     :wrong_notes(part) => "The pins for {song.parts[part].name} don't play its notes in the score."

@@ -1,4 +1,7 @@
 // A song, and the machine that has to play it. All times are in whole milliseconds.
+//
+// The crank drives the wheel and the lift, so the clock is the wheel's: a millisecond is how far it
+// turns in one at the score's own tempo. Only falls, returns and a gate's reset are in real time.
 
 // These ranges are far beyond any real machine. They keep the counters small, and every time in
 // the longest run within an Int.
@@ -10,6 +13,13 @@ pub type Turns = Int where 1 <= it <= 1_000_000_000
 pub type Millimeters = Int where 1 <= it <= 1_000_000
 pub type Pitch = Int where 0 <= it <= 127  // a MIDI note number, in which 69 is A4
 
+// These are in percents of the tempo.
+pub type SlowSpeed = Int where 50 <= it <= 100
+pub type FastSpeed = Int where 100 <= it <= 200
+
+// The speed may be anywhere between these, and may change at any moment.
+pub data Crank { slowest: SlowSpeed = 100, fastest: FastSpeed = 100 }
+
 pub data Hardware {
   chutes: Count = 24,    // how many chutes there's room for
   capacity: Count = 24,  // how many marbles a chute holds
@@ -17,7 +27,11 @@ pub data Hardware {
   reset: Delay = 200,    // how long a gate needs between one pin and the next
   lift: Delay = 50,      // the time from one bucket of the lift to the next
   ride: Delay = 2000,    // how long a bucket takes to reach the distributor
+  crank: Crank = Crank {},
 }
+
+// Returns how far apart a chute's pins have to be, for its gate to reset at the fastest crank.
+pub fn Hardware.pin_gap(self) -> Int { (@reset * @crank.fastest).ceil_div(100) }
 
 pub type Drum = kick | snare | hat | tom | block | cymbal
 pub type Sound = drum(Drum) | bar(Pitch)
