@@ -5,7 +5,7 @@ import ./machine { Fault, Machine }
 import ./plain_machine
 import ./plan { Chute, ChuteIndex, Plan }
 import ./score { Hardware, Part, Score, TurnTime }
-import ./timetable { strikes }
+import ./timetable { Mix, strikes }
 
 // Why a plan can't be built on the machine, or isn't for this song.
 pub type Misfit =
@@ -23,15 +23,15 @@ pub type Approved {
   pub readonly song: ProofOnly<Score>,
 }
   claim @run.empty_drops == 0 and @run.overflows == 0
-  claim identical(@run.plain, plain_machine.outcome(@song, @plan))
-  claim can_be_built(@song, @plan) and plays_the_song(@song, @plan)
+  claim identical(@run.plain, plain_machine.outcome(@song, @plan, :all(:latest)))
+  claim can_be_built(@song, @plan) and plays_the_song(@song, @plan, :all(:latest))
 
 pub type Verdict = approved(Approved) | misfit(Misfit) | failed_run(Machine)
 
 pub fn judge(song: Score, plan: Plan) -> Verdict {
   // A plan is approved exactly when it fits and its own run is clean.
   claim (result is :approved(_))
-    == (find_misfit(song, plan) is none and is_clean(machine.simulate(song, plan)))
+    == (find_misfit(song, plan) is none and is_clean(machine.simulate(song, plan, :latest)))
   claim if result is :approved(approved) {
     approved.plan == plan and identical(approved.song, song)
   }
@@ -45,7 +45,7 @@ pub fn judge(song: Score, plan: Plan) -> Verdict {
 
   // If every turn were played, no drop would be empty and no chute would overflow. And a run is
   // never refused for a fault that it wouldn't have.
-  spec played = plain_machine.outcome(song, plan)
+  spec played = plain_machine.outcome(song, plan, :all(:latest))
   claim if result is :approved(_) { played.empty_drops == 0 and played.overflows == 0 }
   claim if result is :failed_run(_) { played.empty_drops > 0 or played.overflows > 0 }
 
@@ -54,7 +54,7 @@ pub fn judge(song: Score, plan: Plan) -> Verdict {
   claim if result is :failed_run(run) { run.trips == song.turns * note_count(song) }
 
   // An approved plan plays every note, on time, and nothing else.
-  claim if result is :approved(_) { plays_the_song(song, plan) }
+  claim if result is :approved(_) { plays_the_song(song, plan, :all(:latest)) }
 
   claim if result is :approved(_) {
     can_be_built(song, plan) and has_the_notes(song, plan.chutes)
@@ -67,17 +67,18 @@ pub fn judge(song: Score, plan: Plan) -> Verdict {
   claim if result is :misfit(reason) { is_true_of(reason, song, plan) }
 
   if find_misfit(song, plan) is some(misfit) { return :misfit(misfit) }
-  run = machine.simulate(song, plan)
+  run = machine.simulate(song, plan, :latest)
   proof a_pin_for_each_note(song, plan.chutes)
   if run.empty_drops > 0 or run.overflows > 0 { return :failed_run(run) }
-  proof lands_on_the_notes(song, plan)
+  proof lands_on_the_notes(song, plan, :all(:latest))
   :approved(Approved { plan, run, song: proof_only(song) })
 }
 
-spec fn plays_the_song(song: Score, plan: Plan) -> Bool {
+spec fn plays_the_song(song: Score, plan: Plan, mix: Mix) -> Bool {
   every part in 0..song.parts.size {
     every time: Int {
-      plain_machine.landings_at(song, plan, part, time) == notes_at(song, song.parts[part], time)
+      plain_machine.landings_at(song, plan, mix, part, time)
+        == notes_at(song, song.parts[part], time)
     }
   }
 }

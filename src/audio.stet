@@ -7,7 +7,7 @@ import ./machine
 import ./mixer { Mixer, tile_size }
 import ./passages { Note }
 import ./plan { Plan }
-import ./score { Score }
+import ./score { Score, Timing }
 import ./voices { sample_rate, samples_per_millisecond }
 
 const header_size = 44
@@ -71,8 +71,8 @@ pub fn Recording.new(song: Score) -> Recording {
   Recording { mixer, length: Int(length) }
 }
 
-pub fn Recording.write<E>(self, song: Score, plan: Plan, add: fn([u8]) fails E) {
-  @write_within(max_kept_bytes, song, plan, add)
+pub fn Recording.write<E>(self, song: Score, plan: Plan, timing: Timing, add: fn([u8]) fails E) {
+  @write_within(max_kept_bytes, song, plan, timing, add)
 }
 
 fn Recording.write_within<E>(
@@ -80,14 +80,16 @@ fn Recording.write_within<E>(
   max_bytes: Size,
   song: Score,
   plan: Plan,
+  timing: Timing,
   add: fn([u8]) fails E,
 ) {
   // If every note sounds, then once the first notes have died away, all turns are alike. Two of
   // those and a last one have every passage, and have it twice if it recurs.
   first_alike = Int(@longest_milliseconds()).ceil_div(song.turn)
-  is_regular = first_alike + 3 < song.turns and machine.simulate(song, plan).empty_drops == 0
+  is_regular =
+    first_alike + 3 < song.turns and machine.simulate(song, plan, timing).empty_drops == 0
   var played = Score { ..song, turns: if is_regular { first_alike + 3 } else { song.turns } }
-  var survey = @survey(max_bytes, played, plan)
+  var survey = @survey(max_bytes, played, plan, timing)
   gain = if survey.peak > 0.0 { full_level / survey.peak } else { F32(0) }
   add(header(@length))
 
@@ -99,7 +101,7 @@ fn Recording.write_within<E>(
 
   var tape = Tape {}, written = 0
   tape.bytes.reserve(survey.recurring_bytes)
-  passages.each_passage(played, plan, @longest_milliseconds(), (time, notes) => {
+  passages.each_passage(played, plan, timing, @longest_milliseconds(), (time, notes) => {
     while copies > 0 and time >= turn_starts + song.turn {
       for piece in turn { tape.play(piece, add) }
       copies -= 1
@@ -135,9 +137,9 @@ fn Recording.longest_milliseconds(self) -> u32 {
   u32(@mixer.longest.ceil_div(samples_per_millisecond))
 }
 
-fn Recording.survey(self, max_bytes: Size, song: Score, plan: Plan) -> Survey {
+fn Recording.survey(self, max_bytes: Size, song: Score, plan: Plan, timing: Timing) -> Survey {
   var survey = Survey {}, bytes = 0
-  passages.each_passage(song, plan, @longest_milliseconds(), (_, notes) => {
+  passages.each_passage(song, plan, timing, @longest_milliseconds(), (_, notes) => {
     size = @mixer.length(notes) * bytes_per_sample
     if edit survey.passages.get(notes) is some(passage) {
       if passage is :heard_once { survey.recurring_bytes += size }

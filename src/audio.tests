@@ -16,7 +16,7 @@ const hats = Score {
 fn record(stock: u16) -> List<u8> {
   plan = Plan { chutes: [Chute { part: 0, stock, pins: [0, 200] }], pattern: [0] }
   var file = List<u8>()
-  Recording.new(hats).write(hats, plan, bytes => file.extend(bytes))
+  Recording.new(hats).write(hats, plan, :latest, bytes => file.extend(bytes))
   file
 }
 
@@ -70,21 +70,28 @@ fn plain_levels(samples: [F32]) -> List<Int> {
   samples.map(sample => (sample * gain).round().to_int() else panic("it's finite"))
 }
 
-fn levels(recording: Recording, max_bytes: Size, song: Score, plan: Plan) -> List<Int> {
+fn levels(
+  recording: Recording,
+  max_bytes: Size,
+  song: Score,
+  plan: Plan,
+  timing: Timing,
+) -> List<Int> {
   var file = List<u8>()
-  recording.write_within(max_bytes, song, plan, bytes => file.extend(bytes))
+  recording.write_within(max_bytes, song, plan, timing, bytes => file.extend(bytes))
   List.filled_by(file.size / 2 - 22, i => Int(i16.wrap(file.load_le16(44 + 2 * i))))
 }
 
 // Notes that land together are added in the order of their drops, which the model doesn't keep. So
 // the order is the machine's, and the landings themselves are checked against the model's.
-fn landings(song: Score, plan: Plan) -> List<(Int, Int)> {
-  Performance.new(song, plan).map(flight => (flight.lands_at, Int(flight.part)))
+fn landings(song: Score, plan: Plan, timing: Timing) -> List<(Int, Int)> {
+  Performance.new(song, plan, timing).map(flight => (flight.lands_at, Int(flight.part)))
 }
 
 test "the recording is the sum of a voice for each of the model's landings" (seed: u64) {
   var rng = random.new(seed)
-  song = Score { ..samples.song(edit rng), turns: rng.between(1, 9) }
+  (varies, timing) = each((false, Timing.latest), (true, Timing.latest), (true, Timing.earliest))
+  song = Score { ..samples.song_that(varies, edit rng), turns: rng.between(1, 9) }
   var plan = samples.careless_plan(edit rng, song)
   if rng.below(2) == 0 {
     plan = planner.make_plan(song).plan catch _ { plan }
@@ -92,7 +99,7 @@ test "the recording is the sum of a voice for each of the model's landings" (see
 
   longest = rng.between(1, 3000)
   sounds = song.parts.map(_ => noise(rng.between(1, longest), edit rng))
-  expect_sum_of_landings(song, plan, sounds, rng.below(20_000))
+  expect_sum_of_landings(song, plan, timing, sounds, rng.below(20_000))
 }
 
 // The marble falls for 14 ms, and is back after 16.
@@ -109,25 +116,32 @@ test "a chute that runs dry after thousands of notes is heard until then, and no
   // One marble in a hundred goes to a chute with no pins, so the first turns are all alike.
   chutes = [Chute { part: 0, stock: 24, pins: [0, 2, 3] }, Chute { part: 0, stock: 0, pins: [] }]
   plan = Plan { chutes, pattern: List.filled_by(100, slot => u16(slot == 99)) }
-  expect machine.simulate(roll, plan).first_fault is some(fault) and fault.at > 400 * roll.turn
+  expect machine.simulate(roll, plan, :latest).first_fault is some(fault)
+    and fault.at > 400 * roll.turn
 
   var rng = random.new(1)
-  expect_sum_of_landings(roll, plan, [noise(400, edit rng)], 5000)
+  expect_sum_of_landings(roll, plan, :latest, [noise(400, edit rng)], 5000)
 }
 
 fn noise(length: Size, edit rng: random.Rng) -> List<F32> {
   List.filled_by(length, i => F32(rng.between(-9, 9)) / F32(1 + i / 100))
 }
 
-fn expect_sum_of_landings(song: Score, plan: Plan, sounds: [List<F32>], some_bytes: Size) {
-  notes = landings(song, plan)
-  expect notes.sorted() == model.run(song, plan).notes
+fn expect_sum_of_landings(
+  song: Score,
+  plan: Plan,
+  timing: Timing,
+  sounds: [List<F32>],
+  some_bytes: Size,
+) {
+  notes = landings(song, plan, timing)
+  expect notes.sorted() == model.run(song, plan, timing).notes
 
   mixer = Mixer.of(song, sounds, List.filled_by(sounds.size, i => i))
   length = (model.lead_in(song) + song.turns * song.turn) * 48 + mixer.longest
   expected = plain_levels(plain_samples(song, notes, sounds, length))
   for max_bytes in [0, some_bytes, max_kept_bytes] {
-    expect levels(Recording { mixer, length }, max_bytes, song, plan) == expected
+    expect levels(Recording { mixer, length }, max_bytes, song, plan, timing) == expected
   }
 }
 
@@ -139,6 +153,6 @@ test "the sample song's recording is the plain sum of its voices" {
   plan = planner.make_plan(song).plan
   recording = Recording.new(song)
   sounds = voices.voices(song.parts.map(part => part.sound))
-  expect levels(recording, max_kept_bytes, song, plan)
-    == plain_levels(plain_samples(song, landings(song, plan), sounds, recording.length))
+  expect levels(recording, max_kept_bytes, song, plan, :latest)
+    == plain_levels(plain_samples(song, landings(song, plan, :latest), sounds, recording.length))
 }

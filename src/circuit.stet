@@ -4,7 +4,7 @@
 // Every ride is equally long, so a marble comes out at the same time whether it waits before its
 // ride or after it. Here it waits after. The whole way is then one ring of counters, which moves on
 // a step of the lift at a time, and one counter for the marbles that are waiting.
-import ./score { Delay, Hardware, Part }
+import ./score { Delay, Hardware, Part, Timing }
 
 pub type Circuit {
   pub readonly step_time: Delay,
@@ -40,9 +40,15 @@ pub proof fn none_due_if_empty(circuit: Circuit) {
   claim circuit.waiting == 0 and every steps: Int { circuit.due(steps) == 0 }
 }
 
-// Returns how long a part's marble is away if it doesn't have to wait for a bucket.
-pub fn travel_time(hardware: Hardware, part: Part) -> Int {
-  part.fall() + part.return_time + hardware.ride.round_up(hardware.lift)
+// Returns how far the wheel turns while a part's marble is away, if it doesn't have to wait for a
+// bucket. One that's late by any fraction of a millisecond misses it.
+pub fn travel_time(hardware: Hardware, part: Part, timing: Timing) -> Int {
+  hundredths = match timing {
+    :latest => (part.fall() + part.return_time + part.dawdle) * hardware.crank.fastest
+    :earliest => (part.fall() + part.return_time) * hardware.crank.slowest
+  }
+
+  hundredths.ceil_div(100) + hardware.ride.round_up(hardware.lift)
 }
 
 pub fn Circuit.new(step_time: Delay, longest_travel: Size) -> Circuit {

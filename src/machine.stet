@@ -3,8 +3,8 @@ import ./circuit { Circuit }
 import ./plain_machine { State, state_at }
 import ./plan { ChuteIndex, Plan }
 import ./repetition
-import ./score { Score }
-import ./timetable { Trip }
+import ./score { Score, Timing }
+import ./timetable { Mix, Trip }
 import ./wheel { Wheel }
 
 pub type Trouble = empty_drop | overflow
@@ -19,6 +19,7 @@ pub type Machine {
   circuit: Circuit,
   pattern: List<ChuteIndex>,
   slot: Size,
+  pub readonly timing: Timing,
   pub readonly capacity: Int,
   pub readonly stock: Int,
   pub readonly levels: List<u32>,
@@ -54,6 +55,7 @@ pub type Machine {
 
 spec fn Machine.is_same_build(self, other: Machine) -> Bool {
   @stock == other.stock
+    and @timing == other.timing
     and @capacity == other.capacity
     and @circuit.reach() == other.circuit.reach()
 }
@@ -75,47 +77,52 @@ spec fn is_circuit_of(circuit: Circuit, plain: State) -> Bool {
 
 // Plays the whole run, and goes on until the last marble is back. If the machine comes back to a
 // state that it has been in, the repeats of that stretch are counted and not played.
-pub fn simulate(song: Score, plan: Plan) -> Machine {
+pub fn simulate(song: Score, plan: Plan, timing: Timing) -> Machine {
+  spec mix = Mix.all(timing)
+
   // The run ends with every marble in a chute, and a landing for each pin that had a marble.
   claim result.levels.sum() == plan.stock()
     and result.landings == result.trips - result.empty_drops
     and result.capacity == song.hardware.capacity
 
   // It's the run that the plain machine has, which plays every turn.
-  claim identical(result.plain, plain_machine.outcome(song, plan))
+  claim identical(result.plain, plain_machine.outcome(song, plan, mix)) and result.timing == timing
 
   // No pin is missed, and none is played twice in a turn.
   claim result.trips == song.turns * plan.chutes.sum(chute => chute.pins.size)
   claim timetable.are_for(song, plan.chutes)
 
-  wheel = Wheel.new(song, plan.chutes)
+  wheel = Wheel.new(song, plan.chutes, timing)
 
   // allow(slow-guard): the chutes are checked once for a whole run
   var machine = Machine.new(song, plan, wheel)
   settled = wheel.settles_at()
   machine.play(wheel, 0, settled)
-  proof plain_machine.plays_by_trips(song, plan, 0, settled)
+  proof plain_machine.plays_by_trips(song, plan, mix, 0, settled)
   state_size = machine.circuit.ring_size() + plan.chutes.size
   period = wheel.period(song.hardware.lift, state_size) * song.turn
   now = machine.play_periods(wheel, proof_only(plan), settled, period)
   machine.play(wheel, now, wheel.stops_at)
-  proof plain_machine.plays_by_trips(song, plan, now, wheel.stops_at)
+  proof plain_machine.plays_by_trips(song, plan, mix, now, wheel.stops_at)
   machine.lift_until(Int.max_value())
-  proof plain_machine.runs_down(song, plan, wheel.stops_at)
-  proof plain_machine.makes_every_trip(song, plan, Int.max_value())
-  proof timetable.each_pin_trips_each_turn(song, plan.chutes, Int.max_value())
+  proof plain_machine.runs_down(song, plan, mix, wheel.stops_at)
+  proof plain_machine.makes_every_trip(song, plan, mix, Int.max_value())
+  proof timetable.each_pin_trips_each_turn(song, plan.chutes, mix, Int.max_value())
   machine
 }
 
 pub fn Machine.new(song: Score, plan: Plan, wheel: Wheel) -> Machine {
   require plan.chutes.all(chute => chute.stock <= song.hardware.capacity)
-  claim identical(result.plain, state_at(song, plan, 0)) and result.stock == plan.stock()
+  claim identical(result.plain, state_at(song, plan, :all(wheel.timing), 0))
+    and result.stock == plan.stock()
   claim result.has_room_for(wheel.longest_travel()) and result.capacity == song.hardware.capacity
+  claim result.timing == wheel.timing
 
   Machine {
     circuit: wheel.circuit(song.hardware.lift),
     pattern: plan.pattern,
     slot: 0,
+    timing: wheel.timing,
     capacity: song.hardware.capacity,
     stock: plan.stock(),
     levels: plan.chutes.map(chute => u32(chute.stock)),
@@ -125,7 +132,7 @@ pub fn Machine.new(song: Score, plan: Plan, wheel: Wheel) -> Machine {
     empty_drops: 0,
     overflows: 0,
     first_fault: none,
-    plain: proof_only(state_at(song, plan, 0)),
+    plain: proof_only(state_at(song, plan, :all(wheel.timing), 0)),
   }
 }
 
@@ -133,7 +140,7 @@ pub fn Machine.new(song: Score, plan: Plan, wheel: Wheel) -> Machine {
 fn Machine.play(edit self, wheel: Wheel, from: Int, until: Int) {
   require 0 <= from <= until
   proved require @has_lifted_to(from) and @has_room_for(wheel.longest_travel())
-  spec trips = timetable.trips(wheel.song, wheel.chutes, from, until)
+  spec trips = timetable.trips(wheel.song, wheel.chutes, :all(wheel.timing), from, until)
   claim identical(@plain, (old @plain).play(trips).lift_until(until))
 
   var cursor = wheel.cursor(from, until)
@@ -175,28 +182,30 @@ fn Machine.play_periods(
   period: Int,
 ) -> Int {
   spec song = wheel.song
+  spec mix = Mix.all(wheel.timing)
   proved require plan.chutes == wheel.chutes and @has_room_for(wheel.longest_travel())
-  proved require from >= song.lead_in() and identical(@plain, state_at(song, plan, from))
+  proved require from >= song.lead_in() and identical(@plain, state_at(song, plan, mix, from))
   proved require repetition.is_period(song, period)
-  claim result >= from and identical(@plain, state_at(song, plan, result))
+  claim result >= from and identical(@plain, state_at(song, plan, mix, result))
 
   if from + period > wheel.all_open_until { return from }
   var mark = copy self, marked_at = from, wait = period, now = from
   while now + period <= wheel.all_open_until {
     invariant from <= marked_at <= now and repetition.is_period(song, now - marked_at)
-    invariant identical(@plain, state_at(song, plan, now)) and @is_same_build(old self)
-    invariant identical(mark.plain, state_at(song, plan, marked_at)) and mark.is_same_build(self)
+    invariant identical(@plain, state_at(song, plan, mix, now)) and @is_same_build(old self)
+    invariant identical(mark.plain, state_at(song, plan, mix, marked_at))
+      and mark.is_same_build(self)
 
     @play(wheel, now, now + period)
-    proof plain_machine.plays_by_trips(song, plan, now, now + period)
+    proof plain_machine.plays_by_trips(song, plan, mix, now, now + period)
     proof repetition.periods_add_up(song, now - marked_at, period)
     now += period
     cycle = now - marked_at
     if @is_like(mark) {
       repeats = (wheel.all_open_until - now) / cycle
-      proof repetition.cycle_repeats(song, plan, marked_at, cycle, repeats)
-      proof repetition.no_new_low(song, plan, marked_at, cycle, now + repeats * cycle)
-      @repeat(mark, repeats, cycle, proof_only(state_at(song, plan, now + repeats * cycle)))
+      proof repetition.cycle_repeats(song, plan, wheel.timing, marked_at, cycle, repeats)
+      proof repetition.no_new_low(song, plan, wheel.timing, marked_at, cycle, now + repeats * cycle)
+      @repeat(mark, repeats, cycle, proof_only(state_at(song, plan, mix, now + repeats * cycle)))
       return now + repeats * cycle
     }
 

@@ -10,7 +10,7 @@ import ./plan { Plan }
 import ./plan_text
 import ./planner
 import ./report
-import ./score { Score, Turns }
+import ./score { Score, Timing, Turns }
 import ./score_text
 
 // Plans a marble drumming machine, so that it can play a whole song without a chute running dry.
@@ -110,20 +110,20 @@ fn save(file: cli.File, fill: fn(fn([u8]) fails io.Error) fails io.Error) {
 
 fn save_text(file: cli.File, text: Str) { save(file, add => add(text)) }
 
-fn save_sound(song: Score, plan: Plan, options: Options) {
+fn save_sound(song: Score, plan: Plan, timing: Timing, options: Options) {
   file = options.wav else return
   recording = Recording.new(song) catch _ {
     fail Failure.bad_input("the run is too long for a WAV file, which holds about 12 hours")
   }
 
-  save(file, add => recording.write(song, plan, add))
+  save(file, add => recording.write(song, plan, timing, add))
 }
 
 fn deliver(song: Score, approved: Approved, options: Options) -> u8 {
   // It was approved for this very score, with these turns.
   proved require identical(approved.song, song)
 
-  save_sound(song, approved.plan, options)
+  save_sound(song, approved.plan, approved.run.timing, options)
 
   // On a disk that ignores case, two new names may turn out to be one file once it exists.
   refuse_clashes([], options)
@@ -157,7 +157,7 @@ fn check_plan(score_file: cli.File, plan_file: cli.File, options: Options) -> u8
     :approved(approved) => return deliver(song, approved, options)
     :misfit(misfit) => print(report.misfit(song, plan, misfit))
     :failed_run(failed) => {
-      save_sound(song, plan, options)  // The maker can hear which notes go missing.
+      save_sound(song, plan, failed.timing, options)  // The maker can hear which notes go missing.
       print(report.failed_run(song, plan, failed))
     }
   }

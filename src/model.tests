@@ -1,18 +1,20 @@
 // A slow, plain machine for the tests to compare with. It follows each marble by itself, a
-// millisecond at a time, and calls nothing of the real one's.
+// millisecond of the wheel at a time, and calls nothing of the real one's. Falls and returns go by
+// a second clock, which keeps real time.
+import random { Rng }
 import ./machine { Extremes, Fault }
 import ./plan { Plan }
-import ./score { Part, Score }
+import ./score { Part, Score, Timing }
 
 type Marble =
   | in_chute(Int)
-  | falling(part: Int, until: Int)
+  | falling(part: Int, until: Int, note_at: Int)
   | rolling(until: Int)
   | in_trough
   | riding(until: Int)
 
 pub data Outcome {
-  notes: List<(Int, Int)> = [],  // the time and the part of each landing, in order
+  notes: List<(Int, Int)> = [],  // each landing's time at the score's tempo, and its part, in order
   levels: List<u32> = [],
   extremes: List<Extremes> = [],
   empty_drops: Int = 0,
@@ -30,7 +32,49 @@ fn level(marbles: [Marble], chute: Int) -> u32 {
   u32(marbles.count(marble => marble == :in_chute(chute)))
 }
 
-pub fn run(song: Score, plan: Plan) -> Outcome {
+pub fn run(song: Score, plan: Plan, timing: Timing) -> Outcome {
+  var rng = random.new(0)
+  crank = song.hardware.crank
+  match timing {
+    :latest => play(
+      song,
+      plan,
+      [Int(crank.fastest)],
+      song.parts.map(part => List.filled(1, longest(part))),
+      edit rng,
+    )
+    :earliest => play(
+      song,
+      plan,
+      [Int(crank.slowest)],
+      song.parts.map(part => List.filled(1, shortest(part))),
+      edit rng,
+    )
+  }
+}
+
+// The crank keeps changing its speed, and each marble takes its own time.
+pub fn run_unevenly(song: Score, plan: Plan, edit rng: Rng) -> Outcome {
+  crank = song.hardware.crank
+  speeds = some_between(crank.slowest, crank.fastest, edit rng)
+  returns = song.parts.map(part => some_between(shortest(part), longest(part), edit rng))
+  play(song, plan, speeds, returns, edit rng)
+}
+
+fn shortest(part: Part) -> Int { part.return_time }
+fn longest(part: Part) -> Int { part.return_time + part.dawdle }
+
+fn some_between(low: Int, high: Int, edit rng: Rng) -> List<Int> {
+  [low, high, rng.between(low, high), rng.between(low, high)]
+}
+
+fn pick(choices: [Int], edit rng: Rng) -> Int { choices[rng.below(choices.size)] }
+
+fn play(song: Score, plan: Plan, speeds: [Int], returns: [List<Int>], edit rng: Rng) -> Outcome {
+  // Real time is in ticks so short that a millisecond of the wheel is a whole number at any speed.
+  var ticks_per_ms = 1, real_now = 0, speed = pick(speeds, edit rng)
+  for percent in speeds { ticks_per_ms *= percent }
+
   var marbles = List<Marble>(), outcome = Outcome {}, refills = 0, now = 0
   for index, chute in plan.chutes {
     for _ in 0..chute.stock { marbles.push(:in_chute(index)) }
@@ -43,10 +87,12 @@ pub fn run(song: Score, plan: Plan) -> Outcome {
   song_ends = song_starts + song.turns * song.turn
   while now < song_ends or marbles.any(marble => marble is not :in_chute(_)) {
     for i in 0..marbles.size {
-      if marbles[i] is :falling(part, until) and until == now {
-        outcome.notes.push((now, part))
-        marbles[i] = :rolling(now + song.parts[part].return_time)
-      } else if marbles[i] == :rolling(now) {
+      if marbles[i] is :falling(part, until, note_at) and until <= real_now {
+        outcome.notes.push((note_at, part))
+        marbles[i] = :rolling(until + pick(returns[part], edit rng) * ticks_per_ms)
+      }
+
+      if marbles[i] is :rolling(until) and until <= real_now {
         marbles[i] = :in_trough
       } else if marbles[i] == :riding(now) {
         chute = plan.pattern[refills % plan.pattern.size]
@@ -71,7 +117,7 @@ pub fn run(song: Score, plan: Plan) -> Outcome {
       lands_at = now + falls[chute.part]
       if not (song_starts <= lands_at < song_ends and chute.pins.has(now % song.turn)) { continue }
       if marbles.find(:in_chute(index)) is some(i) {
-        marbles[i] = :falling(chute.part, lands_at)
+        marbles[i] = :falling(chute.part, real_now + falls[chute.part] * ticks_per_ms, lands_at)
         outcome.extremes[index].lowest = min(outcome.extremes[index].lowest, level(marbles, index))
       } else {
         outcome.empty_drops += 1
@@ -80,6 +126,8 @@ pub fn run(song: Score, plan: Plan) -> Outcome {
       }
     }
 
+    if rng.below(20) == 0 { speed = pick(speeds, edit rng) }
+    real_now += ticks_per_ms * 100 / speed
     now += 1
   }
 

@@ -4,7 +4,7 @@
 // same passages come again, and needn't be mixed again.
 import ./performance { Performance }
 import ./plan { Plan }
-import ./score { Score }
+import ./score { Score, Timing }
 
 // A landing, and the milliseconds until the next, or until every sound would have died away.
 pub data Note { part: u32, gap: u32 }
@@ -15,9 +15,15 @@ const max_stale = 1024
 // Calls `visit` for each passage, in order, with its start in milliseconds and its notes. Those are
 // all the landings of the last `longest` milliseconds, in order, and the last one's gap is the
 // passage's length. What's between passages is silence.
-pub fn each_passage<E>(song: Score, plan: Plan, longest: u32, visit: fn(Int, [Note]) fails E) {
+pub fn each_passage<E>(
+  song: Score,
+  plan: Plan,
+  timing: Timing,
+  longest: u32,
+  visit: fn(Int, [Note]) fails E,
+) {
   var notes = List<Note>(), first = 0, first_at = 0, last_at = 0
-  for flight in Performance.new(song, plan) {
+  for flight in Performance.new(song, plan, timing) {
     if edit notes.last() is some(last) {
       last.gap = u32(min(flight.lands_at - last_at, longest))
       if flight.lands_at > last_at { visit(last_at, notes[first..]) }

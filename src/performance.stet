@@ -1,9 +1,9 @@
-// Plays a run for the recording, and gives each marble as it lands.
+// Plays a run for the recording, and gives each marble as it lands, at the score's own tempo.
 import ./machine { Machine }
 import ./plain_machine { landings_at, outcome }
 import ./plan { Plan }
-import ./score { Score }
-import ./timetable { strikes }
+import ./score { Score, Timing }
+import ./timetable { Mix, strikes }
 import ./wheel { Cursor, Wheel }
 
 // A marble that's falling, and the part that it will strike.
@@ -20,6 +20,7 @@ pub type Performance {
   flights: Deque<Flight>,
   pub readonly song: ProofOnly<Score>,
   pub readonly plan: ProofOnly<Plan>,
+  pub readonly mix: ProofOnly<Mix>,
   pub readonly heard: ProofOnly<List<Flight>>,  // all that `next` has returned
 }
   // Each marble that has fallen is in the air or has been heard, and nothing else is.
@@ -35,12 +36,14 @@ pub type Performance {
   // The rest of the wheel leads to the run that's judged, and lands nothing before what's been
   // heard.
   claim @wheel.has(@cursor)
-    and @machine.plain.play(@wheel.remaining(@cursor)).fallen == outcome(@song, @plan).fallen
+    and @machine.plain.play(@wheel.remaining(@cursor)).fallen == outcome(@song, @plan, @mix).fallen
     and (@wheel.remaining(@cursor).size == 0
       or every flight in @heard { flight.lands_at <= @cursor.now })
   claim @machine.has_lifted_to(@cursor.now) and @machine.has_room_for(@wheel.longest_travel())
   claim are_targets_of(@targets, @song, @plan)
-  claim every method { identical(@song, old @song) and identical(@plan, old @plan) }
+  claim every method {
+    identical(@song, old @song) and identical(@plan, old @plan) and identical(@mix, old @mix)
+  }
 
 spec fn is_in_order(flights: [Flight]) -> Bool {
   every j in 0..flights.size {
@@ -56,10 +59,11 @@ spec fn are_targets_of(targets: [Target], song: Score, plan: Plan) -> Bool {
   }
 }
 
-pub fn Performance.new(song: Score, plan: Plan) -> Performance {
+pub fn Performance.new(song: Score, plan: Plan, timing: Timing) -> Performance {
   claim identical(result.song, song) and identical(result.plan, plan) and result.heard == []
+  claim identical(result.mix, Mix.all(timing))
 
-  wheel = Wheel.new(song, plan.chutes)
+  wheel = Wheel.new(song, plan.chutes, timing)
 
   // allow(slow-guard): the chutes are checked once for a whole run
   machine = Machine.new(song, plan, wheel)
@@ -69,8 +73,8 @@ pub fn Performance.new(song: Score, plan: Plan) -> Performance {
     fall: u32(song.parts[chute.part].fall()),
   })
 
-  proof plain_machine.plays_by_trips(song, plan, 0, wheel.stops_at)
-  proof plain_machine.runs_down(song, plan, wheel.stops_at)
+  proof plain_machine.plays_by_trips(song, plan, :all(timing), 0, wheel.stops_at)
+  proof plain_machine.runs_down(song, plan, :all(timing), wheel.stops_at)
   Performance {
     wheel,
     cursor,
@@ -79,6 +83,7 @@ pub fn Performance.new(song: Score, plan: Plan) -> Performance {
     flights: Deque(),
     song: proof_only(song),
     plan: proof_only(plan),
+    mix: proof_only(Mix.all(timing)),
     heard: proof_only([]),
   }
 }
@@ -89,13 +94,13 @@ pub Performance is Iterator {
 
     // A note sounds only when a marble lands, and no marble sounds twice.
     claim if result is some(flight) {
-      @heard.count_of(flight) <= landings_at(@song, @plan, flight.part, flight.lands_at)
+      @heard.count_of(flight) <= landings_at(@song, @plan, @mix, flight.part, flight.lands_at)
     }
 
     // By the end, every marble that fell in the run that's judged has landed, and has been heard.
     claim if result is none {
-      @heard.size == outcome(@song, @plan).fallen.size and every flight: Flight {
-        @heard.count_of(flight) == landings_at(@song, @plan, flight.part, flight.lands_at)
+      @heard.size == outcome(@song, @plan, @mix).fallen.size and every flight: Flight {
+        @heard.count_of(flight) == landings_at(@song, @plan, @mix, flight.part, flight.lands_at)
       }
     }
 
@@ -150,9 +155,10 @@ fn add_in_order(edit flights: Deque<Flight>, flight: Flight) {
 
 proof fn is_over(run: Performance) {
   require run.flights.size == 0, run.wheel.remaining(run.cursor).size == 0
-  claim run.heard.size == outcome(run.song, run.plan).fallen.size
+  claim run.heard.size == outcome(run.song, run.plan, run.mix).fallen.size
   claim every flight: Flight {
-    run.heard.count_of(flight) == landings_at(run.song, run.plan, flight.part, flight.lands_at)
+    run.heard.count_of(flight)
+      == landings_at(run.song, run.plan, run.mix, flight.part, flight.lands_at)
   }
 }
 
@@ -160,10 +166,11 @@ proof fn is_next(run: Performance) {
   require run.flights.size > 0
 
   spec first = run.flights.items()[0]
-  claim run.heard.count_of(first) < landings_at(run.song, run.plan, first.part, first.lands_at)
+  claim run.heard.count_of(first)
+    < landings_at(run.song, run.plan, run.mix, first.part, first.lands_at)
 
   so_far = run.machine.plain.fallen
-  all = outcome(run.song, run.plan).fallen
+  all = outcome(run.song, run.plan, run.mix).fallen
   plain_machine.keeps_the_fallen(run.machine.plain, run.wheel.remaining(run.cursor))
   prove all == so_far + all[so_far.size..]
 }

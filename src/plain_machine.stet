@@ -4,7 +4,7 @@ part proofs/plain_machine
 
 import ./plan { Plan }
 import ./score { Delay, Score }
-import ./timetable { Trip }
+import ./timetable { Mix, Trip }
 
 pub spec data State {
   lift: Delay,
@@ -25,21 +25,23 @@ pub spec fn State.is_built_as(self, other: State) -> Bool {
 }
 
 // Returns how many marbles land on a part at a time, in the whole run.
-pub spec fn landings_at(song: Score, plan: Plan, part: Int, time: Int) -> Int {
-  timetable.strikes(song, plan.chutes, outcome(song, plan).fallen, part, time)
+pub spec fn landings_at(song: Score, plan: Plan, mix: Mix, part: Int, time: Int) -> Int {
+  timetable.strikes(song, plan.chutes, outcome(song, plan, mix).fallen, part, time)
 }
 
 // Returns the state when every marble is long since back.
-pub spec fn outcome(song: Score, plan: Plan) -> State { state_at(song, plan, Int.max_value()) }
+pub spec fn outcome(song: Score, plan: Plan, mix: Mix) -> State {
+  state_at(song, plan, mix, Int.max_value())
+}
 
 // Returns the state at a time, after any bucket that comes then, and before any pin.
-pub spec fn state_at(song: Score, plan: Plan, now: Int) -> State {
+pub spec fn state_at(song: Score, plan: Plan, mix: Mix, now: Int) -> State {
   decreases max(now, 0)
   claim result.is_built_as(loaded(song, plan)) and result.bucket == max(now, 0) / result.lift + 1
 
   if now <= 0 { return loaded(song, plan).lift_until(0) }
-  trips = timetable.trips_at(song, plan.chutes, now - 1)
-  state_at(song, plan, now - 1).trip_all(trips).lift_until(now)
+  trips = timetable.trips_at(song, plan.chutes, mix, now - 1)
+  state_at(song, plan, mix, now - 1).trip_all(trips).lift_until(now)
 }
 
 pub spec fn loaded(song: Score, plan: Plan) -> State {

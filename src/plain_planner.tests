@@ -92,7 +92,7 @@ fn best_arrangement(song: Score, chutes: [Chute]) -> Arrangement {
 }
 
 fn rehearse(song: Score, chutes: [Chute], edit tables: [List<Demand>]) {
-  wheel = Wheel.new(song, chutes)
+  wheel = Wheel.new(song, chutes, :latest)
   var circuit = wheel.circuit(song.hardware.lift), lifted = 0
   var drops = List.filled(chutes.size, List<Int>())
   wheel.each_trip(0, wheel.stops_at, (now, chute, travel) => {

@@ -80,7 +80,7 @@ test "the search gives up when more chutes don't help" {
 }
 
 fn expect_it_works(song: Score, made: Plan) {
-  outcome = model.run(song, made)
+  outcome = model.run(song, made, :latest)
   expect outcome.first_fault is none
 
   var written = List<(Int, Int)>()

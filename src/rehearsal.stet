@@ -29,7 +29,7 @@ type Rehearsal {
 }
 
 pub fn rehearse(song: Score, chutes: [Chute], edit candidates: [Demand]) {
-  wheel = Wheel.new(song, chutes)
+  wheel = Wheel.new(song, chutes, :latest)
   circuit = wheel.circuit(song.hardware.lift)
   period_turns = wheel.period(song.hardware.lift, circuit.ring_size() + chutes.size)
   period_drops = period_turns * song.notes_per_turn()

@@ -2,7 +2,7 @@
 // state that it has been in does all the same things again. None of this runs.
 import ./plain_machine { State, count_due, first_bucket, state_at }
 import ./plan { Chute, Plan }
-import ./score { Delay, Score }
+import ./score { Delay, Score, Timing }
 import ./timetable { Trip }
 
 // After this time, the pins meet the lift's buckets in the same way again.
@@ -44,22 +44,34 @@ pub spec fn is_repeated(start: State, end: State, later: State, repeats: Int) ->
 }
 
 // The cycle is from `from` to `from + cycle`, and its repeats end before any gate is latched.
-pub proof fn cycle_repeats(song: Score, plan: Plan, from: Int, cycle: Int, repeats: Int) {
-  spec start = state_at(song, plan, from)
-  spec end = state_at(song, plan, from + cycle)
+pub proof fn cycle_repeats(
+  song: Score,
+  plan: Plan,
+  timing: Timing,
+  from: Int,
+  cycle: Int,
+  repeats: Int,
+) {
+  spec start = state_at(song, plan, :all(timing), from)
+  spec end = state_at(song, plan, :all(timing), from + cycle)
 
   require is_period(song, cycle), are_alike(start, end), repeats >= 0
   require song.lead_in() <= from, from + cycle + repeats * cycle <= song.turns * song.turn
   decreases repeats
 
-  claim is_repeated(start, end, state_at(song, plan, from + cycle + repeats * cycle), repeats)
+  claim is_repeated(
+    start,
+    end,
+    state_at(song, plan, :all(timing), from + cycle + repeats * cycle),
+    repeats,
+  )
   claim cycle == (end.bucket - start.bucket) * end.lift
 
   whole_buckets(from, cycle / end.lift, end.lift)
   if repeats > 0 {
     last = from + repeats * cycle
-    cycle_repeats(song, plan, from, cycle, repeats - 1)
-    stays_ahead(song, plan, from, cycle, gain(start, end, 1), last)
+    cycle_repeats(song, plan, timing, from, cycle, repeats - 1)
+    stays_ahead(song, plan, timing, from, cycle, gain(start, end, 1), last)
   }
 }
 
@@ -74,19 +86,35 @@ proof fn whole_buckets(time: Int, buckets: Int, lift: Int) {
   claim (time + buckets * lift) % lift == time % lift
 }
 
-proof fn stays_ahead(song: Score, plan: Plan, from: Int, cycle: Int, lead: Gain, now: Int) {
+proof fn stays_ahead(
+  song: Score,
+  plan: Plan,
+  timing: Timing,
+  from: Int,
+  cycle: Int,
+  lead: Gain,
+  now: Int,
+) {
   require is_period(song, cycle), cycle == lead.buckets * song.hardware.lift
   require song.lead_in() <= from <= now, now + cycle <= song.turns * song.turn
-  require is_ahead(state_at(song, plan, from), state_at(song, plan, from + cycle), lead)
+  require is_ahead(
+    state_at(song, plan, :all(timing), from),
+    state_at(song, plan, :all(timing), from + cycle),
+    lead,
+  )
   decreases now - from
-  claim is_ahead(state_at(song, plan, now), state_at(song, plan, now + cycle), lead)
+  claim is_ahead(
+    state_at(song, plan, :all(timing), now),
+    state_at(song, plan, :all(timing), now + cycle),
+    lead,
+  )
 
   if now > from {
-    early = state_at(song, plan, now - 1)
-    late = state_at(song, plan, now - 1 + cycle)
-    trips = timetable.trips_at(song, plan.chutes, now - 1)
-    stays_ahead(song, plan, from, cycle, lead, now - 1)
-    same_trips(song, plan.chutes, now - 1, cycle)
+    early = state_at(song, plan, :all(timing), now - 1)
+    late = state_at(song, plan, :all(timing), now - 1 + cycle)
+    trips = timetable.trips_at(song, plan.chutes, :all(timing), now - 1)
+    stays_ahead(song, plan, timing, from, cycle, lead, now - 1)
+    same_trips(song, plan.chutes, timing, now - 1, cycle)
     ahead_after_trips(early, late, lead, trips)
     ahead_after_lift(early.trip_all(trips), late.trip_all(delayed(trips, cycle)), lead, now)
   }
@@ -96,13 +124,15 @@ spec fn delayed(trips: [Trip], time: Int) -> [Trip] {
   trips.map(trip => Trip { ..trip, at: trip.at + time })
 }
 
-proof fn same_trips(song: Score, chutes: [Chute], now: Int, cycle: Int) {
+proof fn same_trips(song: Score, chutes: [Chute], timing: Timing, now: Int, cycle: Int) {
   require is_period(song, cycle), song.lead_in() <= now, now + cycle < song.turns * song.turn
-  claim timetable.trips_at(song, chutes, now + cycle)
-    == delayed(timetable.trips_at(song, chutes, now), cycle)
+  claim timetable.trips_at(song, chutes, :all(timing), now + cycle)
+    == delayed(timetable.trips_at(song, chutes, :all(timing), now), cycle)
 
   whole_buckets(now, cycle / song.turn, song.turn)
-  if chutes.size > 0 { same_trips(song, chutes[..chutes.size - 1], now, cycle) }
+  if chutes.size > 0 {
+    same_trips(song, chutes[..chutes.size - 1], timing, now, cycle)
+  }
 }
 
 proof fn ahead_after_trips(early: State, late: State, lead: Gain, trips: [Trip]) {
@@ -141,25 +171,30 @@ proof fn ahead_after_lift(early: State, late: State, lead: Gain, now: Int) {
 }
 
 // No chute gets lower in the repeats than it had by the end of the cycle.
-pub proof fn no_new_low(song: Score, plan: Plan, from: Int, cycle: Int, now: Int) {
-  spec start = state_at(song, plan, from)
-  spec end = state_at(song, plan, from + cycle)
+pub proof fn no_new_low(song: Score, plan: Plan, timing: Timing, from: Int, cycle: Int, now: Int) {
+  spec start = state_at(song, plan, :all(timing), from)
+  spec end = state_at(song, plan, :all(timing), from + cycle)
 
   require is_period(song, cycle), cycle > 0, are_alike(start, end)
   require song.lead_in() <= from, from + cycle <= now <= song.turns * song.turn
   decreases now - from
 
-  claim state_at(song, plan, now).lowest == end.lowest
+  claim state_at(song, plan, :all(timing), now).lowest == end.lowest
 
   if now > from + cycle {
     earlier = now - 1 - cycle
-    trips = timetable.trips_at(song, plan.chutes, earlier)
-    no_new_low(song, plan, from, cycle, now - 1)
-    cycle_repeats(song, plan, from, cycle, 0)
-    stays_ahead(song, plan, from, cycle, gain(start, end, 1), earlier)
-    same_trips(song, plan.chutes, earlier, cycle)
-    lows_only_fall(song, plan, earlier + 1, now - 1)
-    same_lows(state_at(song, plan, earlier), state_at(song, plan, now - 1), trips, cycle)
+    trips = timetable.trips_at(song, plan.chutes, :all(timing), earlier)
+    no_new_low(song, plan, timing, from, cycle, now - 1)
+    cycle_repeats(song, plan, timing, from, cycle, 0)
+    stays_ahead(song, plan, timing, from, cycle, gain(start, end, 1), earlier)
+    same_trips(song, plan.chutes, timing, earlier, cycle)
+    lows_only_fall(song, plan, timing, earlier + 1, now - 1)
+    same_lows(
+      state_at(song, plan, :all(timing), earlier),
+      state_at(song, plan, :all(timing), now - 1),
+      trips,
+      cycle,
+    )
   }
 }
 
@@ -173,14 +208,20 @@ proof fn trips_lower(state: State, trips: [Trip]) {
   if trips.size > 0 { trips_lower(state, trips[..trips.size - 1]) }
 }
 
-proof fn lows_only_fall(song: Score, plan: Plan, from: Int, until: Int) {
+proof fn lows_only_fall(song: Score, plan: Plan, timing: Timing, from: Int, until: Int) {
   require 0 <= from <= until
   decreases until - from
-  claim is_as_low(state_at(song, plan, until), state_at(song, plan, from))
+  claim is_as_low(
+    state_at(song, plan, :all(timing), until),
+    state_at(song, plan, :all(timing), from),
+  )
 
   if from < until {
-    lows_only_fall(song, plan, from, until - 1)
-    trips_lower(state_at(song, plan, until - 1), timetable.trips_at(song, plan.chutes, until - 1))
+    lows_only_fall(song, plan, timing, from, until - 1)
+    trips_lower(
+      state_at(song, plan, :all(timing), until - 1),
+      timetable.trips_at(song, plan.chutes, :all(timing), until - 1),
+    )
   }
 }
 

@@ -1,7 +1,7 @@
 // Small random songs and plans. Their times are short, so that many events share a millisecond.
 import random { Rng }
 import ./plan { Chute, Plan }
-import ./score { Hardware, Part, Score }
+import ./score { Crank, Hardware, Part, Score }
 
 // Returns some of the times in a turn, and at least one.
 pub fn times(edit rng: Rng, turn: Int) -> List<Int> {
@@ -32,6 +32,26 @@ pub fn song(edit rng: Rng) -> Score {
   }
 
   Score { hardware, parts, turn, turns: rng.between(1, 5) }
+}
+
+// Returns a song that varies in its returns, its crank or both, or else one that's steady.
+pub fn song_that(varies: Bool, edit rng: Rng) -> Score {
+  steady = song(edit rng)
+  if varies { with_ranges(steady, edit rng) } else { steady }
+}
+
+pub fn with_ranges(take steady: Score, edit rng: Rng) -> Score {
+  kind = rng.below(4)
+  if kind != 0 {
+    steady.hardware.crank = Crank { slowest: rng.between(50, 99), fastest: rng.between(100, 200) }
+  }
+
+  if kind != 1 {
+    for edit part in steady.parts { part.dawdle = rng.below(30) }
+    steady.parts[0].dawdle += 1
+  }
+
+  steady
 }
 
 // Returns a plan that was made with no thought for the song's notes.

@@ -7,7 +7,8 @@
 // the longest run within an Int.
 pub const max_count = 65_535
 pub type Count = Int where 1 <= it <= max_count
-pub type Delay = Int where 1 <= it <= 3_600_000         // an hour
+pub type Delay = Int where 1 <= it <= 3_600_000  // an hour
+pub type Dawdle = Int where 0 <= it < 3_600_000
 pub type TurnTime = Int where 1 <= it <= 3_600_000_000  // a thousand hours
 pub type Turns = Int where 1 <= it <= 1_000_000_000
 pub type Millimeters = Int where 1 <= it <= 1_000_000
@@ -41,7 +42,8 @@ pub data Part {
   name: Text,
   sound: Sound,
   height: Millimeters,
-  return_time: Delay,     // how long a marble takes to roll from here to the foot of the lift
+  return_time: Delay,     // the least that a marble takes to roll from here to the foot of the lift
+  dawdle: Dawdle = 0,     // how much longer it may take
   notes: List<Int> = [],  // times from the start of the song, in order and all different
 }
 
@@ -52,6 +54,11 @@ pub data Score {
   turn: TurnTime,  // the length of the song, which is one turn of the wheel
   turns: Turns = 1,
 }
+
+// The two ends of a score's ranges. Every other run lies between them.
+pub type Timing =
+  | latest    // the longest returns, and the fastest crank throughout
+  | earliest  // the shortest returns, and the slowest crank throughout
 
 // Returns how long a marble takes to fall, which is sqrt(2h / g), to the nearest millisecond.
 pub fn fall_time(height: Millimeters) -> Delay {

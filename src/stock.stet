@@ -5,12 +5,12 @@ import ./approval { Approved }
 import ./plain_machine { State, outcome, state_at }
 import ./plan { Chute, Plan }
 import ./score { Score }
-import ./timetable { Trip }
+import ./timetable { Mix, Trip }
 
-// Whichever marble is left out of the stock, some pin finds its chute empty.
+// Whichever marble is left out of the stock, some pin finds its chute empty when they're all late.
 pub spec fn has_no_spare(song: Score, plan: Plan) -> Bool {
   every index, chute in plan.chutes {
-    chute.stock == 0 or outcome(song, one_short(plan, index)).empty_drops > 0
+    chute.stock == 0 or outcome(song, one_short(plan, index), :all(:latest)).empty_drops > 0
   }
 }
 

@@ -4,7 +4,7 @@ part proofs/wheel
 import sorted/numbers
 import ./circuit { Circuit }
 import ./plan { Chute, ChuteIndex }
-import ./score { Delay, Score, TurnTime }
+import ./score { Delay, Score, Timing, TurnTime }
 import ./timetable { Trip }
 
 // A pin is its position and then its chute, in one number, which is quick to sort.
@@ -20,30 +20,31 @@ pub type Wheel {
   turn: TurnTime,
   pins: List<u64>,  // in order of position
   gates: List<Gate>,
+  pub readonly timing: Timing,
   pub readonly all_open_at: Int,
   pub readonly all_open_until: Int,
   pub readonly stops_at: Int,
   pub readonly song: ProofOnly<Score>,
   pub readonly chutes: ProofOnly<List<Chute>>,
 }
-  claim @turn == @song.turn and are_gates_of(@gates, @song, @chutes)
+  claim @turn == @song.turn and are_gates_of(@gates, @song, @chutes, @timing)
   claim fits_the_wheel(@song, @chutes)
   claim is_ascending(@pins) and is_permutation<Int>(@pins, packed(@chutes))
   claim @all_open_at == @song.lead_in()
     and @all_open_until == @song.turns * @song.turn
     and @stops_at == @all_open_until + @all_open_at
 
-pub fn Wheel.new(song: Score, chutes: [Chute]) -> Wheel {
+pub fn Wheel.new(song: Score, chutes: [Chute], timing: Timing) -> Wheel {
   require chutes.size <= 1 << chute_bits
   require chutes.all(chute => chute.pins.all(pin => 0 <= pin < song.turn))
-  claim identical(result.song, song) and result.chutes == chutes
+  claim identical(result.song, song) and result.chutes == chutes and result.timing == timing
   claim timetable.are_for(song, chutes)
 
   opening_times = plan.opening_times(song)
   var pins = List<u64>(), gates = List<Gate>()
   pins.reserve(chutes.sum(chute => chute.pins.size))
   for index, chute in chutes {
-    invariant pins == packed(chutes[..index]) and are_gates_of(gates, song, chutes[..index])
+    invariant pins == packed(chutes[..index]) and are_gates_of(gates, song, chutes[..index], timing)
 
     for at, position in chute.pins {
       invariant pins == packed(chutes[..index]) + packed_for(chute.pins[..at], index)
@@ -55,7 +56,7 @@ pub fn Wheel.new(song: Score, chutes: [Chute]) -> Wheel {
     gates.push(Gate {
       opens_at,
       closes_at: opens_at + song.turns * song.turn,
-      travel: u32(circuit.travel_time(song.hardware, song.parts[chute.part])),
+      travel: u32(circuit.travel_time(song.hardware, song.parts[chute.part], timing)),
     })
   }
 
@@ -66,6 +67,7 @@ pub fn Wheel.new(song: Score, chutes: [Chute]) -> Wheel {
     turn: song.turn,
     pins,
     gates,
+    timing,
     all_open_at,
     all_open_until,
     stops_at: all_open_until + all_open_at,
@@ -125,7 +127,7 @@ pub spec fn Wheel.remaining(self, cursor: Cursor) -> [Trip] {
   require @has_place(cursor)
 
   trips_of(@gates, @pins[cursor.at..cursor.end], cursor.start)
-    + timetable.trips(@song, @chutes, cursor.start + @turn, cursor.until)
+    + timetable.trips(@song, @chutes, :all(@timing), cursor.start + @turn, cursor.until)
 }
 
 // Returns a cursor for the trips from `from` up to but not including `until`.
@@ -133,7 +135,7 @@ pub fn Wheel.cursor(self, from: Int, until: Int) -> Cursor {
   proved require 0 <= from <= until
   claim result.now == from
     and @has(result)
-    and @remaining(result) == timetable.trips(@song, @chutes, from, until)
+    and @remaining(result) == timetable.trips(@song, @chutes, :all(@timing), from, until)
 
   start = from - from % @turn
   proof rest_of_turn(self, start, from, until)

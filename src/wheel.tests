@@ -6,7 +6,7 @@ const high = Part { name: "high", sound: :bar(72), height: 4903, return_time: 1 
 
 fn trips(song: Score, chutes: [Chute]) -> List<(Int, ChuteIndex, Int)> {
   var found = List<(Int, ChuteIndex, Int)>()
-  wheel = Wheel.new(song, chutes)
+  wheel = Wheel.new(song, chutes, :latest)
   wheel.each_trip(0, wheel.stops_at, (now, chute, travel) => {
     // After its landing, a marble rolls for 1 ms and rides for 2 s.
     found.push((now, chute, now + travel - 2001))

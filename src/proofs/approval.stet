@@ -54,7 +54,7 @@ proof fn one_chute(pins: [Int], delay: Int, turn: TurnTime, now: Int) {
 }
 
 // These are the trips of the first `count` chutes.
-proof fn one_moment(song: Score, chutes: [Chute], count: Int, part: Int, now: Int) {
+proof fn one_moment(song: Score, chutes: [Chute], mix: Mix, count: Int, part: Int, now: Int) {
   require timetable.are_for(song, chutes),
     0 <= count <= chutes.size,
     0 <= part < song.parts.size,
@@ -64,7 +64,7 @@ proof fn one_moment(song: Score, chutes: [Chute], count: Int, part: Int, now: In
 
   decreases count
 
-  claim strikes(song, chutes, timetable.trips_at(song, chutes[..count], now), part, time)
+  claim strikes(song, chutes, timetable.trips_at(song, chutes[..count], mix, now), part, time)
     == if timetable.is_in_song(song, time) {
       struck_at(song, chutes[..count], part).count_of((time - song.lead_in()) % song.turn)
     } else {
@@ -73,7 +73,7 @@ proof fn one_moment(song: Score, chutes: [Chute], count: Int, part: Int, now: In
 
   if count > 0 {
     last = chutes[count - 1]
-    one_moment(song, chutes, count - 1, part, now)
+    one_moment(song, chutes, mix, count - 1, part, now)
     prove chutes[..count][..count - 1] == chutes[..count - 1]
     if timetable.is_in_song(song, time) {
       one_chute(last.pins, song.parts[part].fall() - song.lead_in(), song.turn, now)
@@ -82,42 +82,46 @@ proof fn one_moment(song: Score, chutes: [Chute], count: Int, part: Int, now: In
 }
 
 // Only the trips of one moment can land on a part at a given time.
-proof fn one_landing(song: Score, chutes: [Chute], until: Int, part: Int, time: Int) {
+proof fn one_landing(song: Score, chutes: [Chute], mix: Mix, until: Int, part: Int, time: Int) {
   require 0 <= part < song.parts.size
 
   spec now = time - song.parts[part].fall()
 
   decreases max(until, 0)
 
-  claim strikes(song, chutes, timetable.trips(song, chutes, 0, until), part, time)
+  claim strikes(song, chutes, timetable.trips(song, chutes, mix, 0, until), part, time)
     == if 0 <= now < until {
-      strikes(song, chutes, timetable.trips_at(song, chutes, now), part, time)
+      strikes(song, chutes, timetable.trips_at(song, chutes, mix, now), part, time)
     } else {
       0
     }
 
-  if until > 0 { one_landing(song, chutes, until - 1, part, time) }
+  if until > 0 { one_landing(song, chutes, mix, until - 1, part, time) }
 }
 
-proof fn lands_on_a_note(song: Score, plan: Plan, part: Int, time: Int) {
+proof fn lands_on_a_note(song: Score, plan: Plan, mix: Mix, part: Int, time: Int) {
   require has_the_notes(song, plan.chutes), timetable.are_for(song, plan.chutes)
-  require plain_machine.outcome(song, plan).empty_drops == 0, 0 <= part < song.parts.size
-  claim plain_machine.landings_at(song, plan, part, time) == notes_at(song, song.parts[part], time)
+  require plain_machine.outcome(song, plan, mix).empty_drops == 0, 0 <= part < song.parts.size
+  claim plain_machine.landings_at(song, plan, mix, part, time)
+    == notes_at(song, song.parts[part], time)
 
   now = time - song.parts[part].fall()
-  plain_machine.makes_every_trip(song, plan, Int.max_value())
-  one_landing(song, plan.chutes, Int.max_value(), part, time)
-  if now >= 0 { one_moment(song, plan.chutes, plan.chutes.size, part, now) }
+  plain_machine.makes_every_trip(song, plan, mix, Int.max_value())
+  one_landing(song, plan.chutes, mix, Int.max_value(), part, time)
+  if now >= 0 {
+    one_moment(song, plan.chutes, mix, plan.chutes.size, part, now)
+  }
 }
 
-proof fn lands_on_the_notes(song: Score, plan: Plan) {
+proof fn lands_on_the_notes(song: Score, plan: Plan, mix: Mix) {
   require has_the_notes(song, plan.chutes), timetable.are_for(song, plan.chutes)
-  require plain_machine.outcome(song, plan).empty_drops == 0
+  require plain_machine.outcome(song, plan, mix).empty_drops == 0
   claim every part in 0..song.parts.size {
     every time: Int {
-      plain_machine.landings_at(song, plan, part, time) == notes_at(song, song.parts[part], time)
+      plain_machine.landings_at(song, plan, mix, part, time)
+        == notes_at(song, song.parts[part], time)
     }
   } by {
-    lands_on_a_note(song, plan, part, time)
+    lands_on_a_note(song, plan, mix, part, time)
   }
 }

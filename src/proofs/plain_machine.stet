@@ -53,21 +53,21 @@ proof fn plays_a_moment(state: State, trips: [Trip], now: Int) {
   }
 }
 
-pub proof fn plays_by_trips(song: Score, plan: Plan, from: Int, until: Int) {
+pub proof fn plays_by_trips(song: Score, plan: Plan, mix: Mix, from: Int, until: Int) {
   require 0 <= from <= until
   decreases until - from
   claim identical(
-    state_at(song, plan, from)
-      .play(timetable.trips(song, plan.chutes, from, until))
+    state_at(song, plan, mix, from)
+      .play(timetable.trips(song, plan.chutes, mix, from, until))
       .lift_until(until),
-    state_at(song, plan, until),
+    state_at(song, plan, mix, until),
   )
 
   if from < until {
-    start = state_at(song, plan, from)
-    earlier = timetable.trips(song, plan.chutes, from, until - 1)
-    latest = timetable.trips_at(song, plan.chutes, until - 1)
-    plays_by_trips(song, plan, from, until - 1)
+    start = state_at(song, plan, mix, from)
+    earlier = timetable.trips(song, plan.chutes, mix, from, until - 1)
+    latest = timetable.trips_at(song, plan.chutes, mix, until - 1)
+    plays_by_trips(song, plan, mix, from, until - 1)
     plays_join(start, earlier, latest)
     plays_a_moment(start.play(earlier), latest, until - 1)
     lifts_join(start.play(earlier).play(latest), until - 1, until)
@@ -75,12 +75,15 @@ pub proof fn plays_by_trips(song: Score, plan: Plan, from: Int, until: Int) {
 }
 
 // Once every gate is latched, only the lift moves.
-pub proof fn runs_down(song: Score, plan: Plan, stops_at: Int) {
+pub proof fn runs_down(song: Score, plan: Plan, mix: Mix, stops_at: Int) {
   require stops_at == song.lead_in() + song.turns * song.turn
-  claim identical(state_at(song, plan, stops_at).lift_until(Int.max_value()), outcome(song, plan))
+  claim identical(
+    state_at(song, plan, mix, stops_at).lift_until(Int.max_value()),
+    outcome(song, plan, mix),
+  )
 
-  timetable.no_trips_after(song, plan.chutes, stops_at, Int.max_value())
-  plays_by_trips(song, plan, stops_at, Int.max_value())
+  timetable.no_trips_after(song, plan.chutes, mix, stops_at, Int.max_value())
+  plays_by_trips(song, plan, mix, stops_at, Int.max_value())
 }
 
 proof fn trips_fall_or_not(state: State, trips: [Trip]) {
@@ -93,9 +96,9 @@ proof fn trips_fall_or_not(state: State, trips: [Trip]) {
 }
 
 // Each trip in the timetable is an empty drop or lets a marble fall.
-pub proof fn makes_every_trip(song: Score, plan: Plan, now: Int) {
-  spec state = state_at(song, plan, now)
-  spec trips = timetable.trips(song, plan.chutes, 0, now)
+pub proof fn makes_every_trip(song: Score, plan: Plan, mix: Mix, now: Int) {
+  spec state = state_at(song, plan, mix, now)
+  spec trips = timetable.trips(song, plan.chutes, mix, 0, now)
 
   decreases max(now, 0)
 
@@ -103,8 +106,11 @@ pub proof fn makes_every_trip(song: Score, plan: Plan, now: Int) {
   claim if state.empty_drops == 0 { state.fallen == trips }
 
   if now > 0 {
-    makes_every_trip(song, plan, now - 1)
-    trips_fall_or_not(state_at(song, plan, now - 1), timetable.trips_at(song, plan.chutes, now - 1))
+    makes_every_trip(song, plan, mix, now - 1)
+    trips_fall_or_not(
+      state_at(song, plan, mix, now - 1),
+      timetable.trips_at(song, plan.chutes, mix, now - 1),
+    )
   }
 }
 

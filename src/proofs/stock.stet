@@ -2,14 +2,15 @@
 part of stock
 
 proof fn emptied_chutes_have_no_spare(song: Score, plan: Plan) {
-  claim if (every low in outcome(song, plan).lowest { low == 0 }) { has_no_spare(song, plan) }
+  spec mix = Mix.all(:latest)
+  claim if (every low in outcome(song, plan, mix).lowest { low == 0 }) { has_no_spare(song, plan) }
 
   prove every index, chute in plan.chutes {
     if chute.stock > 0 {
-      is_short(outcome(song, plan), outcome(song, one_short(plan, index)), index)
+      is_short(outcome(song, plan, mix), outcome(song, one_short(plan, index), mix), index)
     }
   } by {
-    stays_short(song, plan, index, Int.max_value())
+    stays_short(song, plan, mix, index, Int.max_value())
   }
 }
 
@@ -29,24 +30,24 @@ spec fn is_short(rich: State, poor: State, chute: Int) -> Bool {
       and poor.waiting == rich.waiting)
 }
 
-proof fn stays_short(song: Score, plan: Plan, index: Int, now: Int) {
+proof fn stays_short(song: Score, plan: Plan, mix: Mix, index: Int, now: Int) {
   require 0 <= index < plan.chutes.size, plan.chutes[index].stock > 0, now >= 0
 
   spec poorer = one_short(plan, index)
 
   decreases now
 
-  claim is_short(state_at(song, plan, now), state_at(song, poorer, now), index)
+  claim is_short(state_at(song, plan, mix, now), state_at(song, poorer, mix, now), index)
 
   if now == 0 {
     // It starts a marble short, and the first bucket doesn't change that.
     short_after_lift(plain_machine.loaded(song, plan), plain_machine.loaded(song, poorer), index, 0)
   } else {
-    rich = state_at(song, plan, now - 1)
-    poor = state_at(song, poorer, now - 1)
-    trips = timetable.trips_at(song, plan.chutes, now - 1)
-    stays_short(song, plan, index, now - 1)
-    same_trips(song, plan.chutes, poorer.chutes, now - 1)
+    rich = state_at(song, plan, mix, now - 1)
+    poor = state_at(song, poorer, mix, now - 1)
+    trips = timetable.trips_at(song, plan.chutes, mix, now - 1)
+    stays_short(song, plan, mix, index, now - 1)
+    same_trips(song, plan.chutes, poorer.chutes, mix, now - 1)
     short_after_trips(rich, poor, index, trips)
 
     // The same marbles have fallen, so the same ones come back.
@@ -54,16 +55,16 @@ proof fn stays_short(song: Score, plan: Plan, index: Int, now: Int) {
   }
 }
 
-proof fn same_trips(song: Score, chutes: [Chute], others: [Chute], now: Int) {
+proof fn same_trips(song: Score, chutes: [Chute], others: [Chute], mix: Mix, now: Int) {
   require chutes.size == others.size
   require every i, chute in chutes {
     chute.part == others[i].part and chute.pins == others[i].pins
   }
 
-  claim timetable.trips_at(song, chutes, now) == timetable.trips_at(song, others, now)
+  claim timetable.trips_at(song, chutes, mix, now) == timetable.trips_at(song, others, mix, now)
 
   if chutes.size > 0 {
-    same_trips(song, chutes[..chutes.size - 1], others[..others.size - 1], now)
+    same_trips(song, chutes[..chutes.size - 1], others[..others.size - 1], mix, now)
   }
 }
 

@@ -1,29 +1,38 @@
 // What follows from the timetable.
 part of timetable
 
-pub proof fn trips_join(song: Score, chutes: [Chute], from: Int, middle: Int, until: Int) {
+pub proof fn trips_join(
+  song: Score,
+  chutes: [Chute],
+  mix: Mix,
+  from: Int,
+  middle: Int,
+  until: Int,
+) {
   require from <= middle <= until
-  claim trips(song, chutes, from, middle) + trips(song, chutes, middle, until)
-    == trips(song, chutes, from, until)
+  claim trips(song, chutes, mix, from, middle) + trips(song, chutes, mix, middle, until)
+    == trips(song, chutes, mix, from, until)
 }
 
-pub proof fn no_trips_after(song: Score, chutes: [Chute], from: Int, until: Int) {
+pub proof fn no_trips_after(song: Score, chutes: [Chute], mix: Mix, from: Int, until: Int) {
   require from >= song.lead_in() + song.turns * song.turn
   decreases max(until - from, 0)
-  claim trips(song, chutes, from, until) == []
+  claim trips(song, chutes, mix, from, until) == []
 
   if until > from {
-    no_trips_after(song, chutes, from, until - 1)
-    prove every count in 0..chutes.size + 1 { trips_at(song, chutes[..count], until - 1) == [] }
+    no_trips_after(song, chutes, mix, from, until - 1)
+    prove every count in 0..chutes.size + 1 {
+      trips_at(song, chutes[..count], mix, until - 1) == []
+    }
   }
 }
 
 // Each pin trips its gate once for each turn, even if it's past the zero mark.
-pub proof fn each_pin_trips_each_turn(song: Score, chutes: [Chute], until: Int) {
+pub proof fn each_pin_trips_each_turn(song: Score, chutes: [Chute], mix: Mix, until: Int) {
   require are_for(song, chutes), until >= song.lead_in() + song.turns * song.turn
-  claim trips(song, chutes, 0, until).size == song.turns * chutes.sum(chute => chute.pins.size)
+  claim trips(song, chutes, mix, 0, until).size == song.turns * chutes.sum(chute => chute.pins.size)
 
-  counts_trips(song, chutes, until)
+  counts_trips(song, chutes, mix, until)
   all_tripped(song, chutes, until)
 }
 
@@ -66,13 +75,13 @@ proof fn passes_in_turns(pins: [Int], turn: TurnTime, now: Int, turns: Int) {
   if pins.last() is some(last) { passes_in_turns(pins[..pins.size - 1], turn, now, turns) }
 }
 
-proof fn tripped_in_a_moment(song: Score, chutes: [Chute], now: Int) {
+proof fn tripped_in_a_moment(song: Score, chutes: [Chute], mix: Mix, now: Int) {
   require are_for(song, chutes), now >= 0
   claim tripped(song, chutes, now + 1)
-    == tripped(song, chutes, now) + trips_at(song, chutes, now).size
+    == tripped(song, chutes, now) + trips_at(song, chutes, mix, now).size
 
   if chutes.last() is some(last) {
-    tripped_in_a_moment(song, chutes[..chutes.size - 1], now)
+    tripped_in_a_moment(song, chutes[..chutes.size - 1], mix, now)
     passes_in_a_moment(last.pins, song.turn, now)
   }
 }
@@ -83,16 +92,16 @@ proof fn none_tripped(song: Score, chutes: [Chute]) {
   if chutes.size > 0 { none_tripped(song, chutes[..chutes.size - 1]) }
 }
 
-proof fn counts_trips(song: Score, chutes: [Chute], until: Int) {
+proof fn counts_trips(song: Score, chutes: [Chute], mix: Mix, until: Int) {
   require are_for(song, chutes), until >= 0
   decreases until
-  claim trips(song, chutes, 0, until).size == tripped(song, chutes, until)
+  claim trips(song, chutes, mix, 0, until).size == tripped(song, chutes, until)
 
   if until == 0 {
     none_tripped(song, chutes)
   } else {
-    counts_trips(song, chutes, until - 1)
-    tripped_in_a_moment(song, chutes, until - 1)
+    counts_trips(song, chutes, mix, until - 1)
+    tripped_in_a_moment(song, chutes, mix, until - 1)
   }
 }
 

@@ -9,15 +9,16 @@ spec fn fits_the_wheel(song: Score, chutes: [Chute]) -> Bool {
   }
 }
 
-spec fn are_gates_of(gates: [Gate], song: Score, chutes: [Chute]) -> Bool {
-  gates.size == chutes.size and every i in 0..gates.size { is_gate_of(gates[i], song, chutes[i]) }
+spec fn are_gates_of(gates: [Gate], song: Score, chutes: [Chute], timing: Timing) -> Bool {
+  gates.size == chutes.size
+    and every i in 0..gates.size { is_gate_of(gates[i], song, chutes[i], timing) }
 }
 
-spec fn is_gate_of(gate: Gate, song: Score, chute: Chute) -> Bool {
+spec fn is_gate_of(gate: Gate, song: Score, chute: Chute, timing: Timing) -> Bool {
   song.parts.get(chute.part) is some(part)
     and gate.opens_at == song.lead_in() - part.fall()
     and gate.closes_at == gate.opens_at + song.turns * song.turn
-    and gate.travel == timetable.travel_of(song, part)
+    and gate.travel == timetable.travel_of(song, part, timing)
 }
 
 spec fn is_ascending(pins: [Int]) -> Bool {
@@ -135,23 +136,30 @@ proof fn same_trips(gates: [Gate], pins: [Int], start: Int, trip: Trip, others: 
   }
 }
 
-proof fn unsorted_trips(gates: [Gate], song: Score, chutes: [Chute], start: Int, position: Int) {
+proof fn unsorted_trips(
+  gates: [Gate],
+  song: Score,
+  chutes: [Chute],
+  timing: Timing,
+  start: Int,
+  position: Int,
+) {
   require chutes.size <= pins_per_position, chutes.size <= gates.size
-  require every i in 0..chutes.size { is_gate_of(gates[i], song, chutes[i]) }
+  require every i in 0..chutes.size { is_gate_of(gates[i], song, chutes[i], timing) }
   require position >= 0, (start + position) % song.turn == position
   claim trips_of(gates, at_position(packed(chutes), position), start)
-    == timetable.trips_at(song, chutes, start + position)
+    == timetable.trips_at(song, chutes, :all(timing), start + position)
 
   if chutes.last() is some(last) {
     index = chutes.size - 1
     earlier = at_position(packed(chutes[..index]), position)
     own = at_position(packed_for(last.pins, index), position)
-    unsorted_trips(gates, song, chutes[..index], start, position)
+    unsorted_trips(gates, song, chutes[..index], timing, start, position)
     one_chute(last.pins, index, position)
     prove at_position(packed(chutes), position) == earlier + own
     prove trips_of(gates, earlier + own, start)
       == trips_of(gates, earlier, start) + trips_of(gates, own, start)
-    prove is_gate_of(gates[index], song, last)
+    prove is_gate_of(gates[index], song, last, timing)
     prove every pin in own { pin == position * pins_per_position + index }
     if gates[index].opens_at <= start + position < gates[index].closes_at {
       trip = Trip { at: start + position, chute: index, travel: gates[index].travel }
@@ -165,13 +173,13 @@ proof fn unsorted_trips(gates: [Gate], song: Score, chutes: [Chute], start: Int,
 proof fn one_position(wheel: Wheel, start: Int, position: Int) {
   require start >= 0, start % wheel.turn == 0, 0 <= position < wheel.turn
   claim trips_of(wheel.gates, at_position(wheel.pins, position), start)
-    == timetable.trips_at(wheel.song, wheel.chutes, start + position)
+    == timetable.trips_at(wheel.song, wheel.chutes, :all(wheel.timing), start + position)
 
   sorted = at_position(wheel.pins, position)
   unsorted = at_position(packed(wheel.chutes), position)
   were_in_order(wheel.chutes, position)
   permutation_sorted(sorted, unsorted, (a, b) => a < b)
-  unsorted_trips(wheel.gates, wheel.song, wheel.chutes, start, position)
+  unsorted_trips(wheel.gates, wheel.song, wheel.chutes, wheel.timing, start, position)
 }
 
 proof fn within_turn(wheel: Wheel, start: Int, from: Int, until: Int) {
@@ -182,7 +190,7 @@ proof fn within_turn(wheel: Wheel, start: Int, from: Int, until: Int) {
   spec end = count_before(wheel.pins, until)
   claim first <= end
     and trips_of(wheel.gates, wheel.pins[first..end], start)
-      == timetable.trips(wheel.song, wheel.chutes, start + from, start + until)
+      == timetable.trips(wheel.song, wheel.chutes, :all(wheel.timing), start + from, start + until)
 
   if from < until {
     within_turn(wheel, start, from, until - 1)
@@ -198,12 +206,19 @@ proof fn rest_of_turn(wheel: Wheel, start: Int, from: Int, until: Int) {
   spec end = count_before(wheel.pins, until - start)
   claim first <= end
     and trips_of(wheel.gates, wheel.pins[first..end], start)
-        + timetable.trips(wheel.song, wheel.chutes, start + wheel.turn, until)
-      == timetable.trips(wheel.song, wheel.chutes, from, until)
+        + timetable.trips(wheel.song, wheel.chutes, :all(wheel.timing), start + wheel.turn, until)
+      == timetable.trips(wheel.song, wheel.chutes, :all(wheel.timing), from, until)
 
   within_turn(wheel, start, from - start, min(until - start, wheel.turn))
   if until > start + wheel.turn {
     pins_are_on_the_wheel(wheel)
-    timetable.trips_join(wheel.song, wheel.chutes, from, start + wheel.turn, until)
+    timetable.trips_join(
+      wheel.song,
+      wheel.chutes,
+      :all(wheel.timing),
+      from,
+      start + wheel.turn,
+      until,
+    )
   }
 }
