@@ -2,7 +2,7 @@
 part proofs/approval
 
 import ./machine { Fault, Machine }
-import ./plain_machine
+import ./plain_machine { State }
 import ./plan { Chute, ChuteIndex, Plan }
 import ./score { Hardware, Part, Score, TurnTime }
 import ./timetable { Mix, strikes }
@@ -19,7 +19,8 @@ pub type Misfit =
 // Only `judge` can make one of these.
 pub type Approved {
   pub readonly plan: Plan,
-  pub readonly run: Machine,
+  pub readonly run: Machine,        // the latest, in which each chute is at its lowest
+  pub readonly highest: List<u32>,  // the most that each chute holds in any run
   pub readonly song: ProofOnly<Score>,
 }
   claim @run.empty_drops == 0 and @run.overflows == 0
@@ -29,9 +30,11 @@ pub type Approved {
 pub type Verdict = approved(Approved) | misfit(Misfit) | failed_run(Machine)
 
 pub fn judge(song: Score, plan: Plan) -> Verdict {
-  // A plan is approved exactly when it fits and its own run is clean.
+  // A plan is approved exactly when it fits and its runs at both ends of the ranges are clean.
+  spec late = plain_machine.outcome(song, plan, :all(:latest))
+  spec soon = plain_machine.outcome(song, plan, :all(:earliest))
   claim (result is :approved(_))
-    == (find_misfit(song, plan) is none and is_clean(machine.simulate(song, plan, :latest)))
+    == (find_misfit(song, plan) is none and is_clean(late) and is_clean(soon))
   claim if result is :approved(approved) {
     approved.plan == plan and identical(approved.song, song)
   }
@@ -45,9 +48,11 @@ pub fn judge(song: Score, plan: Plan) -> Verdict {
 
   // If every turn were played, no drop would be empty and no chute would overflow. And a run is
   // never refused for a fault that it wouldn't have.
-  spec played = plain_machine.outcome(song, plan, :all(:latest))
-  claim if result is :approved(_) { played.empty_drops == 0 and played.overflows == 0 }
-  claim if result is :failed_run(_) { played.empty_drops > 0 or played.overflows > 0 }
+  claim if result is :approved(_) { is_clean(late) and is_clean(soon) }
+  claim if result is :failed_run(run) {
+    identical(run.plain, plain_machine.outcome(song, plan, :all(run.timing)))
+      and not is_clean(run.plain)
+  }
 
   // The run has a trip for each of the score's notes, in each turn.
   claim if result is :approved(approved) { approved.run.trips == song.turns * note_count(song) }
@@ -67,11 +72,24 @@ pub fn judge(song: Score, plan: Plan) -> Verdict {
   claim if result is :misfit(reason) { is_true_of(reason, song, plan) }
 
   if find_misfit(song, plan) is some(misfit) { return :misfit(misfit) }
+
+  // A marble that's back sooner never leaves a chute with fewer. So the latest run is the first to
+  // have an empty drop, and if it has none, the earliest is the first to overflow.
   run = machine.simulate(song, plan, :latest)
   proof a_pin_for_each_note(song, plan.chutes)
-  if run.empty_drops > 0 or run.overflows > 0 { return :failed_run(run) }
+  if run.empty_drops > 0 { return :failed_run(run) }
+
+  var highest = run.highest_levels()
+  if song.varies() {
+    early = machine.simulate(song, plan, :earliest)
+    if early.overflows > 0 { return :failed_run(early) }
+    highest = early.highest_levels()
+  } else if run.overflows > 0 {
+    return :failed_run(run)
+  }
+
   proof lands_on_the_notes(song, plan, :all(:latest))
-  :approved(Approved { plan, run, song: proof_only(song) })
+  :approved(Approved { plan, run, highest, song: proof_only(song) })
 }
 
 spec fn plays_the_song(song: Score, plan: Plan, mix: Mix) -> Bool {
@@ -91,7 +109,7 @@ spec fn notes_at(song: Score, part: Part, time: Int) -> Int {
 
 spec fn note_count(song: Score) -> Int { song.parts.sum(part => part.notes.size) }
 
-spec fn is_clean(run: Machine) -> Bool { run.empty_drops == 0 and run.overflows == 0 }
+spec fn is_clean(run: State) -> Bool { run.empty_drops == 0 and run.overflows == 0 }
 
 // A score that's read from a file always has its notes in order.
 spec fn is_misfit(song: Score, plan: Plan) -> Bool {

@@ -1,4 +1,8 @@
-import ./score { Crank, Hardware, Part }
+import random { Rng }
+import ./model
+import ./pinning
+import ./samples
+import ./score { Crank, Hardware, Part, Timing }
 
 // The high bar's marble falls for 681 ms longer than the low one's.
 const duet = Score {
@@ -64,4 +68,103 @@ test "an empty drop alone or an overflow alone is enough to refuse a plan" {
 
   // The low chute is full when the high bar's marble comes, and again when its own last one does.
   expect verdict([low, high], [0], Score { ..duet, turns: 1 }) == "0 empty, 2 over"
+}
+
+// A marble falls for 319 ms, and is at the lift after 400 to 600 at the score's own tempo.
+const dawdler = Score {
+  hardware: Hardware { capacity: 1, lift: 100, ride: 100 },
+  parts: [
+    Part {
+      name: "A4",
+      sound: :bar(69),
+      height: 500,
+      return_time: 81,
+      dawdle: 200,
+      notes: [0, 600],
+    },
+  ],
+  turn: 2000,
+}
+
+test "a plan is refused if just the latest run has an empty drop, or just the earliest overflows" {
+  alone = Plan { chutes: [Chute { part: 0, stock: 1, pins: [0, 600] }], pattern: [0] }
+  expect judge(dawdler, alone) is :failed_run(late)
+    and late.timing == :latest
+    and late.empty_drops == 1
+
+  // The first marble goes to the second chute, which is full until its pin comes.
+  chutes = [Chute { part: 0, stock: 1, pins: [0] }, Chute { part: 0, stock: 1, pins: [600] }]
+  expect judge(dawdler, Plan { chutes, pattern: [1, 0] }) is :failed_run(early)
+    and early.timing == :earliest
+    and early.first_fault == Fault { trouble: :overflow, chute: 1, at: 500 }
+  expect judge(dawdler, Plan { chutes, pattern: [0, 1] }) is :approved(_)
+}
+
+// Returns a plan that has the song's notes and about a slot for each, and a stock that may just do.
+fn hopeful_plan(song: Score, edit rng: Rng) -> Plan {
+  var chutes = List<Chute>(), pattern = List<u16>()
+  for part, opens_at in plan.opening_times(song) {
+    chutes.append(pinning.chutes_for(song, part, opens_at, 1))
+  }
+
+  for index, chute in chutes { pattern.grow_by(chute.pins.size + rng.below(3), u16(index)) }
+  rng.shuffle(edit pattern)
+  for edit chute in chutes { chute.stock = u16(song.turns * chute.pins.size) }
+
+  var plan = Plan { chutes, pattern }
+  for index, extremes in model.run(song, plan, :latest).extremes {
+    plan.chutes[index].stock -= u16(extremes.lowest)
+  }
+
+  edit stock = plan.chutes[rng.below(plan.chutes.size)].stock
+  if stock > 0 and rng.below(4) == 0 { stock -= 1 }
+  plan
+}
+
+test "on the model, no uneven run of an approved plan fails, and a refused run does" {
+  set_time_limit(120s)
+  var rng = random.new(1), verdicts = Map<Text, Int>()
+  for _ in 0..600 {
+    var song = samples.song_that(true, edit rng)
+    song.hardware = Hardware { ..song.hardware, chutes: 99, capacity: 99, slots: 99, reset: 1 }
+    song.turn += 1
+    plan = hopeful_plan(song, edit rng)
+
+    // The fullest chute just fits, or just doesn't.
+    fullest = model.run(song, plan, :earliest).extremes.map(extremes => Int(extremes.highest)).max()
+    stock = plan.chutes.map(chute => Int(chute.stock)).max()
+    song.hardware.capacity = max(max((fullest else 0) - rng.below(2), stock else 0), 1)
+    late = model.run(song, plan, :latest)
+    early = model.run(song, plan, :earliest)
+    match judge(song, plan) {
+      :misfit(reason) => panic("the plan fits, but was refused as {reason}")
+      :failed_run(run) => {
+        verdicts.increment(run.timing.name)
+        expected = if late.empty_drops > 0 { late } else { early }
+        expect run.timing == if late.empty_drops > 0 { Timing.latest } else { Timing.earliest }
+        expect expected.first_fault is some(fault) and run.first_fault == fault
+        expect run.extremes == expected.extremes
+      }
+      :approved(approved) => {
+        verdicts.increment("approved")
+        expect approved.run.extremes == late.extremes
+        expect approved.highest == early.extremes.map(extremes => extremes.highest)
+        for _ in 0..3 {
+          expect_within(approved, model.run_unevenly(song, plan, edit rng), late.notes)
+        }
+      }
+    }
+  }
+
+  expect verdicts.size == 3 and verdicts.all((_, count) => count >= 25)
+}
+
+fn expect_within(approved: Approved, uneven: model.Outcome, notes: [(Int, Int)]) {
+  expect uneven.first_fault is none
+    and uneven.notes == notes
+    and uneven.levels == approved.run.levels
+  for chute, extremes in uneven.extremes {
+    expect approved.run.extremes[chute].lowest <= extremes.lowest
+    expect extremes.highest <= approved.highest[chute]
+  }
 }

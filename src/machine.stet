@@ -136,6 +136,8 @@ pub fn Machine.new(song: Score, plan: Plan, wheel: Wheel) -> Machine {
   }
 }
 
+pub fn Machine.highest_levels(self) -> List<u32> { @extremes.map(extremes => extremes.highest) }
+
 // Plays the pins from `from` up to but not including `until`, and moves the lift on to then.
 fn Machine.play(edit self, wheel: Wheel, from: Int, until: Int) {
   require 0 <= from <= until

@@ -4,7 +4,7 @@ import ./approval { Approved, Misfit }
 import ./machine { Machine }
 import ./plan { Plan }
 import ./planner { NoPlan }
-import ./score { Score, max_count }
+import ./score { Score, Timing, max_count }
 
 type Seconds = Decimal(3)
 
@@ -13,8 +13,13 @@ pub fn approved(song: Score, result: Approved) -> Text {
 
   var text = "{song.title}: approved\n"
   text.add("{counted(result.run.landings, "note")} in {counted(song.turns, "turn")}")
-  text.add(" of {seconds(song.turn)}, with no empty drop and no overflow\n\n")
-  text.add(chute_table(song, result.plan, result.run))
+  text.add(" of {seconds(song.turn)}, with no empty drop and no overflow\n")
+  if song.varies() {
+    text.add("It holds for every return in range, with the crank at ")
+    text.add("{song.hardware.crank.slowest}% to {song.hardware.crank.fastest}%.\n")
+  }
+
+  text.add("\n{chute_table(song, result.plan, result.run, result.highest)}")
   text.add("\ndistributor:")
   for chute in result.plan.pattern { text.add(" {chute + 1}") }
   text.add("\nstock: {counted(result.plan.stock(), "marble")}\n")
@@ -33,9 +38,14 @@ pub fn failed_run(song: Score, plan: Plan, run: Machine) -> Text {
     {song.title}: refused
     {faults}, so {run.landings.with_commas()} of {counted(run.trips, "note")} sounded
     First, {chute_name(song, plan, fault.chute)} {what}, {seconds(fault.at)} after the wheel starts.
-
-    {chute_table(song, plan, run)}
+    {if song.varies() { which_run(run.timing) } else { "" }}
+    {chute_table(song, plan, run, run.highest_levels())}
     """
+}
+
+table which_run(timing: Timing) -> Str {
+  :latest   => "That is with the longest returns and the fastest crank.\n"
+  :earliest => "That is with the shortest returns and the slowest crank.\n"
 }
 
 pub fn misfit(song: Score, plan: Plan, reason: Misfit) -> Text {
@@ -103,7 +113,7 @@ fn chute_name(song: Score, plan: Plan, chute: Int) -> Text {
   "chute {chute + 1} ({song.parts[plan.chutes[chute].part].name})"
 }
 
-fn chute_table(song: Score, plan: Plan, run: Machine) -> Text {
+fn chute_table(song: Score, plan: Plan, run: Machine, highest: [u32]) -> Text {
   var slots = List.filled(plan.chutes.size, 0)
   for chute in plan.pattern { slots[chute] += 1 }
 
@@ -111,15 +121,14 @@ fn chute_table(song: Score, plan: Plan, run: Machine) -> Text {
     ["chute", "plays", "pins", "slots", "stock", "lowest", "highest", "left"],
   ]
   for index, chute in plan.chutes {
-    extremes = run.extremes[index]
     rows.push([
       "{index + 1}",
       song.parts[chute.part].name,
       "{chute.pins.size}",
       "{slots[index]}",
       "{chute.stock}",
-      "{extremes.lowest}",
-      "{extremes.highest}",
+      "{run.extremes[index].lowest}",
+      "{highest[index]}",
       "{run.levels[index]}",
     ])
   }

@@ -91,6 +91,10 @@ pub fn Score.lead_in(self) -> Int {
   @parts.map(part => Int(part.fall())).max() else 0
 }
 
+pub fn Score.varies(self) -> Bool {
+  @hardware.crank.slowest != @hardware.crank.fastest or @parts.any(part => part.dawdle > 0)
+}
+
 pub fn Score.notes_per_turn(self) -> Int { @parts.sum(part => part.notes.size) }
 
 test fall_time {
