@@ -132,6 +132,11 @@ pub fn Demand.finish(edit self, all_lifted: Int) {
   }
 }
 
+// Goes back to each chute's first drop, to take another run. The worst cases so far are kept.
+pub fn Demand.rewind(edit self) {
+  for edit tally in @tallies { tally.drops = 0 }
+}
+
 // Returns the least stock that gives a chute's first refill a slot to go in, and the least room
 // that gives its last one a slot. A chute with no slots plays from its stock alone.
 pub fn Demand.least_need(self, chute: Size) -> Need {

@@ -4,7 +4,7 @@
 import ./pinning { Method }
 import ./plan { Chute, ChuteIndex, Plan }
 import ./planner { NoPlan }
-import ./score { Hardware, Score }
+import ./score { Hardware, Score, Timing }
 import ./wheel { Wheel }
 
 const patience = 16
@@ -86,13 +86,13 @@ fn best_arrangement(song: Score, chutes: [Chute]) -> Arrangement {
     shares.map(share => Demand.new(length, share))
   })
 
-  rehearse(song, chutes, edit tables)
+  for timing in [Timing.latest, Timing.earliest] { rehearse(song, chutes, timing, edit tables) }
   arrangements = tables.map(demands => arrange(demands, hardware.capacity))
   arrangements.min_by(each => each.cost(hardware.capacity)) else panic("there's always a candidate")
 }
 
-fn rehearse(song: Score, chutes: [Chute], edit tables: [List<Demand>]) {
-  wheel = Wheel.new(song, chutes, :latest)
+fn rehearse(song: Score, chutes: [Chute], timing: Timing, edit tables: [List<Demand>]) {
+  wheel = Wheel.new(song, chutes, timing)
   var circuit = wheel.circuit(song.hardware.lift), lifted = 0
   var drops = List.filled(chutes.size, List<Int>())
   wheel.each_trip(0, wheel.stops_at, (now, chute, travel) => {
@@ -295,11 +295,11 @@ fn Demand.new(length: Int, share: Size) -> Demand {
 
 fn Demand.share(self) -> Size { @most.size }
 
-// Takes the chute's next drops, each as the number of marbles that had come up the lift before it.
+// Takes the chute's drops in a run, each as the number of marbles that had come up before it.
 fn Demand.add_drops(edit self, lifted: [Int]) {
   share = @share()
   if share > 0 {
-    var entry = @drops % share, cycle_start = @drops / share * @length
+    var entry = 0, cycle_start = 0
     for count in lifted {
       @fewest[entry] = min(@fewest[entry], count - cycle_start)
       @most[entry] = max(@most[entry], count - cycle_start)
@@ -311,7 +311,7 @@ fn Demand.add_drops(edit self, lifted: [Int]) {
     }
   }
 
-  @drops += lifted.size
+  @drops = lifted.size
 }
 
 // The chute also has to have room for the marbles that come after its last drop.

@@ -79,10 +79,7 @@ test "the search gives up when more chutes don't help" {
   expect make_plan(drum_roll(2000, 100, hardware)) fails :too_deep(0, 1003)
 }
 
-fn expect_it_works(song: Score, made: Plan) {
-  outcome = model.run(song, made, :latest)
-  expect outcome.first_fault is none
-
+fn expect_it_works(song: Score, made: Plan, edit rng: random.Rng) {
   var written = List<(Int, Int)>()
   for turn in 0..song.turns {
     for index, part in song.parts {
@@ -92,7 +89,14 @@ fn expect_it_works(song: Score, made: Plan) {
     }
   }
 
-  expect outcome.notes == written.sorted()
+  late = model.run(song, made, :latest)
+  for outcome in [
+    late,
+    model.run(song, made, :earliest),
+    model.run_unevenly(song, made, edit rng),
+  ] {
+    expect outcome.first_fault is none and outcome.notes == written.sorted()
+  }
 
   for index, chute in made.chutes {
     if chute.stock == 0 { continue }
@@ -104,24 +108,37 @@ fn expect_it_works(song: Score, made: Plan) {
 
 test "on the model, a plan plays the score and has no marble to spare" (seed: u64) {
   var rng = random.new(seed)
-  song = samples.song(edit rng)
+  song = samples.song_that(each(false, true), edit rng)
   approved = make_plan(song) catch _ { return }
-  expect_it_works(song, approved.plan)
+  expect_it_works(song, approved.plan, edit rng)
 }
 
 // Otherwise the test above could pass by refusing them all.
 test "most of the random songs get a plan" {
   var rng = random.new(1), refused = 0
+  varies = each(false, true)
   for _ in 0..100 {
-    _ = make_plan(samples.song(edit rng)) catch _ { refused += 1 }
+    _ = make_plan(samples.song_that(varies, edit rng)) catch _ { refused += 1 }
   }
 
   expect refused < 50
 }
 
+fn song_with_time_to_reset(varies: Bool, edit rng: random.Rng) -> Score {
+  song = samples.song_that(varies, edit rng)
+  Score { ..song, turn: max(song.turn, plain_gap(song)) }
+}
+
+// Counts the milliseconds of the wheel that it takes, at the fastest crank, to outlast a reset.
+fn plain_gap(song: Score) -> Int {
+  var gap = 1
+  while gap * 100 < song.hardware.reset * song.hardware.crank.fastest { gap += 1 }
+  gap
+}
+
 test "with enough chutes, and deep enough, there's always a plan" (seed: u64) {
   var rng = random.new(seed)
-  var song = samples.song(edit rng)
+  var song = song_with_time_to_reset(each(false, true), edit rng)
   song.hardware.chutes = song.notes_per_turn()
   song.hardware.capacity = song.notes_per_turn() * song.turns
   expect make_plan(song) succeeds
@@ -129,11 +146,11 @@ test "with enough chutes, and deep enough, there's always a plan" (seed: u64) {
 
 test "the gates are said to need more chutes only if no way of sharing the notes would fit" {
   var rng = random.new(1)
+  varies = each(false, true)
   for _ in 0..500 {
-    var song = samples.song(edit rng)
-    fewest = song.parts.sum(
-      part => plain_pinning.fewest_chutes(part.notes, song.turn, song.hardware.reset)
-    )
+    var song = song_with_time_to_reset(varies, edit rng)
+    fewest =
+      song.parts.sum(part => plain_pinning.fewest_chutes(part.notes, song.turn, plain_gap(song)))
     song.hardware.capacity = song.notes_per_turn() * song.turns
     song.hardware.chutes = fewest
     expect make_plan(song) succeeds
@@ -159,7 +176,7 @@ fn expect_same_as_plain(song: Score) {
 
 test "random songs get the plain planner's answer" (seed: u64) {
   var rng = random.new(seed)
-  var song = samples.song(edit rng)
+  var song = samples.song_that(each(false, true), edit rng)
   expect_same_as_plain(song)
 
   song.turns = rng.between(1, 300)
@@ -169,8 +186,8 @@ test "random songs get the plain planner's answer" (seed: u64) {
 }
 
 // The chutes are few and shallow, so that whether there's a plan often turns on the slots.
-fn tight_song(edit rng: random.Rng) -> Score {
-  var song = samples.song(edit rng)
+fn tight_song(varies: Bool, edit rng: random.Rng) -> Score {
+  var song = samples.song_that(varies, edit rng)
   song.turns = rng.between(2, 12)
   song.hardware.chutes = rng.between(6, 12)
   song.hardware.capacity = rng.between(3, 8)
@@ -182,8 +199,9 @@ fn tight_song(edit rng: random.Rng) -> Score {
 test "a song that has a plan has one with any more slots, and it's the plain planner's" {
   set_time_limit(120s)
   var rng = random.new(1), turned_on_slots = 0
+  varies = each(false, true)
   for _ in 0..150 {
-    var song = tight_song(edit rng), has_plan = List<Bool>()
+    var song = tight_song(varies, edit rng), has_plan = List<Bool>()
     for slots in 1..=30 {
       song.hardware.slots = slots
       has_plan.push(gets_a_plan(song))
@@ -214,6 +232,21 @@ test "the sample song gets the plain planner's answer" {
   set_time_limit(120s)
   for (slots, turns) in [(64, 1), (64, 3), (64, 10), (588, 2), (588, 150), (500, 40)] {
     expect_same_as_plain(real_song(korobeiniki, slots, turns))
+  }
+}
+
+// Each return may be up to 100 ms longer.
+fn wobbly(take song: Score) -> Score {
+  song.hardware.crank = Crank { slowest: 95, fastest: 105 }
+  for edit part in song.parts { part.dawdle = 100 }
+  song
+}
+
+test "the sample song is planned with its ranges in mind, and not just topped up" {
+  set_time_limit(120s)
+  expect make_plan(wobbly(real_song(korobeiniki, 64, 1))).plan.stock() <= 80
+  for (slots, turns) in [(64, 1), (64, 3), (588, 2), (588, 150)] {
+    expect_same_as_plain(wobbly(real_song(korobeiniki, slots, turns)))
   }
 }
 

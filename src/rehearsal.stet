@@ -2,7 +2,7 @@
 import ./circuit { Circuit }
 import ./demand { Demand, Lifted }
 import ./plan { Chute }
-import ./score { Score }
+import ./score { Score, Timing }
 import ./wheel { Wheel }
 
 // By then, more marbles are away than all the chutes could hold.
@@ -28,8 +28,19 @@ type Rehearsal {
   max_held: Int,
 }
 
+// The latest run sets the stock, and has the most marbles away. The earliest sets the room.
 pub fn rehearse(song: Score, chutes: [Chute], edit candidates: [Demand]) {
-  wheel = Wheel.new(song, chutes, :latest)
+  rehearse_run(song, chutes, :latest, edit candidates)
+  if song.varies() {
+    for edit demand in candidates { demand.rewind() }
+    rehearse_run(song, chutes, :earliest, edit candidates)
+  }
+
+  for edit demand in candidates { demand.finish(song.turns * song.notes_per_turn()) }
+}
+
+fn rehearse_run(song: Score, chutes: [Chute], timing: Timing, edit candidates: [Demand]) {
+  wheel = Wheel.new(song, chutes, timing)
   circuit = wheel.circuit(song.hardware.lift)
   period_turns = wheel.period(song.hardware.lift, circuit.ring_size() + chutes.size)
   period_drops = period_turns * song.notes_per_turn()
@@ -53,14 +64,25 @@ pub fn rehearse(song: Score, chutes: [Chute], edit candidates: [Demand]) {
     rehearsal.play(wheel, now, now + period, edit candidates)
     now += period
     if rehearsal.held == held + period_drops and rehearsal.circuit.is_like(mark) {
-      rehearsal.repeat(song, chutes, period_turns, edit candidates)
-      return
+      if not is_end_different(song, timing) {
+        return rehearsal.repeat(song, chutes, period_turns, none, edit candidates)
+      }
+
+      repeats = (wheel.all_open_until - now) / period
+      rehearsal.repeat(song, chutes, period_turns, repeats, edit candidates)
+      rehearsal.skip(repeats * period, repeats * period_drops)
+      now += repeats * period
     }
   }
 
   rehearsal.play(wheel, now, wheel.stops_at, edit candidates)
   rehearsal.pass_on(edit candidates)
-  for edit demand in candidates { demand.finish(song.turns * song.notes_per_turn()) }
+}
+
+// The gates close one by one, and the marbles that are missing then would have landed after every
+// drop, at the score's own tempo. But at a slow crank, they could have been back by then.
+fn is_end_different(song: Score, timing: Timing) -> Bool {
+  song.parts.any(part => circuit.travel_time(song.hardware, part, timing) < part.fall())
 }
 
 fn with_room(drops: Size) -> List<Lifted> {
@@ -93,20 +115,29 @@ fn Rehearsal.pass_on(edit self, edit candidates: [Demand]) {
   (@base, @lifted, @held) = (@base + @lifted, 0, 0)
 }
 
-// Fills in the rest of the run, given that the batch ends with a period that repeats. The end of
-// the song changes nothing, since a marble that's missing then would have landed after every drop.
+// Moves on past the batch and its repeats, which the candidates have had.
+fn Rehearsal.skip(edit self, time: Int, marbles: Int) {
+  for edit drops in @batch { drops.clear() }
+  (@base, @lifted, @held) = (@base + @lifted + marbles, 0, 0)
+  @circuit.skip(time)
+}
+
+// Passes on a batch that ends with a period of `turns`, and then that period `repeats` times more,
+// or with none, until the last drop of the run.
 fn Rehearsal.repeat(
   edit self,
   song: Score,
   chutes: [Chute],
   turns: Int,
+  repeats: Int?,
   edit candidates: [Demand],
 ) {
   gain = turns * song.notes_per_turn()
   var lifted = List<Lifted>()
   for index, chute in chutes {
     cycle = turns * chute.pins.size
-    var left = song.turns * chute.pins.size - candidates[0].drops(index) - @batch[index].size
+    played = candidates[0].drops(index) + @batch[index].size
+    var left = repeats.map(count => count * cycle) else (song.turns * chute.pins.size - played)
 
     // One long list is quicker for every candidate than a few short ones.
     lifted.clear()
@@ -121,6 +152,4 @@ fn Rehearsal.repeat(
       demand.add_repeats(index, @base, lifted.last_items(cycle), gain, left)
     }
   }
-
-  for edit demand in candidates { demand.finish(song.turns * song.notes_per_turn()) }
 }
