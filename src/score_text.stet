@@ -1,6 +1,8 @@
 // Reads a score file. README.md describes the format.
 import sorted/numbers
-import ./score { Count, Delay, Drum, Hardware, Millimeters, Part, Pitch, Score, TurnTime, Turns }
+import ./score {
+  Count, Crank, Delay, Drum, Hardware, Millimeters, Part, Pitch, Score, TurnTime, Turns,
+}
 import ./statements { Mistake, Statement }
 
 type Thousandths = Decimal(3)
@@ -46,7 +48,7 @@ pub fn parse(text: Str) -> Score {
 }
 
 const keywords =
-  "drum bar section play notes title tempo steps turns chutes capacity slots reset lift ride"
+  "drum bar section play notes title tempo steps turns chutes capacity slots reset lift ride crank"
 
 fn Draft.set(edit self, statement: Statement) {
   match statement.keyword {
@@ -60,6 +62,7 @@ fn Draft.set(edit self, statement: Statement) {
     "reset" => @hardware.reset = read_delay(statement, statement.only_word())
     "lift" => @hardware.lift = read_delay(statement, statement.only_word())
     "ride" => @hardware.ride = read_delay(statement, statement.only_word())
+    "crank" => @hardware.crank = read_crank(statement)
     else => fail statement.mistake("{statement.keyword} isn't a keyword, or a drum or bar above")
   }
 
@@ -71,9 +74,11 @@ fn Draft.set(edit self, statement: Statement) {
 }
 
 fn Draft.add_part(edit self, statement: Statement) {
-  (name, sound_name, height, return_time) = match statement.words {
-    [name, "drop", height, "return", time] => (name, name, height, time)
-    [name, sound, "drop", height, "return", time] => (name, sound, height, time)
+  (name, sound_name, drop, from, to) = match statement.words {
+    [name, "drop", height, "return", time] => (name, name, height, time, time)
+    [name, sound, "drop", height, "return", time] => (name, sound, height, time, time)
+    [name, "drop", height, "return", from, "to", to] => (name, name, height, from, to)
+    [name, sound, "drop", height, "return", from, "to", to] => (name, sound, height, from, to)
     else => fail statement.mistake("expected {statement.keyword} NAME drop HEIGHT return TIME")
   }
 
@@ -85,13 +90,15 @@ fn Draft.add_part(edit self, statement: Statement) {
     fail statement.mistake("there's already a drum or bar named {name}")
   }
 
+  sound = read_sound(statement, sound_name)
+  height = read_height(statement, drop)
+  (shortest, longest) = (read_delay(statement, from), read_delay(statement, to))
+  if shortest > longest {
+    fail statement.mistake("expected the shorter return first, but found {from} to {to}")
+  }
+
   @part_numbers[name] = @parts.size
-  @parts.push(Part {
-    name,
-    sound: read_sound(statement, sound_name),
-    height: read_height(statement, height),
-    return_time: read_delay(statement, return_time),
-  })
+  @parts.push(Part { name, sound, height, return_time: shortest, dawdle: longest - shortest })
 }
 
 fn is_name(word: Str) -> Bool {
@@ -233,6 +240,20 @@ fn read_delay(statement: Statement, word: Str) -> Delay {
   }
 
   fail statement.mistake("expected whole milliseconds from 1ms to 3600s, but found {word}")
+}
+
+fn read_crank(statement: Statement) -> Crank {
+  [slowest, "to", fastest] =
+    statement.words else fail statement.mistake("expected crank SLOWEST% to FASTEST%")
+  Crank {
+    slowest: read_percent(statement, slowest, 50, 100),
+    fastest: read_percent(statement, fastest, 100, 200),
+  }
+}
+
+fn read_percent(statement: Statement, word: Str, low: Int, high: Int) -> Int {
+  if word.strip_suffix("%")?.to_int() is some(percent) and low <= percent <= high { return percent }
+  fail statement.mistake("expected a whole percent from {low}% to {high}%, but found {word}")
 }
 
 fn read_height(statement: Statement, word: Str) -> Millimeters {

@@ -149,3 +149,56 @@ test "a mistake is reported with its line" {
     expect mistake_in(text) == expected
   }
 }
+
+fn with_a_note(text: Str) -> Score {
+  parse("{text}\ndrum hat drop 1m return 1s\nsection a\nhat x\nplay a")
+}
+
+test "a return or the crank may be a range, and the score varies if its ends differ" {
+  song = with_a_note(
+    "crank 50% to 200%\ndrum kick drop 1m return 1.5s to 1700ms\nbar to A4 drop 1m return 1ms to 3600s"
+  )
+  expect song.hardware.crank == Crank { slowest: 50, fastest: 200 }
+  expect song.parts.map(part => (Int(part.return_time), Int(part.dawdle)))
+    == [(1500, 200), (1, 3_599_999), (1000, 0)]
+
+  expect with_a_note(
+    each("crank 99% to 100%", "crank 100% to 101%", "bar A4 drop 1m return 1s to 1001ms")
+  ).varies()
+  steady = with_a_note("crank 100% to 100%\nbar A4 drop 1m return 1s to 1000ms")
+  expect steady == with_a_note("bar A4 drop 1m return 1s") and not steady.varies()
+}
+
+test "a range that's backward, malformed or out of bounds is reported with its line" {
+  not_a_part = "expected bar NAME drop HEIGHT return TIME"
+  for (text, expected) in [
+    ("crank 105% to 95%", "expected a whole percent from 50% to 100%, but found 105%"),
+    ("crank 49% to 100%", "expected a whole percent from 50% to 100%, but found 49%"),
+    ("crank 95.5% to 100%", "expected a whole percent from 50% to 100%, but found 95.5%"),
+    ("crank 90% to 99%", "expected a whole percent from 100% to 200%, but found 99%"),
+    ("crank 90% to 201%", "expected a whole percent from 100% to 200%, but found 201%"),
+    ("crank 90% to 110", "expected a whole percent from 100% to 200%, but found 110"),
+    ("crank 100%", "expected crank SLOWEST% to FASTEST%"),
+    ("crank 90% - 110%", "expected crank SLOWEST% to FASTEST%"),
+    ("drum crank tom drop 1m return 1s", "crank can't be the name of a drum or a bar"),
+    (
+      "bar A4 drop 1m return 1s to 999ms",
+      "expected the shorter return first, but found 1s to 999ms",
+    ),
+    (
+      "bar A4 drop 1m return 0s to 1s",
+      "expected whole milliseconds from 1ms to 3600s, but found 0s",
+    ),
+    (
+      "bar A4 drop 1m return 1s to 3601s",
+      "expected whole milliseconds from 1ms to 3600s, but found 3601s",
+    ),
+    ("bar A4 drop 1m return 1s to", not_a_part),
+    ("bar A4 drop 1m return 1s 2s", not_a_part),
+    ("bar A4 drop 1m return 1s to 2s to 3s", not_a_part),
+  ] {
+    expect mistake_in("\n{text}") == "2: {expected}"
+  }
+
+  expect mistake_in("crank 100% to 100%\ncrank 90% to 110%") == "2: crank is set twice"
+}
