@@ -2,9 +2,10 @@
 part proofs/approval
 
 import ./machine { Fault, Machine }
-import ./plain_machine { State }
+import ./plain_machine { State, outcome }
 import ./plan { Chute, ChuteIndex, Plan }
-import ./score { Hardware, Part, Score, TurnTime }
+import ./ranges { is_clean }
+import ./score { Hardware, Part, Score, Timing, TurnTime }
 import ./timetable { Mix, strikes }
 
 // Why a plan can't be built on the machine, or isn't for this song.
@@ -24,17 +25,15 @@ pub type Approved {
   pub readonly song: ProofOnly<Score>,
 }
   claim @run.empty_drops == 0 and @run.overflows == 0
-  claim identical(@run.plain, plain_machine.outcome(@song, @plan, :all(:latest)))
-  claim can_be_built(@song, @plan) and plays_the_song(@song, @plan, :all(:latest))
+  claim identical(@run.plain, outcome(@song, @plan, :all(:latest)))
+  claim can_be_built(@song, @plan) and always_works(@song, @plan)
 
 pub type Verdict = approved(Approved) | misfit(Misfit) | failed_run(Machine)
 
 pub fn judge(song: Score, plan: Plan) -> Verdict {
-  // A plan is approved exactly when it fits and its runs at both ends of the ranges are clean.
-  spec late = plain_machine.outcome(song, plan, :all(:latest))
-  spec soon = plain_machine.outcome(song, plan, :all(:earliest))
+  // A plan is approved exactly when it fits, and is clean with every mix of returns and cranking.
   claim (result is :approved(_))
-    == (find_misfit(song, plan) is none and is_clean(late) and is_clean(soon))
+    == (find_misfit(song, plan) is none and every mix: Mix { is_clean(outcome(song, plan, mix)) })
   claim if result is :approved(approved) {
     approved.plan == plan and identical(approved.song, song)
   }
@@ -46,20 +45,27 @@ pub fn judge(song: Score, plan: Plan) -> Verdict {
       and every level in approved.run.levels { level <= song.hardware.capacity }
   }
 
-  // If every turn were played, no drop would be empty and no chute would overflow. And a run is
-  // never refused for a fault that it wouldn't have.
-  claim if result is :approved(_) { is_clean(late) and is_clean(soon) }
+  // A run is never refused for a fault that it wouldn't have. It's the latest if that has an empty
+  // drop, and otherwise the earliest.
   claim if result is :failed_run(run) {
-    identical(run.plain, plain_machine.outcome(song, plan, :all(run.timing)))
-      and not is_clean(run.plain)
+    identical(run.plain, outcome(song, plan, :all(run.timing))) and not is_clean(run.plain)
+  }
+
+  claim if result is :failed_run(run) and song.varies() {
+    (run.timing is :latest) == (outcome(song, plan, :all(:latest)).empty_drops > 0)
+  }
+
+  // No mix takes a chute below the lowest that's reported, or leaves it with another number.
+  claim if result is :approved(approved) {
+    every mix: Mix { is_within(outcome(song, plan, mix), approved.run.plain) }
   }
 
   // The run has a trip for each of the score's notes, in each turn.
   claim if result is :approved(approved) { approved.run.trips == song.turns * note_count(song) }
   claim if result is :failed_run(run) { run.trips == song.turns * note_count(song) }
 
-  // An approved plan plays every note, on time, and nothing else.
-  claim if result is :approved(_) { plays_the_song(song, plan, :all(:latest)) }
+  // With any mix, an approved plan has no fault, and plays every note, on time, and nothing else.
+  claim if result is :approved(_) { always_works(song, plan) }
 
   claim if result is :approved(_) {
     can_be_built(song, plan) and has_the_notes(song, plan.chutes)
@@ -88,8 +94,18 @@ pub fn judge(song: Score, plan: Plan) -> Verdict {
     return :failed_run(run)
   }
 
-  proof lands_on_the_notes(song, plan, :all(:latest))
+  proof every_mix_works(song, plan, if song.varies() { :earliest } else { :latest })
   :approved(Approved { plan, run, highest, song: proof_only(song) })
+}
+
+spec fn always_works(song: Score, plan: Plan) -> Bool {
+  every mix: Mix {
+    is_clean(outcome(song, plan, mix)) and plays_the_song(song, plan, mix)
+  }
+}
+
+spec fn is_within(run: State, reported: State) -> Bool {
+  ranges.is_no_lower(run, reported) and run.levels == reported.levels
 }
 
 spec fn plays_the_song(song: Score, plan: Plan, mix: Mix) -> Bool {
@@ -108,8 +124,6 @@ spec fn notes_at(song: Score, part: Part, time: Int) -> Int {
 }
 
 spec fn note_count(song: Score) -> Int { song.parts.sum(part => part.notes.size) }
-
-spec fn is_clean(run: State) -> Bool { run.empty_drops == 0 and run.overflows == 0 }
 
 // A score that's read from a file always has its notes in order.
 spec fn is_misfit(song: Score, plan: Plan) -> Bool {

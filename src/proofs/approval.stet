@@ -125,3 +125,23 @@ proof fn lands_on_the_notes(song: Score, plan: Plan, mix: Mix) {
     lands_on_a_note(song, plan, mix, part, time)
   }
 }
+
+proof fn every_mix_works(song: Score, plan: Plan, soonest: Timing) {
+  spec late = outcome(song, plan, :all(:latest))
+
+  require has_the_notes(song, plan.chutes), timetable.are_for(song, plan.chutes)
+  require can_be_built(song, plan), soonest is :earliest or not song.varies()
+  require late.empty_drops == 0, outcome(song, plan, :all(soonest)).overflows == 0
+  require late.levels.sum() == plan.chutes.sum(chute => chute.stock)
+
+  claim always_works(song, plan) and every mix: Mix { is_within(outcome(song, plan, mix), late) }
+
+  prove every mix: Mix {
+    is_clean(outcome(song, plan, mix))
+      and plays_the_song(song, plan, mix)
+      and is_within(outcome(song, plan, mix), late)
+  } by {
+    ranges.lies_between(song, plan, soonest, mix)
+    lands_on_the_notes(song, plan, mix)
+  }
+}
