@@ -92,13 +92,6 @@ proof fn adds_up_after_step(start: State, state: State) {
     and 0 <= chute < state.levels.size
   claim lifted(state.step()) == lifted(state) + Int(is_dealt)
   claim adds_up(start, state.step())
-
-  one_more_bucket(state.fallen, state.lift, state.bucket)
-}
-
-proof fn one_more_bucket(fallen: [Trip], lift: Delay, bucket: Int) {
-  claim due_before(fallen, lift, bucket + 1)
-    == due_before(fallen, lift, bucket) + plain_machine.count_due(fallen, lift, bucket)
 }
 
 proof fn adds_up_after_trip(start: State, state: State, trip: Trip) {
@@ -123,7 +116,6 @@ proof fn fewer_are_due(late: [Trip], soon: [Trip], lift: Delay, bucket: Int) {
   if late.size > 0 {
     last = late.size - 1
     fewer_are_due(late[..last], soon[..last], lift, bucket)
-    prove first_bucket(late[last], lift) >= first_bucket(soon[last], lift)
   }
 }
 
@@ -134,14 +126,6 @@ proof fn same_drops(late: [Trip], soon: [Trip], chute: Int) {
   if late.size > 0 {
     same_drops(late[..late.size - 1], soon[..late.size - 1], chute)
   }
-}
-
-proof fn refills_only_grow(pattern: [Int], fewer: Int, more: Int, chute: Int) {
-  require fewer <= more
-  decreases more - fewer
-  claim refills(pattern, fewer, chute) <= refills(pattern, more, chute)
-
-  if fewer < more { refills_only_grow(pattern, fewer, more - 1, chute) }
 }
 
 spec fn has_lifted_no_more(start: State, late: State, soon: State) -> Bool {
@@ -155,8 +139,9 @@ proof fn holds_no_more(start: State, late: State, soon: State, chute: Int) {
   require has_lifted_no_more(start, late, soon), 0 <= chute < start.levels.size
   claim late.levels[chute] <= soon.levels[chute]
 
+  // It has dropped as many in both, and has been dealt no more.
   same_drops(late.fallen, soon.fallen, chute)
-  refills_only_grow(start.pattern, lifted(late), lifted(soon), chute)
+  prove refills(start.pattern, lifted(late), chute) <= refills(start.pattern, lifted(soon), chute)
 }
 
 // Once every marble is back in the later run, they all are in the other, and in the same chutes.
@@ -164,7 +149,6 @@ proof fn ends_alike(start: State, late: State, soon: State) {
   require has_lifted_no_more(start, late, soon), late.levels.sum() == start.levels.sum()
   claim soon.levels == late.levels
 
-  prove lifted(soon) == lifted(late)
   prove every chute in 0..start.levels.size { soon.levels[chute] == late.levels[chute] } by {
     same_drops(late.fallen, soon.fallen, chute)
   }
@@ -186,10 +170,7 @@ proof fn behind_after_step(start: State, late: State, soon: State) {
 
   adds_up_after_step(start, late)
   adds_up_after_step(start, soon)
-  one_more_bucket(late.fallen, late.lift, late.bucket)
-  one_more_bucket(soon.fallen, late.lift, late.bucket)
   fewer_are_due(late.fallen, soon.fallen, late.lift, late.bucket + 1)
-  prove has_lifted_no_more(start, late.step(), soon.step())
   if late.pattern.get(late.slot) is some(chute) and 0 <= chute < start.levels.size {
     holds_no_more(start, late.step(), soon.step(), chute)
   }
@@ -212,12 +193,10 @@ proof fn behind_after_trip(start: State, late: State, soon: State, slow: Trip, q
   claim is_behind(start, late.trip(slow), soon.trip(quick))
 
   if late.empty_drops <= 0 and 0 <= slow.chute < start.levels.size {
-    prove first_bucket(slow, late.lift) >= late.bucket
     prove first_bucket(quick, late.lift) >= late.bucket
     adds_up_after_trip(start, late, slow)
     adds_up_after_trip(start, soon, quick)
     holds_no_more(start, late, soon, slow.chute)
-    prove are_no_sooner(late.fallen + [slow], soon.fallen + [quick])
   }
 }
 
@@ -251,14 +230,6 @@ spec fn are_in_order(song: Score, late: Mix, soon: Mix) -> Bool {
   late is :all(:latest) or soon is :all(:earliest) or not song.varies()
 }
 
-proof fn ends_are_in_order(song: Score, index: Int) {
-  require 0 <= index < song.parts.size
-
-  spec least = timetable.travel_of(song, song.parts[index], :earliest)
-  spec most = timetable.travel_of(song, song.parts[index], :latest)
-  claim 0 < least <= most and (song.varies() or least == most)
-}
-
 proof fn trips_are_no_sooner(song: Score, chutes: [Chute], late: Mix, soon: Mix, now: Int) {
   require are_in_order(song, late, soon)
   claim are_no_sooner(
@@ -268,7 +239,6 @@ proof fn trips_are_no_sooner(song: Score, chutes: [Chute], late: Mix, soon: Mix,
 
   if chutes.last() is some(last) {
     trips_are_no_sooner(song, chutes[..chutes.size - 1], late, soon, now)
-    if last.part < song.parts.size { ends_are_in_order(song, last.part) }
   }
 }
 
@@ -290,6 +260,8 @@ proof fn stays_behind(song: Score, plan: Plan, late: Mix, soon: Mix, now: Int) {
     stays_behind(song, plan, late, soon, now - 1)
     trips_are_no_sooner(song, plan.chutes, late, soon, now - 1)
     behind_after_trips(start, behind, ahead, slow, quick, now - 1)
+
+    // The same marbles have fallen, so the later run has no more ready for any bucket.
     behind_after_lift(start, behind.trip_all(slow), ahead.trip_all(quick), now)
   }
 }
