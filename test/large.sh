@@ -30,6 +30,15 @@ END
 grep -q '^2,000,000 notes in 1,000,000 turns of 3600000s' report
 "$PROGRAM" check extreme extreme.plan --turns 1000000 | cmp - report
 
+# So is every range, and then the lift is as quick as can be, which makes the longest way back.
+{ echo 'crank 50% to 200%'; sed 's/return .*/return 1ms to 3600s/' extreme; } > widest
+"$PROGRAM" plan widest --turns 1000000000 --out widest.plan > report
+grep -qx 'It holds for every return in range, with the crank at 50% to 200%.' report
+"$PROGRAM" check widest widest.plan --turns 1000000000 | cmp - report
+sed 's/^lift .*/lift 1ms/' widest > quickest
+"$PROGRAM" plan quickest --turns 1000000000 > report
+grep -q '^2,000,000,000 notes' report
+
 # A thousand drums, each with a note on every hundredth step.
 awk 'BEGIN {
   print "chutes 65535\nslots 1000\nlift 1ms"
@@ -51,6 +60,13 @@ full="$(dirname "$0")/../songs/full.score"
 grep -q '^4,032,000,000,000 notes' report
 grep -qx 'stock: 107 marbles' report
 "$PROGRAM" check "$full" full.plan --turns 1000000000 | cmp - report
+
+# Nor do they with ranges, even if a slow crank has the snare's marbles back before the song ends.
+{ echo 'crank 50% to 105%'
+  sed 's/^drum snare .*/drum snare drop 500m return 1s to 2s/; s/^capacity .*/capacity 99/' "$full"; } > varying
+"$PROGRAM" plan varying --turns 1000000000 --out varying.plan > report
+grep -q '^4,032,000,000,000 notes' report
+"$PROGRAM" check varying varying.plan --turns 1000000000 | cmp - report
 
 # The plan for the longest pattern is the one that the first, plain build made.
 { sed 's/^slots .*/slots 65535/' "$full"; for _ in $(seq 17); do grep '^play' "$full"; done

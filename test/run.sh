@@ -30,3 +30,18 @@ code=0
 "$PROGRAM" plan score --out link 2> error || code=$?
 [ "$code" -eq 2 ]
 grep -q 'link would overwrite score' error
+
+# The song that varies is approved for its ranges, and so is its saved plan.
+cp "$(dirname "$0")/../songs/waltz.score" waltz
+"$PROGRAM" plan waltz --out waltz.plan > planned
+grep -qx 'It holds for every return in range, with the crank at 95% to 105%.' planned
+grep -qx 'stock: 15 marbles' planned
+"$PROGRAM" check waltz waltz.plan | cmp - planned
+
+# The sample song's plan leaves no margin for returns that are 60 ms slower.
+awk '/ return / { $0 = $0 " to " ($NF * ($NF ~ /ms/ ? 1 : 1000) + 60) "ms" } 1' score > slower
+code=0
+"$PROGRAM" check slower plan > refused || code=$?
+[ "$code" -eq 1 ]
+grep -q '^24 empty drops' refused
+grep -qx 'That is with the longest returns and the fastest crank.' refused
