@@ -9,9 +9,9 @@ None.
 3. A plan is approved only if no mix of returns and cranking within my ranges gives an empty drop or an overflowing chute. `check` refuses a run only if some mix does.
 4. An approved plan plays my song: every note, on time, and nothing else.
 5. An approved plan can be built on my machine. No gate has to open again before it has reset, even at the fastest crank, and it takes no more chutes or distributor slots than I have.
-6. The stock that `plan` tells me to load is enough, and with that pattern not one marble of it is spare: without any one, some allowed mix has an empty drop.
+6. The stock that `plan` tells me to load is enough, and with that pattern exactly N marbles in each chute are spare, where N is `--spare`, or 0 without it. No allowed mix takes a chute below N, and some mix takes each down to N. With N + 1 fewer in any chute, some allowed mix has an empty drop.
 7. The tool never writes over my score, and never saves a plan that it refused.
-8. If a score has a plan with some number of slots up to 256, it has one with any greater number.
+8. If a score has a plan with some number of slots up to 256, it has one with any greater number, and the same spares.
 9. I'm told that the gates need more chutes than I have only if no way of sharing out the notes would fit.
 
 ## Other rules
@@ -32,10 +32,12 @@ None.
 - Within one millisecond, a marble reaches the trough before a bucket leaves, and reaches its chute before a pin comes.
 - A marble that overflows stays on top of its chute, so that the report can show how deep the chute would have to be.
 - A run ends when the last marble is back in a chute. An overflow after the last note still counts.
-- A part starts with the fewest chutes that let every gate reset, across the zero mark too, and a refusal for too few chutes gives their total. The planner adds more only to a part whose chutes would be too deep. Among patterns that fit, it prefers a smaller stock, and then fewer slots. It leaves no safety margin beyond the score's ranges.
+- A part starts with the fewest chutes that let every gate reset, across the zero mark too, and a refusal for too few chutes gives their total. The planner adds more only to a part whose chutes would be too deep. Among patterns that fit, it prefers a smaller stock, and then fewer slots. It leaves no safety margin beyond the score's ranges and the spares that I ask for.
 - If that finds no plan, a part that never rests starts again with as many chutes as it takes to share its notes in simple rounds, before fewer slots are tried. A refusal is the one for the first search.
 - More slots may give a larger stock. For 3 turns, songs/korobeiniki.score takes 177 marbles with 31 slots, and 200 with 47.
-- `check` accepts a plan that has marbles to spare. It reports and saves the stock that it was given.
+- Spares take up room like any other marble. `plan --spare N` keeps the pins and the pattern that it gives without the option, if every chute has room for N more. Otherwise it plans as if each chute held N fewer. If that finds nothing, it takes the first plan for the real chutes and fewer slots that has the room.
+- A score that has no plan without spares has none with them. If no room is found for them, the refusal names the deepest chute of the plan without spares, and adds them to its depth.
+- `check` accepts a plan that has marbles to spare. It reports and saves the stock that it was given, plus `--spare` in each chute, even one with no pins. If that's more than a chute holds, it's a refusal and not bad input, even past 65,535.
 - `check` doesn't read a plan's unlatch times. They're comments, and it works them out from the score, so it doesn't notice one that was edited or is out of date.
 - A chute may have no slot in the pattern, and play from its stock alone. A part with no notes gets no chute.
 - Two rows that ask for the same note at the same step share one marble.
