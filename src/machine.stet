@@ -125,7 +125,7 @@ pub fn Machine.new(song: Score, plan: Plan, wheel: Wheel) -> Machine {
     timing: wheel.timing,
     capacity: song.hardware.capacity,
     stock: plan.stock(),
-    levels: plan.chutes.map(chute => u32(chute.stock)),
+    levels: plan.chutes.map(chute => chute.stock),
     extremes: plan.chutes.map(chute => Extremes { lowest: chute.stock, highest: chute.stock }),
     trips: 0,
     landings: 0,

@@ -4,9 +4,12 @@ import ./score { Score }
 // A chute's position in its plan.
 pub type ChuteIndex = u16
 
+// How many marbles to load into each chute, beyond its stock.
+pub type Spare = Int where 0 <= it <= 100
+
 pub data Chute {
   part: Size,       // the position in the score of the drum or bar that it's above
-  stock: u16,       // the marbles that are loaded into it before the run
+  stock: u32,       // the marbles that are loaded into it before the run
   pins: List<Int>,  // milliseconds from the wheel's zero mark, in order
 }
 
@@ -16,6 +19,18 @@ pub data Plan {
 }
 
 pub fn Plan.stock(self) -> Int { @chutes.sum(chute => chute.stock) }
+
+pub fn Plan.with_spares(take self, spare: Spare) -> Plan {
+  claim result.pattern == (old self).pattern and result.chutes.size == (old self).chutes.size
+  claim every i, chute in (old self).chutes {
+    result.chutes[i].stock == chute.stock + spare
+      and result.chutes[i].part == chute.part
+      and result.chutes[i].pins == chute.pins
+  }
+
+  for edit chute in @chutes { chute.stock += u32(spare) }
+  self
+}
 
 // Returns how long after the wheel starts a part's gates are unlatched. A marble that's dropped
 // just then lands on the song's first step. Until then, the pins that pass belong to the end of the

@@ -82,7 +82,7 @@ fn read_chute(statement: Statement, expected: Int, part_numbers: Map<Text, Int>)
 
   Chute {
     part: part_numbers.get(name) else fail statement.mistake("the score has no part named {name}"),
-    stock: u16(statement.whole_number(stock, 0, 65_535)),
+    stock: u32(statement.whole_number(stock, 0, 65_535)),
     pins: [],
   }
 }

@@ -3,7 +3,7 @@ import ./approval { Approved }
 import ./demand { Demand }
 import ./distributor { Arrangement }
 import ./pinning { Method }
-import ./plan { Chute, Plan }
+import ./plan { Chute, Plan, Spare }
 import ./rehearsal
 import ./score { Score }
 import ./shares
@@ -21,6 +21,25 @@ pub type NoPlan =
   | too_few_chutes(needed: Int)
   | too_few_marbles(at: Int)          // by then, more are away than all the chutes could hold
   | too_deep(part: Size, depth: Int)  // the deepest chute of the nearest plan that was found
+
+// Loads each chute with `spare` more marbles than it needs.
+pub fn make_plan_with_spares(song: Score, spare: Spare) -> Approved {
+  require song.notes_per_turn() > 0
+  claim if succeeds { identical(result.song, song) }
+
+  usual = make_plan(song) catch :too_deep(part, depth) { fail NoPlan.too_deep(part, depth + spare) }
+  if spare == 0 { return usual }
+
+  (part, depth) = deepest_chute(usual)
+  if depth + spare > song.hardware.capacity { fail NoPlan.too_deep(part, depth + spare) }
+  approve(song, usual.plan.with_spares(spare), spare)
+}
+
+// Returns its part, and the most that it holds.
+fn deepest_chute(approved: Approved) -> (Size, Int) {
+  chute = approved.highest.find_max_by(level => level) else panic("a song with notes has a chute")
+  (approved.plan.chutes[chute].part, approved.highest[chute])
+}
 
 // A search with more slots tries other patterns, and can miss a plan that one with fewer finds.
 pub fn make_plan(song: Score) -> Approved {
@@ -96,7 +115,7 @@ fn search_by(song: Score, slots: Int, method: Method) -> Approved {
     chutes = by_part.flat_map(group => copy group)
     arrangement = best_arrangement(song, chutes, slots)
     too_deep = parts_too_deep(chutes, arrangement, hardware.capacity)
-    deepest = too_deep.first() else return approve(song, chutes, arrangement)
+    deepest = too_deep.first() else return approve(song, with_stock(chutes, arrangement), 0)
     fruitless_tries = if deepest.0 < nearest.0 { 0 } else { fruitless_tries + 1 }
     nearest = min(nearest, deepest)
 
@@ -104,11 +123,11 @@ fn search_by(song: Score, slots: Int, method: Method) -> Approved {
     count_before = chute_count(by_part)
     for (_, part) in too_deep {
       had = by_part[part].size
-      spare = hardware.chutes - chute_count(by_part)
-      if spare == 0 { break }
-      wanted = had + min(1 + had / 8, spare)
+      unused = hardware.chutes - chute_count(by_part)
+      if unused == 0 { break }
+      wanted = had + min(1 + had / 8, unused)
       wider = pinning.chutes_for(song, part, opening_times[part], wanted, method)
-      if wider.size - had <= spare { by_part[part] = wider }
+      if wider.size - had <= unused { by_part[part] = wider }
     }
 
     if chute_count(by_part) == count_before or fruitless_tries == patience {
@@ -141,13 +160,17 @@ fn best_arrangement(song: Score, chutes: [Chute], slots: Int) -> Arrangement {
   distributor.best_of(candidates.map(demand => Windows.new(demand)), hardware.capacity)
 }
 
-fn approve(song: Score, take chutes: List<Chute>, arrangement: Arrangement) -> Approved {
-  claim identical(result.song, song) and stock.has_no_spare(song, result.plan)
+fn with_stock(take chutes: List<Chute>, arrangement: Arrangement) -> Plan {
+  for index, need in arrangement.needs { chutes[index].stock = u32(need.stock) }
+  Plan { chutes, pattern: arrangement.pattern }
+}
 
-  for index, need in arrangement.needs { chutes[index].stock = u16(need.stock) }
-  match approval.judge(song, Plan { chutes, pattern: arrangement.pattern }) {
-    :approved(approved) if stock.is_all_needed(approved) => approved
-    :approved(_) => panic("the planner asked for a marble that isn't needed")
+fn approve(song: Score, plan: Plan, spare: Spare) -> Approved {
+  claim identical(result.song, song) and if spare == 0 { stock.has_no_spare(song, result.plan) }
+
+  match approval.judge(song, plan) {
+    :approved(approved) if stock.is_exact(approved, spare) => approved
+    :approved(_) => panic("the planner left a chute with the wrong number of marbles to spare")
     :misfit(_) | :failed_run(_) => panic("the planner made a plan that doesn't work")
   }
 }

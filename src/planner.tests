@@ -14,7 +14,7 @@ fn drum_roll(count: Size, gap: Int, hardware: Hardware, turns: Int = 1) -> Score
   Score { hardware: Hardware { ..hardware, ride: 100 }, parts: [part], turn: count * gap, turns }
 }
 
-fn stocks(song: Score) -> List<u16> { make_plan(song).plan.chutes.map(chute => chute.stock) }
+fn stocks(song: Score) -> List<u32> { make_plan(song).plan.chutes.map(chute => chute.stock) }
 
 test "a slow part needs one chute and one marble" {
   expect stocks(drum_roll(8, 500, Hardware {})) == [1]
@@ -79,7 +79,7 @@ test "the search gives up when more chutes don't help" {
   expect make_plan(drum_roll(2000, 100, hardware)) fails :too_deep(0, 1003)
 }
 
-fn expect_it_works(song: Score, made: Plan, edit rng: random.Rng) {
+fn expect_it_works(song: Score, made: Plan, spare: Int, edit rng: random.Rng) {
   var written = List<(Int, Int)>()
   for turn in 0..song.turns {
     for index, part in song.parts {
@@ -96,11 +96,18 @@ fn expect_it_works(song: Score, made: Plan, edit rng: random.Rng) {
     model.run_unevenly(song, made, edit rng),
   ] {
     expect outcome.first_fault is none and outcome.notes == written.sorted()
+    expect outcome.extremes.all(extremes => extremes.lowest >= spare)
   }
 
+  expect late.extremes.all(extremes => extremes.lowest == spare)
+
+  // A chute can do without all its spares, but not without one marble more.
   for index, chute in made.chutes {
-    if chute.stock == 0 { continue }
     var poorer = copy made
+    poorer.chutes[index].stock -= u32(spare)
+    expect approval.judge(song, poorer) is :approved(_)
+
+    if chute.stock == spare { continue }
     poorer.chutes[index].stock -= 1
     expect approval.judge(song, poorer) is :failed_run(run) and run.empty_drops > 0
   }
@@ -110,7 +117,38 @@ test "on the model, a plan plays the score and has no marble to spare" (seed: u6
   var rng = random.new(seed)
   song = samples.song_that(each(false, true), edit rng)
   approved = make_plan(song) catch _ { return }
-  expect_it_works(song, approved.plan, edit rng)
+  expect_it_works(song, approved.plan, 0, edit rng)
+}
+
+test "on the model, a plan plays the score and has just the spares that were asked for" {
+  var rng = random.new(1), planned = 0
+  varies = each(false, true)
+  for _ in 0..100 {
+    song = samples.song_that(varies, edit rng)
+    spare = rng.between(1, 4)
+    approved = make_plan_with_spares(song, spare) catch _ { continue }
+    expect_it_works(song, approved.plan, spare, edit rng)
+    planned += 1
+  }
+
+  expect planned >= 20
+}
+
+test "the pins and the pattern stay the same if the spares just fit" {
+  song = drum_roll(8, 100, Hardware { capacity: 103 })
+  var expected = copy make_plan(song).plan
+  (expected.chutes[0].stock, expected.chutes[1].stock) = (103, 102)
+  expect make_plan_with_spares(song, 100).plan == expected
+}
+
+test "a refusal's depth counts the spares" {
+  song = drum_roll(8, 100, Hardware { chutes: 2, capacity: 4 })
+  expect make_plan_with_spares(song, 2) fails :too_deep(0, 5)
+  expect make_plan_with_spares(song, 4) fails :too_deep(0, 7)
+  expect make_plan_with_spares(song, 100) fails :too_deep(0, 103)
+
+  one_slot = Hardware { chutes: 2, slots: 1 }
+  expect make_plan_with_spares(drum_roll(8, 100, one_slot, turns: 100), 2) fails :too_deep(0, 405)
 }
 
 // Otherwise the test above could pass by refusing them all.

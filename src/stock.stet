@@ -1,9 +1,9 @@
-// Says whether an approved plan's stock is the least that its pattern allows.
+// Says whether an approved plan's stock is the least that its pattern allows, plus its spares.
 part proofs/stock
 
 import ./approval { Approved }
 import ./plain_machine { State, outcome, state_at }
-import ./plan { Chute, Plan }
+import ./plan { Chute, Plan, Spare }
 import ./score { Score }
 import ./timetable { Mix, Trip }
 
@@ -20,14 +20,14 @@ spec fn one_short(plan: Plan, index: Int) -> Plan {
   chute = plan.chutes[index]
   Plan {
     ..plan,
-    chutes: plan.chutes.with_item_at(index, Chute { ..chute, stock: u16(chute.stock - 1) }),
+    chutes: plan.chutes.with_item_at(index, Chute { ..chute, stock: chute.stock - 1 }),
   }
 }
 
-// A chute that's down to nothing at some point has needed all its marbles.
-pub fn is_all_needed(approved: Approved) -> Bool {
-  claim if result { has_no_spare(approved.song, approved.plan) }
+// A chute that's down to its spares at some point has needed all its other marbles.
+pub fn is_exact(approved: Approved, spare: Spare) -> Bool {
+  claim if result and spare == 0 { has_no_spare(approved.song, approved.plan) }
 
   proof emptied_chutes_have_no_spare(approved.song, approved.plan)
-  approved.run.extremes.all(extremes => extremes.lowest == 0)
+  approved.run.extremes.all(extremes => extremes.lowest == spare)
 }

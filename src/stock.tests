@@ -19,7 +19,12 @@ fn approved_with(stock: u16, idle_stock: u16) -> Approved {
 }
 
 test "one marble to spare in any chute is noticed" {
-  expect is_all_needed(approved_with(2, 0))
-  expect not is_all_needed(approved_with(3, 0))
-  expect not is_all_needed(approved_with(2, 1))
+  expect is_exact(approved_with(2, 0), 0)
+  expect not is_exact(approved_with(3, 0), 0)
+  expect not is_exact(approved_with(2, 1), 0)
+}
+
+test "a spare too many or too few in any chute is noticed" {
+  (stock, idle_stock) = (each(u16(4), 5, 6), each(u16(2), 3, 4))
+  expect is_exact(approved_with(stock, idle_stock), 3) == (stock == 5 and idle_stock == 3)
 }
