@@ -1,10 +1,11 @@
 // The planner as it was first written, for the tests to compare with. It rehearses every drop,
 // searches every candidate, and makes each schedule from nothing. Of the real planner's code, it
 // shares only the placing of pins and the circuit.
+import ./model
 import ./pinning { Method }
 import ./plan { Chute, ChuteIndex, Plan }
 import ./planner { NoPlan }
-import ./score { Hardware, Score, Timing }
+import ./score { Count, Hardware, Score, Timing }
 import ./wheel { Wheel }
 
 const patience = 16
@@ -21,6 +22,40 @@ pub fn make_plan(song: Score) -> Plan {
 
     fail reason
   }
+}
+
+// The first of these that has room for the spares gets them: the usual plan, the one for chutes
+// that are that much shallower, and those for each smaller number of slots.
+pub fn make_plan_with_spares(song: Score, spare: Int) -> Plan {
+  hardware = song.hardware
+  usual = make_plan(song) catch :too_deep(part, depth) { fail NoPlan.too_deep(part, depth + spare) }
+  if topped_up(song, usual, spare) is some(loaded) { return loaded }
+
+  if Count.of(hardware.capacity - spare) is some(capacity) {
+    {
+      found = make_plan(Score { ..song, hardware: Hardware { ..hardware, capacity } })
+      return topped_up(song, found, spare) else panic("it was planned with room for them")
+    } catch _ {}
+  }
+
+  for slots in reverse 1..=min(hardware.slots - 1, 256) {
+    found = search_for_plan(Score { ..song, hardware: Hardware { ..hardware, slots } }) catch _ {
+      continue
+    }
+
+    if topped_up(song, found, spare) is some(loaded) { return loaded }
+  }
+
+  depths = model.run(song, usual, :earliest).extremes.map(extremes => Int(extremes.highest))
+  deepest = depths.find_max_by(depth => depth) else panic("there's a chute")
+  fail NoPlan.too_deep(usual.chutes[deepest].part, depths[deepest] + spare)
+}
+
+// Returns none if the spares would make a chute too full.
+fn topped_up(song: Score, take bare: Plan, spare: Int) -> Plan? {
+  for edit chute in bare.chutes { chute.stock += u32(spare) }
+  run = model.run(song, bare, :earliest)
+  if run.extremes.any(extremes => extremes.highest > song.hardware.capacity) { none } else { bare }
 }
 
 fn search_for_plan(song: Score) -> Plan {

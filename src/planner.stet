@@ -5,7 +5,7 @@ import ./distributor { Arrangement }
 import ./pinning { Method }
 import ./plan { Chute, Plan, Spare }
 import ./rehearsal
-import ./score { Score }
+import ./score { Count, Hardware, Score }
 import ./shares
 import ./stock
 import ./windows { Windows }
@@ -22,7 +22,8 @@ pub type NoPlan =
   | too_few_marbles(at: Int)          // by then, more are away than all the chutes could hold
   | too_deep(part: Size, depth: Int)  // the deepest chute of the nearest plan that was found
 
-// Loads each chute with `spare` more marbles than it needs.
+// Loads each chute with `spare` more marbles than it needs. The pins and the pattern only change if
+// a chute has no room for them.
 pub fn make_plan_with_spares(song: Score, spare: Spare) -> Approved {
   require song.notes_per_turn() > 0
   claim if succeeds { identical(result.song, song) }
@@ -31,8 +32,30 @@ pub fn make_plan_with_spares(song: Score, spare: Spare) -> Approved {
   if spare == 0 { return usual }
 
   (part, depth) = deepest_chute(usual)
-  if depth + spare > song.hardware.capacity { fail NoPlan.too_deep(part, depth + spare) }
-  approve(song, usual.plan.with_spares(spare), spare)
+  bare = if depth + spare <= song.hardware.capacity {
+    usual
+  } else {
+    leave_room(song, spare) else fail NoPlan.too_deep(part, depth + spare)
+  }
+
+  approve(song, bare.plan.with_spares(spare), spare)
+}
+
+// Looks for a plan with no spares, in which every chute has room for them.
+fn leave_room(song: Score, spare: Spare) -> Approved? {
+  capacity = try Count.of(song.hardware.capacity - spare)
+  shallow = Score { ..song, hardware: Hardware { ..song.hardware, capacity } }
+  make_plan(shallow) catch reason {
+    if reason is not :too_deep(_, _) { return none }
+
+    // With fewer slots, the usual plan may have had the room, and more slots mustn't lose it.
+    for slots in fallback_slots(shallow) {
+      found = search(song, slots) catch _ { continue }
+      if deepest_chute(found).1 <= capacity { return found }
+    }
+
+    return none
+  }
 }
 
 // Returns its part, and the most that it holds.

@@ -141,6 +141,12 @@ test "the pins and the pattern stay the same if the spares just fit" {
   expect make_plan_with_spares(song, 100).plan == expected
 }
 
+test "a part gets more chutes if that makes room for its spares" {
+  song = drum_roll(12, 100, Hardware { reset: 50, capacity: 5 })
+  expect stocks(song) == [5]
+  expect make_plan_with_spares(song, 3).plan.chutes.map(chute => chute.stock) == [5, 5, 4]
+}
+
 test "a refusal's depth counts the spares" {
   song = drum_roll(8, 100, Hardware { chutes: 2, capacity: 4 })
   expect make_plan_with_spares(song, 2) fails :too_deep(0, 5)
@@ -251,6 +257,33 @@ test "a song that has a plan has one with any more slots, and it's the plain pla
   }
 
   expect turned_on_slots >= 50
+}
+
+// Returns the plan or the refusal as text, so that either can be compared.
+fn answer(make: fn() -> Plan fails NoPlan) -> Text {
+  made = make() catch reason { return "refused: {reason}" }
+  "{made}"
+}
+
+test "a song that has a plan with spares has one with any more slots, and it's the plain planner's" {
+  set_time_limit(120s)
+  var rng = random.new(1), turned_on_slots = 0
+  varies = each(false, true)
+  for _ in 0..40 {
+    var song = tight_song(varies, edit rng), has_plan = List<Bool>()
+    spare = rng.between(1, 3)
+    for slots in 1..=20 {
+      song.hardware.slots = slots
+      found = answer(() => make_plan_with_spares(song, spare).plan)
+      expect found == answer(() => plain_planner.make_plan_with_spares(song, spare))
+      has_plan.push(not found.starts_with("refused"))
+    }
+
+    expect has_plan.is_sorted()
+    if has_plan.first() != has_plan.last() { turned_on_slots += 1 }
+  }
+
+  expect turned_on_slots >= 5
 }
 
 fn gets_a_plan(song: Score) -> Bool {
@@ -394,4 +427,31 @@ test "a search that comes to fit between two cuts gets the plain planner's answe
     play a a a a a a
     turns 200
     """))
+}
+
+// With 9 slots, the usual plan has no room for a spare, and none is found for chutes that hold 3.
+test "a plan that has room for its spares isn't lost with one more slot" {
+  song = score_text.parse("""
+    turns 2
+    chutes 9
+    capacity 4
+    slots 9
+    ride 1s
+    drum kick drop 80cm return 400ms
+    drum snare drop 60cm return 600ms
+    drum hat drop 20cm return 500ms
+    section a
+    kick  x.x...xx.......x
+    snare x........x.....x
+    hat   x..x..x.x..x..x.
+    play a a
+    """)
+
+  expect deepest_chute(make_plan(song)).1 == 4
+  expect not gets_a_plan(Score { ..song, hardware: Hardware { ..song.hardware, capacity: 3 } })
+
+  fewer_slots = Score { ..song, hardware: Hardware { ..song.hardware, slots: 8 } }
+  expected = make_plan_with_spares(fewer_slots, 1).plan
+  expect make_plan_with_spares(song, 1).plan == expected
+  expect plain_planner.make_plan_with_spares(song, 1) == expected
 }
