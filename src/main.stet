@@ -6,7 +6,7 @@ import system
 import ./approval { Approved }
 import ./audio { Recording }
 import ./drawing
-import ./plan { Plan }
+import ./plan { Plan, Spare }
 import ./plan_text
 import ./planner
 import ./report
@@ -19,10 +19,11 @@ type Command =
   | check(score: cli.File, plan: cli.File, Options)  // run a saved or edited plan
 
 data Options {
-  out: cli.File?,  // save the plan, with the place of every pin
-  svg: cli.File?,  // save a drawing of the wheel and the distributor
-  wav: cli.File?,  // save the sound of the run
-  turns: Turns?,   // play N turns of the wheel, whatever the score says
+  out: cli.File?,    // save the plan, with the place of every pin
+  svg: cli.File?,    // save a drawing of the wheel and the distributor
+  wav: cli.File?,    // save the sound of the run
+  turns: Turns?,     // play N turns of the wheel, whatever the score says
+  spare: Spare = 0,  // load N extra marbles into each chute
 }
 
 Command is cli.Cli
@@ -140,7 +141,7 @@ fn make_plan(score_file: cli.File, options: Options) -> u8 {
   refuse_clashes([score_file], options)
 
   // allow(slow-guard): the notes are counted once
-  approved = planner.make_plan(song) catch reason {
+  approved = planner.make_plan_with_spares(song, options.spare) catch reason {
     print(report.no_plan(song, reason))
     return refused_code
   }
@@ -151,7 +152,8 @@ fn make_plan(score_file: cli.File, options: Options) -> u8 {
 fn check_plan(score_file: cli.File, plan_file: cli.File, options: Options) -> u8 {
   song = read_score(score_file, options)
   text = read_input(plan_file)
-  plan = plan_text.parse(text, song) catch e { fail Failure.bad_input("{plan_file}: {e}") }
+  saved = plan_text.parse(text, song) catch e { fail Failure.bad_input("{plan_file}: {e}") }
+  plan = saved.with_spares(options.spare)
   refuse_clashes([score_file, plan_file], options)
   match approval.judge(song, plan) {
     :approved(approved) => return deliver(song, approved, options)
