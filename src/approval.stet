@@ -27,6 +27,7 @@ pub type Approved {
   claim @run.empty_drops == 0 and @run.overflows == 0
   claim identical(@run.plain, outcome(@song, @plan, :all(:latest)))
   claim can_be_built(@song, @plan) and always_works(@song, @plan)
+  claim every mix: Mix { is_within(outcome(@song, @plan, mix), @run.plain) }
 
 pub type Verdict = approved(Approved) | misfit(Misfit) | failed_run(Machine)
 

@@ -38,6 +38,7 @@ pub spec fn outcome(song: Score, plan: Plan, mix: Mix) -> State {
 pub spec fn state_at(song: Score, plan: Plan, mix: Mix, now: Int) -> State {
   decreases max(now, 0)
   claim result.is_built_as(loaded(song, plan)) and result.bucket == max(now, 0) / result.lift + 1
+  claim result.lowest.size == plan.chutes.size
 
   if now <= 0 { return loaded(song, plan).lift_until(0) }
   trips = timetable.trips_at(song, plan.chutes, mix, now - 1)
@@ -56,6 +57,7 @@ pub spec fn loaded(song: Score, plan: Plan) -> State {
 
 pub spec fn State.trip_all(self, trips: [Trip]) -> State {
   claim result.is_built_as(self) and result.bucket == @bucket
+  claim result.lowest.size == @lowest.size
 
   last = trips.last() else return self
   @trip_all(trips[..trips.size - 1]).trip(last)

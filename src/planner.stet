@@ -26,7 +26,9 @@ pub type NoPlan =
 // a chute has no room for them.
 pub fn make_plan_with_spares(song: Score, spare: Spare) -> Approved {
   require song.notes_per_turn() > 0
-  claim if succeeds { identical(result.song, song) }
+  claim if succeeds {
+    identical(result.song, song) and stock.has_spares(song, result.plan, spare)
+  }
 
   usual = make_plan(song) catch :too_deep(part, depth) { fail NoPlan.too_deep(part, depth + spare) }
   if spare == 0 { return usual }
@@ -68,7 +70,7 @@ fn deepest_chute(approved: Approved) -> (Size, Int) {
 pub fn make_plan(song: Score) -> Approved {
   require song.notes_per_turn() > 0
   claim if succeeds {
-    identical(result.song, song) and stock.has_no_spare(song, result.plan)
+    identical(result.song, song) and stock.has_spares(song, result.plan, 0)
   }
 
   search(song, song.hardware.slots) catch reason {
@@ -101,7 +103,7 @@ fn fallback_slots(song: Score) -> List<Int> {
 // extra ones that it takes to play in rounds may not.
 fn search(song: Score, slots: Int) -> Approved {
   claim if succeeds {
-    identical(result.song, song) and stock.has_no_spare(song, result.plan)
+    identical(result.song, song) and stock.has_spares(song, result.plan, 0)
   }
 
   search_by(song, slots, :fewest) catch reason {
@@ -124,7 +126,7 @@ fn first_chutes(song: Score, method: Method) -> List<List<Chute>> {
 
 fn search_by(song: Score, slots: Int, method: Method) -> Approved {
   claim if succeeds {
-    identical(result.song, song) and stock.has_no_spare(song, result.plan)
+    identical(result.song, song) and stock.has_spares(song, result.plan, 0)
   }
 
   hardware = song.hardware
@@ -189,7 +191,7 @@ fn with_stock(take chutes: List<Chute>, arrangement: Arrangement) -> Plan {
 }
 
 fn approve(song: Score, plan: Plan, spare: Spare) -> Approved {
-  claim identical(result.song, song) and if spare == 0 { stock.has_no_spare(song, result.plan) }
+  claim identical(result.song, song) and stock.has_spares(song, result.plan, spare)
 
   match approval.judge(song, plan) {
     :approved(approved) if stock.is_exact(approved, spare) => approved
