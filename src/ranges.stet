@@ -139,8 +139,10 @@ proof fn holds_no_more(start: State, late: State, soon: State, chute: Int) {
   require has_lifted_no_more(start, late, soon), 0 <= chute < start.levels.size
   claim late.levels[chute] <= soon.levels[chute]
 
-  // It has dropped as many in both, and has been dealt no more.
+  // It has dropped as many in both.
   same_drops(late.fallen, soon.fallen, chute)
+
+  // And it has been dealt no more.
   prove refills(start.pattern, lifted(late), chute) <= refills(start.pattern, lifted(soon), chute)
 }
 
@@ -251,6 +253,7 @@ proof fn stays_behind(song: Score, plan: Plan, late: Mix, soon: Mix, now: Int) {
   claim is_behind(start, state_at(song, plan, late, now), state_at(song, plan, soon, now))
 
   if now == 0 {
+    // Both runs start alike.
     behind_after_lift(start, start, start, 0)
   } else {
     behind = state_at(song, plan, late, now - 1)
