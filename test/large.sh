@@ -39,6 +39,11 @@ sed 's/^lift .*/lift 1ms/' widest > quickest
 "$PROGRAM" plan quickest --turns 1000000000 > report
 grep -q '^2,000,000,000 notes' report
 
+# So are the spares.
+"$PROGRAM" plan widest --turns 1000000000 --spare 100 --out spare.plan > report
+"$PROGRAM" check widest spare.plan --turns 1000000000 | cmp - report
+"$PROGRAM" check widest widest.plan --turns 1000000000 --spare 100 | cmp - report
+
 # A thousand drums, each with a note on every hundredth step.
 awk 'BEGIN {
   print "chutes 65535\nslots 1000\nlift 1ms"
@@ -53,6 +58,9 @@ awk 'BEGIN {
 }' > wide
 "$PROGRAM" plan wide > report
 grep -q '^20,000 notes' report
+"$PROGRAM" plan wide --spare 23 > report
+awk 'NF == 8 && $2 ~ /^d[0-9]/ { chutes++; if ($6 != 23 || $7 != 24) wrong++ }
+  END { exit wrong || chutes < 1000 }' report
 
 # The full song repeats exactly, so a billion turns take no longer than two.
 full="$(dirname "$0")/../songs/full.score"
@@ -61,7 +69,13 @@ grep -q '^4,032,000,000,000 notes' report
 grep -qx 'stock: 107 marbles' report
 "$PROGRAM" check "$full" full.plan --turns 1000000000 | cmp - report
 
-# Nor do they with ranges, even if a slow crank has the snare's marbles back before the song ends.
+# Its chutes have no room for 20 spares, so it's planned again.
+"$PROGRAM" plan "$full" --turns 1000000000 --spare 20 --out spare.plan > report
+"$PROGRAM" check "$full" spare.plan --turns 1000000000 | cmp - report
+"$PROGRAM" check "$full" full.plan --turns 1000000000 --spare 20 | grep ': refused$' > /dev/null
+
+# Ranges don't slow a billion turns, even if a slow crank has the snare's marbles back before the
+# song ends.
 { echo 'crank 50% to 105%'
   sed 's/^drum snare .*/drum snare drop 500m return 1s to 2s/; s/^capacity .*/capacity 99/' "$full"; } > varying
 "$PROGRAM" plan varying --turns 1000000000 --out varying.plan > report
