@@ -845,3 +845,46 @@ test "spares have to be a whole number from 0 to 100, as the help says" with sce
     }
   })
 }
+
+// The lift can't keep up with this, unless it's given a rest.
+const kick_loop = """
+  title Loop
+  lift 300ms
+  drum kick drop 80cm return 400ms
+  section a
+  kick x.x.x.x.x.x.x.x.
+  play a
+  """
+
+fn wrong_wheel(wheel: Str, song: Str) -> CommandResult {
+  why = "The wheel was drilled for a turn of {wheel}, but the song takes {song}."
+  CommandResult { exit_code: 1, stdout: "Loop: refused\n{why}\n" }
+}
+
+test "a saved plan is refused for a song that has grown or shrunk, and nothing is saved"
+    with scenarios {
+  with_tool(() => {
+    write_file("loop", kick_loop)
+    expect run_command("plan loop --out saved") == CommandResult {
+      stdout: """
+        Loop: approved
+        8 notes in 1 turn of 2s, with no empty drop and no overflow
+
+        chute  plays  pins  slots  stock  lowest  highest  left
+            1  kick      8      1      8       0        8     8
+
+        distributor: 1
+        stock: 8 marbles
+
+        """,
+    }
+
+    write_file("rest", "{kick_loop}\nsection rest\nkick ................\nplay rest")
+    expect run_command("check rest saved --turns 20 --out a --svg b --wav c")
+      == wrong_wheel("2s", "4s")
+    expect ["a", "b", "c"].all(name => read_file_bytes(name) is none)
+
+    write_file("short", kick_loop.replace("x.x.x.x.x.x.x.x.", "x.x.x.x.x.x."))
+    expect run_command("check short saved") == wrong_wheel("2s", "1.5s")
+  })
+}
