@@ -43,6 +43,27 @@ test "a plan reads back as it was written" (seed: u64) {
   expect parse(write(song, approved), song) == approved.plan
 }
 
+fn drilling_list(text: Str) -> List<Text> {
+  text.lines().filter(line => line.ends_with("degrees")).map(line => "{line}")
+}
+
+test "a saved plan is approved only if its pins are at the angles that were drilled" {
+  var rng = random.new(1), kept = 0
+  for _ in 0..300 {
+    song = samples.song(edit rng)
+    approved = planner.make_plan(song) catch _ { continue }
+    saved = write(song, approved)
+
+    edited = Score { ..song, turn: song.turn + rng.below(3) * song.hardware.lift }
+    if approval.judge(edited, parse(saved, edited)) is :approved(again) {
+      expect drilling_list(write(edited, again)) == drilling_list(saved)
+      kept += 1
+    }
+  }
+
+  expect kept >= 30
+}
+
 test "pins may be in any order, and the pattern on several lines" {
   expect parse("chute 1 A4 stock 0\npin 999\npin 0\ndistributor 1\ndistributor 1", bell)
     == Plan { chutes: [Chute { part: 0, stock: 0, pins: [0, 999] }], pattern: [0, 0] }
