@@ -13,6 +13,7 @@ None.
 7. The tool never writes over my score, and never saves a plan that it refused.
 8. If a score has a plan with some number of slots up to 256, it has one with any greater number, and the same spares.
 9. I'm told that the gates need more chutes than I have only if no way of sharing out the notes would fit.
+10. A plan that gives its wheel is approved only for a song of that length.
 
 ## Other rules
 - Time is in whole milliseconds. Each note's time, each fall and the length of a turn is rounded to the nearest.
@@ -39,6 +40,7 @@ None.
 - A score that has no plan without spares has none with them. If no room is found for them, the refusal names the deepest chute of the plan without spares, and adds them to its depth.
 - `check` accepts a plan that has marbles to spare. It reports and saves the stock that it was given, plus `--spare` in each chute, even one with no pins. If that's more than a chute holds, it's a refusal and not bad input, even past 65,535.
 - `check` doesn't read a plan's unlatch times. They're comments, and it works them out from the score, so it doesn't notice one that was edited or is out of date.
+- A plan for another wheel is refused for that, even if it has pins past its own turn or names a part that the score lacks. A file that can't be read as a plan is still bad input, and so is an output that names an input.
 - A chute may have no slot in the pattern, and play from its stock alone. A part with no notes gets no chute.
 - Two rows that ask for the same note at the same step share one marble.
 - A name has to be declared above its use. It starts with a letter, has only ASCII letters, digits, `#`, `_` and `-`, and isn't a keyword. `crank` is one, and `to` isn't. A setting may be given only once.

@@ -10,6 +10,7 @@ import ./timetable { Mix, strikes }
 
 // Why a plan can't be built on the machine, or isn't for this song.
 pub type Misfit =
+  | wrong_wheel(turn: TurnTime)  // it was drilled for a song of another length
   | too_many_chutes
   | too_many_slots
   | overloaded(ChuteIndex)
@@ -26,7 +27,7 @@ pub type Approved {
 }
   claim @run.empty_drops == 0 and @run.overflows == 0
   claim identical(@run.plain, outcome(@song, @plan, :all(:latest)))
-  claim can_be_built(@song, @plan) and always_works(@song, @plan)
+  claim is_drilled_for(@song, @plan) and can_be_built(@song, @plan) and always_works(@song, @plan)
   claim every mix: Mix { is_within(outcome(@song, @plan, mix), @run.plain) }
 
 pub type Verdict = approved(Approved) | misfit(Misfit) | failed_run(Machine)
@@ -72,7 +73,12 @@ pub fn judge(song: Score, plan: Plan) -> Verdict {
     can_be_built(song, plan) and has_the_notes(song, plan.chutes)
   }
 
-  // A plan that can be built, and has the score's notes, is always given its run.
+  // A plan that gives its wheel is approved only for a song of that length. No reason comes first.
+  claim if plan.turn is some(turn) and turn != song.turn {
+    result is :misfit(reason) and reason == :wrong_wheel(turn)
+  }
+
+  // A plan that can be built, and has the score's length and notes, is always given its run.
   claim if result is :misfit(_) { is_misfit(song, plan) }
 
   // The maker is sent to something that's really wrong.
@@ -128,7 +134,8 @@ spec fn note_count(song: Score) -> Int { song.parts.sum(part => part.notes.size)
 
 // A score that's read from a file always has its notes in order.
 spec fn is_misfit(song: Score, plan: Plan) -> Bool {
-  not can_be_built(song, plan)
+  not is_drilled_for(song, plan)
+    or not can_be_built(song, plan)
     or not has_the_notes(song, plan.chutes)
     or any part in song.parts { not part.notes.is_sorted() }
 }
@@ -136,6 +143,7 @@ spec fn is_misfit(song: Score, plan: Plan) -> Bool {
 spec fn is_true_of(reason: Misfit, song: Score, plan: Plan) -> Bool {
   hardware = song.hardware
   match reason {
+    :wrong_wheel(turn) => plan.turn == turn and turn != song.turn
     :too_many_chutes => plan.chutes.size > hardware.chutes
     :too_many_slots => plan.pattern.size > hardware.slots
     :overloaded(index) => plan.chutes.get(index) is some(chute) and chute.stock > hardware.capacity
@@ -147,6 +155,10 @@ spec fn is_true_of(reason: Misfit, song: Score, plan: Plan) -> Bool {
       and not (part.notes.is_sorted()
         and is_permutation(struck_at(song, plan.chutes, index), part.notes))
   }
+}
+
+spec fn is_drilled_for(song: Score, plan: Plan) -> Bool {
+  if plan.turn is some(turn) { turn == song.turn }
 }
 
 spec fn can_be_built(song: Score, plan: Plan) -> Bool {
@@ -192,7 +204,11 @@ fn find_misfit(song: Score, plan: Plan) -> Misfit? {
     can_be_built(song, plan) and has_the_notes(song, plan.chutes)
   }
 
+  claim (result is some(:wrong_wheel(_))) == not is_drilled_for(song, plan)
+
   claim if result is some(reason) { is_misfit(song, plan) and is_true_of(reason, song, plan) }
+
+  if plan.turn is some(turn) and turn != song.turn { return :wrong_wheel(turn) }
 
   hardware = song.hardware
   if plan.chutes.size > hardware.chutes { return :too_many_chutes }

@@ -888,3 +888,35 @@ test "a saved plan is refused for a song that has grown or shrunk, and nothing i
     expect run_command("check short saved") == wrong_wheel("2s", "1.5s")
   })
 }
+
+test "the wrong wheel comes before any other reason" with scenarios {
+  with_tool(() => {
+    write_file("loop", kick_loop)
+    expect run_command("plan loop --out saved").exit_code == 0
+    longer = kick_loop.replace("play a", "play a a")
+    write_file(
+      "other",
+      each("capacity 1\n{longer}", "reset 9s\n{longer}", longer.replace("kick", "tom")),
+    )
+    expect run_command("check other saved --spare 100") == wrong_wheel("2s", "4s")
+
+    write_file("edited", "wheel 1\nchute 1 kick stock 8\npin 2500\ndistributor 1")
+    expect run_command("check loop edited") == wrong_wheel("0.001s", "2s")
+  })
+}
+
+test "a plan with no wheel is taken to be for the score's, and is saved with it" with scenarios {
+  with_tool(() => {
+    save_edited_plan("wheel 2000\n", "")
+    expect run_command("check beat saved --out again") == CommandResult { stdout: beat_report }
+    expect read_file("again") is some(again) and again.contains("\nwheel 2000\n")
+  })
+}
+
+test "a wheel that's given twice exits with 2" with scenarios {
+  with_tool(() => {
+    save_edited_plan("wheel 2000\n", "wheel 1000\nwheel 2000\n")
+    expect run_command("check beat saved")
+      == CommandResult { exit_code: 2, stderr: "marbles: saved: line 6: wheel is given twice\n" }
+  })
+}

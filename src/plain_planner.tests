@@ -79,7 +79,7 @@ fn search_by(song: Score, method: Method) -> Plan {
     chutes = by_part.flat_map(group => copy group)
     arrangement = best_arrangement(song, chutes)
     too_deep = parts_too_deep(chutes, arrangement, hardware.capacity)
-    deepest = too_deep.first() else return with_stock(chutes, arrangement)
+    deepest = too_deep.first() else return with_stock(song, chutes, arrangement)
     fruitless_tries = if deepest.0 < nearest.0 { 0 } else { fruitless_tries + 1 }
     nearest = min(nearest, deepest)
 
@@ -148,9 +148,9 @@ fn rehearse(song: Score, chutes: [Chute], timing: Timing, edit tables: [List<Dem
   }
 }
 
-fn with_stock(take chutes: List<Chute>, arrangement: Arrangement) -> Plan {
+fn with_stock(song: Score, take chutes: List<Chute>, arrangement: Arrangement) -> Plan {
   for index, need in arrangement.needs { chutes[index].stock = u16(need.stock) }
-  Plan { chutes, pattern: arrangement.pattern }
+  Plan { chutes, pattern: arrangement.pattern, turn: song.turn }
 }
 
 // A pattern, and exactly what each chute needs under it.

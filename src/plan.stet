@@ -1,5 +1,5 @@
 // What the maker builds: the chutes, their pins on the wheel, and the distributor's pattern.
-import ./score { Score }
+import ./score { Score, TurnTime }
 
 // A chute's position in its plan.
 pub type ChuteIndex = u16
@@ -16,12 +16,14 @@ pub data Chute {
 pub data Plan {
   chutes: List<Chute>,
   pattern: List<ChuteIndex>,  // where each marble from the lift goes, over and over
+  turn: TurnTime? = none,     // what the wheel was drilled for, which an old plan file doesn't say
 }
 
 pub fn Plan.stock(self) -> Int { @chutes.sum(chute => chute.stock) }
 
 pub fn Plan.with_spares(take self, spare: Spare) -> Plan {
   claim result.pattern == (old self).pattern and result.chutes.size == (old self).chutes.size
+  claim result.turn == (old self).turn
   claim every i, chute in (old self).chutes {
     result.chutes[i].stock == chute.stock + spare
       and result.chutes[i].part == chute.part

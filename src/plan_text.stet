@@ -2,7 +2,7 @@
 import ./approval { Approved }
 import ./plan { Chute, Plan }
 import ./report { counted, seconds }
-import ./score { Score }
+import ./score { Score, TurnTime, max_turn }
 import ./statements { Mistake, Statement }
 
 const slots_per_line = 24
@@ -15,6 +15,8 @@ pub fn write(song: Score, approved: Approved) -> Text {
     # {song.title}, approved for {counted(song.turns, "turn")} of {seconds(song.turn)}.
     # It takes {marbles}. The first step of the song is at {seconds(song.lead_in())}.
     # A pin's place is in milliseconds from the wheel's zero mark.
+
+    wheel {song.turn}
 
     """
 
@@ -38,16 +40,28 @@ pub fn write(song: Score, approved: Approved) -> Text {
   text
 }
 
-// Only checks that the plan makes sense. Whether it works is for approval.stet to say.
+// Only checks that the plan makes sense. Whether it works is for approval.stet to say. That refuses
+// a plan for another wheel before it looks at the chutes, so such a plan may have pins that are
+// past the song's end, and parts that are past the score's last.
 pub fn parse(text: Str, song: Score) -> Plan {
   part_numbers = Map.of_pairs(List.filled_by(song.parts.size, i => (song.parts[i].name, i)))
-  var chutes = List<Chute>(), pattern = List<u16>()
+  var chutes = List<Chute>(), pattern = List<u16>(), turn: TurnTime? = none
+  var pins_end = song.turn, unknown_part: Size? = none
   statements.each_statement(text, statement => {
     match statement.keyword {
-      "chute" => chutes.push(read_chute(statement, chutes.size + 1, part_numbers))
+      "wheel" => {
+        if turn is not none { fail statement.mistake("wheel is given twice") }
+        if not chutes.is_empty() {
+          fail statement.mistake("the wheel has to come before the chutes")
+        }
+
+        turn = statement.whole_number(statement.only_word(), 1, max_turn)
+        if turn != song.turn { (pins_end, unknown_part) = (max_turn, song.parts.size) }
+      }
+      "chute" => chutes.push(read_chute(statement, chutes.size + 1, part_numbers, unknown_part))
       "pin" => {
         edit chute = chutes.last() else fail statement.mistake("a pin has to follow a chute")
-        chute.pins.push(statement.whole_number(statement.only_word(), 0, song.turn - 1))
+        chute.pins.push(statement.whole_number(statement.only_word(), 0, pins_end - 1))
       }
       "distributor" => {
         if chutes.is_empty() {
@@ -70,10 +84,15 @@ pub fn parse(text: Str, song: Score) -> Plan {
     if not chute.pins.is_sorted() { chute.pins.sort() }
   }
 
-  Plan { chutes, pattern }
+  Plan { chutes, pattern, turn }
 }
 
-fn read_chute(statement: Statement, expected: Int, part_numbers: Map<Text, Int>) -> Chute {
+fn read_chute(
+  statement: Statement,
+  expected: Int,
+  part_numbers: Map<Text, Int>,
+  unknown_part: Size?,
+) -> Chute {
   [number, name, "stock", stock] =
     statement.words else fail statement.mistake("expected chute NUMBER PART stock COUNT")
   if statement.whole_number(number, 1, 65_535) != expected {
@@ -81,7 +100,9 @@ fn read_chute(statement: Statement, expected: Int, part_numbers: Map<Text, Int>)
   }
 
   Chute {
-    part: part_numbers.get(name) else fail statement.mistake("the score has no part named {name}"),
+    part: part_numbers.get(name)
+      else unknown_part
+      else fail statement.mistake("the score has no part named {name}"),
     stock: u32(statement.whole_number(stock, 0, 65_535)),
     pins: [],
   }

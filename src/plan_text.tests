@@ -14,6 +14,8 @@ test "a plan as it's written" {
     # It takes 2 marbles. The first step of the song is at 0.319s.
     # A pin's place is in milliseconds from the wheel's zero mark.
 
+    wheel 1000
+
     chute 1 A4 stock 2  # unlatch at 0s
       pin 0  # 0.000 degrees
       pin 250  # 90.000 degrees
@@ -78,7 +80,17 @@ test "a mistake is reported with its line" {
   chute = "chute 1 A4 stock 1\n"
   for (text, expected) in [
     (chute, "0: the distributor has no pattern"),
-    ("wheel", "1: expected chute, pin or distributor"),
+    ("crank", "1: expected chute, pin or distributor"),
+    ("wheel", "1: wheel takes one value"),
+    ("wheel 1000 1000", "1: wheel takes one value"),
+    ("wheel 1s", "1: expected a whole number from 1 to 3600000000, but found 1s"),
+    ("wheel 0", "1: expected a whole number from 1 to 3600000000, but found 0"),
+    ("wheel 1000\nwheel 1000", "2: wheel is given twice"),
+    ("wheel 999\nwheel 1000", "2: wheel is given twice"),
+    ("{chute}wheel 1000", "2: the wheel has to come before the chutes"),
+    ("wheel 1000\n{chute}pin 1000", "3: expected a whole number from 0 to 999, but found 1000"),
+    ("wheel 1000\nchute 1 B4 stock 1", "2: the score has no part named B4"),
+    ("wheel 999\n{chute}", "0: the distributor has no pattern"),
     ("pin 0", "1: a pin has to follow a chute"),
     ("distributor 1", "1: the distributor has to follow the chutes"),
     ("chute 1 A4", "1: expected chute NUMBER PART stock COUNT"),

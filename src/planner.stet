@@ -140,7 +140,7 @@ fn search_by(song: Score, slots: Int, method: Method) -> Approved {
     chutes = by_part.flat_map(group => copy group)
     arrangement = best_arrangement(song, chutes, slots)
     too_deep = parts_too_deep(chutes, arrangement, hardware.capacity)
-    deepest = too_deep.first() else return approve(song, with_stock(chutes, arrangement), 0)
+    deepest = too_deep.first() else return approve(song, with_stock(song, chutes, arrangement), 0)
     fruitless_tries = if deepest.0 < nearest.0 { 0 } else { fruitless_tries + 1 }
     nearest = min(nearest, deepest)
 
@@ -185,9 +185,9 @@ fn best_arrangement(song: Score, chutes: [Chute], slots: Int) -> Arrangement {
   distributor.best_of(candidates.map(demand => Windows.new(demand)), hardware.capacity)
 }
 
-fn with_stock(take chutes: List<Chute>, arrangement: Arrangement) -> Plan {
+fn with_stock(song: Score, take chutes: List<Chute>, arrangement: Arrangement) -> Plan {
   for index, need in arrangement.needs { chutes[index].stock = u32(need.stock) }
-  Plan { chutes, pattern: arrangement.pattern }
+  Plan { chutes, pattern: arrangement.pattern, turn: song.turn }
 }
 
 fn approve(song: Score, plan: Plan, spare: Spare) -> Approved {

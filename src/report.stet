@@ -51,6 +51,9 @@ table which_run(timing: Timing) -> Str {
 pub fn misfit(song: Score, plan: Plan, reason: Misfit) -> Text {
   hardware = song.hardware
   why = match reason {
+    :wrong_wheel(turn) => {
+      "The wheel was drilled for a turn of {seconds(turn)}, but the song takes {seconds(song.turn)}."
+    }
     :too_many_chutes => "It has {plan.chutes.size} chutes, but there's room for {hardware.chutes}."
     :too_many_slots =>
       "It takes {plan.pattern.size} slots, but the distributor has {hardware.slots}."

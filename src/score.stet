@@ -9,7 +9,8 @@ pub const max_count = 65_535
 pub type Count = Int where 1 <= it <= max_count
 pub type Delay = Int where 1 <= it <= 3_600_000  // an hour
 pub type Dawdle = Int where 0 <= it < 3_600_000
-pub type TurnTime = Int where 1 <= it <= 3_600_000_000  // a thousand hours
+pub const max_turn = 3_600_000_000  // a thousand hours
+pub type TurnTime = Int where 1 <= it <= max_turn
 pub type Turns = Int where 1 <= it <= 1_000_000_000
 pub type Millimeters = Int where 1 <= it <= 1_000_000
 pub type Pitch = Int where 0 <= it <= 127  // a MIDI note number, in which 69 is A4
