@@ -920,3 +920,13 @@ test "a wheel that's given twice exits with 2" with scenarios {
       == CommandResult { exit_code: 2, stderr: "marbles: saved: line 6: wheel is given twice\n" }
   })
 }
+
+test "a drum that never plays doesn't spoil a saved plan, or change a new one" with scenarios {
+  with_tool(() => {
+    expect run_command("plan beat --out saved").exit_code == 0
+    write_file("more", beat.replace("section a", "drum cymbal drop 1m return 1s\nsection a"))
+    expect run_command("check more saved") == CommandResult { stdout: beat_report }
+    expect run_command("plan more --out again") == CommandResult { stdout: beat_report }
+    expect read_file("again") == read_file("saved")
+  })
+}
