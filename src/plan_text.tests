@@ -66,6 +66,24 @@ test "a saved plan is approved only if its pins are at the angles that were dril
   expect kept >= 30
 }
 
+test "parts with no notes change neither the plan that's made nor a saved one's run" (seed: u64) {
+  var rng = random.new(seed)
+  song = samples.song_that(each(false, true), edit rng)
+  approved = planner.make_plan(song) catch _ { return }
+  saved = write(song, approved)
+
+  var edited = copy song
+  for index in 0..rng.between(1, 3) {
+    silent = Part { ..bell.parts[0], name: "silent{index}", height: rng.between(1, 60), notes: [] }
+    edited.parts.insert(rng.below(edited.parts.size + 1), silent)
+  }
+
+  expect write(edited, planner.make_plan(edited)) == saved
+  expect approval.judge(edited, parse(saved, edited)) is :approved(again)
+    and write(edited, again) == saved
+    and report.approved(edited, again) == report.approved(song, approved)
+}
+
 test "pins may be in any order, and the pattern on several lines" {
   expect parse("chute 1 A4 stock 0\npin 999\npin 0\ndistributor 1\ndistributor 1", bell)
     == Plan { chutes: [Chute { part: 0, stock: 0, pins: [0, 999] }], pattern: [0, 0] }

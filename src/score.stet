@@ -79,15 +79,11 @@ spec fn distance_fallen(half_milliseconds: Int) -> Int {
 
 pub fn Part.fall(self) -> Delay { fall_time(@height) }
 
-// Returns how long the wheel turns before the song begins, so that the highest marble can land on
-// the first beat.
+// Returns how long the wheel turns before the song begins, so that the highest marble that's played
+// can land on the first beat.
 pub fn Score.lead_in(self) -> Int {
-  claim every part in @parts { part.fall() <= result }
-  claim if @parts.is_empty() {
-    result == 0
-  } else {
-    any part in @parts { part.fall() == result }
-  }
+  claim every part in @parts { part.notes.is_empty() or part.fall() <= result }
+  claim result == 0 or any part in @parts { not part.notes.is_empty() and part.fall() == result }
 
   @parts.map(part => Int(part.fall())).max() else 0
 }
