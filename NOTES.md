@@ -24,7 +24,7 @@ None.
 - In `plan`'s refusals, the marbles that are away are counted with the longest returns and the fastest crank, and a chute's depth is enough for every mix.
 - A marble falls freely, with no drag. A higher drop is louder.
 - One turn of the wheel is the whole song as the score gives it, and the score says how many turns are played. A plan is approved for that many turns, and not for ever.
-- The song begins one longest fall after the wheel starts. Each pin is early by its own marble's fall, so the last pins may wrap past the zero mark.
+- The song begins one longest fall after the wheel starts, counting only the parts that have notes. Each pin is early by its own marble's fall, so the last pins may wrap past the zero mark.
 - A gate is latched shut until the time that the plan file gives, and again after its last turn, so that a wrapped pin doesn't play before the song.
 - Pins leave time for a gate to reset across the zero mark even if the wheel turns only once. So a song that's shorter than a reset at the fastest crank has no plan.
 - All the marbles start in the chutes, and the distributor starts at its first slot.
@@ -41,7 +41,7 @@ None.
 - `check` accepts a plan that has marbles to spare. It reports and saves the stock that it was given, plus `--spare` in each chute, even one with no pins. If that's more than a chute holds, it's a refusal and not bad input, even past 65,535.
 - `check` doesn't read a plan's unlatch times. They're comments, and it works them out from the score, so it doesn't notice one that was edited or is out of date.
 - A plan for another wheel is refused for that, even if it has pins past its own turn or names a part that the score lacks. A file that can't be read as a plan is still bad input, and so is an output that names an input.
-- A chute may have no slot in the pattern, and play from its stock alone. A part with no notes gets no chute.
+- A chute may have no slot in the pattern, and play from its stock alone. A part with no notes gets no chute. A saved plan may give it one with no pins, which is saved with no unlatch time if that would be before the wheel starts.
 - Two rows that ask for the same note at the same step share one marble.
 - A name has to be declared above its use. It starts with a letter, has only ASCII letters, digits, `#`, `_` and `-`, and isn't a keyword. `crank` is one, and `to` isn't. A setting may be given only once.
 - So that the counters stay small: counts go up to 65,535, times to an hour, heights to 1,000 m, a turn to 1,000 hours and turns to a billion. A step is at least a millisecond. Some machines within these limits take minutes or more to plan.

@@ -89,6 +89,7 @@ pub fn judge(song: Score, plan: Plan) -> Verdict {
   // A marble that's back sooner never leaves a chute with fewer. So the latest run is the first to
   // have an empty drop, and if it has none, the earliest is the first to overflow.
   run = machine.simulate(song, plan, :latest)
+  prove outcome(song, plan, :all(:latest)).levels.sum() == plan.chutes.sum(chute => chute.stock)
   proof a_pin_for_each_note(song, plan.chutes)
   if run.empty_drops > 0 { return :failed_run(run) }
 

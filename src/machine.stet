@@ -187,7 +187,7 @@ fn Machine.play_periods(
   spec mix = Mix.all(wheel.timing)
   proved require plan.chutes == wheel.chutes and @has_room_for(wheel.longest_travel())
   proved require from >= song.lead_in() and identical(@plain, state_at(song, plan, mix, from))
-  proved require repetition.is_period(song, period)
+  proved require repetition.is_period(song, period) and timetable.are_for(song, plan.chutes)
   claim result >= from and identical(@plain, state_at(song, plan, mix, result))
 
   if from + period > wheel.all_open_until { return from }

@@ -23,7 +23,7 @@ fn outcome(song: Score, plan: Plan, timing: Timing = :latest) -> Outcome {
 // A marble falls for 319 ms and rolls for 81, so with the ride it's back after 500.
 const one_bar = Score {
   hardware: Hardware { capacity: 1, lift: 100, ride: 100 },
-  parts: [Part { name: "A4", sound: :bar(69), height: 500, return_time: 81 }],
+  parts: [Part { name: "A4", sound: :bar(69), height: 500, return_time: 81, notes: [0] }],
   turn: 1000,
 }
 

@@ -930,3 +930,19 @@ test "a drum that never plays doesn't spoil a saved plan, or change a new one" w
     expect read_file("again") == read_file("saved")
   })
 }
+
+test "a high drum that never plays may have a chute, but no pin" with scenarios {
+  with_tool(() => {
+    write_file("more", beat.replace("section a", "drum tom drop 900m return 1s\nsection a"))
+    save_edited_plan("distributor", "chute 4 tom stock 0\ndistributor")
+    checked = run_command("check more saved --turns 500 --out again")
+    expect checked.exit_code == 0 and checked.stdout.contains("10,000 notes in 500 turns of 2s")
+    expect read_file("again") is some(again) and again.contains("\nchute 4 tom stock 0\n")
+
+    save_edited_plan("distributor", "chute 4 tom stock 1\npin 0\ndistributor")
+    expect run_command("check more saved") == CommandResult {
+      exit_code: 1,
+      stdout: "Beat: refused\nThe pins for tom don't play its notes in the score.\n",
+    }
+  })
+}

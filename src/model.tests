@@ -26,7 +26,9 @@ pub fn fall(part: Part) -> Int {
   ((2.0 * F64(part.height) / 9806.65).sqrt() * 1000.0).round().to_int() else panic("it's finite")
 }
 
-pub fn lead_in(song: Score) -> Int { song.parts.map(fall).max() else 0 }
+pub fn lead_in(song: Score) -> Int {
+  song.parts.filter(part => part.notes.size > 0).map(fall).max() else 0
+}
 
 fn level(marbles: [Marble], chute: Int) -> u32 {
   u32(marbles.count(marble => marble == :in_chute(chute)))

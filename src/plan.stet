@@ -36,7 +36,7 @@ pub fn Plan.with_spares(take self, spare: Spare) -> Plan {
 
 // Returns how long after the wheel starts a part's gates are unlatched. A marble that's dropped
 // just then lands on the song's first step. Until then, the pins that pass belong to the end of the
-// song.
+// song. For a part with no notes, which has no pins, the time may be below 0.
 pub fn opening_times(song: Score) -> List<Int> {
   lead_in = song.lead_in()
   song.parts.map(part => lead_in - part.fall())

@@ -23,7 +23,8 @@ pub fn write(song: Score, approved: Approved) -> Text {
   opening_times = plan.opening_times(song)
   for index, chute in approved.plan.chutes {
     text.add("\nchute {index + 1} {song.parts[chute.part].name} stock {chute.stock}")
-    text.add("  # unlatch at {seconds(opening_times[chute.part])}\n")
+    opens_at = opening_times[chute.part]
+    text.add(if opens_at >= 0 { "  # unlatch at {seconds(opens_at)}\n" } else { "\n" })
     for pin in chute.pins {
       degrees = 360.0 * F64(pin) / F64(song.turn)
       text.add("  pin {pin}  # {degrees.to_fixed(3)} degrees\n")

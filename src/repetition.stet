@@ -56,6 +56,7 @@ pub proof fn cycle_repeats(
   spec end = state_at(song, plan, :all(timing), from + cycle)
 
   require is_period(song, cycle), are_alike(start, end), repeats >= 0
+  require timetable.are_for(song, plan.chutes)
   require song.lead_in() <= from, from + cycle + repeats * cycle <= song.turns * song.turn
   decreases repeats
 
@@ -96,6 +97,7 @@ proof fn stays_ahead(
   now: Int,
 ) {
   require is_period(song, cycle), cycle == lead.buckets * song.hardware.lift
+  require timetable.are_for(song, plan.chutes)
   require song.lead_in() <= from <= now, now + cycle <= song.turns * song.turn
   require is_ahead(
     state_at(song, plan, :all(timing), from),
@@ -125,6 +127,7 @@ spec fn delayed(trips: [Trip], time: Int) -> [Trip] {
 }
 
 proof fn same_trips(song: Score, chutes: [Chute], timing: Timing, now: Int, cycle: Int) {
+  require timetable.are_for(song, chutes)
   require is_period(song, cycle), song.lead_in() <= now, now + cycle < song.turns * song.turn
   claim timetable.trips_at(song, chutes, :all(timing), now + cycle)
     == delayed(timetable.trips_at(song, chutes, :all(timing), now), cycle)
@@ -176,6 +179,7 @@ pub proof fn no_new_low(song: Score, plan: Plan, timing: Timing, from: Int, cycl
   spec end = state_at(song, plan, :all(timing), from + cycle)
 
   require is_period(song, cycle), cycle > 0, are_alike(start, end)
+  require timetable.are_for(song, plan.chutes)
   require song.lead_in() <= from, from + cycle <= now <= song.turns * song.turn
   decreases now - from
 

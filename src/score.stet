@@ -85,7 +85,7 @@ pub fn Score.lead_in(self) -> Int {
   claim every part in @parts { part.notes.is_empty() or part.fall() <= result }
   claim result == 0 or any part in @parts { not part.notes.is_empty() and part.fall() == result }
 
-  @parts.map(part => Int(part.fall())).max() else 0
+  @parts.map(part => if part.notes.is_empty() { 0 } else { Int(part.fall()) }).max() else 0
 }
 
 pub fn Score.varies(self) -> Bool {

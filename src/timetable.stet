@@ -71,10 +71,13 @@ pub spec fn travel_of(song: Score, part: Part, timing: Timing) -> Int {
   ((part.fall() + roll) * speed).ceil_div(100) + buckets * song.hardware.lift
 }
 
-// Every pin is on the wheel, and every chute is above a part of the song.
+// Every pin is on the wheel, and every chute is above a part of the song. One that has pins is
+// above a part that plays, so its gate is unlatched only once the wheel has started.
 pub spec fn are_for(song: Score, chutes: [Chute]) -> Bool {
   every chute in chutes {
-    chute.part < song.parts.size and every pin in chute.pins { 0 <= pin < song.turn }
+    chute.part < song.parts.size
+      and (chute.pins.is_empty() or not song.parts[chute.part].notes.is_empty())
+      and every pin in chute.pins { 0 <= pin < song.turn }
   }
 }
 

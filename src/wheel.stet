@@ -37,6 +37,7 @@ pub type Wheel {
 pub fn Wheel.new(song: Score, chutes: [Chute], timing: Timing) -> Wheel {
   require chutes.size <= 1 << chute_bits
   require chutes.all(chute => chute.pins.all(pin => 0 <= pin < song.turn))
+  require chutes.all(chute => chute.pins.is_empty() or not song.parts[chute.part].notes.is_empty())
   claim identical(result.song, song) and result.chutes == chutes and result.timing == timing
   claim timetable.are_for(song, chutes)
 

@@ -1,8 +1,8 @@
 import ./score { Part }
 
 // These fall for 319 ms and 1000 ms, so the low one's gate is unlatched 681 ms after the start.
-const low = Part { name: "low", sound: :bar(60), height: 500, return_time: 1 }
-const high = Part { name: "high", sound: :bar(72), height: 4903, return_time: 1 }
+const low = Part { name: "low", sound: :bar(60), height: 500, return_time: 1, notes: [0] }
+const high = Part { name: "high", sound: :bar(72), height: 4903, return_time: 1, notes: [0] }
 
 fn trips(song: Score, chutes: [Chute]) -> List<(Int, ChuteIndex, Int)> {
   var found = List<(Int, ChuteIndex, Int)>()

@@ -87,6 +87,7 @@ proof fn tripped_in_a_moment(song: Score, chutes: [Chute], mix: Mix, now: Int) {
 }
 
 proof fn none_tripped(song: Score, chutes: [Chute]) {
+  require are_for(song, chutes)
   claim tripped(song, chutes, 0) == 0
 
   if chutes.size > 0 { none_tripped(song, chutes[..chutes.size - 1]) }
@@ -111,6 +112,7 @@ proof fn all_tripped(song: Score, chutes: [Chute], until: Int) {
 
   if chutes.last() is some(last) {
     all_tripped(song, chutes[..chutes.size - 1], until)
-    passes_in_turns(last.pins, song.turn, song.lead_in() - song.parts[last.part].fall(), song.turns)
+    opens_at = song.lead_in() - song.parts[last.part].fall()
+    if last.pins.size > 0 { passes_in_turns(last.pins, song.turn, opens_at, song.turns) }
   }
 }
