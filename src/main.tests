@@ -946,3 +946,75 @@ test "a high drum that never plays may have a chute, but no pin" with scenarios 
     }
   })
 }
+
+// The search finds a plan for chutes that hold 6 to 10, or 12, but none for 11.
+const busy = """
+  title Busy
+  tempo 90
+  turns 20
+  slots 12
+  drum hat drop 50cm return 1.5s
+  drum kick drop 80cm return 1s
+  section a
+  hat xxxxxxxxxxxxxxxx
+  kick xxxxxxxxxxxxxxxx
+  play a
+  """
+
+test "fewer spares don't lose a plan" with scenarios {
+  with_tool(() => {
+    write_file("busy", "capacity 12\n{busy}")
+    planned = run_command("plan busy --spare 1 --out saved")
+    expect planned == CommandResult {
+      stdout: """
+        Busy: approved
+        640 notes in 20 turns of 2.667s, with no empty drop and no overflow
+
+        chute  plays  pins  slots  stock  lowest  highest  left
+            1  hat       4      1      7       1        7     7
+            2  hat       4      1      7       1        7     7
+            3  hat       4      1      6       1        6     6
+            4  hat       4      1      6       1        6     6
+            5  kick      4      1      7       1        7     7
+            6  kick      4      1      7       1        7     7
+            7  kick      4      1      7       1        7     7
+            8  kick      4      1      6       1        6     6
+
+        distributor: 3 4 8 1 5 2 6 7
+        stock: 53 marbles
+
+        """,
+    }
+
+    expect run_command("check busy saved") == planned
+  })
+}
+
+test "deeper chutes don't lose a plan" with scenarios {
+  with_tool(() => {
+    write_file("busy", "capacity 11\n{busy}")
+    planned = run_command("plan busy --out saved")
+    expect planned == CommandResult {
+      stdout: """
+        Busy: approved
+        640 notes in 20 turns of 2.667s, with no empty drop and no overflow
+
+        chute  plays  pins  slots  stock  lowest  highest  left
+            1  hat       4      1      6       0        6     6
+            2  hat       4      1      6       0        6     6
+            3  hat       4      1      5       0        5     5
+            4  hat       4      1      5       0        5     5
+            5  kick      4      1      6       0        6     6
+            6  kick      4      1      6       0        6     6
+            7  kick      4      1      6       0        6     6
+            8  kick      4      1      5       0        5     5
+
+        distributor: 3 4 8 1 5 2 6 7
+        stock: 45 marbles
+
+        """,
+    }
+
+    expect run_command("check busy saved") == planned
+  })
+}
