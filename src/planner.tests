@@ -455,3 +455,58 @@ test "a plan that has room for its spares isn't lost with one more slot" {
   expect make_plan_with_spares(song, 1).plan == expected
   expect plain_planner.make_plan_with_spares(song, 1) == expected
 }
+
+// A busy loop with few slots, whose chutes drift unless the search happens on the right number.
+fn drum_loop(varies: Bool, edit rng: random.Rng) -> Score {
+  parts = List.filled_by(2, index => Part {
+    name: "part{index}",
+    sound: :bar(60 + index),
+    height: rng.between(1, 4),
+    return_time: rng.between(1, 20),
+    notes: rng.sample(List.filled_by(8, step => 5 * step), rng.between(3, 8)).sorted(),
+  })
+
+  hardware = Hardware {
+    chutes: rng.between(6, 10),
+    slots: rng.between(3, 9),
+    reset: 8,
+    lift: 1,
+    ride: 10,
+  }
+
+  steady = Score { hardware, parts, turn: 40, turns: rng.between(8, 20) }
+  if varies { samples.with_ranges(steady, edit rng) } else { steady }
+}
+
+// Returns whether there's a plan with each number of spares up to 5, from the most down to none.
+fn plans_by_spares(song: Score) -> List<Bool> {
+  List.filled_by(
+    6,
+    i => not answer(() => make_plan_with_spares(song, 5 - i).plan).starts_with("refused"),
+  )
+}
+
+test "a song that has a plan has one with any deeper chutes, fewer spares or more slots" {
+  set_time_limit(120s)
+  var rng = random.new(1), turned_on_capacity = 0
+  varies = each(false, true)
+  for _ in 0..25 {
+    var song = drum_loop(varies, edit rng), shallower = List.filled(6, false)
+    for capacity in 1..=16 {
+      song.hardware.capacity = capacity
+      has_plan = plans_by_spares(song)
+      more_slots = Hardware { ..song.hardware, slots: song.hardware.slots + 1 }
+      with_more_slots = plans_by_spares(Score { ..song, hardware: more_slots })
+
+      expect has_plan.is_sorted()
+      for i in 0..6 {
+        expect shallower[i] <= has_plan[i] and has_plan[i] <= with_more_slots[i]
+      }
+
+      if has_plan != shallower { turned_on_capacity += 1 }
+      shallower = has_plan
+    }
+  }
+
+  expect turned_on_capacity >= 50
+}
