@@ -14,6 +14,7 @@ None.
 8. If a score has a plan with some number of slots up to 256, it has one with any greater number, and the same spares.
 9. I'm told that the gates need more chutes than I have only if no way of sharing out the notes would fit.
 10. A plan that gives its wheel is approved only for a song of that length.
+11. If a score has a plan with a capacity up to 64, it has one with any greater capacity, and with any fewer spares.
 
 ## Other rules
 - Time is in whole milliseconds. Each note's time, each fall and the length of a turn is rounded to the nearest.
@@ -37,7 +38,8 @@ None.
 - If that finds no plan, a part that never rests starts again with as many chutes as it takes to share its notes in simple rounds, before fewer slots are tried. A refusal is the one for the first search.
 - More slots may give a larger stock. For 3 turns, songs/korobeiniki.score takes 177 marbles with 31 slots, and 200 with 47.
 - Spares take up room like any other marble. `plan --spare N` keeps the pins and the pattern that it gives without the option, if every chute has room for N more. Otherwise it plans as if each chute held N fewer. If that finds nothing, it takes the first plan for the real chutes and fewer slots that has the room.
-- A score that has no plan without spares has none with them. If no room is found for them, the refusal names the deepest chute of the plan without spares, and adds them to its depth.
+- If all that finds nothing, with or without spares, `plan` takes the plan without spares for the greatest smaller capacity, up to 64, whose spares fit in the real chutes. Failing that, it takes one that has the room with fewer slots: for the greatest such capacity, and then the most slots.
+- A score that has no plan without spares has none with them. If no room is found for them, the nearest plan is the one for the score's own capacity without spares, and they're added to its depth.
 - `check` accepts a plan that has marbles to spare. It reports and saves the stock that it was given, plus `--spare` in each chute, even one with no pins. If that's more than a chute holds, it's a refusal and not bad input, even past 65,535.
 - `check` doesn't read a plan's unlatch times. They're comments, and it works them out from the score, so it doesn't notice one that was edited or is out of date.
 - A plan for another wheel is refused for that, even if it has pins past its own turn or names a part that the score lacks. A file that can't be read as a plan is still bad input, and so is an output that names an input.

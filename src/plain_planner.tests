@@ -24,9 +24,34 @@ pub fn make_plan(song: Score) -> Plan {
   }
 }
 
+// Whatever the reason for a refusal, the plan for each smaller capacity up to 64 is tried, and then
+// those that they have with fewer slots.
+pub fn make_plan_with_spares(song: Score, spare: Int) -> Plan {
+  plan_for_own_capacity(song, spare) catch reason {
+    hardware = song.hardware
+    for capacity in reverse 1..=min(hardware.capacity - 1, 64) {
+      found = make_plan(Score { ..song, hardware: Hardware { ..hardware, capacity } }) catch _ {
+        continue
+      }
+
+      if topped_up(song, found, spare) is some(loaded) { return loaded }
+    }
+
+    for capacity in reverse 1..=min(hardware.capacity - 1, 64) {
+      for slots in reverse 1..=min(hardware.slots - 1, 256) {
+        smaller = Score { ..song, hardware: Hardware { ..hardware, capacity, slots } }
+        found = search_for_plan(smaller) catch _ { continue }
+        if topped_up(song, found, spare) is some(loaded) { return loaded }
+      }
+    }
+
+    fail reason
+  }
+}
+
 // The first of these that has room for the spares gets them: the usual plan, the one for chutes
 // that are that much shallower, and those for each smaller number of slots.
-pub fn make_plan_with_spares(song: Score, spare: Int) -> Plan {
+fn plan_for_own_capacity(song: Score, spare: Int) -> Plan {
   hardware = song.hardware
   usual = make_plan(song) catch :too_deep(part, depth) { fail NoPlan.too_deep(part, depth + spare) }
   if topped_up(song, usual, spare) is some(loaded) { return loaded }

@@ -5,16 +5,17 @@ import ./distributor { Arrangement }
 import ./pinning { Method }
 import ./plan { Chute, Plan, Spare }
 import ./rehearsal
-import ./score { Count, Hardware, Score }
+import ./score { Count, Score }
 import ./shares
 import ./stock
+import ./survey { Survey }
 import ./windows { Windows }
 
 // The search gives up when adding chutes this many times in a row has brought it no nearer.
 const patience = 16
 
 // If the score's own slots give no plan, smaller numbers up to this are tried.
-const max_fallback_slots = 256
+pub const max_fallback_slots = 256
 
 pub type NoPlan =
   | wheel_too_short  // a gate can't reset within a turn
@@ -23,8 +24,23 @@ pub type NoPlan =
   | too_deep(part: Size, depth: Int)  // the deepest chute of the nearest plan that was found
 
 // Loads each chute with `spare` more marbles than it needs. The pins and the pattern only change if
-// a chute has no room for them.
+// a chute has no room for them. If the score's own capacity gives no plan, smaller ones are tried.
 pub fn make_plan_with_spares(song: Score, spare: Spare) -> Approved {
+  require song.notes_per_turn() > 0
+  claim if succeeds {
+    identical(result.song, song) and stock.has_spares(song, result.plan, spare)
+  }
+
+  plan_for_own_capacity(song, spare) catch :too_deep(part, depth) {
+    var searches = Survey.new(song)
+    trial = searches.choose(song.hardware.capacity, spare) else fail NoPlan.too_deep(part, depth)
+    bare = search(song.with_capacity(trial.capacity), trial.slots)
+    approve(song, bare.plan.with_spares(spare), spare)
+  }
+}
+
+// This is quick, and usually enough.
+fn plan_for_own_capacity(song: Score, spare: Spare) -> Approved {
   require song.notes_per_turn() > 0
   claim if succeeds {
     identical(result.song, song) and stock.has_spares(song, result.plan, spare)
@@ -46,7 +62,7 @@ pub fn make_plan_with_spares(song: Score, spare: Spare) -> Approved {
 // Looks for a plan with no spares, in which every chute has room for them.
 fn leave_room(song: Score, spare: Spare) -> Approved? {
   capacity = try Count.of(song.hardware.capacity - spare)
-  shallow = Score { ..song, hardware: Hardware { ..song.hardware, capacity } }
+  shallow = song.with_capacity(capacity)
   make_plan(shallow) catch reason {
     if reason is not :too_deep(_, _) { return none }
 
@@ -61,7 +77,7 @@ fn leave_room(song: Score, spare: Spare) -> Approved? {
 }
 
 // Returns its part, and the most that it holds.
-fn deepest_chute(approved: Approved) -> (Size, Int) {
+pub fn deepest_chute(approved: Approved) -> (Size, Int) {
   chute = approved.highest.find_max_by(level => level) else panic("a song with notes has a chute")
   (approved.plan.chutes[chute].part, approved.highest[chute])
 }
@@ -101,7 +117,7 @@ fn fallback_slots(song: Score) -> List<Int> {
 
 // Looks for a plan whose pattern has no more than `slots`. If woven chutes come out too deep, the
 // extra ones that it takes to play in rounds may not.
-fn search(song: Score, slots: Int) -> Approved {
+pub fn search(song: Score, slots: Int) -> Approved {
   claim if succeeds {
     identical(result.song, song) and stock.has_spares(song, result.plan, 0)
   }

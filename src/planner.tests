@@ -265,6 +265,8 @@ fn answer(make: fn() -> Plan fails NoPlan) -> Text {
   "{made}"
 }
 
+fn is_refusal(text: Str) -> Bool { text.starts_with("refused") }
+
 test "a song that has a plan with spares has one with any more slots, and it's the plain planner's" {
   set_time_limit(120s)
   var rng = random.new(1), turned_on_slots = 0
@@ -276,7 +278,7 @@ test "a song that has a plan with spares has one with any more slots, and it's t
       song.hardware.slots = slots
       found = answer(() => make_plan_with_spares(song, spare).plan)
       expect found == answer(() => plain_planner.make_plan_with_spares(song, spare))
-      has_plan.push(not found.starts_with("refused"))
+      has_plan.push(not is_refusal(found))
     }
 
     expect has_plan.is_sorted()
@@ -474,16 +476,17 @@ fn drum_loop(varies: Bool, edit rng: random.Rng) -> Score {
     ride: 10,
   }
 
-  steady = Score { hardware, parts, turn: 40, turns: rng.between(8, 20) }
-  if varies { samples.with_ranges(steady, edit rng) } else { steady }
+  var song = Score { hardware, parts, turn: 40, turns: rng.between(8, 20) }
+  if varies {
+    song.hardware.crank = Crank { slowest: rng.between(80, 99), fastest: 110 }
+  }
+
+  song
 }
 
 // Returns whether there's a plan with each number of spares up to 5, from the most down to none.
 fn plans_by_spares(song: Score) -> List<Bool> {
-  List.filled_by(
-    6,
-    i => not answer(() => make_plan_with_spares(song, 5 - i).plan).starts_with("refused"),
-  )
+  List.filled_by(6, i => not is_refusal(answer(() => make_plan_with_spares(song, 5 - i).plan)))
 }
 
 test "a song that has a plan has one with any deeper chutes, fewer spares or more slots" {
@@ -509,4 +512,25 @@ test "a song that has a plan has one with any deeper chutes, fewer spares or mor
   }
 
   expect turned_on_capacity >= 50
+}
+
+test "a plan for shallower chutes is the plain planner's, and works on the model" {
+  set_time_limit(120s)
+  var rng = random.new(1), rescued = 0
+  varies = each(false, true)
+  for _ in 0..60 {
+    song = drum_loop(varies, edit rng)
+    for capacity in 1..=16 {
+      for spare in 0..=5 {
+        tight = song.with_capacity(capacity)
+        if not is_refusal(answer(() => plan_for_own_capacity(tight, spare).plan)) { continue }
+        found = make_plan_with_spares(tight, spare) catch _ { continue }
+        expect found.plan == plain_planner.make_plan_with_spares(tight, spare)
+        expect_it_works(tight, found.plan, spare, edit rng)
+        rescued += 1
+      }
+    }
+  }
+
+  expect rescued >= 20
 }

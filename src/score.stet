@@ -88,6 +88,10 @@ pub fn Score.lead_in(self) -> Int {
   @parts.map(part => if part.notes.is_empty() { 0 } else { Int(part.fall()) }).max() else 0
 }
 
+pub fn Score.with_capacity(self, capacity: Count) -> Score {
+  Score { ..self, hardware: Hardware { ..@hardware, capacity } }
+}
+
 pub fn Score.varies(self) -> Bool {
   @hardware.crank.slowest != @hardware.crank.fastest or @parts.any(part => part.dawdle > 0)
 }

@@ -1,0 +1,75 @@
+// Searches for a song's plan with each capacity up to a limit, and each number of slots.
+//
+// The search goes another way for each capacity, so one for shallower chutes can find a plan that
+// it misses for the real ones. No search here depends on the real capacity or the spares. So deeper
+// chutes, fewer spares and more slots can only add to the plans that have room.
+import ./planner
+import ./score { Count, Score }
+import ./shares
+
+pub const max_capacity = 64
+
+// What a search is told about the machine.
+pub data Trial { capacity: Count, slots: Int }
+
+// No plan with up to this many slots has chutes that are all shallower than `least_depth`.
+data Length { slots: Int, least_depth: Int }
+
+pub type Survey {
+  song: read Score,
+  lengths: List<Length>,     // the longest first
+  depths: Map<Trial, Int?>,  // the deepest chute of each search so far, or none if it had no plan
+  too_shallow: Int,          // more marbles are away than chutes this deep could hold
+}
+
+pub fn Survey.new(song: Score) -> Survey {
+  drops = song.parts.map(part => part.notes.size * song.turns)
+  longest = min(song.hardware.slots, drops.sum())
+  var lengths = List<Length>(), least = Int.max_value()
+  for slots in 1..=longest {
+    least = min(least, shares.least_imbalance(drops, slots))
+    if slots <= planner.max_fallback_slots or slots == longest {
+      lengths.push(Length { slots, least_depth: least.ceil_div(song.hardware.chutes) })
+    }
+  }
+
+  lengths.reverse()
+  Survey { song, lengths, depths: Map(), too_shallow: 0 }
+}
+
+// Returns a search whose plan leaves room for the spares in chutes of this capacity. The plan that
+// a capacity gives by itself is preferred to any with fewer slots, and then the greatest capacity.
+pub fn Survey.choose(edit self, capacity: Int, spare: Int) -> Trial? {
+  var with_fewer_slots: Trial? = none
+  for smaller in reverse 1..=min(capacity, max_capacity) {
+    trial = @first_within(smaller, capacity - spare) else continue
+    if trial == @first_within(smaller, smaller) { return trial }
+    with_fewer_slots = with_fewer_slots else trial
+  }
+
+  with_fewer_slots
+}
+
+// Returns the search with the most slots, for this capacity, that has no chute deeper than `depth`.
+fn Survey.first_within(edit self, capacity: Count, depth: Int) -> Trial? {
+  for length in copy @lengths {
+    if min(capacity, depth) < max(length.least_depth, @too_shallow + 1) { break }
+    trial = Trial { capacity, slots: length.slots }
+    if @depth_of(trial) is some(found) and found <= depth { return trial }
+  }
+
+  none
+}
+
+fn Survey.depth_of(edit self, trial: Trial) -> Int? {
+  if @depths.get(trial) is some(known) { return known }
+  found = planner.search(@song.with_capacity(trial.capacity), trial.slots) catch reason {
+    if reason is :too_few_marbles(_) { @too_shallow = max(@too_shallow, trial.capacity) }
+    @depths[trial] = none
+    return none
+  }
+
+  (_, depth) = planner.deepest_chute(found)
+  @depths[trial] = depth
+  depth
+}
