@@ -6,6 +6,7 @@
 import ./planner
 import ./score { Count, Score }
 import ./shares
+import ./swings { Swings }
 
 pub const max_capacity = 64
 
@@ -25,10 +26,14 @@ pub type Survey {
 pub fn Survey.new(song: Score) -> Survey {
   drops = song.parts.map(part => part.notes.size * song.turns)
   longest = min(song.hardware.slots, drops.sum())
+  first_turn = Swings.new(song)
   var lengths = List<Length>(), least = Int.max_value()
   for slots in 1..=longest {
-    least = min(least, shares.least_imbalance(drops, slots))
-    if slots <= planner.max_fallback_slots or slots == longest {
+    is_short = slots <= planner.max_fallback_slots
+    var room = shares.least_imbalance(drops, slots)
+    if is_short { room = max(room, first_turn.least_room(slots)) }
+    least = min(least, room)
+    if is_short or slots == longest {
       lengths.push(Length { slots, least_depth: least.ceil_div(song.hardware.chutes) })
     }
   }
