@@ -1018,3 +1018,27 @@ test "deeper chutes don't lose a plan" with scenarios {
     expect run_command("check busy saved") == planned
   })
 }
+
+const uneven = """
+  turns 20
+  slots 8
+  drum kick drop 50cm return 1s
+  drum hat drop 50cm return 1s
+  section a
+  kick xxx..x.x
+  hat xxxxxxx.
+  play a
+  """
+
+test "a refusal names the least capacity that has a plan" with scenarios {
+  with_tool(() => {
+    for capacity in [12, 15] {
+      write_file("uneven", "capacity {capacity}\n{uneven}")
+      expect run_command("plan uneven").stdout.lines()[1]
+        == "It has a plan with capacity 18, but each chute holds {capacity}."
+    }
+
+    write_file("uneven", "capacity 18\n{uneven}")
+    expect run_command("plan uneven").exit_code == 0
+  })
+}

@@ -45,3 +45,18 @@ code=0
 [ "$code" -eq 1 ]
 grep -q '^24 empty drops' refused
 grep -qx 'That is with the longest returns and the fastest crank.' refused
+
+# A refusal names the least capacity that has a plan.
+expect_least_capacity() {
+  least=$1
+  shift
+  code=0
+  "$PROGRAM" plan score "$@" > refused || code=$?
+  [ "$code" -eq 1 ]
+  grep -qx "It has a plan with capacity $least, but each chute holds 20." refused
+  sed "s/^capacity .*/capacity $least/" score > deeper
+  "$PROGRAM" plan deeper "$@" > planned
+}
+
+expect_least_capacity 35 --turns 10
+expect_least_capacity 21 --spare 16
