@@ -1,5 +1,6 @@
 // These tests run the real main on a simulated machine.
 import file_details
+import random
 import server/scenarios { CommandResult, read_file, read_file_bytes, run_command, write_file }
 
 // The hat plays every 125 ms, which is too fast for one gate. Each marble is back in about 1 s.
@@ -1040,5 +1041,63 @@ test "a refusal names the least capacity that has a plan" with scenarios {
 
     write_file("uneven", "capacity 18\n{uneven}")
     expect run_command("plan uneven").exit_code == 0
+  })
+}
+
+// Returns a score with no capacity, whose chutes drift unless its few slots happen to suit it.
+fn drawn_loop(edit rng: random.Rng) -> Text {
+  rows = List.filled_by(
+    2,
+    _ => "x" + List.filled_by(7, _ => if rng.below(4) == 0 { "." } else { "x" }).join(""),
+  )
+  """
+    turns {rng.between(5, 40)}
+    chutes {rng.between(5, 9)}
+    slots {rng.between(2, 8)}
+    ride 500ms
+    drum kick drop 50cm return 500ms
+    drum hat drop 20cm return {rng.between(300, 700)}ms to 700ms
+    section a
+    kick {rows[0]}
+    hat {rows[1]}
+    play a
+    """
+}
+
+fn has_plan(score: Str, capacity: Int, spare: Int) -> Bool {
+  _ = planner.make_plan_with_spares(
+    score_text.parse("capacity {capacity}\n{score}"),
+    spare,
+  ) catch _ {
+    return false
+  }
+
+  true
+}
+
+test "a refusal for depth names a capacity just when one up to 64 has a plan, and it's the least"
+    with scenarios {
+  set_time_limit(120s)
+  with_tool(() => {
+    var rng = random.new(1), named = 0, unnamed = 0
+    for _ in 0..60 {
+      score = drawn_loop(edit rng)
+      (capacity, spare) = (rng.between(6, 20), rng.below(3) * rng.below(30))
+      write_file("drawn", "capacity {capacity}\n{score}")
+      run = run_command("plan drawn --spare {spare}")
+      if run.exit_code == 0 { continue }
+
+      deeper = List.filled_by(64 - capacity, i => capacity + 1 + i)
+      if deeper.first_where(more => has_plan(score, more, spare)) is some(least) {
+        expect run.stdout.lines()[1]
+          == "It has a plan with capacity {least}, but each chute holds {capacity}."
+        named += 1
+      } else {
+        expect run.stdout.lines()[1].starts_with("In the nearest plan, ")
+        unnamed += 1
+      }
+    }
+
+    expect named >= 20 and unnamed >= 5
   })
 }
