@@ -15,6 +15,7 @@ None.
 9. I'm told that the gates need more chutes than I have only if no way of sharing out the notes would fit.
 10. A plan that gives its wheel is approved only for a song of that length.
 11. If a score has a plan with a capacity up to 64, it has one with any greater capacity, and with any fewer spares.
+12. When a refusal says "It has a plan with" something, making just that change gets one.
 
 ## Other rules
 - Time is in whole milliseconds. Each note's time, each fall and the length of a turn is rounded to the nearest.

@@ -9,6 +9,7 @@ import ./drawing
 import ./plan { Plan, Spare }
 import ./plan_text
 import ./planner
+import ./remedies
 import ./report
 import ./score { Score, Timing, Turns }
 import ./score_text
@@ -142,7 +143,7 @@ fn make_plan(score_file: cli.File, options: Options) -> u8 {
 
   // allow(slow-guard): the notes are counted once
   approved = planner.make_plan_with_spares(song, options.spare) catch reason {
-    print(report.no_plan(song, reason))
+    print(report.no_plan(song, reason, remedies.find(song, options.spare, reason)))
     return refused_code
   }
 

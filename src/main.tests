@@ -151,7 +151,7 @@ test "if fewer slots don't help, the refusal is for the score's own" with scenar
       exit_code: 1,
       stdout: """
         Groove: no plan found
-        In the nearest plan, a chute for snare has to hold 15 marbles, but it holds 6.
+        It has a plan with capacity 10, but each chute holds 6.
         Try more or deeper chutes, or more slots. With 28, each chute can get back just what it drops.
 
         """,

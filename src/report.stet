@@ -4,6 +4,7 @@ import ./approval { Approved, Misfit }
 import ./machine { Machine }
 import ./plan { Plan }
 import ./planner { NoPlan }
+import ./remedies { Remedies }
 import ./score { Score, Timing, max_count }
 
 type Seconds = Decimal(3)
@@ -70,7 +71,7 @@ pub fn misfit(song: Score, plan: Plan, reason: Misfit) -> Text {
   "{song.title}: refused\n{why}\n"
 }
 
-pub fn no_plan(song: Score, reason: NoPlan) -> Text {
+pub fn no_plan(song: Score, reason: NoPlan, remedies: Remedies) -> Text {
   hardware = song.hardware
   why = match reason {
     :wheel_too_short => wheel_too_short(song)
@@ -80,6 +81,9 @@ pub fn no_plan(song: Score, reason: NoPlan) -> Text {
     :too_few_marbles(at) => {
       chutes = counted(hardware.chutes, "chute")
       "By {seconds(at)}, more marbles are away than {chutes} of {hardware.capacity} can hold."
+    }
+    :too_deep(_, _) if remedies.capacity is some(least) => {
+      "It has a plan with capacity {least}, but each chute holds {hardware.capacity}."
     }
     :too_deep(part, depth) => {
       "In the nearest plan, a chute for {song.parts[part].name} has to hold "

@@ -87,14 +87,21 @@ grep -q '^4,032,000,000,000 notes' report
   echo 'play intro'; } > longest
 [ "$("$PROGRAM" plan longest --turns 2 | cksum)" = '1925432213 167096' ]
 
-# No number of slots gives these a plan. The first tries nearly all 256, and the last needs none.
+# No number of slots gives these a plan. The first two try many of the 256 with each capacity, and
+# the last needs none.
 sed 's/^slots .*/slots 300/' "$full" > short
-for turns in 6 12 1000000000; do
+expect_refusal() {
+  line=$1
+  shift
   code=0
-  "$PROGRAM" plan short --turns "$turns" > report || code=$?
+  "$PROGRAM" plan "$@" > report || code=$?
   [ "$code" -eq 1 ]
-  grep -q '^In the nearest plan' report
-done
+  grep -q "^$line" report
+}
+
+expect_refusal 'It has a plan with capacity 26,' short --turns 6
+expect_refusal 'It has a plan with capacity 52,' short --turns 12
+expect_refusal 'In the nearest plan' short --turns 1000000000
 
 # A million notes with hardly a rest, and gates so slow that it takes thousands of chutes.
 roll() {
