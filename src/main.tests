@@ -1101,3 +1101,26 @@ test "a refusal for depth names a capacity just when one up to 64 has a plan, an
     expect named >= 20 and unnamed >= 5
   })
 }
+
+test "a refusal gives the most spares that have a plan, even if that's none" with scenarios {
+  with_tool(() => {
+    deeper = "It has a plan with capacity 6, but each chute holds"
+    for (capacity, spare, why, most) in [
+      (4, 4, "{deeper} 4.", 2),
+      (2, 4, "{deeper} 2.", 0),
+      (4, 63, "In the nearest plan, a chute for kick has to hold 65 marbles, but it holds 4.", 2),
+      (4, 62, "It has a plan with capacity 64, but each chute holds 4.", 2),
+      (
+        70,
+        100,
+        "In the nearest plan, a chute for kick has to hold 102 marbles, but it holds 70.",
+        68,
+      ),
+    ] {
+      write_file("pulse", "chutes 1\ncapacity {capacity}\n{pulse("100% to 100%", "300ms")}")
+      advice = "Try deeper chutes, or fewer spares. It has a plan with --spare {most}."
+      expect run_command("plan pulse --turns 1 --spare {spare}")
+        == CommandResult { exit_code: 1, stdout: "Pulse: no plan found\n{why}\n{advice}\n" }
+    }
+  })
+}

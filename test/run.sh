@@ -60,3 +60,8 @@ expect_least_capacity() {
 
 expect_least_capacity 35 --turns 10
 expect_least_capacity 21 --spare 16
+
+# It also names the most spares that have one.
+"$PROGRAM" plan score --spare 20 | tail -n 1 > advice
+grep -qx 'Try deeper chutes, or fewer spares. It has a plan with --spare 15.' advice
+"$PROGRAM" plan score --spare 15 > planned
