@@ -1045,13 +1045,13 @@ test "a refusal names the least capacity that has a plan" with scenarios {
 }
 
 // Returns a score with no capacity, whose chutes drift unless its few slots happen to suit it.
-fn drawn_loop(edit rng: random.Rng) -> Text {
+fn drawn_loop(turns: Int, edit rng: random.Rng) -> Text {
   rows = List.filled_by(
     2,
     _ => "x" + List.filled_by(7, _ => if rng.below(4) == 0 { "." } else { "x" }).join(""),
   )
   """
-    turns {rng.between(5, 40)}
+    turns {turns}
     chutes {rng.between(5, 9)}
     slots {rng.between(2, 8)}
     ride 500ms
@@ -1081,7 +1081,7 @@ test "a refusal for depth names a capacity just when one up to 64 has a plan, an
   with_tool(() => {
     var rng = random.new(1), named = 0, unnamed = 0
     for _ in 0..60 {
-      score = drawn_loop(edit rng)
+      score = drawn_loop(rng.between(5, 40), edit rng)
       (capacity, spare) = (rng.between(6, 20), rng.below(3) * rng.below(30))
       write_file("drawn", "capacity {capacity}\n{score}")
       run = run_command("plan drawn --spare {spare}")
@@ -1122,5 +1122,35 @@ test "a refusal gives the most spares that have a plan, even if that's none" wit
       expect run_command("plan pulse --turns 1 --spare {spare}")
         == CommandResult { exit_code: 1, stdout: "Pulse: no plan found\n{why}\n{advice}\n" }
     }
+  })
+}
+
+test "a refusal names a number of spares just when fewer have a plan, and it's the most"
+    with scenarios {
+  set_time_limit(120s)
+  with_tool(() => {
+    var rng = random.new(1), named = 0, unnamed = 0
+
+    // Past a capacity of 64, there's less to fall back on.
+    (shallowest, deepest) = each((2, 30), (60, 120))
+    for _ in 0..40 {
+      score = drawn_loop(rng.between(1, 4 * deepest), edit rng)
+      (capacity, spare) = (rng.between(shallowest, deepest), rng.between(1, min(deepest, 100)))
+      write_file("drawn", "capacity {capacity}\n{score}")
+      run = run_command("plan drawn --spare {spare}")
+      if run.exit_code == 0 { continue }
+
+      fewer = List.filled_by(spare, i => spare - 1 - i)
+      if fewer.first_where(count => has_plan(score, capacity, count)) is some(most) {
+        expect run.stdout.lines()[2]
+          == "Try deeper chutes, or fewer spares. It has a plan with --spare {most}."
+        named += 1
+      } else {
+        expect not run.stdout.contains("spare")
+        unnamed += 1
+      }
+    }
+
+    expect named >= 5 and unnamed >= 5
   })
 }
