@@ -803,7 +803,7 @@ test "spares that there's no room for are a refusal, and nothing is saved" with 
       stdout: """
         Beat: no plan found
         In the nearest plan, a chute for hat has to hold 104 marbles, but it holds 24.
-        Try more or deeper chutes, or a quicker way back.
+        Try deeper chutes, or fewer spares. It has a plan with --spare 23.
 
         """,
     }

@@ -91,7 +91,13 @@ pub fn no_plan(song: Score, reason: NoPlan, remedies: Remedies) -> Text {
     }
   }
 
-  "{song.title}: no plan found\n{why}\n{advice(song, reason)}\n"
+  what_to_try = if remedies.spare is some(most) {
+    "Try deeper chutes, or fewer spares. It has a plan with --spare {most}."
+  } else {
+    advice(song, reason)
+  }
+
+  "{song.title}: no plan found\n{why}\n{what_to_try}\n"
 }
 
 fn wheel_too_short(song: Score) -> Text {

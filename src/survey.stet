@@ -55,6 +55,18 @@ pub fn Survey.choose(edit self, capacity: Int, spare: Int) -> Trial? {
   with_fewer_slots
 }
 
+// Returns whether the planner would find a plan with this capacity and these spares.
+pub fn Survey.has_plan(edit self, capacity: Count, spare: Int) -> Bool {
+  room = Count.of(capacity - spare) else return false
+
+  // Up to the limit, `choose` has all the searches of `planner.plan_for_own_capacity` too.
+  if capacity > max_capacity and @first_within(capacity, capacity) is not none {
+    if (@first_within(capacity, room) else @first_within(room, room)) is not none { return true }
+  }
+
+  @choose(capacity, spare) is not none
+}
+
 // Returns the search with the most slots, for this capacity, that has no chute deeper than `depth`.
 fn Survey.first_within(edit self, capacity: Count, depth: Int) -> Trial? {
   for length in copy @lengths {
