@@ -45,6 +45,8 @@ pub fn Survey.new(song: Score) -> Survey {
 // Returns a search whose plan leaves room for the spares in chutes of this capacity. The plan that
 // a capacity gives by itself is preferred to any with fewer slots, and then the greatest capacity.
 pub fn Survey.choose(edit self, capacity: Int, spare: Int) -> Trial? {
+  if not @has_room(capacity, spare) { return none }
+
   var with_fewer_slots: Trial? = none
   for smaller in reverse 1..=min(capacity, max_capacity) {
     trial = @first_within(smaller, capacity - spare) else continue
@@ -59,12 +61,22 @@ pub fn Survey.choose(edit self, capacity: Int, spare: Int) -> Trial? {
 pub fn Survey.has_plan(edit self, capacity: Count, spare: Int) -> Bool {
   room = Count.of(capacity - spare) else return false
 
-  // Up to the limit, `choose` has all the searches of `planner.plan_for_own_capacity` too.
+  // Up to the limit, `has_room` has all the searches of `planner.plan_for_own_capacity` too.
   if capacity > max_capacity and @first_within(capacity, capacity) is not none {
     if (@first_within(capacity, room) else @first_within(room, room)) is not none { return true }
   }
 
-  @choose(capacity, spare) is not none
+  @has_room(capacity, spare)
+}
+
+// The shallowest searches come first. They're the likeliest to leave room, or to show that none
+// can.
+fn Survey.has_room(edit self, capacity: Int, spare: Int) -> Bool {
+  for smaller in 1..=min(capacity, max_capacity) {
+    if @first_within(smaller, capacity - spare) is not none { return true }
+  }
+
+  false
 }
 
 // Returns the search with the most slots, for this capacity, that has no chute deeper than `depth`.
