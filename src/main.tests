@@ -1020,6 +1020,13 @@ test "deeper chutes don't lose a plan" with scenarios {
   })
 }
 
+test "chutes that hold more than 64 fall back on the plans for shallower ones too" with scenarios {
+  with_tool(() => {
+    write_file("busy", "capacity 71\n{busy}")
+    expect run_command("plan busy --spare 60").stdout.ends_with("\nstock: 525 marbles\n")
+  })
+}
+
 const uneven = """
   turns 20
   slots 8

@@ -534,3 +534,47 @@ test "a plan for shallower chutes is the plain planner's, and works on the model
 
   expect rescued >= 20
 }
+
+fn expect_plan_of(song: Score, spare: Spare, bare: Approved) {
+  expected = (copy bare.plan).with_spares(spare)
+  expect make_plan_with_spares(song, spare).plan == expected
+  expect plain_planner.make_plan_with_spares(song, spare) == expected
+}
+
+test "a plan for shallower chutes that has room for its spares isn't lost with more slots" {
+  song = score_text.parse("""
+    turns 8
+    chutes 9
+    capacity 10
+    slots 16
+    ride 1s
+    drum kick drop 40cm return 300ms
+    drum snare drop 90cm return 800ms
+    section a
+    kick  xxxxxxx.xxxxxxxx
+    snare xx.xxxxxxxxxx..x
+    play a
+    """)
+
+  expect plan_for_own_capacity(song, 3) fails :too_deep(_, _)
+  expect_plan_of(song, 3, search(song.with_capacity(9), 15))
+}
+
+test "the plan that a smaller capacity gives comes before a greater one's with fewer slots" {
+  song = score_text.parse("""
+    turns 20
+    chutes 12
+    capacity 15
+    slots 14
+    ride 1s
+    drum kick drop 70cm return 300ms
+    drum snare drop 90cm return 500ms
+    section a
+    kick  xxx.x...xxx.xx.x
+    snare xxx......x.xxxx.
+    play a
+    """)
+
+  expect plan_for_own_capacity(song, 10) fails :too_deep(_, _)
+  expect_plan_of(song, 10, make_plan(song.with_capacity(6)))
+}

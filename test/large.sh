@@ -103,6 +103,20 @@ expect_refusal 'It has a plan with capacity 26,' short --turns 6
 expect_refusal 'It has a plan with capacity 52,' short --turns 12
 expect_refusal 'In the nearest plan' short --turns 1000000000
 
+# These are the slowest refusals of the sample songs. Each takes under a second.
+expect_refusal 'It has a plan with capacity 25,' "$full" --spare 22
+expect_refusal 'It has a plan with capacity 64,' "$full" --spare 61
+expect_refusal 'In the nearest plan' "$full" --spare 62
+grep -q 'It has a plan with --spare 21.$' report
+expect_refusal 'In the nearest plan' "$(dirname "$full")/korobeiniki.score" --turns 6 --spare 45
+
+# The longest wheel is still refused for a song that's a step shorter.
+sed 's/x\./x/; s/\.x/x/' extreme > shorter
+code=0
+"$PROGRAM" check shorter extreme.plan > report || code=$?
+[ "$code" -eq 1 ]
+grep -qx 'The wheel was drilled for a turn of 3600000s, but the song takes 3540000s.' report
+
 # A million notes with hardly a rest, and gates so slow that it takes thousands of chutes.
 roll() {
   printf 'tempo 60000\nsteps 1\nchutes 1\nreset %s\ndrum hat drop 1m return 1s\n' "$1"
