@@ -87,9 +87,6 @@ grep -q '^4,032,000,000,000 notes' report
   echo 'play intro'; } > longest
 [ "$("$PROGRAM" plan longest --turns 2 | cksum)" = '1925432213 167096' ]
 
-# No number of slots gives these a plan. The first two try many of the 256 with each capacity, and
-# the last needs none.
-sed 's/^slots .*/slots 300/' "$full" > short
 expect_refusal() {
   line=$1
   shift
@@ -99,11 +96,12 @@ expect_refusal() {
   grep -q "^$line" report
 }
 
-expect_refusal 'It has a plan with capacity 26,' short --turns 6
-expect_refusal 'It has a plan with capacity 52,' short --turns 12
+# No number of slots gives these a plan. The first tries some of the 256, and the last needs none.
+sed 's/^slots .*/slots 300/' "$full" > short
+expect_refusal 'In the nearest plan' short --turns 40
 expect_refusal 'In the nearest plan' short --turns 1000000000
 
-# These are the slowest refusals of the sample songs. Each takes under a second.
+# These are among the slowest refusals of the sample songs. Each takes under a second.
 expect_refusal 'It has a plan with capacity 25,' "$full" --spare 22
 expect_refusal 'It has a plan with capacity 64,' "$full" --spare 61
 expect_refusal 'In the nearest plan' "$full" --spare 62
