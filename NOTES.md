@@ -27,6 +27,7 @@ None.
 - A marble falls freely, with no drag. A higher drop is louder.
 - One turn of the wheel is the whole song as the score gives it, and the score says how many turns are played. A plan is approved for that many turns, and not for ever.
 - The song begins one longest fall after the wheel starts, counting only the parts that have notes. Each pin is early by its own marble's fall, so the last pins may wrap past the zero mark.
+- Raising or lowering the highest drop that's played moves the song's start, so `check` may name another part for wrong notes.
 - A gate is latched shut until the time that the plan file gives, and again after its last turn, so that a wrapped pin doesn't play before the song.
 - Pins leave time for a gate to reset across the zero mark even if the wheel turns only once. So a song that's shorter than a reset at the fastest crank has no plan.
 - All the marbles start in the chutes, and the distributor starts at its first slot.
