@@ -19,12 +19,7 @@ pub proof fn no_trips_after(song: Score, chutes: [Chute], mix: Mix, from: Int, u
   decreases max(until - from, 0)
   claim trips(song, chutes, mix, from, until) == []
 
-  if until > from {
-    no_trips_after(song, chutes, mix, from, until - 1)
-    prove every count in 0..chutes.size + 1 {
-      trips_at(song, chutes[..count], mix, until - 1) == []
-    }
-  }
+  if until > from { no_trips_after(song, chutes, mix, from, until - 1) }
 }
 
 // Each pin trips its gate once for each turn, even if it's past the zero mark.
