@@ -6,9 +6,9 @@
 // into 3 entries, which keep only the worst cases.
 
 // The marbles that a chute starts with, and how far above that it rises.
-pub data Need { stock: Int, room: Int }
+pub data Need { stock: Int, rise: Int }
 
-pub fn Need.depth(self) -> Int { @stock + @room }
+pub fn Need.depth(self) -> Int { @stock + @rise }
 
 // How many marbles had come up the lift before a drop, beyond a base that's given with it.
 pub type Lifted = i32 where it >= 0
@@ -137,15 +137,15 @@ pub fn Demand.rewind(edit self) {
   for edit tally in @tallies { tally.drops = 0 }
 }
 
-// Returns the least stock that gives a chute's first refill a slot to go in, and the least room
+// Returns the least stock that gives a chute's first refill a slot to go in, and the least rise
 // that gives its last one a slot. A chute with no slots plays from its stock alone.
 pub fn Demand.least_need(self, chute: Size) -> Need {
   share = @share(chute)
-  if share == 0 { return Need { stock: @drops(chute), room: 0 } }
-  var need = Need { stock: 0, room: 0 }
+  if share == 0 { return Need { stock: @drops(chute), rise: 0 } }
+  var need = Need { stock: 0, rise: 0 }
   for i, entry in @entries_of(chute) {
     need.stock = max(need.stock, i + 1 + (-entry.fewest).floor_div(@length) * share)
-    need.room = max(need.room, entry.most.floor_div(@length) * share - i)
+    need.rise = max(need.rise, entry.most.floor_div(@length) * share - i)
   }
 
   need
@@ -155,7 +155,7 @@ pub fn Demand.least_need(self, chute: Size) -> Need {
 // start, up to but not including its end.
 pub fn Demand.write_windows(self, chute: Size, least: Need, edit starts: [u16], edit ends: [u16]) {
   var earliest = 0
-  @unfold(chute, -least.room, (refill, entry) => {
+  @unfold(chute, -least.rise, (refill, entry) => {
     earliest = max(earliest, entry.most)
     starts[refill] = u16(earliest)
   })

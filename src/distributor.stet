@@ -105,22 +105,22 @@ fn measure(take pattern: List<u16>, windows: Windows) -> Arrangement {
 }
 
 // Returns allowances to try, each with a marble less than a lane needs now. Only a lane that
-// doesn't fit gives up room. One that isn't worth trying is below zero.
+// doesn't fit gives up some of its rise. One that isn't worth trying is below zero.
 fn cuts(own: Need, capacity: Int) -> [Need; 2] {
   [
-    Need { stock: own.stock - 1, room: max(own.room, capacity - own.stock + 1) },
-    Need { ..own, room: if own.depth() <= capacity { -1 } else { own.room - 1 } },
+    Need { stock: own.stock - 1, rise: max(own.rise, capacity - own.stock + 1) },
+    Need { ..own, rise: if own.depth() <= capacity { -1 } else { own.rise - 1 } },
   ]
 }
 
-// The other lanes may use up their spare space. Only for a lane that doesn't fit may they take
+// The other lanes may use up their free space. Only for a lane that doesn't fit may they take
 // more stock.
 fn allow(edit allowed: [Need], needs: [Need], lane: Int, cut: Need, capacity: Int) {
   fits = needs[lane].depth() <= capacity
   for i, need in needs {
-    spare = max(capacity - need.depth(), 0)
-    more_stock = if fits { 0 } else { spare / 2 }
-    allowed[i] = Need { stock: need.stock + more_stock, room: need.room + spare - more_stock }
+    free = max(capacity - need.depth(), 0)
+    more_stock = if fits { 0 } else { free / 2 }
+    allowed[i] = Need { stock: need.stock + more_stock, rise: need.rise + free - more_stock }
   }
 
   allowed[lane] = cut

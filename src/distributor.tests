@@ -29,7 +29,7 @@ test "a tight capacity comes before a small stock" {
 
 fn is_within(needs: [Need], allowed: [Need]) -> Bool {
   every i in 0..needs.size {
-    needs[i].stock <= allowed[i].stock and needs[i].room <= allowed[i].room
+    needs[i].stock <= allowed[i].stock and needs[i].rise <= allowed[i].rise
   }
 }
 
@@ -39,7 +39,7 @@ test "a schedule is found exactly when one of all the patterns would do" (seed: 
   shares = apportion(List.filled_by(3, chute => drops.count(drop => drop == chute)), 5)
   windows = windows_of(drops, rng.between(1, 4), shares)
   lanes = windows.lanes
-  allowed = lanes.map(_ => Need { stock: rng.below(5), room: rng.below(4) })
+  allowed = lanes.map(_ => Need { stock: rng.below(5), rise: rng.below(4) })
 
   var exists = false
   for code in 0..3.pow(5) {

@@ -44,7 +44,7 @@ fn round_the_wheel(take times: List<Int>, opens_at: Int, turn: Int) -> List<Int>
 fn divide(
   notes: [Int],
   turn: Int,
-  reset: Int,
+  pin_gap: Int,
   at_least: Int,
   method: Method = :fewest,
 ) -> List<List<Int>> {
@@ -58,20 +58,20 @@ fn divide(
   for note in notes { times.push(note + turn) }
   for note in notes[..start] { times.push(note + 2 * turn) }
 
-  busiest = busiest_stretch(times, reset)
-  if at_least <= busiest and deal(times, busiest, reset) is some(hands) { return hands }
+  busiest = busiest_stretch(times, pin_gap)
+  if at_least <= busiest and deal(times, busiest, pin_gap) is some(hands) { return hands }
 
   // If rounds can do with the fewest, the part stays in rounds as it's widened, even where that
   // skips a count. Weaving it would change plans that makers have built.
   if method is :fewest {
-    fewest = weaving.fewest_chutes(times, busiest, reset)
-    if deal(times, fewest, reset) is none {
-      return weaving.weave(times, at_least.clamp(fewest, notes.size), reset)
+    fewest = weaving.fewest_chutes(times, busiest, pin_gap)
+    if deal(times, fewest, pin_gap) is none {
+      return weaving.weave(times, at_least.clamp(fewest, notes.size), pin_gap)
     }
   }
 
   for count in at_least.clamp(busiest, notes.size)..=notes.size {
-    if deal(times, count, reset) is some(hands) { return hands }
+    if deal(times, count, pin_gap) is some(hands) { return hands }
   }
 
   panic("a chute for each note is always enough, since a gate resets within a turn")
@@ -87,11 +87,11 @@ fn after_longest_rest(notes: [Int], turn: Int) -> Int {
   after
 }
 
-// Returns the most notes that come within one reset, which no fewer chutes could play.
-fn busiest_stretch(times: [Int], reset: Int) -> Int {
+// Returns the most notes that come within one pin gap, which no fewer chutes could play.
+fn busiest_stretch(times: [Int], pin_gap: Int) -> Int {
   var most = 1
   for last in 1..times.size {
-    if last >= most and times[last] - times[last - most] < reset { most += 1 }
+    if last >= most and times[last] - times[last - most] < pin_gap { most += 1 }
   }
 
   most
@@ -99,17 +99,17 @@ fn busiest_stretch(times: [Int], reset: Int) -> Int {
 
 // Deals the first half of `times` to `count` chutes, which is at least the busiest stretch, so a
 // full round is always safe. Returns none if it finds no room for the short rounds.
-fn deal(times: [Int], count: Int, reset: Int) -> List<List<Int>>? {
+fn deal(times: [Int], count: Int, pin_gap: Int) -> List<List<Int>>? {
   note_count = times.size / 2
   var hands = List.filled(count, List<Int>()), first = 0
   for edit hand in hands { hand.reserve(note_count / count + 1) }
   var to_skip = (-note_count).floor_mod(count)
 
   // One short round at the end, before the longest rest, shares the notes most evenly.
-  ends_short = is_safe_round(times, note_count - (count - to_skip), count - to_skip, reset)
+  ends_short = is_safe_round(times, note_count - (count - to_skip), count - to_skip, pin_gap)
   while first < note_count {
     var size = if ends_short { min(count, note_count - first) } else { count - to_skip }
-    while not is_safe_round(times, first, size, reset) {
+    while not is_safe_round(times, first, size, pin_gap) {
       size += 1
       if first + size > note_count { return none }
     }
@@ -123,9 +123,9 @@ fn deal(times: [Int], count: Int, reset: Int) -> List<List<Int>>? {
 }
 
 // A chute's next note is at least a round's size further on.
-fn is_safe_round(times: [Int], first: Int, size: Int, reset: Int) -> Bool {
+fn is_safe_round(times: [Int], first: Int, size: Int, pin_gap: Int) -> Bool {
   for i in first..first + size {
-    if times[i + size] - times[i] < reset { return false }
+    if times[i + size] - times[i] < pin_gap { return false }
   }
 
   true

@@ -5,8 +5,8 @@ import ./score { Part }
 
 fn evenly(count: Size, gap: Int) -> List<Int> { List.filled_by(count, i => i * gap) }
 
-fn sizes(notes: [Int], turn: Int, reset: Int, at_least: Int = 1) -> List<Int> {
-  divide(notes, turn, reset, at_least).map(hand => hand.size)
+fn sizes(notes: [Int], turn: Int, pin_gap: Int, at_least: Int = 1) -> List<Int> {
+  divide(notes, turn, pin_gap, at_least).map(hand => hand.size)
 }
 
 test "a part takes only the chutes that its speed needs" {
@@ -44,38 +44,38 @@ test "each note goes to one chute, and no gate is rushed" (seed: u64) {
   var rng = random.new(seed)
   turn = rng.between(1, 40)
   notes = samples.times(edit rng, turn)
-  reset = rng.between(1, turn)
-  expect_playable(divide(notes, turn, reset, rng.between(1, 3)), notes, turn, reset)
+  pin_gap = rng.between(1, turn)
+  expect_playable(divide(notes, turn, pin_gap, rng.between(1, 3)), notes, turn, pin_gap)
 }
 
-fn expect_playable(hands: [List<Int>], notes: [Int], turn: Int, reset: Int) {
+fn expect_playable(hands: [List<Int>], notes: [Int], turn: Int, pin_gap: Int) {
   expect hands.flat_map(hand => hand.map(time => time % turn)).sorted() == notes
   for hand in hands {
     expect hand.is_sorted() and hand[hand.size - 1] - hand[0] < turn
     for a in hand {
-      for b in hand { expect a == b or (a - b).floor_mod(turn) >= reset }
+      for b in hand { expect a == b or (a - b).floor_mod(turn) >= pin_gap }
     }
   }
 }
 
 // The part can also be widened to any more.
-fn expect_fewest(notes: [Int], turn: Int, reset: Int) {
-  hands = divide(notes, turn, reset, 1)
-  expect_playable(hands, notes, turn, reset)
-  expect hands.size == plain_pinning.fewest_chutes(notes, turn, reset)
+fn expect_fewest(notes: [Int], turn: Int, pin_gap: Int) {
+  hands = divide(notes, turn, pin_gap, 1)
+  expect_playable(hands, notes, turn, pin_gap)
+  expect hands.size == plain_pinning.fewest_chutes(notes, turn, pin_gap)
   for at_least in hands.size + 1..=notes.size {
-    wider = divide(notes, turn, reset, at_least)
-    expect_playable(wider, notes, turn, reset)
+    wider = divide(notes, turn, pin_gap, at_least)
+    expect_playable(wider, notes, turn, pin_gap)
     expect wider.size >= at_least
   }
 }
 
-test "every short rhythm gets the fewest chutes, whatever the reset" {
+test "every short rhythm gets the fewest chutes, whatever the pin gap" {
   set_time_limit(120s)
   for turn in 1..=12 {
     for rhythm in 1..1 << turn {
       notes = evenly(turn, 1).filter(step => ((rhythm >> step) & 1) == 1)
-      for reset in 1..=turn { expect_fewest(notes, turn, reset) }
+      for pin_gap in 1..=turn { expect_fewest(notes, turn, pin_gap) }
     }
   }
 }
@@ -93,12 +93,12 @@ test "longer parts that never rest get the fewest chutes" (seed: u64) {
   }
 }
 
-test "with one rest as long as a reset, no division has fewer chutes" (seed: u64) {
+test "with one rest as long as a pin gap, no division has fewer chutes" (seed: u64) {
   var rng = random.new(seed)
   notes = samples.times(edit rng, 40)
-  reset = rng.between(1, 20)
-  crowds = notes.map(first => notes.count(time => first <= time < first + reset))
-  expect divide(notes, 40 + reset, reset, 1).size == crowds.max()
+  pin_gap = rng.between(1, 20)
+  crowds = notes.map(first => notes.count(time => first <= time < first + pin_gap))
+  expect divide(notes, 40 + pin_gap, pin_gap, 1).size == crowds.max()
 }
 
 test "pins are each hand's times, wrapped round the wheel and sorted" (seed: u64) {

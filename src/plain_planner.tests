@@ -59,7 +59,7 @@ fn plan_for_own_capacity(song: Score, spare: Int) -> Plan {
   if Count.of(hardware.capacity - spare) is some(capacity) {
     {
       found = make_plan(Score { ..song, hardware: Hardware { ..hardware, capacity } })
-      return topped_up(song, found, spare) else panic("it was planned with room for them")
+      return topped_up(song, found, spare) else panic("it was planned with rise for them")
     } catch _ {}
   }
 
@@ -112,10 +112,10 @@ fn search_by(song: Score, method: Method) -> Plan {
     count_before = chute_count(by_part)
     for (_, part) in too_deep {
       had = by_part[part].size
-      spare = hardware.chutes - chute_count(by_part)
-      wanted = had + min(1 + had / 8, spare)
+      unused = hardware.chutes - chute_count(by_part)
+      wanted = had + min(1 + had / 8, unused)
       wider = pinning.chutes_for(song, part, opening_times[part], wanted, method)
-      if wider.size - had <= spare { by_part[part] = wider }
+      if wider.size - had <= unused { by_part[part] = wider }
     }
 
     if chute_count(by_part) == count_before or fruitless_tries == patience {
@@ -271,22 +271,22 @@ fn measure(take pattern: List<ChuteIndex>, demands: [Demand]) -> Arrangement {
 }
 
 // Returns allowances to try, in each of which this chute gets less than it needs now. The others
-// may use up their spare space. Only for a chute that doesn't fit may they take more stock.
+// may use up their free space. Only for a chute that doesn't fit may they take more stock.
 fn tighter_needs(needs: [Need], chute: Int, capacity: Int) -> List<List<Need>> {
   own = needs[chute]
   fits = own.depth() <= capacity
   var cuts = List<Need>()
   if own.stock > 0 {
-    cuts.push(Need { stock: own.stock - 1, room: max(own.room, capacity - own.stock + 1) })
+    cuts.push(Need { stock: own.stock - 1, rise: max(own.rise, capacity - own.stock + 1) })
   }
 
-  if not fits and own.room > 0 { cuts.push(Need { ..own, room: own.room - 1 }) }
+  if not fits and own.rise > 0 { cuts.push(Need { ..own, rise: own.rise - 1 }) }
 
   cuts.map(cut => {
     var allowed = needs.map(need => {
-      spare = max(capacity - need.depth(), 0)
-      more_stock = if fits { 0 } else { spare / 2 }
-      Need { stock: need.stock + more_stock, room: need.room + spare - more_stock }
+      free = max(capacity - need.depth(), 0)
+      more_stock = if fits { 0 } else { free / 2 }
+      Need { stock: need.stock + more_stock, rise: need.rise + free - more_stock }
     })
 
     allowed[chute] = cut
@@ -329,9 +329,9 @@ fn is_more_urgent(a: Refill, b: Refill) -> Bool {
 }
 
 // The marbles that a chute starts with, and how far above that it rises.
-data Need { stock: Int, room: Int }
+data Need { stock: Int, rise: Int }
 
-fn Need.depth(self) -> Int { @stock + @room }
+fn Need.depth(self) -> Int { @stock + @rise }
 
 // The slots, from `first` up to but not including `end`, where one of a chute's refills may go.
 data Window { first: Int, end: Int }
@@ -386,11 +386,11 @@ fn Demand.finish(edit self, all_lifted: Int) {
 fn Demand.need(self, slots: [Int]) -> Need {
   require slots.size == @share()
 
-  if slots.is_empty() { return Need { stock: @drops, room: 0 } }
-  var need = Need { stock: 0, room: 0 }
+  if slots.is_empty() { return Need { stock: @drops, rise: 0 } }
+  var need = Need { stock: 0, rise: 0 }
   for entry in 0..slots.size {
     need.stock = max(need.stock, entry + 1 - @refills(slots, @fewest[entry]))
-    need.room = max(need.room, @refills(slots, @most[entry]) - entry)
+    need.rise = max(need.rise, @refills(slots, @most[entry]) - entry)
   }
 
   need
@@ -406,7 +406,7 @@ fn Demand.windows(self, allowed: Need) -> List<Window> {
   var windows = List<Window>(), first = 0
   for refill in 0..@share() {
     // A refill has to come before the drop that uses it, and after the one that makes room for it.
-    first = max(first, @unfold(@most, refill - allowed.room))
+    first = max(first, @unfold(@most, refill - allowed.rise))
     windows.push(Window { first, end: min(@unfold(@fewest, refill + allowed.stock), @length) })
   }
 

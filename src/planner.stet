@@ -106,12 +106,12 @@ pub fn make_plan(song: Score) -> Approved {
 fn fallback_slots(song: Score) -> List<Int> {
   hardware = song.hardware
   drops = song.parts.map(part => part.notes.size * song.turns)
-  room = hardware.chutes * hardware.capacity
+  total_depth = hardware.chutes * hardware.capacity
 
   // No search tries a pattern that's longer than the run.
   most = min(min(hardware.slots, drops.sum()) - 1, max_fallback_slots)
   var fewest = 1
-  while fewest <= most and shares.least_imbalance(drops, fewest) > room { fewest += 1 }
+  while fewest <= most and shares.least_imbalance(drops, fewest) > total_depth { fewest += 1 }
   List.filled_by(most + 1 - fewest, i => most - i)
 }
 

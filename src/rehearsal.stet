@@ -28,7 +28,7 @@ type Rehearsal {
   max_held: Int,
 }
 
-// The latest run sets the stock, and has the most marbles away. The earliest sets the room.
+// The latest run sets the stock, and has the most marbles away. The earliest sets the rise.
 pub fn rehearse(song: Score, chutes: [Chute], edit candidates: [Demand]) {
   rehearse_run(song, chutes, :latest, edit candidates)
   if song.varies() {

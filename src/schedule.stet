@@ -1,4 +1,4 @@
-// Finds a pattern that keeps every chute within an allowance of stock and room.
+// Finds a pattern that keeps every chute within an allowance of stock and rise.
 import ./demand { Need }
 import ./windows { Windows }
 
@@ -73,7 +73,7 @@ fn Scheduler.sort_refills(edit self, windows: Windows, allowed: [Need]) -> Bool 
   }
 
   for i, lane in windows.lanes {
-    starts = windows.starts(lane, allowed[i].room)
+    starts = windows.starts(lane, allowed[i].rise)
     for refill, end in windows.ends(lane, allowed[i].stock) {
       @refills[@places[end]] = Refill { start: starts[refill], end, lane: u16(i) }
       @places[end] += 1

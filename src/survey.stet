@@ -30,9 +30,12 @@ pub fn Survey.new(song: Score) -> Survey {
   var lengths = List<Length>(), least = Int.max_value()
   for slots in 1..=longest {
     is_short = slots <= planner.max_fallback_slots
-    var room = shares.least_imbalance(drops, slots)
-    if is_short { room = max(room, first_turn.least_room(slots)) }
-    least = min(least, room)
+    var total_depth = shares.least_imbalance(drops, slots)
+    if is_short {
+      total_depth = max(total_depth, first_turn.least_total_depth(slots))
+    }
+
+    least = min(least, total_depth)
     if is_short or slots == longest {
       lengths.push(Length { slots, least_depth: least.ceil_div(song.hardware.chutes) })
     }
@@ -59,11 +62,11 @@ pub fn Survey.choose(edit self, capacity: Int, spare: Int) -> Trial? {
 
 // Returns whether the planner would find a plan with this capacity and these spares.
 pub fn Survey.has_plan(edit self, capacity: Count, spare: Int) -> Bool {
-  room = Count.of(capacity - spare) else return false
+  depth = Count.of(capacity - spare) else return false
 
   // Up to the limit, `has_room` has all the searches of `planner.plan_for_own_capacity` too.
   if capacity > max_capacity and @first_within(capacity, capacity) is not none {
-    if (@first_within(capacity, room) else @first_within(room, room)) is not none { return true }
+    if (@first_within(capacity, depth) else @first_within(depth, depth)) is not none { return true }
   }
 
   @has_room(capacity, spare)

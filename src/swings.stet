@@ -34,7 +34,7 @@ pub fn Swings.new(song: Score) -> Swings {
 }
 
 // Returns how many marbles all the chutes have to be able to hold between them, at the least.
-pub fn Swings.least_room(self, length: Int) -> Int {
+pub fn Swings.least_total_depth(self, length: Int) -> Int {
   @by_part.sum(drops => {
     dropped = List.filled_by(
       @lifted / length + 1,

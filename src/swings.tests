@@ -10,11 +10,11 @@ test "a part that rests needs room for what it's dealt meanwhile" {
   first = Part { name: "A4", sound: :bar(69), height: 1, return_time: 1, notes: [0, 50, 100, 150] }
   second = Part { ..first, name: "B4", notes: [200, 250, 300, 350, 400] }
   hardware = Hardware { lift: 1, ride: 1 }
-  expect Swings.new(Score { hardware, parts: [first, second], turn: 450 }).least_room(2) == 4
-  expect Swings.new(Score { hardware, parts: [first], turn: 450 }).least_room(2) == 0
+  expect Swings.new(Score { hardware, parts: [first, second], turn: 450 }).least_total_depth(2) == 4
+  expect Swings.new(Score { hardware, parts: [first], turn: 450 }).least_total_depth(2) == 0
 }
 
-test "on the model, no chutes and no pattern do with less than the least room" {
+test "on the model, no chutes and no pattern do with less than the least total depth" {
   var rng = random.new(1), needed_room = 0
   varies = each(false, true)
   for _ in 0..1000 {
@@ -38,7 +38,7 @@ test "on the model, no chutes and no pattern do with less than the least room" {
     rng.shuffle(edit pattern)
 
     run = model.run(song, plan.Plan { chutes, pattern }, :latest)
-    least = Swings.new(song).least_room(pattern.size)
+    least = Swings.new(song).least_total_depth(pattern.size)
     expect least <= run.extremes.sum(extremes => Int(extremes.highest - extremes.lowest))
     if least > 0 { needed_room += 1 }
   }

@@ -5,15 +5,15 @@
 // note more, and the rest. Each team's chutes take its notes strictly in turn, and all that has to
 // be found is which notes go to the long hands.
 //
-// `times` has the notes of two turns, and `busiest` is the most that come within one reset.
+// `times` has the notes of two turns, and `busiest` is the most that come within one `pin_gap`.
 
 // Returns the fewest chutes that let every gate reset, across the zero mark too.
-pub fn fewest_chutes(times: [Int], busiest: Int, reset: Int) -> Int {
+pub fn fewest_chutes(times: [Int], busiest: Int, pin_gap: Int) -> Int {
   // Twice the busiest is enough: full rounds, and a chute for each note that's left over.
   var too_few = busiest - 1, enough = min(2 * busiest - 1, times.size / 2)
   while too_few + 1 < enough {
     count = (too_few + enough) / 2
-    if pick_notes(times, count, reset) is none { too_few = count } else { enough = count }
+    if pick_notes(times, count, pin_gap) is none { too_few = count } else { enough = count }
   }
 
   enough
@@ -21,9 +21,9 @@ pub fn fewest_chutes(times: [Int], busiest: Int, reset: Int) -> Int {
 
 // Returns each chute's notes from the first turn. There have to be at least the fewest chutes, and
 // no more than the notes.
-pub fn weave(times: [Int], count: Int, reset: Int) -> List<List<Int>> {
+pub fn weave(times: [Int], count: Int, pin_gap: Int) -> List<List<Int>> {
   note_count = times.size / 2
-  picks = pick_notes(times, count, reset) else panic("this many chutes are enough")
+  picks = pick_notes(times, count, pin_gap) else panic("this many chutes are enough")
   var is_picked = List.filled(note_count, false)
   for pick in picks { is_picked[pick % note_count] = true }
 
@@ -47,7 +47,7 @@ pub fn weave(times: [Int], count: Int, reset: Int) -> List<List<Int>> {
 //
 // That never leaves the other team too much. It can play what an even spread leaves, and a pick is
 // put off past a note only if every long hand is busy then, so that one of the others is free.
-fn pick_notes(times: [Int], count: Int, reset: Int) -> List<Int>? {
+fn pick_notes(times: [Int], count: Int, pin_gap: Int) -> List<Int>? {
   note_count = times.size / 2
   long_hands = note_count % count
   if long_hands == 0 { return [] }
@@ -68,7 +68,7 @@ fn pick_notes(times: [Int], count: Int, reset: Int) -> List<Int>? {
       }
 
       at = max(at + 1, picks[i])
-      while at < times.size and times[at] - previous < reset { at += 1 }
+      while at < times.size and times[at] - previous < pin_gap { at += 1 }
       if at == times.size { return none }
       if at > picks[i] { (picks[i], is_settled) = (at, false) }
 

@@ -1,12 +1,12 @@
-// Says where in the pattern each chute's refills may go, for any stock and room that it's allowed.
+// Says where in the pattern each chute's refills may go, for any stock and rise that it's allowed.
 //
 // A refill has to come before the drop that uses it, and after the one that makes room for it. With
-// a marble more in stock, each refill takes over the next one's deadline. With room for one more,
+// a marble more in stock, each refill takes over the next one's deadline. With one more of rise,
 // each may come as early as the one before. So a chute's windows are two slices of two short lists.
 import ./demand { Demand, Need }
 import ./plan { ChuteIndex }
 
-// A chute that has slots. No order of the slots lets it do with less stock or room than `least`.
+// A chute that has slots. No order of the slots lets it do with less stock or rise than `least`.
 pub data Lane { chute: ChuteIndex, share: u16, at: u32, least: Need }
 
 pub type Windows {
@@ -38,9 +38,9 @@ pub fn Windows.new(demand: Demand) -> Windows {
   Windows { length, lanes, least, starts, ends }
 }
 
-// Returns the first slot that each of a lane's refills may have, given at least its least room.
-pub inline fn Windows.starts(self, lane: Lane, room: Int) -> [u16] {
-  @starts[lane.at + max(lane.share - (room - lane.least.room), 0)..][..lane.share]
+// Returns the first slot that each of a lane's refills may have, given at least its least rise.
+pub inline fn Windows.starts(self, lane: Lane, rise: Int) -> [u16] {
+  @starts[lane.at + max(lane.share - (rise - lane.least.rise), 0)..][..lane.share]
 }
 
 // Returns the slot that each of a lane's refills has to come before, given at least its least
@@ -51,9 +51,9 @@ pub inline fn Windows.ends(self, lane: Lane, stock: Int) -> [u16] {
 
 // Returns whether a lane could do with this allowance if it had the pattern to itself.
 pub fn Windows.is_open(self, lane: Lane, allowed: Need) -> Bool {
-  if allowed.stock < lane.least.stock or allowed.room < lane.least.room { return false }
+  if allowed.stock < lane.least.stock or allowed.rise < lane.least.rise { return false }
   ends = @ends(lane, allowed.stock)
-  for i, start in @starts(lane, allowed.room) {
+  for i, start in @starts(lane, allowed.rise) {
     if start >= ends[i] { return false }
   }
 
@@ -66,7 +66,7 @@ pub fn Windows.least_cost(self, capacity: Int) -> (Int, Int) {
   var due_at = List.filled(Int(@length) + 1, u16(0))
   for lane in @lanes {
     // A lane has to be deep enough for each of its windows to start before it ends.
-    starts = @starts(lane, lane.least.room)
+    starts = @starts(lane, lane.least.rise)
     var deeper = 0
     for i, end in @ends(lane, lane.least.stock) {
       while deeper <= i and starts[i - deeper] >= end { deeper += 1 }
@@ -102,7 +102,7 @@ pub fn Windows.measure(self, pattern: [u16]) -> List<Need> {
     middle = Int(lane.at) + lane.share
     Need {
       stock: lane.least.stock + places[i].1 - middle,
-      room: lane.least.room + middle + lane.share - places[i].0,
+      rise: lane.least.rise + middle + lane.share - places[i].0,
     }
   })
 }

@@ -34,12 +34,12 @@ fn Case.need(self) -> Need {
 
 // Follows the chute's level through the whole run, a marble at a time.
 fn Case.plain_need(self) -> Need {
-  var level = 0, need = Need { stock: 0, room: 0 }
+  var level = 0, need = Need { stock: 0, rise: 0 }
   for marble in 0..=@all_lifted {
     level -= @lifted.count(count => count == marble)
     need.stock = max(need.stock, -level)
     if marble < @all_lifted and @slots.has(marble % @length) { level += 1 }
-    need.room = max(need.room, level)
+    need.rise = max(need.rise, level)
   }
 
   need
@@ -60,13 +60,13 @@ test "slots are in their windows exactly when they need no more than is allowed"
   windows = case.windows()
   lane = windows.lanes[0]
   for stock in max(need.stock - 2, 0)..need.stock + 2 {
-    for room in max(need.room - 2, 0)..need.room + 2 {
-      var all_fit = windows.is_open(lane, Need { stock, room })
+    for rise in max(need.rise - 2, 0)..need.rise + 2 {
+      var all_fit = windows.is_open(lane, Need { stock, rise })
       for i, slot in case.slots {
-        all_fit = all_fit and windows.starts(lane, room)[i] <= slot < windows.ends(lane, stock)[i]
+        all_fit = all_fit and windows.starts(lane, rise)[i] <= slot < windows.ends(lane, stock)[i]
       }
 
-      expect all_fit == (stock >= need.stock and room >= need.room)
+      expect all_fit == (stock >= need.stock and rise >= need.rise)
     }
   }
 }
