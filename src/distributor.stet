@@ -4,29 +4,27 @@ import ./demand { Need }
 import ./plan { ChuteIndex }
 import ./ranking { Ranking }
 import ./schedule { Scheduler }
-import ./windows { Windows }
+import ./windows { Cost, Windows }
 
 // A pattern, and exactly what each chute needs under it.
 pub data Arrangement { pattern: List<ChuteIndex>, needs: List<Need> }
 
-// Less is better: first the marbles that don't fit in their chutes, then the stock, then the slots.
-pub fn Arrangement.cost(self, capacity: Int) -> (Int, Int, Int) {
-  excess = @needs.sum(need => max(need.depth() - capacity, 0))
-  (excess, @needs.sum(need => need.stock), @pattern.size)
+pub fn Arrangement.cost(self, capacity: Int) -> Cost {
+  Cost {
+    excess: @needs.sum(need => max(need.depth() - capacity, 0)),
+    stock: @needs.sum(need => need.stock),
+    slots: @pattern.size,
+  }
 }
 
 // Returns the cheapest arrangement of any candidate. Those that could be cheapest are searched
 // first, and most of the others then needn't be.
 pub fn best_of(candidates: [Windows], capacity: Int) -> Arrangement {
-  var bounds = List.filled_by(candidates.size, i => {
-    (excess, stock) = candidates[i].least_cost(capacity)
-    ((excess, stock, Int(candidates[i].length)), i)
-  })
-
-  bounds.sort()
-  var best = arrange(candidates[bounds[0].1], capacity)
-  for (bound, i) in bounds[1..] {
-    if bound > best.cost(capacity) { break }
+  least_costs = candidates.map(windows => windows.least_cost(capacity))
+  order = List.filled_by(candidates.size, i => i).sorted_by(i => least_costs[i])
+  var best = arrange(candidates[order[0]], capacity)
+  for i in order[1..] {
+    if least_costs[i] > best.cost(capacity) { break }
     tried = arrange(candidates[i], capacity)
     if tried.cost(capacity) < best.cost(capacity) { best = tried }
   }
@@ -52,7 +50,7 @@ fn search(windows: Windows, capacity: Int) -> Arrangement {
     cost_before = cost
     for i, lane in windows.lanes {
       // Both cuts are made from the needs as they were before either.
-      all_fit = cost.0 == 0
+      all_fit = cost.excess == 0
       var better: Arrangement? = none
       for cut in cuts(best.needs[i], capacity) {
         if not windows.is_open(lane, cut) { continue }

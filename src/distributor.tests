@@ -18,8 +18,8 @@ test spread {
 test "a chute that plays in bursts is refilled in bursts" {
   drops = List.filled_by(64, i => i / 4 % 2)
   windows = windows_of(drops, 1, [4, 4])
-  expect measure(spread([4, 4]), windows).cost(9) == (0, 3, 8)
-  expect arrange(windows, 9).cost(9) == (0, 1, 8)
+  expect measure(spread([4, 4]), windows).cost(9) == Cost { excess: 0, stock: 3, slots: 8 }
+  expect arrange(windows, 9).cost(9) == Cost { excess: 0, stock: 1, slots: 8 }
 }
 
 test "a tight capacity comes before a small stock" {
@@ -64,13 +64,13 @@ test "no pattern costs less than the least cost" (seed: u64) {
   shares = apportion(List.filled_by(3, chute => drops.count(drop => drop == chute)), 6)
   windows = windows_of(drops, rng.between(1, 6), shares)
   capacity = rng.between(1, 5)
-  (least_excess, least_stock) = windows.least_cost(capacity)
+  least = windows.least_cost(capacity)
   var pattern = spread(shares.filter(share => share > 0))
   for _ in 0..100 {
     rng.shuffle(edit pattern)
     var needs = copy windows.least
     for i, need in windows.measure(pattern) { needs[windows.lanes[i].chute] = need }
-    (excess, stock, _) = Arrangement { pattern, needs }.cost(capacity)
-    expect excess >= least_excess and stock >= least_stock
+    cost = Arrangement { pattern, needs }.cost(capacity)
+    expect cost.excess >= least.excess and cost.stock >= least.stock
   }
 }

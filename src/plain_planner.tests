@@ -89,6 +89,10 @@ fn search_for_plan(song: Score) -> Plan {
   }
 }
 
+data TooDeep { depth: Int, part: Size }
+
+TooDeep is Ordered
+
 fn search_by(song: Score, method: Method) -> Plan {
   hardware = song.hardware
   if hardware.reset * hardware.crank.fastest > song.turn * 100 { fail NoPlan.wheel_too_short }
@@ -99,18 +103,19 @@ fn search_by(song: Score, method: Method) -> Plan {
   )
   if chute_count(by_part) > hardware.chutes { fail NoPlan.too_few_chutes(chute_count(by_part)) }
 
-  var nearest = (Int.max_value(), 0), fruitless_tries = 0
+  var nearest = TooDeep { depth: Int.max_value(), part: 0 }, fruitless_tries = 0
   loop {
     chutes = by_part.flat_map(group => copy group)
     arrangement = best_arrangement(song, chutes)
     too_deep = parts_too_deep(chutes, arrangement, hardware.capacity)
     deepest = too_deep.first() else return with_stock(song, chutes, arrangement)
-    fruitless_tries = if deepest.0 < nearest.0 { 0 } else { fruitless_tries + 1 }
+    fruitless_tries = if deepest.depth < nearest.depth { 0 } else { fruitless_tries + 1 }
     nearest = min(nearest, deepest)
 
     // More chutes share a part's ups and downs, and so each can be shallower.
     count_before = chute_count(by_part)
-    for (_, part) in too_deep {
+    for chute in too_deep {
+      part = chute.part
       had = by_part[part].size
       unused = hardware.chutes - chute_count(by_part)
       wanted = had + min(1 + had / 8, unused)
@@ -119,7 +124,7 @@ fn search_by(song: Score, method: Method) -> Plan {
     }
 
     if chute_count(by_part) == count_before or fruitless_tries == patience {
-      fail NoPlan.too_deep(nearest.1, nearest.0)
+      fail NoPlan.too_deep(nearest.part, nearest.depth)
     }
   }
 }
@@ -127,15 +132,15 @@ fn search_by(song: Score, method: Method) -> Plan {
 fn chute_count(by_part: [List<Chute>]) -> Int { by_part.sum(group => group.size) }
 
 // Returns the depth and the part for each part that has a chute too deep, the deepest first.
-fn parts_too_deep(chutes: [Chute], arrangement: Arrangement, capacity: Int) -> List<(Int, Int)> {
-  var depths = Map<Int, Int>()
+fn parts_too_deep(chutes: [Chute], arrangement: Arrangement, capacity: Int) -> List<TooDeep> {
+  var depths = Map<Size, Int>()
   for index, need in arrangement.needs {
     if need.depth() <= capacity { continue }
     edit depth = depths.get_or_insert(chutes[index].part, 0)
     depth = max(depth, need.depth())
   }
 
-  depths.map((part, depth) => (depth, part)).sorted_by(((depth, _)) => -depth)
+  depths.map((part, depth) => TooDeep { depth, part }).sorted_by(chute => -chute.depth)
 }
 
 fn best_arrangement(song: Score, chutes: [Chute]) -> Arrangement {

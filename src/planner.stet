@@ -23,6 +23,11 @@ pub type NoPlan =
   | too_few_marbles(at: Int)          // by then, more are away than all the chutes could hold
   | too_deep(part: Size, depth: Int)  // the deepest chute of the nearest plan that was found
 
+// The most that a chute has to hold, and the part that it plays.
+pub data DeepChute { depth: Int, part: Size }
+
+pub DeepChute is Ordered
+
 // Loads each chute with `spare` more marbles than it needs. The pins and the pattern only change if
 // a chute has no room for them. If the score's own capacity gives no plan, smaller ones are tried.
 pub fn make_plan_with_spares(song: Score, spare: Spare) -> Approved {
@@ -49,7 +54,7 @@ fn plan_for_own_capacity(song: Score, spare: Spare) -> Approved {
   usual = make_plan(song) catch :too_deep(part, depth) { fail NoPlan.too_deep(part, depth + spare) }
   if spare == 0 { return usual }
 
-  (part, depth) = deepest_chute(usual)
+  DeepChute { depth, part } = deepest_chute(usual)
   bare = if depth + spare <= song.hardware.capacity {
     usual
   } else {
@@ -69,17 +74,16 @@ fn leave_room(song: Score, spare: Spare) -> Approved? {
     // With fewer slots, the usual plan may have had the room, and more slots mustn't lose it.
     for slots in fallback_slots(shallow) {
       found = search(song, slots) catch _ { continue }
-      if deepest_chute(found).1 <= capacity { return found }
+      if deepest_chute(found).depth <= capacity { return found }
     }
 
     return none
   }
 }
 
-// Returns its part, and the most that it holds.
-pub fn deepest_chute(approved: Approved) -> (Size, Int) {
+pub fn deepest_chute(approved: Approved) -> DeepChute {
   chute = approved.highest.find_max_by(level => level) else panic("a song with notes has a chute")
-  (approved.plan.chutes[chute].part, approved.highest[chute])
+  DeepChute { depth: approved.highest[chute], part: approved.plan.chutes[chute].part }
 }
 
 // A search with more slots tries other patterns, and can miss a plan that one with fewer finds.
@@ -151,18 +155,19 @@ fn search_by(song: Score, slots: Int, method: Method) -> Approved {
   var by_part = first_chutes(song, method)
   if chute_count(by_part) > hardware.chutes { fail NoPlan.too_few_chutes(chute_count(by_part)) }
 
-  var nearest = (Int.max_value(), 0), fruitless_tries = 0
+  var nearest = DeepChute { depth: Int.max_value(), part: 0 }, fruitless_tries = 0
   loop {
     chutes = by_part.flat_map(group => copy group)
     arrangement = best_arrangement(song, chutes, slots)
     too_deep = parts_too_deep(chutes, arrangement, hardware.capacity)
     deepest = too_deep.first() else return approve(song, with_stock(song, chutes, arrangement), 0)
-    fruitless_tries = if deepest.0 < nearest.0 { 0 } else { fruitless_tries + 1 }
+    fruitless_tries = if deepest.depth < nearest.depth { 0 } else { fruitless_tries + 1 }
     nearest = min(nearest, deepest)
 
     // More chutes share a part's ups and downs, and so each can be shallower.
     count_before = chute_count(by_part)
-    for (_, part) in too_deep {
+    for chute in too_deep {
+      part = chute.part
       had = by_part[part].size
       unused = hardware.chutes - chute_count(by_part)
       if unused == 0 { break }
@@ -172,23 +177,23 @@ fn search_by(song: Score, slots: Int, method: Method) -> Approved {
     }
 
     if chute_count(by_part) == count_before or fruitless_tries == patience {
-      fail NoPlan.too_deep(nearest.1, nearest.0)
+      fail NoPlan.too_deep(nearest.part, nearest.depth)
     }
   }
 }
 
 fn chute_count(by_part: [List<Chute>]) -> Int { by_part.sum(group => group.size) }
 
-// Returns the depth and the part for each part that has a chute too deep, the deepest first.
-fn parts_too_deep(chutes: [Chute], arrangement: Arrangement, capacity: Int) -> List<(Int, Int)> {
-  var depths = Map<Int, Int>()
+// Returns the deepest chute of each part that has one too deep, the deepest first.
+fn parts_too_deep(chutes: [Chute], arrangement: Arrangement, capacity: Int) -> List<DeepChute> {
+  var depths = Map<Size, Int>()
   for index, need in arrangement.needs {
     if need.depth() <= capacity { continue }
     edit depth = depths.get_or_insert(chutes[index].part, 0)
     depth = max(depth, need.depth())
   }
 
-  depths.map((part, depth) => (depth, part)).sorted_by(((depth, _)) => -depth)
+  depths.map((part, depth) => DeepChute { depth, part }).sorted_by(chute => -chute.depth)
 }
 
 fn best_arrangement(song: Score, chutes: [Chute], slots: Int) -> Arrangement {

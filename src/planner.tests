@@ -449,7 +449,7 @@ test "a plan that has room for its spares isn't lost with one more slot" {
     play a a
     """)
 
-  expect deepest_chute(make_plan(song)).1 == 4
+  expect deepest_chute(make_plan(song)).depth == 4
   expect not gets_a_plan(Score { ..song, hardware: Hardware { ..song.hardware, capacity: 3 } })
 
   fewer_slots = Score { ..song, hardware: Hardware { ..song.hardware, slots: 8 } }

@@ -101,7 +101,7 @@ fn Survey.depth_of(edit self, trial: Trial) -> Int? {
     return none
   }
 
-  (_, depth) = planner.deepest_chute(found)
+  depth = planner.deepest_chute(found).depth
   @depths[trial] = depth
   depth
 }

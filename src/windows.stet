@@ -9,6 +9,15 @@ import ./plan { ChuteIndex }
 // A chute that has slots. No order of the slots lets it do with less stock or rise than `least`.
 pub data Lane { chute: ChuteIndex, share: u16, at: u32, least: Need }
 
+// What a pattern costs. Less is better, and the earlier fields count first.
+pub data Cost {
+  excess: Int,  // the marbles that don't fit in their chutes
+  stock: Int,
+  slots: Int,
+}
+
+pub Cost is Ordered
+
 pub type Windows {
   pub readonly length: u16,
   pub readonly lanes: List<Lane>,
@@ -60,8 +69,8 @@ pub fn Windows.is_open(self, lane: Lane, allowed: Need) -> Bool {
   true
 }
 
-// Returns a cost that no order of the slots can beat: the marbles that don't fit, and the stock.
-pub fn Windows.least_cost(self, capacity: Int) -> (Int, Int) {
+// Returns a cost that no order of the slots can beat.
+pub fn Windows.least_cost(self, capacity: Int) -> Cost {
   var excess = @least.sum(need => max(need.depth() - capacity, 0))
   var due_at = List.filled(Int(@length) + 1, u16(0))
   for lane in @lanes {
@@ -83,7 +92,7 @@ pub fn Windows.least_cost(self, capacity: Int) -> (Int, Int) {
     shortage = max(shortage, due - slot)
   }
 
-  (excess, @least.sum(need => need.stock) + shortage)
+  Cost { excess, stock: @least.sum(need => need.stock) + shortage, slots: @length }
 }
 
 // Returns exactly what each lane needs, for a pattern that has a lane's position in each slot.
