@@ -4,7 +4,7 @@
 import ./model
 import ./pinning { Method }
 import ./plan { Chute, ChuteIndex, Plan }
-import ./planner { NoPlan }
+import ./search { NoPlan }
 import ./score { Count, Hardware, Score, Timing }
 import ./wheel { Wheel }
 

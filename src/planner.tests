@@ -2,6 +2,7 @@ import random
 import ./model
 import ./plain_pinning
 import ./plain_planner
+import ./plan { Plan }
 import ./report
 import ./samples
 import ./score { Crank, Hardware, Part }
@@ -389,24 +390,8 @@ test "the fallback starts below the score's slots, and leaves out those that dri
   expect fallback_slots(real_song(full_song, 4096, 1_000_000_000)) == []
 }
 
-// Five chutes could play it, but no pattern of 64 slots has their shares, or those of six woven.
-test "a part that only fits in rounds gets the chutes for them" {
-  song = score_text.parse("""
-    turns 1000
-    chutes 6
-    capacity 6
-    reset 600ms
-    lift 30ms
-    ride 1s
-    drum hat drop 46cm return 264ms
-    section a
-    hat xxxxxxxxxxxxxxxxxxx.xxxx
-    play a a a a
-    """)
-
-  expect search_by(song, 64, :fewest) fails :too_deep(_, _)
-  expect make_plan(song).plan.chutes.size == 6
-  expect_same_as_plain(song)
+test "a part that only fits in rounds gets the plain planner's answer" {
+  expect_same_as_plain(score_text.parse(samples.hat_in_rounds))
 }
 
 // The first cut of a chute makes everything fit, but its second is made from the earlier needs.
@@ -557,7 +542,7 @@ test "a plan for shallower chutes that has room for its spares isn't lost with m
     """)
 
   expect plan_for_own_capacity(song, 3) fails :too_deep(_, _)
-  expect_plan_of(song, 3, search(song.with_capacity(9), 15))
+  expect_plan_of(song, 3, search.find_plan(song.with_capacity(9), 15))
 }
 
 test "the plan that a smaller capacity gives comes before a greater one's with fewer slots" {

@@ -1,6 +1,6 @@
 // Finds the least changes that would give a plan to a score whose chutes came out too deep.
 import ./plan { Spare }
-import ./planner { NoPlan }
+import ./search { NoPlan }
 import ./score { Count, Score }
 import ./survey { Survey, max_capacity }
 

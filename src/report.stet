@@ -3,7 +3,7 @@ import unicode
 import ./approval { Approved, Misfit }
 import ./machine { Machine }
 import ./plan { Plan }
-import ./planner { NoPlan }
+import ./search { NoPlan }
 import ./remedies { Remedies }
 import ./score { Score, Timing, max_count }
 

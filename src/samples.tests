@@ -68,3 +68,17 @@ pub fn careless_plan(edit rng: Rng, song: Score) -> Plan {
   for _ in 0..rng.between(1, 6) { pattern.push(u16(rng.below(chutes.size))) }
   Plan { chutes, pattern }
 }
+
+// Five chutes could play it, but no pattern of 64 slots has their shares, or those of six woven.
+pub const hat_in_rounds = """
+  turns 1000
+  chutes 6
+  capacity 6
+  reset 600ms
+  lift 30ms
+  ride 1s
+  drum hat drop 46cm return 264ms
+  section a
+  hat xxxxxxxxxxxxxxxxxxx.xxxx
+  play a a a a
+  """

@@ -5,6 +5,7 @@
 // chutes, fewer spares and more slots can only add to the plans that have room.
 import ./planner
 import ./score { Count, Score }
+import ./search
 import ./shares
 import ./swings { Swings }
 
@@ -95,13 +96,13 @@ fn Survey.first_within(edit self, capacity: Count, depth: Int) -> Trial? {
 
 fn Survey.depth_of(edit self, trial: Trial) -> Int? {
   if @depths.get(trial) is some(known) { return known }
-  found = planner.search(@song.with_capacity(trial.capacity), trial.slots) catch reason {
+  found = search.find_plan(@song.with_capacity(trial.capacity), trial.slots) catch reason {
     if reason is :too_few_marbles(_) { @too_shallow = max(@too_shallow, trial.capacity) }
     @depths[trial] = none
     return none
   }
 
-  depth = planner.deepest_chute(found).depth
+  depth = search.deepest_chute(found).depth
   @depths[trial] = depth
   depth
 }
