@@ -137,12 +137,12 @@ fn deliver(song: Score, approved: Approved, options: Options) -> u8 {
   approved_code
 }
 
-fn make_plan(score_file: cli.File, options: Options) -> u8 {
+fn plan_command(score_file: cli.File, options: Options) -> u8 {
   song = read_score(score_file, options)
   refuse_clashes([score_file], options)
 
   // allow(slow-guard): the notes are counted once
-  approved = planner.make_plan_with_spares(song, options.spare) catch reason {
+  approved = planner.make_plan(song, options.spare) catch reason {
     print(report.no_plan(song, reason, remedies.find(song, options.spare, reason)))
     return refused_code
   }
@@ -150,7 +150,7 @@ fn make_plan(score_file: cli.File, options: Options) -> u8 {
   deliver(song, approved, options)
 }
 
-fn check_plan(score_file: cli.File, plan_file: cli.File, options: Options) -> u8 {
+fn check_command(score_file: cli.File, plan_file: cli.File, options: Options) -> u8 {
   song = read_score(score_file, options)
   text = read_input(plan_file)
   saved = plan_text.parse(text, song) catch e { fail Failure.bad_input("{plan_file}: {e}") }
@@ -179,8 +179,8 @@ fn run(command: Command) -> u8 {
   }
 
   match command {
-    :plan(score_file, options) => make_plan(score_file, options)
-    :check(score_file, plan_file, options) => check_plan(score_file, plan_file, options)
+    :plan(score_file, options) => plan_command(score_file, options)
+    :check(score_file, plan_file, options) => check_command(score_file, plan_file, options)
   }
 }
 

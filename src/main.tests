@@ -1072,10 +1072,7 @@ fn drawn_loop(turns: Int, edit rng: random.Rng) -> Text {
 }
 
 fn has_plan(score: Str, capacity: Int, spare: Int) -> Bool {
-  _ = planner.make_plan_with_spares(
-    score_text.parse("capacity {capacity}\n{score}"),
-    spare,
-  ) catch _ {
+  _ = planner.make_plan(score_text.parse("capacity {capacity}\n{score}"), spare) catch _ {
     return false
   }
 

@@ -1,97 +1,122 @@
-// Chooses which search's plan a song gets.
+// Chooses which plan a song gets, from the searches for it with various capacities and slots.
+//
+// The search goes another way for each capacity and each number of slots, so one that's given less
+// can find a plan that it misses when it's given more. Every search is made without spares, and its
+// plan "has room" if no chute is deeper than the real capacity less the spares.
 import ./approval { Approved }
 import ./plan { Spare }
 import ./score { Count, Score }
-import ./search { DeepChute, NoPlan, approve, deepest_chute }
-import ./shares
+import ./search { DeepChute, NoPlan }
 import ./stock
-import ./survey { Survey }
+import ./survey { Survey, Trial }
 
-// If the score's own slots give no plan, smaller numbers up to this are tried.
-pub const max_fallback_slots = 256
+// Smaller numbers than the score's own are tried, up to these.
+const max_fallback_slots = 256
+pub const max_fallback_capacity = 64
 
-// Loads each chute with `spare` more marbles than it needs. The pins and the pattern only change if
-// a chute has no room for them. If the score's own capacity gives no plan, smaller ones are tried.
-pub fn make_plan_with_spares(song: Score, spare: Spare) -> Approved {
+// Returns the preferred plan, with `spare` more marbles in each chute than it needs.
+pub fn make_plan(song: Score, spare: Spare = 0) -> Approved {
   require song.notes_per_turn() > 0
   claim if succeeds {
     identical(result.song, song) and stock.has_spares(song, result.plan, spare)
   }
 
-  plan_for_own_capacity(song, spare) catch :too_deep(part, depth) {
-    var searches = Survey.new(song)
-    trial = searches.choose(song.hardware.capacity, spare) else fail NoPlan.too_deep(part, depth)
-    bare = search.find_plan(song.with_capacity(trial.capacity), trial.slots)
-    approve(song, bare.plan.with_spares(spare), spare)
-  }
-}
-
-// This is quick, and usually enough.
-fn plan_for_own_capacity(song: Score, spare: Spare) -> Approved {
-  require song.notes_per_turn() > 0
-  claim if succeeds {
-    identical(result.song, song) and stock.has_spares(song, result.plan, spare)
-  }
-
-  usual = make_plan(song) catch :too_deep(part, depth) { fail NoPlan.too_deep(part, depth + spare) }
-  if spare == 0 { return usual }
-
-  DeepChute { depth, part } = deepest_chute(usual)
-  bare = if depth + spare <= song.hardware.capacity {
-    usual
-  } else {
-    leave_room(song, spare) else fail NoPlan.too_deep(part, depth + spare)
-  }
-
-  approve(song, bare.plan.with_spares(spare), spare)
-}
-
-// Looks for a plan with no spares, in which every chute has room for them.
-fn leave_room(song: Score, spare: Spare) -> Approved? {
-  capacity = try Count.of(song.hardware.capacity - spare)
-  shallow = song.with_capacity(capacity)
-  make_plan(shallow) catch reason {
-    if reason is not :too_deep(_, _) { return none }
-
-    // With fewer slots, the usual plan may have had the room, and more slots mustn't lose it.
-    for slots in fallback_slots(shallow) {
-      found = search.find_plan(song, slots) catch _ { continue }
-      if deepest_chute(found).depth <= capacity { return found }
-    }
-
-    return none
-  }
-}
-
-// A search with more slots tries other patterns, and can miss a plan that one with fewer finds.
-pub fn make_plan(song: Score) -> Approved {
-  require song.notes_per_turn() > 0
-  claim if succeeds {
-    identical(result.song, song) and stock.has_spares(song, result.plan, 0)
-  }
-
-  search.find_plan(song, song.hardware.slots) catch reason {
-    // The other reasons don't depend on the slots.
-    if reason is :too_deep(_, _) {
-      for slots in fallback_slots(song) {
-        return search.find_plan(song, slots) catch _ { continue }
-      }
-    }
-
+  // Fewer slots or shallower chutes can only help if the trouble is a chute's depth.
+  var survey = Survey.new(song)
+  if survey.outcome(first_trial(song)) is :refused(reason) and reason is not :too_deep(_, _) {
     fail reason
   }
+
+  capacity = song.hardware.capacity
+  trial = for_own_capacity(edit survey, capacity, capacity - spare)
+    else for_shallower_chutes(edit survey, capacity, capacity - spare)
+    else fail refusal(edit survey, spare)
+
+  bare = survey.into_plan(trial)
+  if spare == 0 and trial.capacity == capacity { return bare }
+  search.approve(song, bare.plan.with_spares(spare), spare)
 }
 
-// Returns the smaller numbers of slots that might give a plan, the greatest first. A long run takes
-// the longest to search, and is the likeliest to have none.
-fn fallback_slots(song: Score) -> List<Int> {
-  hardware = song.hardware
-  drops = song.parts.map(part => part.notes.size * song.turns)
-  total_depth = hardware.chutes * hardware.capacity
+// Returns whether `make_plan` would find a plan if the song had this capacity and these spares. It
+// takes the same two steps, but needn't find out which plan is preferred.
+pub fn has_plan(edit survey: Survey, capacity: Count, spare: Spare) -> Bool {
+  survey.tighten_bounds()
 
-  // No search tries a pattern that's longer than the run.
-  most = min(min(hardware.slots, drops.sum()) - 1, max_fallback_slots)
-  var fewest = 1
-  while fewest <= most and shares.least_imbalance(drops, fewest) > total_depth { fewest += 1 }
-  List.filled_by(most + 1 - fewest, i => most - i)
+  // Up to the limit, all the searches of the first step are among those of the second.
+  depth = capacity - spare
+  (capacity > max_fallback_capacity and for_own_capacity(edit survey, capacity, depth) is not none)
+    or has_shallower_plan(edit survey, capacity, depth)
+}
+
+// The first step, which is quick and usually enough. It prefers the usual plan, then the usual one
+// for chutes that hold only `depth`, and then one for the real chutes with fewer slots.
+fn for_own_capacity(edit survey: Survey, capacity: Count, depth: Int) -> Trial? {
+  usual = try usual_trial(edit survey, capacity)
+  if survey.fits(usual, depth) { return usual }
+
+  usual_trial(edit survey, try Count.of(depth)) else with_most_slots(edit survey, capacity, depth)
+}
+
+// The second step. It prefers any capacity's usual plan to one with fewer slots, and then the
+// greatest capacity.
+fn for_shallower_chutes(edit survey: Survey, capacity: Count, depth: Int) -> Trial? {
+  survey.tighten_bounds()
+  if not has_shallower_plan(edit survey, capacity, depth) { return none }
+
+  var with_fewer_slots: Trial? = none
+  for smaller in reverse 1..=min(capacity, max_fallback_capacity) {
+    trial = with_most_slots(edit survey, smaller, depth) else continue
+    if trial == usual_trial(edit survey, smaller) { return trial }
+    with_fewer_slots = with_fewer_slots else trial
+  }
+
+  with_fewer_slots
+}
+
+// Returns whether the second step has a plan to choose. None of its searches depends on the real
+// capacity or the spares, so deeper chutes, fewer spares and more slots can only add to them. The
+// shallowest come first, as they're the likeliest to have room, or to show that none can.
+fn has_shallower_plan(edit survey: Survey, capacity: Count, depth: Int) -> Bool {
+  for smaller in 1..=min(capacity, max_fallback_capacity) {
+    if with_most_slots(edit survey, smaller, depth) is not none { return true }
+  }
+
+  false
+}
+
+// A capacity's usual plan is the one that it gets without spares, with as many slots as give one.
+fn usual_trial(edit survey: Survey, capacity: Count) -> Trial? {
+  with_most_slots(edit survey, capacity, capacity)
+}
+
+// Returns the search with the most slots, for this capacity, that has no chute deeper than `depth`.
+fn with_most_slots(edit survey: Survey, capacity: Count, depth: Int) -> Trial? {
+  for slots in slots_to_try(survey.song) {
+    if survey.rules_out(slots, min(capacity, depth)) { break }
+    trial = Trial { capacity, slots }
+    if survey.fits(trial, depth) { return trial }
+  }
+
+  none
+}
+
+// The score's own slots come first, and then each smaller number, from the greatest down.
+fn slots_to_try(song: Score) -> List<Int> {
+  own = search.most_slots(song)
+  fewer = min(own - 1, max_fallback_slots)
+  List.filled_by(1 + fewer, i => if i == 0 { own } else { 1 + fewer - i })
+}
+
+fn first_trial(song: Score) -> Trial {
+  Trial { capacity: song.hardware.capacity, slots: search.most_slots(song) }
+}
+
+// The nearest plan is the usual one if there is one, and otherwise the first search's best.
+fn refusal(edit survey: Survey, spare: Spare) -> NoPlan {
+  nearest = usual_trial(edit survey, survey.song.hardware.capacity) else first_trial(survey.song)
+  match survey.outcome(nearest) {
+    :found(DeepChute { depth, part }) | :refused(:too_deep(part, depth)) =>
+      :too_deep(part, depth + spare)
+    :refused(reason) => reason
+  }
 }

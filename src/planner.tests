@@ -15,7 +15,19 @@ fn drum_roll(count: Size, gap: Int, hardware: Hardware, turns: Int = 1) -> Score
   Score { hardware: Hardware { ..hardware, ride: 100 }, parts: [part], turn: count * gap, turns }
 }
 
-fn stocks(song: Score) -> List<u32> { make_plan(song).plan.chutes.map(chute => chute.stock) }
+// Falls back on fewer slots, but not on shallower chutes.
+fn usual_plan(song: Score) -> Approved {
+  var survey = Survey.new(song)
+  trial = usual_trial(edit survey, song.hardware.capacity) else fail refusal(edit survey, 0)
+  survey.into_plan(trial)
+}
+
+fn is_first_step_enough(song: Score, spare: Spare) -> Bool {
+  var survey = Survey.new(song)
+  for_own_capacity(edit survey, song.hardware.capacity, song.hardware.capacity - spare) is not none
+}
+
+fn stocks(song: Score) -> List<u32> { usual_plan(song).plan.chutes.map(chute => chute.stock) }
 
 test "a slow part needs one chute and one marble" {
   expect stocks(drum_roll(8, 500, Hardware {})) == [1]
@@ -30,24 +42,24 @@ test "a part that's too hungry for one chute is divided" {
 }
 
 test "each reason for having no plan" {
-  expect make_plan(drum_roll(1, 199, Hardware {})) fails :wheel_too_short
-  expect make_plan(drum_roll(8, 50, Hardware { chutes: 3 })) fails :too_few_chutes(4)
-  expect make_plan(drum_roll(8, 100, Hardware { chutes: 2, capacity: 2 })) fails :too_few_marbles(
+  expect usual_plan(drum_roll(1, 199, Hardware {})) fails :wheel_too_short
+  expect usual_plan(drum_roll(8, 50, Hardware { chutes: 3 })) fails :too_few_chutes(4)
+  expect usual_plan(drum_roll(8, 100, Hardware { chutes: 2, capacity: 2 })) fails :too_few_marbles(
     400
   )
 
   // With one slot, the second chute is never refilled.
   one_slot = Hardware { chutes: 2, slots: 1 }
-  expect make_plan(drum_roll(8, 100, one_slot, turns: 100)) fails :too_deep(0, 403)
+  expect usual_plan(drum_roll(8, 100, one_slot, turns: 100)) fails :too_deep(0, 403)
 }
 
 test "the fastest crank governs the fewest chutes and the shortest song" {
   hardware = Hardware { chutes: 2, reset: 250, crank: Crank { fastest: 101 } }
   expect stocks(drum_roll(8, 253, hardware)).size == 1
   expect stocks(drum_roll(8, 252, hardware)).size == 2
-  expect make_plan(drum_roll(9, 125, hardware)) fails :too_few_chutes(3)
-  expect make_plan(drum_roll(1, 253, hardware)) succeeds
-  expect make_plan(drum_roll(1, 252, hardware)) fails :wheel_too_short
+  expect usual_plan(drum_roll(9, 125, hardware)) fails :too_few_chutes(3)
+  expect usual_plan(drum_roll(1, 253, hardware)) succeeds
+  expect usual_plan(drum_roll(1, 252, hardware)) fails :wheel_too_short
 }
 
 test "a run that's longer than a batch needs no more stock than a short one" {
@@ -71,13 +83,13 @@ test "a lift that's only just too slow is found out after many batches" {
   part = Part { ..drum_roll(100, 10, Hardware {}).parts[0], return_time: 1 }
   hardware = Hardware { chutes: 10, capacity: 100, reset: 10, lift: 10 }
   song = Score { hardware, parts: [part], turn: 999, turns: 100_000 }
-  expect make_plan(song) fails :too_few_marbles(_)
+  expect usual_plan(song) fails :too_few_marbles(_)
   expect_same_as_plain(song)
 }
 
 test "the search gives up when more chutes don't help" {
   hardware = Hardware { chutes: 65_535, slots: 1 }
-  expect make_plan(drum_roll(2000, 100, hardware)) fails :too_deep(0, 1003)
+  expect usual_plan(drum_roll(2000, 100, hardware)) fails :too_deep(0, 1003)
 }
 
 fn expect_it_works(song: Score, made: Plan, spare: Int, edit rng: random.Rng) {
@@ -117,7 +129,7 @@ fn expect_it_works(song: Score, made: Plan, spare: Int, edit rng: random.Rng) {
 test "on the model, a plan plays the score and has no marble to spare" (seed: u64) {
   var rng = random.new(seed)
   song = samples.song_that(each(false, true), edit rng)
-  approved = make_plan(song) catch _ { return }
+  approved = usual_plan(song) catch _ { return }
   expect_it_works(song, approved.plan, 0, edit rng)
 }
 
@@ -127,7 +139,7 @@ test "on the model, a plan plays the score and has just the spares that were ask
   for _ in 0..100 {
     song = samples.song_that(varies, edit rng)
     spare = rng.between(1, 4)
-    approved = make_plan_with_spares(song, spare) catch _ { continue }
+    approved = make_plan(song, spare) catch _ { continue }
     expect_it_works(song, approved.plan, spare, edit rng)
     planned += 1
   }
@@ -137,25 +149,25 @@ test "on the model, a plan plays the score and has just the spares that were ask
 
 test "the pins and the pattern stay the same if the spares just fit" {
   song = drum_roll(8, 100, Hardware { capacity: 103 })
-  var expected = copy make_plan(song).plan
+  var expected = copy usual_plan(song).plan
   (expected.chutes[0].stock, expected.chutes[1].stock) = (103, 102)
-  expect make_plan_with_spares(song, 100).plan == expected
+  expect make_plan(song, 100).plan == expected
 }
 
 test "a part gets more chutes if that makes room for its spares" {
   song = drum_roll(12, 100, Hardware { reset: 50, capacity: 5 })
   expect stocks(song) == [5]
-  expect make_plan_with_spares(song, 3).plan.chutes.map(chute => chute.stock) == [5, 5, 4]
+  expect make_plan(song, 3).plan.chutes.map(chute => chute.stock) == [5, 5, 4]
 }
 
 test "a refusal's depth counts the spares" {
   song = drum_roll(8, 100, Hardware { chutes: 2, capacity: 4 })
-  expect make_plan_with_spares(song, 2) fails :too_deep(0, 5)
-  expect make_plan_with_spares(song, 4) fails :too_deep(0, 7)
-  expect make_plan_with_spares(song, 100) fails :too_deep(0, 103)
+  expect make_plan(song, 2) fails :too_deep(0, 5)
+  expect make_plan(song, 4) fails :too_deep(0, 7)
+  expect make_plan(song, 100) fails :too_deep(0, 103)
 
   one_slot = Hardware { chutes: 2, slots: 1 }
-  expect make_plan_with_spares(drum_roll(8, 100, one_slot, turns: 100), 2) fails :too_deep(0, 405)
+  expect make_plan(drum_roll(8, 100, one_slot, turns: 100), 2) fails :too_deep(0, 405)
 }
 
 // Otherwise the test above could pass by refusing them all.
@@ -163,7 +175,7 @@ test "most of the random songs get a plan" {
   var rng = random.new(1), refused = 0
   varies = each(false, true)
   for _ in 0..100 {
-    _ = make_plan(samples.song_that(varies, edit rng)) catch _ { refused += 1 }
+    _ = usual_plan(samples.song_that(varies, edit rng)) catch _ { refused += 1 }
   }
 
   expect refused < 50
@@ -186,7 +198,7 @@ test "with enough chutes, and deep enough, there's always a plan" (seed: u64) {
   var song = song_with_time_to_reset(each(false, true), edit rng)
   song.hardware.chutes = song.notes_per_turn()
   song.hardware.capacity = song.notes_per_turn() * song.turns
-  expect make_plan(song) succeeds
+  expect usual_plan(song) succeeds
 }
 
 test "the gates are said to need more chutes only if no way of sharing the notes would fit" {
@@ -198,17 +210,17 @@ test "the gates are said to need more chutes only if no way of sharing the notes
       song.parts.sum(part => plain_pinning.fewest_chutes(part.notes, song.turn, plain_gap(song)))
     song.hardware.capacity = song.notes_per_turn() * song.turns
     song.hardware.chutes = fewest
-    expect make_plan(song) succeeds
+    expect usual_plan(song) succeeds
 
     if fewest == 1 { continue }
     song.hardware.chutes = rng.between(1, fewest - 1)
-    expect make_plan(song) fails :too_few_chutes(needed) and needed == fewest
+    expect usual_plan(song) fails :too_few_chutes(needed) and needed == fewest
   }
 }
 
 fn expect_same_as_plain(song: Score) {
   expected = plain_planner.make_plan(song) catch reason {
-    _ = make_plan(song) catch found {
+    _ = usual_plan(song) catch found {
       expect found == reason
       return
     }
@@ -216,7 +228,7 @@ fn expect_same_as_plain(song: Score) {
     panic("the plain planner found no plan")
   }
 
-  expect make_plan(song).plan == expected
+  expect usual_plan(song).plan == expected
 }
 
 test "random songs get the plain planner's answer" (seed: u64) {
@@ -277,7 +289,7 @@ test "a song that has a plan with spares has one with any more slots, and it's t
     spare = rng.between(1, 3)
     for slots in 1..=20 {
       song.hardware.slots = slots
-      found = answer(() => make_plan_with_spares(song, spare).plan)
+      found = answer(() => make_plan(song, spare).plan)
       expect found == answer(() => plain_planner.make_plan_with_spares(song, spare))
       has_plan.push(not is_refusal(found))
     }
@@ -290,7 +302,7 @@ test "a song that has a plan with spares has one with any more slots, and it's t
 }
 
 fn gets_a_plan(song: Score) -> Bool {
-  _ = make_plan(song) catch _ { return false }
+  _ = usual_plan(song) catch _ { return false }
   true
 }
 
@@ -318,7 +330,7 @@ fn wobbly(take song: Score) -> Score {
 
 test "the sample song is planned with its ranges in mind, and not just topped up" {
   set_time_limit(120s)
-  expect make_plan(wobbly(real_song(korobeiniki, 64, 1))).plan.stock() <= 80
+  expect usual_plan(wobbly(real_song(korobeiniki, 64, 1))).plan.stock() <= 80
   for (slots, turns) in [(64, 1), (64, 3), (588, 2), (588, 150)] {
     expect_same_as_plain(wobbly(real_song(korobeiniki, slots, turns)))
   }
@@ -333,7 +345,7 @@ test "the full song gets the plain planner's answer" {
 
 test "the sample song keeps its plan for 5 turns when it's given one more slot" {
   song = real_song(korobeiniki, 65, 5)
-  expect report.approved(song, make_plan(song)) == """
+  expect report.approved(song, usual_plan(song)) == """
     Korobeiniki: approved
     2,940 notes in 5 turns of 51.2s, with no empty drop and no overflow
 
@@ -370,16 +382,21 @@ test "the sample song keeps its plan for 5 turns when it's given one more slot" 
 }
 
 test "the full song keeps its plan for 3 turns when it's given more slots" {
-  expect make_plan(real_song(full_song, each(142, 170), 3)).plan
-    == make_plan(real_song(full_song, 141, 3)).plan
+  expect usual_plan(real_song(full_song, each(142, 170), 3)).plan
+    == usual_plan(real_song(full_song, 141, 3)).plan
 }
 
 test "a machine with over 256 slots falls back on 256 or fewer, and on none between" {
-  expect make_plan(real_song(full_song, 315, 5)).plan
-    == make_plan(real_song(full_song, 253, 5)).plan
+  expect usual_plan(real_song(full_song, 315, 5)).plan
+    == usual_plan(real_song(full_song, 253, 5)).plan
 
-  expect make_plan(real_song(full_song, 323, 6)) succeeds
-  expect make_plan(real_song(full_song, 324, 6)) fails :too_deep(_, _)
+  expect usual_plan(real_song(full_song, 323, 6)) succeeds
+  expect usual_plan(real_song(full_song, 324, 6)) fails :too_deep(_, _)
+}
+
+fn fallback_slots(song: Score) -> List<Int> {
+  var survey = Survey.new(song)
+  slots_to_try(song)[1..].filter(slots => not survey.rules_out(slots, song.hardware.capacity))
 }
 
 test "the fallback starts below the score's slots, and leaves out those that drift too far" {
@@ -434,12 +451,12 @@ test "a plan that has room for its spares isn't lost with one more slot" {
     play a a
     """)
 
-  expect deepest_chute(make_plan(song)).depth == 4
+  expect search.deepest_chute(usual_plan(song)).depth == 4
   expect not gets_a_plan(Score { ..song, hardware: Hardware { ..song.hardware, capacity: 3 } })
 
   fewer_slots = Score { ..song, hardware: Hardware { ..song.hardware, slots: 8 } }
-  expected = make_plan_with_spares(fewer_slots, 1).plan
-  expect make_plan_with_spares(song, 1).plan == expected
+  expected = make_plan(fewer_slots, 1).plan
+  expect make_plan(song, 1).plan == expected
   expect plain_planner.make_plan_with_spares(song, 1) == expected
 }
 
@@ -471,7 +488,7 @@ fn drum_loop(varies: Bool, edit rng: random.Rng) -> Score {
 
 // Returns whether there's a plan with each number of spares up to 5, from the most down to none.
 fn plans_by_spares(song: Score) -> List<Bool> {
-  List.filled_by(6, i => not is_refusal(answer(() => make_plan_with_spares(song, 5 - i).plan)))
+  List.filled_by(6, i => not is_refusal(answer(() => make_plan(song, 5 - i).plan)))
 }
 
 test "a song that has a plan has one with any deeper chutes, fewer spares or more slots" {
@@ -508,8 +525,8 @@ test "a plan for shallower chutes is the plain planner's, and works on the model
     for capacity in 1..=16 {
       for spare in 0..=5 {
         tight = song.with_capacity(capacity)
-        if not is_refusal(answer(() => plan_for_own_capacity(tight, spare).plan)) { continue }
-        found = make_plan_with_spares(tight, spare) catch _ { continue }
+        if is_first_step_enough(tight, spare) { continue }
+        found = make_plan(tight, spare) catch _ { continue }
         expect found.plan == plain_planner.make_plan_with_spares(tight, spare)
         expect_it_works(tight, found.plan, spare, edit rng)
         rescued += 1
@@ -520,9 +537,27 @@ test "a plan for shallower chutes is the plain planner's, and works on the model
   expect rescued >= 20
 }
 
+test "the advice is told of a plan just when the planner makes one, past a capacity of 64 too" {
+  set_time_limit(120s)
+  var rng = random.new(1), planned = 0, refused = 0
+  varies = each(false, true)
+  for _ in 0..30 {
+    song = Score { ..drum_loop(varies, edit rng), turns: rng.between(8, 30) * rng.between(1, 10) }
+    var survey = Survey.new(song)
+    for _ in 0..6 {
+      (capacity, spare) = (rng.between(1, 100), rng.below(3) * rng.below(40))
+      expected = not is_refusal(answer(() => make_plan(song.with_capacity(capacity), spare).plan))
+      expect has_plan(edit survey, capacity, spare) == expected
+      if expected { planned += 1 } else { refused += 1 }
+    }
+  }
+
+  expect planned >= 20 and refused >= 20
+}
+
 fn expect_plan_of(song: Score, spare: Spare, bare: Approved) {
   expected = (copy bare.plan).with_spares(spare)
-  expect make_plan_with_spares(song, spare).plan == expected
+  expect make_plan(song, spare).plan == expected
   expect plain_planner.make_plan_with_spares(song, spare) == expected
 }
 
@@ -541,7 +576,7 @@ test "a plan for shallower chutes that has room for its spares isn't lost with m
     play a
     """)
 
-  expect plan_for_own_capacity(song, 3) fails :too_deep(_, _)
+  expect not is_first_step_enough(song, 3)
   expect_plan_of(song, 3, search.find_plan(song.with_capacity(9), 15))
 }
 
@@ -560,6 +595,6 @@ test "the plan that a smaller capacity gives comes before a greater one's with f
     play a
     """)
 
-  expect plan_for_own_capacity(song, 10) fails :too_deep(_, _)
-  expect_plan_of(song, 10, make_plan(song.with_capacity(6)))
+  expect not is_first_step_enough(song, 10)
+  expect_plan_of(song, 10, usual_plan(song.with_capacity(6)))
 }

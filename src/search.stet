@@ -30,6 +30,12 @@ pub fn deepest_chute(approved: Approved) -> DeepChute {
   DeepChute { depth: approved.highest[chute], part: approved.plan.chutes[chute].part }
 }
 
+// Returns how many of the machine's slots a search can use. It tries no pattern longer than the
+// run.
+pub fn most_slots(song: Score) -> Int {
+  min(song.hardware.slots, song.notes_per_turn() * song.turns)
+}
+
 // Looks for a plan whose pattern has no more than `slots`. If woven chutes come out too deep, the
 // extra ones that it takes to play in rounds may not.
 pub fn find_plan(song: Score, slots: Int) -> Approved {

@@ -1,108 +1,77 @@
-// Searches for a song's plan with each capacity up to a limit, and each number of slots.
-//
-// The search goes another way for each capacity, so one for shallower chutes can find a plan that
-// it misses for the real ones. No search here depends on the real capacity or the spares. So deeper
-// chutes, fewer spares and more slots can only add to the plans that have room.
-import ./planner
+// Makes a song's searches for any capacity and slots, and remembers how each came out. It has no
+// say in which plan is preferred.
+import ./approval { Approved }
+import ./bounds { Bounds }
 import ./score { Count, Score }
-import ./search
-import ./shares
-import ./swings { Swings }
-
-pub const max_capacity = 64
+import ./search { DeepChute, NoPlan }
+import ./stock
 
 // What a search is told about the machine.
 pub data Trial { capacity: Count, slots: Int }
 
-// No plan with up to this many slots has chutes that are all shallower than `least_depth`.
-data Length { slots: Int, least_depth: Int }
+pub type Outcome = found(deepest: DeepChute) | refused(NoPlan)
+
+data Found { trial: Trial, approved: Approved }
 
 pub type Survey {
-  song: read Score,
-  lengths: List<Length>,     // the longest first
-  depths: Map<Trial, Int?>,  // the deepest chute of each search so far, or none if it had no plan
-  too_shallow: Int,          // more marbles are away than chutes this deep could hold
+  pub readonly song: read Score,
+  bounds: Bounds,
+  outcomes: Map<Trial, Outcome>,
+  latest: Found?,  // the last search's plan, which is usually the one that's wanted
+}
+  claim if @latest is some(found) { is_plan_for(found.approved, @song, found.trial) }
+  claim every method { identical(@song, old @song) }
+
+pub spec fn is_plan_for(approved: Approved, song: Score, trial: Trial) -> Bool {
+  identical(approved.song, song.with_capacity(trial.capacity))
+    and stock.has_spares(approved.song, approved.plan, 0)
 }
 
 pub fn Survey.new(song: Score) -> Survey {
-  drops = song.parts.map(part => part.notes.size * song.turns)
-  longest = min(song.hardware.slots, drops.sum())
-  first_turn = Swings.new(song)
-  var lengths = List<Length>(), least = Int.max_value()
-  for slots in 1..=longest {
-    is_short = slots <= planner.max_fallback_slots
-    var total_depth = shares.least_imbalance(drops, slots)
-    if is_short {
-      total_depth = max(total_depth, first_turn.least_total_depth(slots))
-    }
-
-    least = min(least, total_depth)
-    if is_short or slots == longest {
-      lengths.push(Length { slots, least_depth: least.ceil_div(song.hardware.chutes) })
-    }
-  }
-
-  lengths.reverse()
-  Survey { song, lengths, depths: Map(), too_shallow: 0 }
+  Survey { song, bounds: Bounds.new(song), outcomes: Map(), latest: none }
 }
 
-// Returns a search whose plan leaves room for the spares in chutes of this capacity. The plan that
-// a capacity gives by itself is preferred to any with fewer slots, and then the greatest capacity.
-pub fn Survey.choose(edit self, capacity: Int, spare: Int) -> Trial? {
-  if not @has_room(capacity, spare) { return none }
+pub fn Survey.outcome(edit self, trial: Trial) -> Outcome {
+  if @outcomes.get(trial) is some(known) { return known }
 
-  var with_fewer_slots: Trial? = none
-  for smaller in reverse 1..=min(capacity, max_capacity) {
-    trial = @first_within(smaller, capacity - spare) else continue
-    if trial == @first_within(smaller, smaller) { return trial }
-    with_fewer_slots = with_fewer_slots else trial
+  @latest = none
+  approved = make_search(@song, trial) catch reason {
+    if reason is :too_few_marbles(_) { @bounds.rule_out_depth(trial.capacity) }
+    @outcomes[trial] = :refused(reason)
+    return :refused(reason)
   }
 
-  with_fewer_slots
+  deepest = search.deepest_chute(approved)
+  @outcomes[trial] = :found(deepest)
+  @latest = Found { trial, approved }
+  :found(deepest)
 }
 
-// Returns whether the planner would find a plan with this capacity and these spares.
-pub fn Survey.has_plan(edit self, capacity: Count, spare: Int) -> Bool {
-  depth = Count.of(capacity - spare) else return false
-
-  // Up to the limit, `has_room` has all the searches of `planner.plan_for_own_capacity` too.
-  if capacity > max_capacity and @first_within(capacity, capacity) is not none {
-    if (@first_within(capacity, depth) else @first_within(depth, depth)) is not none { return true }
-  }
-
-  @has_room(capacity, spare)
+// Returns whether a search finds a plan that has no chute deeper than `depth`.
+pub fn Survey.fits(edit self, trial: Trial, depth: Int) -> Bool {
+  @outcome(trial) is :found(deepest) and deepest.depth <= depth
 }
 
-// The shallowest searches come first. They're the likeliest to leave room, or to show that none
-// can.
-fn Survey.has_room(edit self, capacity: Int, spare: Int) -> Bool {
-  for smaller in 1..=min(capacity, max_capacity) {
-    if @first_within(smaller, capacity - spare) is not none { return true }
-  }
-
-  false
+// Returns true only if no search with up to this many slots could fit.
+pub fn Survey.rules_out(edit self, slots: Int, depth: Int) -> Bool {
+  @bounds.rules_out(slots, depth)
 }
 
-// Returns the search with the most slots, for this capacity, that has no chute deeper than `depth`.
-fn Survey.first_within(edit self, capacity: Count, depth: Int) -> Trial? {
-  for length in copy @lengths {
-    if min(capacity, depth) < max(length.least_depth, @too_shallow + 1) { break }
-    trial = Trial { capacity, slots: length.slots }
-    if @depth_of(trial) is some(found) and found <= depth { return trial }
-  }
+// Takes some time to rule out more. That pays if there are many searches to come.
+pub fn Survey.tighten_bounds(edit self) { @bounds.tighten(@song) }
 
-  none
+pub fn Survey.into_plan(take self, trial: Trial) -> Approved {
+  claim if succeeds { is_plan_for(result, (old self).song, trial) }
+
+  Survey { song, latest, .. } = take self
+  if take latest is some(found) and found.trial == trial { return found.approved }
+  make_search(song, trial)
 }
 
-fn Survey.depth_of(edit self, trial: Trial) -> Int? {
-  if @depths.get(trial) is some(known) { return known }
-  found = search.find_plan(@song.with_capacity(trial.capacity), trial.slots) catch reason {
-    if reason is :too_few_marbles(_) { @too_shallow = max(@too_shallow, trial.capacity) }
-    @depths[trial] = none
-    return none
-  }
+fn make_search(song: Score, trial: Trial) -> Approved {
+  claim if succeeds { is_plan_for(result, song, trial) }
 
-  depth = search.deepest_chute(found).depth
-  @depths[trial] = depth
-  depth
+  // Giving the song another capacity copies all its notes.
+  if trial.capacity == song.hardware.capacity { return search.find_plan(song, trial.slots) }
+  search.find_plan(song.with_capacity(trial.capacity), trial.slots)
 }
