@@ -41,6 +41,11 @@ test "a plan that's past a limit of the machine is refused" {
   expect verdict([Chute { ..low, pins: [0, 1901] }, high]) == "gate_too_slow(0)"
 }
 
+test "a plan for another wheel is refused for that, before any other reason" {
+  plan = Plan { chutes: [low, high, unused, unused], pattern: [0], turn: 1999 }
+  expect judge(duet, plan) is :misfit(reason) and reason == :wrong_wheel(1999)
+}
+
 fn cranked(reset: Int, crank: Crank) -> Score {
   Score { ..duet, hardware: Hardware { ..duet.hardware, reset, crank } }
 }

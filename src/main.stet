@@ -154,8 +154,17 @@ fn check_command(score_file: cli.File, plan_file: cli.File, options: Options) ->
   song = read_score(score_file, options)
   text = read_input(plan_file)
   saved = plan_text.parse(text, song) catch e { fail Failure.bad_input("{plan_file}: {e}") }
-  plan = saved.with_spares(options.spare)
   refuse_clashes([score_file, plan_file], options)
+  match take saved {
+    :for_this_song(plan) => judge_plan(song, plan.with_spares(options.spare), options)
+    :for_another_wheel(turn) => {
+      print(report.wrong_wheel(song, turn))
+      refused_code
+    }
+  }
+}
+
+fn judge_plan(song: Score, plan: Plan, options: Options) -> u8 {
   match approval.judge(song, plan) {
     :approved(approved) => return deliver(song, approved, options)
     :misfit(misfit) => print(report.misfit(song, plan, misfit))

@@ -1,8 +1,8 @@
 // Writes and reads a plan file, which is the maker's drilling list and can be edited by hand.
 import ./approval { Approved }
-import ./plan { Chute, Plan }
+import ./plan { Chute, ChuteIndex, Plan }
 import ./report { counted, seconds }
-import ./score { Score, TurnTime, max_turn }
+import ./score { Score, TurnTime, max_count, max_turn }
 import ./statements { Mistake, Statement }
 
 const slots_per_line = 24
@@ -41,70 +41,98 @@ pub fn write(song: Score, approved: Approved) -> Text {
   text
 }
 
-// Only checks that the plan makes sense. Whether it works is for approval.stet to say. That refuses
-// a plan for another wheel before it looks at the chutes, so such a plan may have pins that are
-// past the song's end, and parts that are past the score's last.
-pub fn parse(text: Str, song: Score) -> Plan {
+// A plan for another wheel can't be compared with the song, so only its turn is given.
+pub type Saved = for_this_song(Plan) | for_another_wheel(turn: TurnTime)
+
+// What has been read so far. Its chutes still have their parts by name.
+type Draft { turn: TurnTime? = none, chutes: List<NamedChute> = [], pattern: List<ChuteIndex> = [] }
+
+data NamedChute { part: Text, stock: u32, pins: List<Int> }
+
+// Only checks that the plan makes sense. Whether it works is for approval.stet to say. A plan for
+// another wheel has to be well formed too, but its parts and pins needn't be the song's.
+pub fn parse(text: Str, song: Score) -> Saved {
+  claim if succeeds {
+    match result {
+      :for_this_song(plan) => if plan.turn is some(turn) { turn == song.turn }
+      :for_another_wheel(turn) => turn != song.turn
+    }
+  }
+
   part_numbers = Map.of_pairs(List.filled_by(song.parts.size, i => (song.parts[i].name, i)))
-  var chutes = List<Chute>(), pattern = List<u16>(), turn: TurnTime? = none
-  var pins_end = song.turn, unknown_part: Size? = none
+  var draft = Draft {}
   statements.each_statement(text, statement => {
+    is_for_song = draft.other_wheel(song) is none
     match statement.keyword {
-      "wheel" => {
-        if turn is not none { fail statement.mistake("wheel is given twice") }
-        if not chutes.is_empty() {
-          fail statement.mistake("the wheel has to come before the chutes")
-        }
-
-        turn = statement.whole_number(statement.only_word(), 1, max_turn)
-        if turn != song.turn { (pins_end, unknown_part) = (max_turn, song.parts.size) }
-      }
-      "chute" => chutes.push(read_chute(statement, chutes.size + 1, part_numbers, unknown_part))
-      "pin" => {
-        edit chute = chutes.last() else fail statement.mistake("a pin has to follow a chute")
-        chute.pins.push(statement.whole_number(statement.only_word(), 0, pins_end - 1))
-      }
-      "distributor" => {
-        if chutes.is_empty() {
-          fail statement.mistake("the distributor has to follow the chutes")
-        }
-
-        for word in statement.words {
-          pattern.push(u16(statement.whole_number(word, 1, chutes.size) - 1))
-        }
-      }
+      "wheel" => draft.set_wheel(statement)
+      "chute" => draft.add_chute(statement, name => not is_for_song or part_numbers.has(name))
+      "pin" => draft.add_pin(statement, if is_for_song { song.turn } else { max_turn })
+      "distributor" => draft.add_slots(statement)
       else => fail statement.mistake("expected chute, pin or distributor")
     }
   })
 
-  if pattern.is_empty() {
+  if draft.pattern.is_empty() {
     fail Mistake { line: none, message: "the distributor has no pattern" }
   }
 
-  for edit chute in chutes {
-    if not chute.pins.is_sorted() { chute.pins.sort() }
-  }
-
-  Plan { chutes, pattern, turn }
+  if draft.other_wheel(song) is some(turn) { return :for_another_wheel(turn) }
+  :for_this_song(draft.into_plan(part_numbers))
 }
 
-fn read_chute(
-  statement: Statement,
-  expected: Int,
-  part_numbers: Map<Text, Int>,
-  unknown_part: Size?,
-) -> Chute {
-  [number, name, "stock", stock] =
+fn Draft.other_wheel(self, song: Score) -> TurnTime? {
+  if @turn == song.turn { none } else { @turn }
+}
+
+fn Draft.set_wheel(edit self, statement: Statement) {
+  if @turn is not none { fail statement.mistake("wheel is given twice") }
+  if not @chutes.is_empty() {
+    fail statement.mistake("the wheel has to come before the chutes")
+  }
+
+  @turn = statement.whole_number(statement.only_word(), 1, max_turn)
+}
+
+fn Draft.add_chute(edit self, statement: Statement, allows_part: fn(Str) -> Bool) {
+  [number, part, "stock", stock] =
     statement.words else fail statement.mistake("expected chute NUMBER PART stock COUNT")
-  if statement.whole_number(number, 1, 65_535) != expected {
+  expected = @chutes.size + 1
+  if statement.whole_number(number, 1, max_count) != expected {
     fail statement.mistake("expected chute {expected} next")
   }
 
-  Chute {
-    part: part_numbers.get(name)
-      else unknown_part
-      else fail statement.mistake("the score has no part named {name}"),
-    stock: u32(statement.whole_number(stock, 0, 65_535)),
+  if not allows_part(part) { fail statement.mistake("the score has no part named {part}") }
+  @chutes.push(NamedChute {
+    part,
+    stock: u32(statement.whole_number(stock, 0, max_count)),
     pins: [],
+  })
+}
+
+inline fn Draft.add_pin(edit self, statement: Statement, turn: TurnTime) {
+  edit chute = @chutes.last() else fail statement.mistake("a pin has to follow a chute")
+  chute.pins.push(statement.whole_number(statement.only_word(), 0, turn - 1))
+}
+
+fn Draft.add_slots(edit self, statement: Statement) {
+  if @chutes.is_empty() {
+    fail statement.mistake("the distributor has to follow the chutes")
   }
+
+  for word in statement.words {
+    @pattern.push(u16(statement.whole_number(word, 1, @chutes.size) - 1))
+  }
+}
+
+fn Draft.into_plan(take self, part_numbers: Map<Text, Int>) -> Plan {
+  Draft { turn, chutes: named, pattern } = take self
+  var chutes = List<Chute>()
+  for chute in take named {
+    part = part_numbers.get(chute.part) else panic("the name was checked as it was read")
+    var pins = take chute.pins
+    if not pins.is_sorted() { pins.sort() }
+    chutes.push(Chute { part, stock: chute.stock, pins })
+  }
+
+  Plan { chutes, pattern, turn }
 }

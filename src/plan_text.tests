@@ -42,7 +42,12 @@ test "a plan reads back as it was written" (seed: u64) {
   var rng = random.new(seed)
   song = samples.song(edit rng)
   approved = planner.make_plan(song) catch _ { return }
-  expect parse(write(song, approved), song) == approved.plan
+  expect parse(write(song, approved), song) == :for_this_song(approved.plan)
+}
+
+fn approve_saved(text: Str, song: Score) -> Approved? {
+  :for_this_song(plan) = parse(text, song) else return none
+  if approval.judge(song, plan) is :approved(approved) { approved } else { none }
 }
 
 fn drilling_list(text: Str) -> List<Text> {
@@ -57,7 +62,7 @@ test "a saved plan is approved only if its pins are at the angles that were dril
     saved = write(song, approved)
 
     edited = Score { ..song, turn: song.turn + rng.below(3) * song.hardware.lift }
-    if approval.judge(edited, parse(saved, edited)) is :approved(again) {
+    if approve_saved(saved, edited) is some(again) {
       expect drilling_list(write(edited, again)) == drilling_list(saved)
       kept += 1
     }
@@ -79,14 +84,22 @@ test "parts with no notes change neither the plan that's made nor a saved one's 
   }
 
   expect write(edited, planner.make_plan(edited)) == saved
-  expect approval.judge(edited, parse(saved, edited)) is :approved(again)
+  expect approve_saved(saved, edited) is some(again)
     and write(edited, again) == saved
     and report.approved(edited, again) == report.approved(song, approved)
 }
 
 test "pins may be in any order, and the pattern on several lines" {
   expect parse("chute 1 A4 stock 0\npin 999\npin 0\ndistributor 1\ndistributor 1", bell)
-    == Plan { chutes: [Chute { part: 0, stock: 0, pins: [0, 999] }], pattern: [0, 0] }
+    == :for_this_song(Plan {
+      chutes: [Chute { part: 0, stock: 0, pins: [0, 999] }],
+      pattern: [0, 0],
+    })
+}
+
+test "a plan for another wheel may have any parts and pins, and gives only its turn" {
+  expect parse("wheel 999\nchute 1 B4 stock 1\npin 3599999999\ndistributor 1", bell)
+    == :for_another_wheel(999)
 }
 
 fn mistake_in(text: Str) -> Text {
@@ -109,6 +122,9 @@ test "a mistake is reported with its line" {
     ("wheel 1000\n{chute}pin 1000", "3: expected a whole number from 0 to 999, but found 1000"),
     ("wheel 1000\nchute 1 B4 stock 1", "2: the score has no part named B4"),
     ("wheel 999\n{chute}", "0: the distributor has no pattern"),
+    ("wheel 999\n{chute}pin -1", "3: expected a whole number from 0 to 3599999999, but found -1"),
+    ("wheel 999\nchute 1 B4 stock x", "2: expected a whole number from 0 to 65535, but found x"),
+    ("chute 1 B4 stock x\ncrank", "1: the score has no part named B4"),
     ("pin 0", "1: a pin has to follow a chute"),
     ("distributor 1", "1: the distributor has to follow the chutes"),
     ("chute 1 A4", "1: expected chute NUMBER PART stock COUNT"),

@@ -52,9 +52,7 @@ table which_run(timing: Timing) -> Str {
 pub fn misfit(song: Score, plan: Plan, reason: Misfit) -> Text {
   hardware = song.hardware
   why = match reason {
-    :wrong_wheel(turn) => {
-      "The wheel was drilled for a turn of {seconds(turn)}, but the song takes {seconds(song.turn)}."
-    }
+    :wrong_wheel(turn) => return wrong_wheel(song, turn)
     :too_many_chutes => "It has {plan.chutes.size} chutes, but there's room for {hardware.chutes}."
     :too_many_slots =>
       "It takes {plan.pattern.size} slots, but the distributor has {hardware.slots}."
@@ -68,8 +66,15 @@ pub fn misfit(song: Score, plan: Plan, reason: Misfit) -> Text {
     :wrong_notes(part) => "The pins for {song.parts[part].name} don't play its notes in the score."
   }
 
-  "{song.title}: refused\n{why}\n"
+  refused(song, why)
 }
+
+pub fn wrong_wheel(song: Score, turn: Int) -> Text {
+  drilled = "The wheel was drilled for a turn of {seconds(turn)}"
+  refused(song, "{drilled}, but the song takes {seconds(song.turn)}.")
+}
+
+fn refused(song: Score, why: Str) -> Text { "{song.title}: refused\n{why}\n" }
 
 pub fn no_plan(song: Score, reason: NoPlan, remedies: Remedies) -> Text {
   hardware = song.hardware
