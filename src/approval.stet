@@ -25,10 +25,26 @@ pub type Approved {
   pub readonly highest: List<u32>,  // the most that each chute holds in any run
   pub readonly song: ProofOnly<Score>,
 }
-  claim @run.empty_drops == 0 and @run.overflows == 0
+  // It can be built, and is for this song.
+  claim is_drilled_for(@song, @plan)
+    and can_be_built(@song, @plan)
+    and has_the_notes(@song, @plan.chutes)
+
+  // With any mix, it has no fault, and plays every note, on time, and nothing else.
+  claim always_works(@song, @plan)
+
+  // The run that's reported is the latest. No mix takes a chute lower, or leaves it with another
+  // number.
   claim identical(@run.plain, outcome(@song, @plan, :all(:latest)))
-  claim is_drilled_for(@song, @plan) and can_be_built(@song, @plan) and always_works(@song, @plan)
-  claim every mix: Mix { is_within(outcome(@song, @plan, mix), @run.plain) }
+    and every mix: Mix { is_within(outcome(@song, @plan, mix), @run.plain) }
+
+  // The maker isn't left with a silent pin, a lost marble or a chute that's too full.
+  claim @run.empty_drops == 0
+    and @run.overflows == 0
+    and @run.trips == @song.turns * note_count(@song)
+    and @run.landings == @run.trips
+    and @run.levels.sum() == @plan.chutes.sum(chute => chute.stock)
+    and every level in @run.levels { level <= @song.hardware.capacity }
 
 pub type Verdict = approved(Approved) | misfit(Misfit) | failed_run(Machine)
 
@@ -36,53 +52,32 @@ pub fn judge(song: Score, plan: Plan) -> Verdict {
   // A plan is approved exactly when it fits, and is clean with every mix of returns and cranking.
   claim (result is :approved(_))
     == (find_misfit(song, plan) is none and every mix: Mix { is_clean(outcome(song, plan, mix)) })
+
+  // An approval is for this very plan and score. `Approved` says what it promises of them.
   claim if result is :approved(approved) {
     approved.plan == plan and identical(approved.song, song)
   }
 
-  // The maker isn't left with a silent pin, a lost marble or a machine that can't be built.
-  claim if result is :approved(approved) {
-    approved.run.landings == approved.run.trips
-      and approved.run.levels.sum() == plan.stock()
-      and every level in approved.run.levels { level <= song.hardware.capacity }
+  // A misfit is real, and its reason sends the maker to something that's really wrong. No reason
+  // comes before the wrong wheel.
+  claim if result is :misfit(reason) {
+    is_misfit(song, plan)
+      and is_true_of(reason, song, plan)
+      and (reason is :wrong_wheel(_) or is_drilled_for(song, plan))
   }
 
-  // A run is never refused for a fault that it wouldn't have. It's the latest if that has an empty
-  // drop, and otherwise the earliest.
+  // A failed run is of the right wheel, has a trip for each note of each turn, and really has a
+  // fault. If the score varies, it's the latest if that has an empty drop, and otherwise the
+  // earliest.
   claim if result is :failed_run(run) {
-    identical(run.plain, outcome(song, plan, :all(run.timing))) and not is_clean(run.plain)
+    is_drilled_for(song, plan)
+      and run.trips == song.turns * note_count(song)
+      and identical(run.plain, outcome(song, plan, :all(run.timing)))
+      and not is_clean(run.plain)
+      and if song.varies() {
+        (run.timing is :latest) == (outcome(song, plan, :all(:latest)).empty_drops > 0)
+      }
   }
-
-  claim if result is :failed_run(run) and song.varies() {
-    (run.timing is :latest) == (outcome(song, plan, :all(:latest)).empty_drops > 0)
-  }
-
-  // No mix takes a chute below the lowest that's reported, or leaves it with another number.
-  claim if result is :approved(approved) {
-    every mix: Mix { is_within(outcome(song, plan, mix), approved.run.plain) }
-  }
-
-  // The run has a trip for each of the score's notes, in each turn.
-  claim if result is :approved(approved) { approved.run.trips == song.turns * note_count(song) }
-  claim if result is :failed_run(run) { run.trips == song.turns * note_count(song) }
-
-  // With any mix, an approved plan has no fault, and plays every note, on time, and nothing else.
-  claim if result is :approved(_) { always_works(song, plan) }
-
-  claim if result is :approved(_) {
-    can_be_built(song, plan) and has_the_notes(song, plan.chutes)
-  }
-
-  // A plan that gives its wheel is approved only for a song of that length. No reason comes first.
-  claim if plan.turn is some(turn) and turn != song.turn {
-    result is :misfit(reason) and reason == :wrong_wheel(turn)
-  }
-
-  // A plan that can be built, and has the score's length and notes, is always given its run.
-  claim if result is :misfit(_) { is_misfit(song, plan) }
-
-  // The maker is sent to something that's really wrong.
-  claim if result is :misfit(reason) { is_true_of(reason, song, plan) }
 
   if find_misfit(song, plan) is some(misfit) { return :misfit(misfit) }
 
@@ -105,6 +100,80 @@ pub fn judge(song: Score, plan: Plan) -> Verdict {
   proof every_mix_works(song, plan, if song.varies() { :earliest } else { :latest })
   :approved(Approved { plan, run, highest, song: proof_only(song) })
 }
+
+fn find_misfit(song: Score, plan: Plan) -> Misfit? {
+  claim if result is none {
+    can_be_built(song, plan) and has_the_notes(song, plan.chutes)
+  }
+
+  claim (result is some(:wrong_wheel(_))) == not is_drilled_for(song, plan)
+
+  claim if result is some(reason) { is_misfit(song, plan) and is_true_of(reason, song, plan) }
+
+  if plan.turn is some(turn) and turn != song.turn { return :wrong_wheel(turn) }
+
+  hardware = song.hardware
+  if plan.chutes.size > hardware.chutes { return :too_many_chutes }
+  if plan.pattern.size > hardware.slots { return :too_many_slots }
+  for index, chute in plan.chutes {
+    if chute.stock > hardware.capacity { return :overloaded(u16(index)) }
+    if not is_spaced(chute.pins, song.turn, hardware) {
+      return if chute.pins.size == 1 { :wheel_too_short } else { :gate_too_slow(u16(index)) }
+    }
+  }
+
+  :wrong_notes(try find_wrong_part(song, plan.chutes))
+}
+
+// The last pin of one turn is followed by the first pin of the next.
+fn is_spaced(pins: [Int], turn: Int, hardware: Hardware) -> Bool {
+  claim result == has_time_to_reset(pins, turn, hardware)
+
+  gap = hardware.pin_gap()
+  last = pins.last() else return true
+  for i in 1..pins.size {
+    if pins[i] - pins[i - 1] < gap { return false }
+  }
+
+  pins[0] + turn - last >= gap
+}
+
+// Works out when each pin's marble lands, and compares that with the score.
+fn find_wrong_part(song: Score, chutes: [Chute]) -> Size? {
+  claim if result is none { has_the_notes(song, chutes) }
+
+  // A part is never blamed if its pins are right.
+  claim if result is some(index) and song.parts[index].notes.is_sorted() {
+    not is_permutation(struck_at(song, chutes, index), song.parts[index].notes)
+  }
+
+  lead_in = song.lead_in()
+  var played = List.filled(song.parts.size, List<Int>())
+  for done, chute in chutes {
+    invariant every part, times in played { times == struck_at(song, chutes[..done], part) }
+
+    fall = song.parts[chute.part].fall()
+    spec before = played
+    for at, pin in chute.pins {
+      invariant played[chute.part]
+        == before[chute.part] + shifted(chute.pins[..at], fall - lead_in, song.turn)
+
+      played[chute.part].push((pin + fall - lead_in).floor_mod(song.turn))
+    }
+  }
+
+  for index, part in song.parts {
+    invariant every i in index..played.size { played[i] == struck_at(song, chutes, i) }
+
+    played[index].sort_by_int(time => time)
+    if played[index] != part.notes { return index }
+  }
+
+  none
+}
+
+// The rest defines the claims' terms, and never runs. Some of it looks like the code above, and has
+// to stay separate, so that one slip can't change both.
 
 spec fn always_works(song: Score, plan: Plan) -> Bool {
   every mix: Mix {
@@ -198,75 +267,4 @@ spec fn struck_at(song: Score, chutes: [Chute], part: Int) -> [Int] {
 
 spec fn shifted(pins: [Int], delay: Int, turn: TurnTime) -> [Int] {
   pins.map(pin => (pin + delay).floor_mod(turn))
-}
-
-fn find_misfit(song: Score, plan: Plan) -> Misfit? {
-  claim if result is none {
-    can_be_built(song, plan) and has_the_notes(song, plan.chutes)
-  }
-
-  claim (result is some(:wrong_wheel(_))) == not is_drilled_for(song, plan)
-
-  claim if result is some(reason) { is_misfit(song, plan) and is_true_of(reason, song, plan) }
-
-  if plan.turn is some(turn) and turn != song.turn { return :wrong_wheel(turn) }
-
-  hardware = song.hardware
-  if plan.chutes.size > hardware.chutes { return :too_many_chutes }
-  if plan.pattern.size > hardware.slots { return :too_many_slots }
-  for index, chute in plan.chutes {
-    if chute.stock > hardware.capacity { return :overloaded(u16(index)) }
-    if not is_spaced(chute.pins, song.turn, hardware) {
-      return if chute.pins.size == 1 { :wheel_too_short } else { :gate_too_slow(u16(index)) }
-    }
-  }
-
-  :wrong_notes(try find_wrong_part(song, plan.chutes))
-}
-
-// The last pin of one turn is followed by the first pin of the next.
-fn is_spaced(pins: [Int], turn: Int, hardware: Hardware) -> Bool {
-  claim result == has_time_to_reset(pins, turn, hardware)
-
-  gap = hardware.pin_gap()
-  last = pins.last() else return true
-  for i in 1..pins.size {
-    if pins[i] - pins[i - 1] < gap { return false }
-  }
-
-  pins[0] + turn - last >= gap
-}
-
-// Works out when each pin's marble lands, and compares that with the score.
-fn find_wrong_part(song: Score, chutes: [Chute]) -> Size? {
-  claim if result is none { has_the_notes(song, chutes) }
-
-  // A part is never blamed if its pins are right.
-  claim if result is some(index) and song.parts[index].notes.is_sorted() {
-    not is_permutation(struck_at(song, chutes, index), song.parts[index].notes)
-  }
-
-  lead_in = song.lead_in()
-  var played = List.filled(song.parts.size, List<Int>())
-  for done, chute in chutes {
-    invariant every part, times in played { times == struck_at(song, chutes[..done], part) }
-
-    fall = song.parts[chute.part].fall()
-    spec before = played
-    for at, pin in chute.pins {
-      invariant played[chute.part]
-        == before[chute.part] + shifted(chute.pins[..at], fall - lead_in, song.turn)
-
-      played[chute.part].push((pin + fall - lead_in).floor_mod(song.turn))
-    }
-  }
-
-  for index, part in song.parts {
-    invariant every i in index..played.size { played[i] == struck_at(song, chutes, i) }
-
-    played[index].sort_by_int(time => time)
-    if played[index] != part.notes { return index }
-  }
-
-  none
 }
