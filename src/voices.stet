@@ -4,6 +4,7 @@ import random
 import ./score { Drum, Millimeters, Sound }
 
 pub const samples_per_millisecond = 48
+pub const bytes_per_sample = 2
 pub const sample_rate = samples_per_millisecond * 1000
 
 // A voice ends when it has died away to e^-7 of its start, which is about 60 dB down.
