@@ -91,21 +91,18 @@ fn usual_trial(edit survey: Survey, capacity: Count) -> Trial? {
 
 // Returns the search with the most slots, for this capacity, that has no chute deeper than `depth`.
 fn with_most_slots(edit survey: Survey, capacity: Count, depth: Int) -> Trial? {
-  for slots in slots_to_try(survey.song) {
-    if survey.rules_out(slots, min(capacity, depth)) { break }
+  var slots = search.most_slots(survey.song)
+  while slots > 0 and not survey.rules_out(slots, min(capacity, depth)) {
     trial = Trial { capacity, slots }
     if survey.fits(trial, depth) { return trial }
+    slots = next_slots(slots)
   }
 
   none
 }
 
-// The score's own slots come first, and then each smaller number, from the greatest down.
-fn slots_to_try(song: Score) -> List<Int> {
-  own = search.most_slots(song)
-  fewer = min(own - 1, max_fallback_slots)
-  List.filled_by(1 + fewer, i => if i == 0 { own } else { 1 + fewer - i })
-}
+// After the score's own slots comes each smaller number up to the limit, from the greatest down.
+fn next_slots(slots: Int) -> Int { min(slots - 1, max_fallback_slots) }
 
 fn first_trial(song: Score) -> Trial {
   Trial { capacity: song.hardware.capacity, slots: search.most_slots(song) }

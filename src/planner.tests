@@ -395,8 +395,13 @@ test "a machine with over 256 slots falls back on 256 or fewer, and on none betw
 }
 
 fn fallback_slots(song: Score) -> List<Int> {
-  var survey = Survey.new(song)
-  slots_to_try(song)[1..].filter(slots => not survey.rules_out(slots, song.hardware.capacity))
+  var survey = Survey.new(song), tried = List<Int>(), slots = next_slots(search.most_slots(song))
+  while slots > 0 and not survey.rules_out(slots, song.hardware.capacity) {
+    tried.push(slots)
+    slots = next_slots(slots)
+  }
+
+  tried
 }
 
 test "the fallback starts below the score's slots, and leaves out those that drift too far" {
