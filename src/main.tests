@@ -2,32 +2,7 @@
 import file_details
 import random
 import server/scenarios { CommandResult, read_file, read_file_bytes, run_command, write_file }
-
-// The hat plays every 125 ms, which is too fast for one gate. Each marble is back in about 1 s.
-const beat = """
-  title Beat
-  ride 200ms
-  drum kick drop 80cm return 400ms
-  drum hat drop 20cm return 500ms
-  section a
-  hat  xxxx xxxx
-  kick x... x...
-  play a a
-  """
-
-const beat_report = """
-  Beat: approved
-  20 notes in 1 turn of 2s, with no empty drop and no overflow
-
-  chute  plays  pins  slots  stock  lowest  highest  left
-      1  kick      4      1      3       0        3     3
-      2  hat       8      2      4       0        4     4
-      3  hat       8      2      3       0        3     3
-
-  distributor: 3 2 3 2 1
-  stock: 10 marbles
-
-  """
+import ./scores { beat, beat_report, one_hat, pulse }
 
 fn with_tool(scene: fn()) {
   scenarios.run(main, autostart: false, files: [("beat", beat)], scene)
@@ -272,9 +247,11 @@ test "a file that can't be written exits with 3" with scenarios {
   })
 }
 
-// Saves a plan for the beat, with one piece of it replaced.
+fn save_plan() { expect run_command("plan beat --out saved").exit_code == 0 }
+
+// Saves the plan for the beat, with one piece of it replaced.
 fn save_edited_plan(from: Str, to: Str) {
-  expect run_command("plan beat --out saved").exit_code == 0
+  save_plan()
   saved = read_file("saved") else panic("it was saved")
   expect saved.contains(from)
   write_file("saved", saved.replace(from, to))
@@ -342,7 +319,7 @@ test "a plan that doesn't fit the machine or the song is refused" with scenarios
 
 test "a chute with one pin is refused for the wheel's length, and not for two pins" with scenarios {
   with_tool(() => {
-    write_file("tick", "reset 600ms\ndrum hat drop 1m return 1s\nsection a\nhat x...\nplay a")
+    write_file("tick", "reset 600ms\n" + one_hat("x..."))
     write_file("saved", "chute 1 hat stock 1\npin 0\ndistributor 1")
     expect run_command("check tick saved") == CommandResult {
       exit_code: 1,
@@ -353,7 +330,7 @@ test "a chute with one pin is refused for the wheel's length, and not for two pi
 
 test "the sound is saved, even of a run that fails" with scenarios {
   with_tool(() => {
-    write_file("tick", "drum hat drop 1cm return 1s\nsection a\nhat x.\nplay a")
+    write_file("tick", one_hat("x."))
     expect run_command("plan tick --wav good").exit_code == 0
     good = read_file_bytes("good") else panic("it was saved")
     expect good.starts_with("RIFF") and good[44..].any(byte => byte != 0)
@@ -367,9 +344,8 @@ test "the sound is saved, even of a run that fails" with scenarios {
 
 test "a recording of many turns is that of the song written out as many times" with scenarios {
   with_tool(() => {
-    tick = "drum hat drop 1cm return 1s\nsection a\nhat x.\nplay"
-    write_file("once", "{tick} a")
-    write_file("in_full", "{tick} a a a a a a")
+    write_file("once", one_hat("x."))
+    write_file("in_full", one_hat("x.") + " a".repeat(5))
     expect run_command("plan in_full --wav expected").exit_code == 0
     expect run_command("plan once --turns 6 --out saved --wav planned").exit_code == 0
     expect run_command("check once saved --turns 6 --wav checked").exit_code == 0
@@ -380,7 +356,7 @@ test "a recording of many turns is that of the song written out as many times" w
 
 test "one output can't overwrite another, however it's spelled" with scenarios {
   with_tool(() => {
-    write_file("tick", "drum hat drop 1cm return 1s\nsection a\nhat x.\nplay a")
+    write_file("tick", one_hat("x."))
     expect run_command("plan tick --wav a --out a")
       == CommandResult { exit_code: 2, stderr: "marbles: a would overwrite a\n" }
     expect run_command("plan tick --wav b --out ./b").exit_code == 2
@@ -409,7 +385,7 @@ const output_names = [
 
 test "two outputs are both saved if they're two files, and otherwise neither is" with scenarios {
   with_tool(() => {
-    write_file("tick", "drum hat drop 1cm return 1s\nsection a\nhat x.\nplay a")
+    write_file("tick", one_hat("x."))
     io.make_folders("out")
     file_details.make_symlink("out", "to_out")
     file_details.make_symlink("out/a", "to_a")
@@ -431,7 +407,7 @@ test "two outputs are both saved if they're two files, and otherwise neither is"
 test "on a disk that ignores case, one output still isn't saved over another" with scenarios {
   with_tool(() => {
     scenarios.main_host().edit_disk(disk => { disk.ignores_case = true })
-    write_file("tick", "drum hat drop 1cm return 1s\nsection a\nhat x.\nplay a")
+    write_file("tick", one_hat("x."))
     (first, start, second) =
       each(("--wav", "RIFF", "--svg"), ("--wav", "RIFF", "--out"), ("--svg", "<svg", "--out"))
     expect run_command("plan tick {first} new {second} NEW").exit_code == 2
@@ -441,7 +417,7 @@ test "on a disk that ignores case, one output still isn't saved over another" wi
 
 test "a run that's too long for a WAV file saves nothing" with scenarios {
   with_tool(() => {
-    write_file("slow", "tempo 0.001\ndrum hat drop 1cm return 1s\nsection a\nhat x...\nplay a")
+    write_file("slow", "tempo 0.001\n" + one_hat("x..."))
     expect run_command("plan slow --wav a --out b") == CommandResult {
       exit_code: 2,
       stderr: "marbles: the run is too long for a WAV file, which holds about 12 hours\n",
@@ -457,19 +433,6 @@ test "the drawing has a pin for each note" with scenarios {
     expect read_file("wheel")?.count("<circle") == 20
     expect run_command("plan beat --svg new --out ./new").exit_code == 2
   })
-}
-
-fn pulse(crank: Str, returns: Str) -> Text {
-  """
-    title Pulse
-    turns 3
-    ride 100ms
-    crank {crank}
-    drum kick drop 80cm return {returns}
-    section a
-    kick x... x...
-    play a a
-    """
 }
 
 // The marble falls for 404 ms. It's at the lift after exactly 900 ms of the wheel, or after 900.22.
@@ -512,7 +475,7 @@ test "a plan holds for its ranges, and a marble that's at all late misses its bu
 
 test "an old plan is refused if the marbles may dawdle too long" with scenarios {
   with_tool(() => {
-    expect run_command("plan beat --out saved").exit_code == 0
+    save_plan()
     write_file("slow", "turns 2\n" + beat.replace("return 500ms", "return 450ms to 700ms"))
     expect run_command("check slow saved") == CommandResult {
       exit_code: 1,
@@ -602,7 +565,7 @@ test "a plan that overflows when the marbles are early is refused for that run" 
 
 test "the refusals about gates allow for the fastest crank" with scenarios {
   with_tool(() => {
-    expect run_command("plan beat --out saved").exit_code == 0
+    save_plan()
     write_file("hasty", "reset 250ms\ncrank 100% to 101%\n{beat}")
     expect run_command("check hasty saved") == CommandResult {
       exit_code: 1,
@@ -638,14 +601,15 @@ test "a backward range exits with 2, and gives its line" with scenarios {
 
 test "the run that's refused is the one that's recorded, at the score's own tempo" with scenarios {
   with_tool(() => {
-    // The marble falls for 45 ms. With the longest return, it isn't back for the second pin.
-    tick = "ride 50ms\nsection a\nhat x... x...\nplay a\n"
+    // With the longest return, the marble isn't back for the second pin.
     write_file("saved", "chute 1 hat stock 1\npin 0\npin 500\ndistributor 1")
-    write_file("quick", "drum hat drop 1cm return 100ms\n{tick}")
-    write_file("slow", "drum hat drop 1cm return 900ms\n{tick}")
-    write_file("holds", "crank 50% to 200%\ndrum hat drop 1cm return 1ms to 180ms\n{tick}")
-    write_file("fails", "crank 50% to 200%\ndrum hat drop 1cm return 1ms to 181ms\n{tick}")
-    for (score, exit_code) in [("quick", 0), ("slow", 1), ("holds", 0), ("fails", 1)] {
+    for (score, crank, returns, exit_code) in [
+      ("quick", "", "100ms", 0),
+      ("slow", "", "900ms", 1),
+      ("holds", "crank 50% to 200%", "1ms to 180ms", 0),
+      ("fails", "crank 50% to 200%", "1ms to 181ms", 1),
+    ] {
+      write_file(score, "{crank}\nride 50ms\n" + one_hat("x... x...", returns))
       expect run_command("check {score} saved --wav {score}.wav").exit_code == exit_code
     }
 
@@ -744,7 +708,7 @@ test "a chute that needs no marbles gets its spares too" with scenarios {
 
 test "an old plan can be topped up without editing it" with scenarios {
   with_tool(() => {
-    expect run_command("plan beat --out saved").exit_code == 0
+    save_plan()
     write_file("slow", "turns 2\n" + beat.replace("return 500ms", "return 450ms to 1s"))
     expect run_command("check slow saved --spare 1") == CommandResult {
       exit_code: 1,
@@ -786,7 +750,7 @@ test "an old plan can be topped up without editing it" with scenarios {
 
 test "the recording of a check is of the run with the spares" with scenarios {
   with_tool(() => {
-    write_file("tick", "drum hat drop 1cm return 1s\nsection a\nhat x.x.\nplay a")
+    write_file("tick", one_hat("x.x."))
     write_file("bare", "chute 1 hat stock 0\npin 0\npin 250\ndistributor 1")
     (spare, exit_code) = each((1, 1), (2, 0))
     write_file("edited", "chute 1 hat stock {spare}\npin 0\npin 250\ndistributor 1")
@@ -837,7 +801,7 @@ test "spares can fill the deepest chute that there can be, and no more" with sce
 
 test "spares have to be a whole number from 0 to 100, as the help says" with scenarios {
   with_tool(() => {
-    expect run_command("plan beat --out saved").exit_code == 0
+    save_plan()
     command = each("plan beat", "check beat saved")
     expect run_command("{command} --help").stdout.contains("--spare N")
     for bad in ["101", "-1", "1.5", "two", "99999999999999999999", ""] {
@@ -924,7 +888,7 @@ test "a wheel that's given twice exits with 2" with scenarios {
 
 test "a drum that never plays doesn't spoil a saved plan, or change a new one" with scenarios {
   with_tool(() => {
-    expect run_command("plan beat --out saved").exit_code == 0
+    save_plan()
     write_file("more", beat.replace("section a", "drum cymbal drop 1m return 1s\nsection a"))
     expect run_command("check more saved") == CommandResult { stdout: beat_report }
     expect run_command("plan more --out again") == CommandResult { stdout: beat_report }
