@@ -5,7 +5,6 @@ import ./plan { Chute }
 import ./planner
 import ./samples
 import ./score { Hardware, Part }
-import ./score_text
 
 // The marble falls for 45 ms, and the hat rings for 126.
 const hats = Score {
@@ -145,11 +144,9 @@ fn expect_sum_of_landings(
   }
 }
 
-const korobeiniki: [u8] = embed "../songs/korobeiniki.score"
-
 test "the sample song's recording is the plain sum of its voices" {
   set_time_limit(120s)
-  song = score_text.parse(korobeiniki.utf8() else panic("it's text"))
+  song = samples.parse(samples.korobeiniki)
   plan = planner.make_plan(song).plan
   recording = Recording.new(song)
   sounds = voices.voices(song.parts.map(part => part.sound))

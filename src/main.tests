@@ -1,6 +1,7 @@
 // These tests run the real main on a simulated machine.
 import random
 import server/scenarios { CommandResult, read_file, run_command, write_file }
+import ./planner { gets_a_plan }
 import ./scores { beat, beat_report, pulse }
 
 pub fn with_tool(scene: fn()) {
@@ -333,14 +334,6 @@ fn drawn_loop(turns: Int, edit rng: random.Rng) -> Text {
     """
 }
 
-fn has_plan(score: Str, capacity: Int, spare: Int) -> Bool {
-  _ = planner.make_plan(score_text.parse("capacity {capacity}\n{score}"), spare) catch _ {
-    return false
-  }
-
-  true
-}
-
 test "a refusal for depth names a capacity just when one up to 64 has a plan, and it's the least"
     with scenarios {
   set_time_limit(120s)
@@ -353,8 +346,9 @@ test "a refusal for depth names a capacity just when one up to 64 has a plan, an
       run = run_command("plan drawn --spare {spare}")
       if run.exit_code == 0 { continue }
 
+      song = score_text.parse(score)
       deeper = List.filled_by(64 - capacity, i => capacity + 1 + i)
-      if deeper.first_where(more => has_plan(score, more, spare)) is some(least) {
+      if deeper.first_where(more => gets_a_plan(song.with_capacity(more), spare)) is some(least) {
         expect run.stdout.lines()[1]
           == "It has a plan with capacity {least}, but each chute holds {capacity}."
         named += 1
@@ -406,8 +400,9 @@ test "a refusal names a number of spares just when fewer have a plan, and it's t
       run = run_command("plan drawn --spare {spare}")
       if run.exit_code == 0 { continue }
 
+      song = score_text.parse(score).with_capacity(capacity)
       fewer = List.filled_by(spare, i => spare - 1 - i)
-      if fewer.first_where(count => has_plan(score, capacity, count)) is some(most) {
+      if fewer.first_where(count => gets_a_plan(song, count)) is some(most) {
         expect run.stdout.lines()[2]
           == "Try deeper chutes, or fewer spares. It has a plan with --spare {most}."
         named += 1

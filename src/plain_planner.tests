@@ -1,6 +1,7 @@
-// The planner as it was first written, for the tests to compare with. It rehearses every drop,
-// searches every candidate, and makes each schedule from nothing. Of the real planner's code, it
-// shares only the placing of pins and the circuit.
+// A slow, plain planner, for the tests to compare with. It rules out no search, rehearses every
+// drop, searches every candidate, and makes each schedule from nothing. Of the real planner's code,
+// it shares only the placing of pins, the wheel and the circuit. What looks like a copy has to stay
+// one, so that a slip can't change both.
 import ./model
 import ./pinning { Method }
 import ./plan { Chute, ChuteIndex, Plan }
@@ -13,7 +14,7 @@ const max_candidates = 32
 const max_candidate_slots = 8192
 
 // Whatever the reason for a refusal, each smaller number of slots up to 256 is tried.
-pub fn make_plan(song: Score) -> Plan {
+pub fn usual_plan(song: Score) -> Plan {
   search_for_plan(song) catch reason {
     for slots in reverse 1..=min(song.hardware.slots - 1, 256) {
       smaller = Score { ..song, hardware: Hardware { ..song.hardware, slots } }
@@ -26,11 +27,11 @@ pub fn make_plan(song: Score) -> Plan {
 
 // Whatever the reason for a refusal, the plan for each smaller capacity up to 64 is tried, and then
 // those that they have with fewer slots.
-pub fn make_plan_with_spares(song: Score, spare: Int) -> Plan {
+pub fn make_plan(song: Score, spare: Int) -> Plan {
   plan_for_own_capacity(song, spare) catch reason {
     hardware = song.hardware
     for capacity in reverse 1..=min(hardware.capacity - 1, 64) {
-      found = make_plan(Score { ..song, hardware: Hardware { ..hardware, capacity } }) catch _ {
+      found = usual_plan(Score { ..song, hardware: Hardware { ..hardware, capacity } }) catch _ {
         continue
       }
 
@@ -53,12 +54,15 @@ pub fn make_plan_with_spares(song: Score, spare: Int) -> Plan {
 // that are that much shallower, and those for each smaller number of slots.
 fn plan_for_own_capacity(song: Score, spare: Int) -> Plan {
   hardware = song.hardware
-  usual = make_plan(song) catch :too_deep(part, depth) { fail NoPlan.too_deep(part, depth + spare) }
+  usual = usual_plan(song) catch :too_deep(part, depth) {
+    fail NoPlan.too_deep(part, depth + spare)
+  }
+
   if topped_up(song, usual, spare) is some(loaded) { return loaded }
 
   if Count.of(hardware.capacity - spare) is some(capacity) {
     {
-      found = make_plan(Score { ..song, hardware: Hardware { ..hardware, capacity } })
+      found = usual_plan(Score { ..song, hardware: Hardware { ..hardware, capacity } })
       return topped_up(song, found, spare) else panic("it was planned with rise for them")
     } catch _ {}
   }

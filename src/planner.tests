@@ -4,7 +4,7 @@ import ./plain_pinning
 import ./plain_planner
 import ./plan { Plan }
 import ./report
-import ./samples
+import ./samples { full_song, korobeiniki }
 import ./score { Crank, Hardware, Part }
 import ./score_text
 
@@ -219,16 +219,7 @@ test "the gates are said to need more chutes only if no way of sharing the notes
 }
 
 fn expect_same_as_plain(song: Score) {
-  expected = plain_planner.make_plan(song) catch reason {
-    _ = usual_plan(song) catch found {
-      expect found == reason
-      return
-    }
-
-    panic("the plain planner found no plan")
-  }
-
-  expect usual_plan(song).plan == expected
+  expect answer(() => usual_plan(song).plan) == answer(() => plain_planner.usual_plan(song))
 }
 
 test "random songs get the plain planner's answer" (seed: u64) {
@@ -258,60 +249,60 @@ test "a song that has a plan has one with any more slots, and it's the plain pla
   var rng = random.new(1), turned_on_slots = 0
   varies = each(false, true)
   for _ in 0..150 {
-    var song = tight_song(varies, edit rng), has_plan = List<Bool>()
+    var song = tight_song(varies, edit rng), is_planned = List<Bool>()
     for slots in 1..=30 {
       song.hardware.slots = slots
-      has_plan.push(gets_a_plan(song))
-      expect_same_as_plain(song)
+      found = answer(() => usual_plan(song).plan)
+      expect found == answer(() => plain_planner.usual_plan(song))
+      is_planned.push(found is :planned(_))
     }
 
-    expect has_plan.is_sorted()
-    if has_plan.first() != has_plan.last() { turned_on_slots += 1 }
+    expect is_planned.is_sorted()
+    if is_planned.first() != is_planned.last() { turned_on_slots += 1 }
   }
 
   expect turned_on_slots >= 50
 }
 
-// Returns the plan or the refusal as text, so that either can be compared.
-fn answer(make: fn() -> Plan fails NoPlan) -> Text {
-  made = make() catch reason { return "refused: {reason}" }
-  "{made}"
+type Answer = planned(Plan) | refused(NoPlan)
+
+// Returns the plan or the refusal, so that either can be compared.
+fn answer(make: fn() -> Plan fails NoPlan) -> Answer {
+  made = make() catch reason { return :refused(reason) }
+  :planned(made)
 }
 
-fn is_refusal(text: Str) -> Bool { text.starts_with("refused") }
+fn with_slots(song: Score, slots: Count) -> Score {
+  Score { ..song, hardware: Hardware { ..song.hardware, slots } }
+}
 
 test "a song that has a plan with spares has one with any more slots, and it's the plain planner's" {
   set_time_limit(120s)
   var rng = random.new(1), turned_on_slots = 0
   varies = each(false, true)
   for _ in 0..40 {
-    var song = tight_song(varies, edit rng), has_plan = List<Bool>()
+    var song = tight_song(varies, edit rng), is_planned = List<Bool>()
     spare = rng.between(1, 3)
     for slots in 1..=20 {
       song.hardware.slots = slots
       found = answer(() => make_plan(song, spare).plan)
-      expect found == answer(() => plain_planner.make_plan_with_spares(song, spare))
-      has_plan.push(not is_refusal(found))
+      expect found == answer(() => plain_planner.make_plan(song, spare))
+      is_planned.push(found is :planned(_))
     }
 
-    expect has_plan.is_sorted()
-    if has_plan.first() != has_plan.last() { turned_on_slots += 1 }
+    expect is_planned.is_sorted()
+    if is_planned.first() != is_planned.last() { turned_on_slots += 1 }
   }
 
   expect turned_on_slots >= 5
 }
 
-fn gets_a_plan(song: Score) -> Bool {
-  _ = usual_plan(song) catch _ { return false }
-  true
+pub fn gets_a_plan(song: Score, spare: Spare) -> Bool {
+  answer(() => make_plan(song, spare).plan) is :planned(_)
 }
 
-const korobeiniki: [u8] = embed "../songs/korobeiniki.score"
-const full_song: [u8] = embed "../songs/full.score"
-
-fn real_song(file: [u8], slots: Int, turns: Int) -> Score {
-  song = score_text.parse(file.utf8() else panic("it's text"))
-  Score { ..song, hardware: Hardware { ..song.hardware, slots }, turns }
+fn real_song(file: [u8], slots: Count, turns: Int) -> Score {
+  with_slots(Score { ..samples.parse(file), turns }, slots)
 }
 
 test "the sample song gets the plain planner's answer" {
@@ -457,12 +448,10 @@ test "a plan that has room for its spares isn't lost with one more slot" {
     """)
 
   expect search.deepest_chute(usual_plan(song)).depth == 4
-  expect not gets_a_plan(Score { ..song, hardware: Hardware { ..song.hardware, capacity: 3 } })
+  expect usual_plan(song.with_capacity(3)) fails :too_deep(_, _)
 
-  fewer_slots = Score { ..song, hardware: Hardware { ..song.hardware, slots: 8 } }
-  expected = make_plan(fewer_slots, 1).plan
-  expect make_plan(song, 1).plan == expected
-  expect plain_planner.make_plan_with_spares(song, 1) == expected
+  expect_plan_of(song, 1, usual_plan(with_slots(song, 8)))
+  expect make_plan(song, 1).plan == make_plan(with_slots(song, 8), 1).plan
 }
 
 // A busy loop with few slots, whose chutes drift unless the search happens on the right number.
@@ -492,9 +481,7 @@ fn drum_loop(varies: Bool, edit rng: random.Rng) -> Score {
 }
 
 // Returns whether there's a plan with each number of spares up to 5, from the most down to none.
-fn plans_by_spares(song: Score) -> List<Bool> {
-  List.filled_by(6, i => not is_refusal(answer(() => make_plan(song, 5 - i).plan)))
-}
+fn plans_by_spares(song: Score) -> List<Bool> { List.filled_by(6, i => gets_a_plan(song, 5 - i)) }
 
 test "a song that has a plan has one with any deeper chutes, fewer spares or more slots" {
   set_time_limit(120s)
@@ -504,17 +491,16 @@ test "a song that has a plan has one with any deeper chutes, fewer spares or mor
     var song = drum_loop(varies, edit rng), shallower = List.filled(6, false)
     for capacity in 1..=16 {
       song.hardware.capacity = capacity
-      has_plan = plans_by_spares(song)
-      more_slots = Hardware { ..song.hardware, slots: song.hardware.slots + 1 }
-      with_more_slots = plans_by_spares(Score { ..song, hardware: more_slots })
+      is_planned = plans_by_spares(song)
+      with_more_slots = plans_by_spares(with_slots(song, song.hardware.slots + 1))
 
-      expect has_plan.is_sorted()
+      expect is_planned.is_sorted()
       for i in 0..6 {
-        expect shallower[i] <= has_plan[i] and has_plan[i] <= with_more_slots[i]
+        expect shallower[i] <= is_planned[i] and is_planned[i] <= with_more_slots[i]
       }
 
-      if has_plan != shallower { turned_on_capacity += 1 }
-      shallower = has_plan
+      if is_planned != shallower { turned_on_capacity += 1 }
+      shallower = is_planned
     }
   }
 
@@ -532,7 +518,7 @@ test "a plan for shallower chutes is the plain planner's, and works on the model
         tight = song.with_capacity(capacity)
         if is_first_step_enough(tight, spare) { continue }
         found = make_plan(tight, spare) catch _ { continue }
-        expect found.plan == plain_planner.make_plan_with_spares(tight, spare)
+        expect found.plan == plain_planner.make_plan(tight, spare)
         expect_it_works(tight, found.plan, spare, edit rng)
         rescued += 1
       }
@@ -551,7 +537,7 @@ test "the advice is told of a plan just when the planner makes one, past a capac
     var survey = Survey.new(song)
     for _ in 0..6 {
       (capacity, spare) = (rng.between(1, 100), rng.below(3) * rng.below(40))
-      expected = not is_refusal(answer(() => make_plan(song.with_capacity(capacity), spare).plan))
+      expected = gets_a_plan(song.with_capacity(capacity), spare)
       expect has_plan(edit survey, capacity, spare) == expected
       if expected { planned += 1 } else { refused += 1 }
     }
@@ -563,7 +549,7 @@ test "the advice is told of a plan just when the planner makes one, past a capac
 fn expect_plan_of(song: Score, spare: Spare, bare: Approved) {
   expected = (copy bare.plan).with_spares(spare)
   expect make_plan(song, spare).plan == expected
-  expect plain_planner.make_plan_with_spares(song, spare) == expected
+  expect plain_planner.make_plan(song, spare) == expected
 }
 
 test "a plan for shallower chutes that has room for its spares isn't lost with more slots" {

@@ -1,7 +1,14 @@
-// Small random songs and plans. Their times are short, so that many events share a millisecond.
+// Songs and plans that the tests share. The random ones are small, and their times are short, so
+// that many events share a millisecond.
 import random { Rng }
 import ./plan { Chute, Plan }
 import ./score { Crank, Hardware, Part, Score }
+import ./score_text
+
+pub const korobeiniki: [u8] = embed "../songs/korobeiniki.score"
+pub const full_song: [u8] = embed "../songs/full.score"
+
+pub fn parse(file: [u8]) -> Score { score_text.parse(file.utf8() else panic("it's text")) }
 
 // Returns some of the times in a turn, and at least one.
 pub fn times(edit rng: Rng, turn: Int) -> List<Int> {
