@@ -6,6 +6,16 @@ pub fn with_tool(scene: fn()) {
   scenarios.run(main, autostart: false, files: [("beat", beat)], scene)
 }
 
+pub fn save_plan() { expect run_command("plan beat --out saved").exit_code == 0 }
+
+// Saves the plan for the beat, with one piece of it replaced.
+pub fn save_edited_plan(from: Str, to: Str) {
+  save_plan()
+  saved = read_file("saved") else panic("it was saved")
+  expect saved.contains(from)
+  write_file("saved", saved.replace(from, to))
+}
+
 test "a plan is reported" with scenarios {
   with_tool(() => {
     expect run_command("plan beat") == CommandResult { stdout: beat_report }
@@ -29,14 +39,4 @@ test "a score that's missing or has a mistake exits with 2" with scenarios {
       == CommandResult { exit_code: 2, stderr: "marbles: empty: no note is played\n" }
     expect run_command("plan beat --turns 0").exit_code == 2
   })
-}
-
-pub fn save_plan() { expect run_command("plan beat --out saved").exit_code == 0 }
-
-// Saves the plan for the beat, with one piece of it replaced.
-pub fn save_edited_plan(from: Str, to: Str) {
-  save_plan()
-  saved = read_file("saved") else panic("it was saved")
-  expect saved.contains(from)
-  write_file("saved", saved.replace(from, to))
 }
