@@ -26,6 +26,16 @@ pub const beat_report = """
 
   """
 
+// The lift can't keep up with this, unless it's given a rest.
+pub const kick_loop = """
+  title Loop
+  lift 300ms
+  drum kick drop 80cm return 400ms
+  section a
+  kick x.x.x.x.x.x.x.x.
+  play a
+  """
+
 // One drum, with a note every half second.
 pub fn pulse(crank: Str, returns: Str) -> Text {
   """

@@ -1,16 +1,34 @@
 // What `check` says of a saved or edited plan, and of one whose score has changed.
 import server/scenarios { CommandResult, read_file, read_file_bytes, run_command, write_file }
 import ../main { save_edited_plan, save_plan, with_tool }
-import ../scores { beat, beat_report, one_hat }
+import ../scores { beat, beat_report, kick_loop, one_hat }
 
-// The lift can't keep up with this, unless it's given a rest.
-const kick_loop = """
-  title Loop
-  lift 300ms
-  drum kick drop 80cm return 400ms
+const duet = """
+  title Duet
+  tempo 100
+  steps 2
+  turns 3
+  ride 300ms
+  bar low C3 drop 20cm return 400ms
+  bar F#4 drop 0.8m return 0.9s  # the highest
   section a
-  kick x.x.x.x.x.x.x.x.
-  play a
+  notes low+F#4 . | F#4 low
+  low x. | ..
+  section b
+  F#4 .x
+  play a b
+  """
+
+const duet_plan = """
+  wheel 1800
+  chute 1 low stock 2
+  pin 202
+  pin 1102
+  chute 2 F#4 stock 2
+  pin 0
+  pin 600
+  pin 1500
+  distributor 1 2 2 1 2
   """
 
 fn wrong_wheel(wheel: Str, song: Str) -> CommandResult {
@@ -44,6 +62,33 @@ test "a plan that runs dry or overflows is refused, and isn't saved" with scenar
     flooded = run_command("check beat saved")
     expect flooded.exit_code == 1
     expect flooded.stdout.lines()[1] == "9 empty drops and 7 overflows, so 11 of 20 notes sounded"
+  })
+}
+
+test "a hand-made plan for tuned bars is refused for its run, or for a pin that's late"
+    with scenarios {
+  with_tool(() => {
+    write_file("duet", duet)
+    write_file("saved", duet_plan)
+    expect run_command("check duet saved") == CommandResult {
+      exit_code: 1,
+      stdout: """
+        Duet: refused
+        3 empty drops and 0 overflows, so 12 of 15 notes sounded
+        First, chute 2 (F#4) is empty when its pin comes, 1.5s after the wheel starts.
+
+        chute  plays  pins  slots  stock  lowest  highest  left
+            1  low       2      2      2       0        2     2
+            2  F#4       3      3      2       0        2     2
+
+        """,
+    }
+
+    write_file("saved", duet_plan.replace("F#4 stock 2", "F#4 stock 4").replace("600", "601"))
+    expect run_command("check duet saved") == CommandResult {
+      exit_code: 1,
+      stdout: "Duet: refused\nThe pins for F#4 don't play its notes in the score.\n",
+    }
   })
 }
 
@@ -130,6 +175,23 @@ test "the wrong wheel comes before any other reason" with scenarios {
 
     write_file("edited", "wheel 1\nchute 1 kick stock 8\npin 2500\ndistributor 1")
     expect run_command("check loop edited") == wrong_wheel("0.001s", "2s")
+  })
+}
+
+test "a part that the score lacks is bad input only if the wheel is the song's" with scenarios {
+  with_tool(() => {
+    write_file("loop", kick_loop)
+    chutes = "chute 1 tom stock 1\npin 2500\ndistributor 1"
+    write_file("other", "wheel 1000\n{chutes}")
+    expect run_command("check loop other") == wrong_wheel("1s", "2s")
+    expect run_command("check loop other --out other")
+      == CommandResult { exit_code: 2, stderr: "marbles: other would overwrite other\n" }
+
+    write_file("other", "wheel 2000\n{chutes}")
+    expect run_command("check loop other") == CommandResult {
+      exit_code: 2,
+      stderr: "marbles: other: line 2: the score has no part named tom\n",
+    }
   })
 }
 

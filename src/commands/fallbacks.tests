@@ -160,6 +160,25 @@ test "deeper chutes don't lose a plan" with scenarios {
 test "chutes that hold more than 64 fall back on the plans for shallower ones too" with scenarios {
   with_tool(() => {
     write_file("busy", "capacity 71\n{busy}")
-    expect run_command("plan busy --spare 60").stdout.ends_with("\nstock: 525 marbles\n")
+    expect run_command("plan busy --spare 60") == CommandResult {
+      stdout: """
+        Busy: approved
+        640 notes in 20 turns of 2.667s, with no empty drop and no overflow
+
+        chute  plays  pins  slots  stock  lowest  highest  left
+            1  hat       4      1     66      60       66    66
+            2  hat       4      1     66      60       66    66
+            3  hat       4      1     65      60       65    65
+            4  hat       4      1     65      60       65    65
+            5  kick      4      1     66      60       66    66
+            6  kick      4      1     66      60       66    66
+            7  kick      4      1     66      60       66    66
+            8  kick      4      1     65      60       65    65
+
+        distributor: 3 4 8 1 5 2 6 7
+        stock: 525 marbles
+
+        """,
+    }
   })
 }

@@ -3,7 +3,7 @@ import random
 import server/scenarios { CommandResult, run_command, write_file }
 import ../main { with_tool }
 import ../planner { gets_a_plan }
-import ../scores { beat, pulse }
+import ../scores { beat, kick_loop, pulse }
 import ../score_text
 
 fn busy_hat(chutes: Int, rhythm: Str) -> Text {
@@ -92,6 +92,21 @@ test "a song with no plan exits with 1, and says what to change" with scenarios 
   })
 }
 
+test "a lift that can't keep up is blamed, and not the spares" with scenarios {
+  with_tool(() => {
+    write_file("loop", "chutes 1\ncapacity 3\n" + kick_loop.replace("lift 300ms", "lift 1s"))
+    expect run_command("plan loop --spare 1") == CommandResult {
+      exit_code: 1,
+      stdout: """
+        Loop: no plan found
+        By 0.75s, more marbles are away than 1 chute of 3 can hold.
+        The lift can't keep up. It raises a marble every 1000ms, and the song drops one every 250.0ms.
+
+        """,
+    }
+  })
+}
+
 test "a part that never rests gets the fewest chutes that let its gates reset" with scenarios {
   with_tool(() => {
     write_file("hat", busy_hat(3, "x..x..xx"))
@@ -176,6 +191,12 @@ test "a refusal gives the most spares that have a plan, even if that's none" wit
         100,
         "In the nearest plan, a chute for kick has to hold 102 marbles, but it holds 70.",
         68,
+      ),
+      (
+        80,
+        90,
+        "In the nearest plan, a chute for kick has to hold 92 marbles, but it holds 80.",
+        78,
       ),
     ] {
       write_file("pulse", "chutes 1\ncapacity {capacity}\n{pulse("100% to 100%", "300ms")}")
