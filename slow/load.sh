@@ -1,5 +1,6 @@
 #!/bin/bash
-# Times the built program, $PROGRAM, on the load in TICKET.md. Run it in an empty folder.
+# Times the built program, $PROGRAM, on songs/full.score: a long run, short runs with few slots and
+# with many, and three hours of sound. Run it in an empty folder.
 set -e
 
 song="$(dirname "$0")/../songs/full.score"

@@ -1,6 +1,7 @@
 #!/bin/sh
 # Runs long and large inputs through the built program, $PROGRAM.
 set -e
+. "$(dirname "$0")/helpers.sh"
 
 # With a slot for each note, the sample song plays for two months on the stock of two turns.
 sed 's/^slots .*/slots 588/' "$(dirname "$0")/../songs/korobeiniki.score" > exact
@@ -87,32 +88,21 @@ grep -q '^4,032,000,000,000 notes' report
   echo 'play intro'; } > longest
 [ "$("$PROGRAM" plan longest --turns 2 | cksum)" = '1925432213 167096' ]
 
-expect_refusal() {
-  line=$1
-  shift
-  code=0
-  "$PROGRAM" plan "$@" > report || code=$?
-  [ "$code" -eq 1 ]
-  grep -q "^$line" report
-}
-
-# No number of slots gives these a plan. The first tries some of the 256, and the last needs none.
+# No number of slots gives these a plan. The first tries some of the 256, and the second needs none.
 sed 's/^slots .*/slots 300/' "$full" > short
-expect_refusal 'In the nearest plan' short --turns 40
-expect_refusal 'In the nearest plan' short --turns 1000000000
+expect_refusal 'In the nearest plan' plan short --turns 40
+expect_refusal 'In the nearest plan' plan short --turns 1000000000
 
 # These are among the slowest refusals of the sample songs. Each takes under a second.
-expect_refusal 'It has a plan with capacity 25,' "$full" --spare 22
-expect_refusal 'It has a plan with capacity 64,' "$full" --spare 61
-expect_refusal 'In the nearest plan' "$full" --spare 62
+expect_refusal 'It has a plan with capacity 25,' plan "$full" --spare 22
+expect_refusal 'It has a plan with capacity 64,' plan "$full" --spare 61
+expect_refusal 'In the nearest plan' plan "$full" --spare 62
 grep -q 'It has a plan with --spare 21.$' report
-expect_refusal 'In the nearest plan' "$(dirname "$full")/korobeiniki.score" --turns 6 --spare 45
+expect_refusal 'In the nearest plan' plan "$(dirname "$full")/korobeiniki.score" --turns 6 --spare 45
 
 # The longest wheel is still refused for a song that's a step shorter.
 sed 's/x\./x/; s/\.x/x/' extreme > shorter
-code=0
-"$PROGRAM" check shorter extreme.plan > report || code=$?
-[ "$code" -eq 1 ]
+expect_exit 1 check shorter extreme.plan
 grep -qx 'The wheel was drilled for a turn of 3600000s, but the song takes 3540000s.' report
 
 # A million notes with hardly a rest, and gates so slow that it takes thousands of chutes.

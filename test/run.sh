@@ -1,6 +1,7 @@
 #!/bin/sh
 # Plans the sample song with the built program, $PROGRAM, and checks the files that it writes.
 set -e
+. "$(dirname "$0")/helpers.sh"
 
 cp "$(dirname "$0")/../songs/korobeiniki.score" score
 
@@ -19,16 +20,11 @@ cmp planned checked
 cmp song.wav again.wav
 
 # It was approved for one turn, and the cymbal's chute is empty in a second.
-code=0
-"$PROGRAM" check score plan --turns 2 > refused || code=$?
-[ "$code" -eq 1 ]
-grep -q 'chute 7 (cymbal) is empty' refused
+expect_refusal 'First, chute 7 (cymbal) is empty' check score plan --turns 2
 
 # A link to the score is still the score.
 ln -s score link
-code=0
-"$PROGRAM" plan score --out link 2> error || code=$?
-[ "$code" -eq 2 ]
+expect_exit 2 plan score --out link 2> error
 grep -q 'link would overwrite score' error
 
 # The song that varies is approved for its ranges, and so is its saved plan.
@@ -40,26 +36,12 @@ grep -qx 'stock: 15 marbles' planned
 
 # The sample song's plan leaves no margin for returns that are 60 ms slower.
 awk '/ return / { $0 = $0 " to " ($NF * ($NF ~ /ms/ ? 1 : 1000) + 60) "ms" } 1' score > slower
-code=0
-"$PROGRAM" check slower plan > refused || code=$?
-[ "$code" -eq 1 ]
-grep -q '^24 empty drops' refused
-grep -qx 'That is with the longest returns and the fastest crank.' refused
+expect_refusal '24 empty drops' check slower plan
+grep -qx 'That is with the longest returns and the fastest crank.' report
 
 # A refusal names the least capacity that has a plan.
-expect_least_capacity() {
-  least=$1
-  shift
-  code=0
-  "$PROGRAM" plan score "$@" > refused || code=$?
-  [ "$code" -eq 1 ]
-  grep -qx "It has a plan with capacity $least, but each chute holds 20." refused
-  sed "s/^capacity .*/capacity $least/" score > deeper
-  "$PROGRAM" plan deeper "$@" > planned
-}
-
-expect_least_capacity 35 --turns 10
-expect_least_capacity 21 --spare 16
+expect_least_capacity 35 score --turns 10
+expect_least_capacity 21 score --spare 16
 
 # It also names the most spares that have one.
 "$PROGRAM" plan score --spare 20 | tail -n 1 > advice
