@@ -39,12 +39,12 @@ None.
   2. If there is one, the usual plan for chutes that hold as many fewer as the spares, and then the plans for the real capacity with fewer slots, the most first.
   3. The usual plan for each smaller capacity up to 64, the greatest first.
   4. The plans for those capacities with fewer slots, by the greatest capacity and then the most slots.
-- If none does, the "nearest plan" is the usual one for the real capacity, or else the best that the first search came to, and the spares are added to its depth. A refusal counts the marbles that are away with the longest returns and the fastest crank, and gives a depth that's enough for every mix.
+- A score that has no plan without spares has none with them. In a refusal, the "nearest plan" is the usual one for the real capacity, or else the best that the first search came to, and the spares are added to its depth. The marbles that are away are counted with the longest returns and the fastest crank, and a depth is enough for every mix. A refusal for the gates, or for too many marbles away, names no capacity.
 
 ### Checking
 - `check` accepts a plan that has marbles to spare, and adds `--spare` even to a chute with no pins. A stock that's then more than a chute holds is a refusal and not bad input, even past 65,535.
-- A plan for another wheel is refused for that, even if it has pins past its own turn or names a part that the score lacks. A file that can't be read as a plan is still bad input, and so is an output that names an input.
-- When a varying score's run is refused, the counts, the first fault, the table and the recording are all of one run. It's the one with the longest returns and the fastest crank if that has an empty drop, even if an overflow comes first. Its recording differs from a steady one only in which notes are missing.
+- A plan's `wheel` line gives its turn in milliseconds, once and before the first chute. A plan for another wheel is refused for that before any other reason, even if it has pins past its own turn or names a part that the score lacks. A file that can't be read as a plan is still bad input, and so is an output that names an input.
+- When a varying score's run is refused, the counts, the first fault, the table and the recording are all of one run. It's the one with the longest returns and the fastest crank if that has an empty drop, even if an overflow comes first, and otherwise the one with the shortest and the slowest. Its recording differs from a steady one only in which notes are missing.
 - Raising or lowering the highest drop that's played moves the song's start, so `check` may name another part for wrong notes.
 - A saved plan may give a part with no notes a chute with no pins, which is saved with no unlatch time if that would be before the wheel starts.
 
