@@ -5,8 +5,8 @@
 import ./model
 import ./pinning { Method }
 import ./plan { Chute, ChuteIndex, Plan }
-import ./search { NoPlan }
 import ./score { Count, Hardware, Score, Timing }
+import ./search { NoPlan }
 import ./wheel { Wheel }
 
 const patience = 16

@@ -1,8 +1,8 @@
 // Finds the least changes that would give a plan to a score whose chutes came out too deep.
 import ./plan { Spare }
-import ./search { NoPlan }
 import ./planner
 import ./score { Count, Score }
+import ./search { NoPlan }
 import ./survey { Survey }
 
 // Either is enough by itself.

@@ -3,9 +3,9 @@ import unicode
 import ./approval { Approved, Misfit }
 import ./machine { Machine }
 import ./plan { Plan }
-import ./search { NoPlan }
 import ./remedies { Remedies }
 import ./score { Score, Timing, max_count }
+import ./search { NoPlan }
 
 type Seconds = Decimal(3)
 

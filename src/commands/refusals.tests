@@ -3,8 +3,8 @@ import random
 import server/scenarios { CommandResult, run_command, write_file }
 import ../main { with_tool }
 import ../planner { gets_a_plan }
-import ../scores { beat, kick_loop, pulse }
 import ../score_text
+import ../scores { beat, kick_loop, pulse }
 
 fn busy_hat(chutes: Int, rhythm: Str) -> Text {
   "chutes {chutes}\nreset 500ms\ndrum hat drop 20cm return 500ms\nsection a\nhat {rhythm}\nplay a\n"
